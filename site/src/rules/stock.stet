@@ -1,0 +1,83 @@
+// Animals are counted in whole heads, and valued in sheep, as herders do.
+
+// `worth` is in sheep, and is also how much grass the animal eats. `fertility` is how many young a
+// hundred of them bear in the best of years, and `frailty` is how winter hurts them beside sheep.
+pub table Kind | one: Str | many: Str | worth: Size | fertility: Size | frailty: Size {
+  horse        | "horse"  | "horses"  | 5           | 26              | 45
+  sheep        | "sheep"  | "sheep"   | 1           | 44              | 100
+  goat         | "goat"   | "goats"   | 1           | 54              | 115
+}
+
+pub type Count = Int where it >= 0
+pub type Percent = Int where 0 <= it <= 100
+
+pub data Stock { horses: Count = 0, sheep: Count = 0, goats: Count = 0 }
+
+pub fn Stock.count(self, kind: Kind) -> Count {
+  match kind {
+    :horse => @horses
+    :sheep => @sheep
+    :goat => @goats
+  }
+}
+
+pub fn Stock.with_count(self, kind: Kind, count: Count) -> Stock {
+  match kind {
+    :horse => Stock { ..self, horses: count }
+    :sheep => Stock { ..self, sheep: count }
+    :goat => Stock { ..self, goats: count }
+  }
+}
+
+// Sheep and goats, which need horses, hay and pens to get through a winter.
+pub fn Stock.small(self) -> Count { @sheep + @goats }
+
+pub fn Stock.head(self) -> Count { @horses + @sheep + @goats }
+
+pub fn Stock.worth(self) -> Count { @horses * Kind.horse.worth + @sheep + @goats }
+
+pub fn Stock.is_empty(self) -> Bool { @head() == 0 }
+
+pub fn Stock.covers(self, part: Stock) -> Bool {
+  @horses >= part.horses and @sheep >= part.sheep and @goats >= part.goats
+}
+
+pub fn Stock.plus(self, more: Stock) -> Stock {
+  Stock { horses: @horses + more.horses, sheep: @sheep + more.sheep, goats: @goats + more.goats }
+}
+
+pub fn Stock.minus(self, part: Stock) -> Stock {
+  require @covers(part)
+
+  Stock { horses: @horses - part.horses, sheep: @sheep - part.sheep, goats: @goats - part.goats }
+}
+
+// Picks animals worth no more than `limit`, in about the same mix as the whole herd.
+pub fn Stock.portion(self, limit: Count) -> Stock {
+  claim @covers(result) and result.worth() <= limit
+
+  // Since a horse can't be split, it may fall short by less than a horse's worth.
+  claim result.worth() > min(limit, @worth()) - Kind.horse.worth
+
+  if limit >= @worth() { return self }
+  horses = min(@horses, max(limit * @horses / @worth(), (limit - @small()) / Kind.horse.worth))
+  small = min(@small(), limit - horses * Kind.horse.worth)
+  goats = if small == 0 { 0 } else { small * @goats / @small() }
+  Stock { horses, sheep: small - goats, goats }
+}
+
+pub fn total(stocks: [Stock]) -> Stock {
+  Stock {
+    horses: stocks.sum(stock => stock.horses),
+    sheep: stocks.sum(stock => stock.sheep),
+    goats: stocks.sum(stock => stock.goats),
+  }
+}
+
+// That share of a count, to the nearest whole animal.
+pub fn percent_of(count: Count, percent: Percent) -> Count {
+  claim result <= count
+  claim -50 < result * 100 - count * percent <= 50
+
+  (count * percent + 50) / 100
+}

@@ -1,0 +1,17 @@
+test "a horse is worth five sheep or goats" {
+  expect Stock { horses: 8, sheep: 50, goats: 30 }.worth() == 120
+}
+
+test "a portion has about the mix of its herd" {
+  herd = Stock { horses: 8, sheep: 50, goats: 30 }
+  expect herd.portion(30) == Stock { horses: 2, sheep: 13, goats: 7 }
+  expect herd.portion(4) == Stock { sheep: 3, goats: 1 }
+  expect herd.portion(500) == herd
+  expect Stock { horses: 3 }.portion(9) == Stock { horses: 1 }
+  expect Stock {}.portion(9) == Stock {}
+}
+
+test "half an animal rounds up" {
+  expect percent_of(5, 50) == 3
+  expect percent_of(5, 49) == 2
+}
