@@ -1,0 +1,78 @@
+// What keeps a flock alive in winter, and how much of it each winter takes.
+import ./stock { Count, Kind, Percent, Stock, percent_of }
+import ./weather { Winter }
+
+// A horse paws through the crust, and this many sheep and goats graze where it has dug.
+pub const followers_a_horse = 7
+pub const head_a_pen = 40
+
+// Some always come through, however bad the winter is.
+const worst_loss = 92
+
+// The percentage of a winter's toll that each kind of care prevents, if it covers the whole flock.
+const horse_relief = 26
+const hay_relief = 22
+const pen_relief = 12
+const fat_relief = 12
+
+// How a flock goes into the winter. It has hay, and room in pens, for that many sheep and goats.
+pub data Care { flock: Stock, hay: Count, pen_room: Count, fat: Percent }
+
+// How many of the sheep and goats have a horse to follow, hay to eat, and a pen to sleep in.
+pub fn Care.led(self) -> Count { min(@flock.horses * followers_a_horse, @flock.small()) }
+pub fn Care.fed(self) -> Count { min(@hay, @flock.small()) }
+pub fn Care.penned(self) -> Count { min(@pen_room, @flock.small()) }
+
+// The percentage of a winter's toll that this kind is spared. Horses winter in the open and dig for
+// themselves, so only their fat makes a difference.
+fn Care.relief(self, kind: Kind) -> Percent {
+  from_fat = fat_relief * @fat / 100
+  if kind == :horse { return horse_relief + from_fat }
+  if @flock.small() == 0 { return from_fat }
+  covered = horse_relief * @led() + hay_relief * @fed() + pen_relief * @penned()
+  from_fat + covered / @flock.small()
+}
+
+// The percentage of this kind that dies.
+pub fn Care.loss(self, winter: Winter, kind: Kind) -> Percent {
+  min(winter.toll * kind.frailty * (100 - @relief(kind)) / 10_000, worst_loss)
+}
+
+// The deaths in one of the flock's herds. A keeper tends every owner's animals alike.
+pub fn Care.deaths(self, winter: Winter, herd: Stock) -> Stock {
+  claim herd.covers(result)
+
+  Stock {
+    horses: percent_of(herd.horses, @loss(winter, :horse)),
+    sheep: percent_of(herd.sheep, @loss(winter, :sheep)),
+    goats: percent_of(herd.goats, @loss(winter, :goat)),
+  }
+}
+
+pub fn Care.hay_left(self, winter: Winter) -> Count {
+  @hay - min(@hay, percent_of(@flock.small(), winter.hay_eaten))
+}
+
+// More horses, more hay, more pens or more fat never makes a winter worse for any animal.
+pub proof fn better_care_never_harms(worse: Care, better: Care, winter: Winter, kind: Kind) {
+  require better.flock.sheep == worse.flock.sheep and better.flock.goats == worse.flock.goats
+  require better.flock.horses >= worse.flock.horses
+  require better.hay >= worse.hay and better.pen_room >= worse.pen_room and better.fat >= worse.fat
+  claim better.loss(winter, kind) <= worse.loss(winter, kind)
+}
+
+// In a dzud, sheep that all have a horse to follow do better than the same sheep with no horses.
+pub proof fn horses_save_sheep(care: Care, winter: Winter) {
+  require winter == :white or (winter == :iron and care.fed() == care.flock.small())
+  require care.flock.sheep > 0 and care.led() == care.flock.small()
+
+  spec horseless = Care { ..care, flock: Stock { ..care.flock, horses: 0 } }
+  claim care.loss(winter, :sheep) < horseless.loss(winter, :sheep)
+}
+
+// How fat a valley's animals get in a summer, where `mouths` is their worth in sheep. They're thin
+// with grass for six in ten of them, and as fat as can be with grass for fourteen.
+pub fn fat_from(grass: Count, mouths: Count) -> Percent {
+  if mouths == 0 { return 100 }
+  ((grass * 100 / mouths - 60) * 100 / 80).clamp(0, 100)
+}

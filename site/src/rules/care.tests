@@ -1,0 +1,30 @@
+const flock = Stock { horses: 10, sheep: 50, goats: 20 }
+const neglected = Care { flock: Stock { ..flock, horses: 0 }, hay: 0, pen_room: 0, fat: 0 }
+
+test "a mild winter takes little, and an iron dzud takes most of a neglected flock" {
+  expect neglected.deaths(:mild, neglected.flock) == Stock { sheep: 3, goats: 1 }
+  expect neglected.deaths(:iron, neglected.flock) == Stock { sheep: 46, goats: 18 }
+}
+
+test "each horse opens the snow for seven sheep or goats" {
+  losses = [0, 5, 10, 20].map(horses => {
+    Care { ..neglected, flock: Stock { ..flock, horses } }.loss(:white, :sheep)
+  })
+
+  // The toll is 70, and leading half of the flock or all of it prevents 13% or 26% of that.
+  expect losses == [70, 60, 51, 51]
+}
+
+test "even the best care loses two sheep in five to an iron dzud" {
+  best = Care { flock, hay: 70, pen_room: 80, fat: 100 }
+  expect Kind.all.map(kind => best.loss(:iron, kind)) == [41, 42, 48]
+}
+
+test "hay that a winter doesn't need is kept" {
+  care = Care { flock, hay: 60, pen_room: 0, fat: 50 }
+  expect Winter.all.map(winter => care.hay_left(winter)) == [39, 18, 0, 0]
+}
+
+test "crowded grass leaves animals thin" {
+  expect [0, 200, 300, 500, 900].map(mouths => fat_from(300, mouths)) == [100, 100, 50, 0, 0]
+}

@@ -1,0 +1,89 @@
+// The register says who owns and who keeps every animal on the steppe. Animals exist nowhere else,
+// and only the three functions here can change it.
+import ./land { Household, Neighbor }
+import ./stock { Stock, total }
+
+// A herd is all the animals that have this one owner and this one keeper.
+pub data Herd { owner: Household, keeper: Household }
+
+pub const home = Herd { owner: :family, keeper: :family }
+
+// The family's animals that a neighbor keeps.
+pub fn placed_with(neighbor: Neighbor) -> Herd {
+  Herd { owner: :family, keeper: :neighbor(neighbor) }
+}
+
+// A neighbor's animals that the family keeps.
+pub fn boarded_for(neighbor: Neighbor) -> Herd {
+  Herd { owner: :neighbor(neighbor), keeper: :family }
+}
+
+pub fn own_herd(neighbor: Neighbor) -> Herd {
+  Herd { owner: :neighbor(neighbor), keeper: :neighbor(neighbor) }
+}
+
+pub data TooFew {}
+
+spec fn head_of(stock: Stock) -> Int { stock.horses + stock.sheep + stock.goats }
+
+// `arrived` counts the animals that were ever born or bought, and `departed` those that died or
+// were sold or eaten.
+pub type Register { stocks: Map<Herd, Stock> = Map(), arrived: Int = 0, departed: Int = 0 }
+  // Every living animal is in exactly one herd. None is counted twice, and none goes missing.
+  claim @stocks.values().sum(head_of) == @arrived - @departed
+
+pub fn Register.new() -> Register { Register {} }
+
+pub fn Register.stock(self, herd: Herd) -> Stock { @stocks.get(herd) else Stock {} }
+
+// The herds that have any animals.
+pub fn Register.herds(self) -> List<Herd> {
+  @stocks.keys().filter(herd => not @stock(herd).is_empty())
+}
+
+pub fn Register.owned_by(self, owner: Household) -> Stock {
+  total(@herds().filter(herd => herd.owner == owner).map(herd => @stock(herd)))
+}
+
+// A household's flock, which grazes and winters as one, whoever owns the animals in it.
+pub fn Register.kept_by(self, keeper: Household) -> Stock {
+  total(@herds().filter(herd => herd.keeper == keeper).map(herd => @stock(herd)))
+}
+
+pub fn Register.add(edit self, herd: Herd, animals: Stock) {
+  claim @stock(herd) == (old @stock(herd)).plus(animals)
+  claim every other: Herd { other == herd or @stock(other) == old @stock(other) }
+
+  @stocks[herd] = @stock(herd).plus(animals)
+  @arrived += animals.head()
+}
+
+pub fn Register.remove(edit self, herd: Herd, animals: Stock) {
+  claim succeeds == old @stock(herd).covers(animals)
+  claim if fails { identical(self, old self) }
+  claim if succeeds { @stock(herd).plus(animals) == old @stock(herd) }
+  claim every other: Herd { other == herd or @stock(other) == old @stock(other) }
+
+  if not @stock(herd).covers(animals) { fail TooFew {} }
+  @stocks[herd] = @stock(herd).minus(animals)
+  @departed += animals.head()
+}
+
+// Gives animals a new owner, a new keeper or both. It counts as no arrival and no departure.
+pub fn Register.move(edit self, animals: Stock, from: Herd, to: Herd) {
+  require from != to
+  claim succeeds == old @stock(from).covers(animals)
+  claim if fails { identical(self, old self) }
+  claim if succeeds { @stock(from).plus(animals) == old @stock(from) }
+  claim if succeeds { @stock(to) == (old @stock(to)).plus(animals) }
+  claim every other: Herd {
+    other == from or other == to or @stock(other) == old @stock(other)
+  }
+
+  claim @arrived == old @arrived and @departed == old @departed
+
+  if not @stock(from).covers(animals) { fail TooFew {} }
+  (left, joined) = (@stock(from).minus(animals), @stock(to).plus(animals))
+  @stocks[from] = left
+  @stocks[to] = joined
+}
