@@ -1,0 +1,96 @@
+// A neighbor's goodwill is nothing but the sum of past dealings, and is what their help rests on.
+import ./stock { Count, Percent, Stock }
+import ./young { Share }
+
+// A neighbor gives nothing that would leave them with less than this worth, and asks for help
+// when they fall below it.
+pub const livelihood = 70
+
+const acquaintance = 5
+const wedding_goodwill = 20
+pub const boarding_goodwill = 5
+pub const snub_cost = 15
+
+// `relief` is a gift to a neighbor who has asked for help.
+pub type Deed =
+  | gift(Stock)
+  | relief(Stock)
+  | snub
+  | young_shared(Stock)
+  | boarding
+  | help_taken(Stock)
+  | wedding
+  | succession
+
+pub data Dealing { year: Int, deed: Deed }
+
+pub fn goodwill_after(goodwill: Percent, deed: Deed) -> Percent {
+  // Being generous never costs goodwill, and leaning on a neighbor never earns any.
+  claim if deed is :gift(_) | :relief(_) | :young_shared(_) | :boarding { result >= goodwill }
+  claim if deed is :snub | :help_taken(_) { result <= goodwill }
+
+  change = match deed {
+    :gift(animals) | :young_shared(animals) => animals.worth()
+    :relief(animals) => 2 * animals.worth()
+    :snub => -snub_cost
+    :boarding => boarding_goodwill
+    :help_taken(animals) => -animals.worth()
+    :wedding => wedding_goodwill
+    :succession => -(goodwill / 4)
+  }
+
+  (goodwill + change).clamp(0, 100)
+}
+
+pub fn goodwill_from(dealings: [Dealing]) -> Percent {
+  var goodwill: Percent = acquaintance
+  for dealing in dealings { goodwill = goodwill_after(goodwill, dealing.deed) }
+  goodwill
+}
+
+pub table Standing | title: Str     | least_goodwill: Percent {
+  stranger         | "Stranger"     | 0
+  friend           | "Friend"       | 25
+  sworn            | "Sworn friend" | 60
+}
+
+pub fn standing_at(goodwill: Percent) -> Standing {
+  Standing.all.last_where(standing => goodwill >= standing.least_goodwill) else :stranger
+}
+
+// A neighbor this many days away comes to fetch the animals, and wants more for the trouble.
+pub const long_drive = 8
+
+// The smallest share of the young for which a neighbor will take animals in.
+pub table least_share(standing: Standing, is_long_drive: Bool) -> Share {
+  :stranger | true  => :two_thirds
+  :stranger | false => :half
+  :friend   | true  => :half
+  :friend   | false => :third
+  :sworn    | true  => :third
+  :sworn    | false => :quarter
+}
+
+// The most of the family's animals that a neighbor will keep, by their worth.
+pub table room_for(standing: Standing) -> Count {
+  :stranger => 40
+  :friend   => 60
+  :sworn    => 80
+}
+
+pub fn spare_worth(own: Stock) -> Count { max(own.worth() - livelihood, 0) }
+
+// What a neighbor gives from their own herd to a family in need: a sheep's worth for each point of
+// goodwill, as far as they can spare it.
+pub fn help_from(own: Stock, goodwill: Percent, need: Count) -> Stock {
+  claim own.covers(result)
+  claim result.worth() <= goodwill and result.worth() <= need
+
+  // Nobody is made poor by helping.
+  claim result.is_empty() or own.worth() - result.worth() >= 70
+
+  // And nobody holds back, except that a horse can't be split.
+  claim result.worth() > min(min(goodwill, need), own.worth() - 70) - 5
+
+  own.portion(min(min(goodwill, need), spare_worth(own)))
+}
