@@ -38,6 +38,11 @@ pub fn Register.stock(self, herd: Herd) -> Stock { @stocks.get(herd) else Stock 
 
 // The herds that have any animals.
 pub fn Register.herds(self) -> List<Herd> {
+  claim every herd: Herd { result.has(herd) == not @stock(herd).is_empty() }
+  claim every later in 0..result.size {
+    every earlier in 0..later { result[earlier] != result[later] }
+  }
+
   @stocks.keys().filter(herd => not @stock(herd).is_empty())
 }
 
