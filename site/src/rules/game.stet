@@ -1,0 +1,133 @@
+// The state of one game, and the questions that can be asked of it.
+import ./care { Care, fat_from, head_a_pen }
+import ./flocks { Birth, Toll }
+import ./goodwill { Dealing, Deed, Standing, goodwill_from, standing_at }
+import ./land { Household, Neighbor, Valley, usual_stock }
+import ./register { Register, home, own_herd }
+import ./stock { Count, Percent, Stock }
+import ./weather { Seed, Sky, sky_of, years_a_generation }
+import ./young { Share }
+
+// A family can't live on the steppe with less than this worth at its door.
+pub const subsistence = 20
+
+pub const first_herd = Stock { horses: 8, sheep: 50, goats: 30 }
+pub const first_camp = Valley.cliffs
+
+// The percentage of a valley's grass that grows back in the year after the family summers there.
+const regrowth = 70
+
+// The fat that's lost by wintering on grass that the herd has been eating all summer.
+pub const bare_camp_cost = 35
+
+pub type Season = spring | autumn | winter | endured | ruined
+
+pub table Refusal | reason: Str {
+  out_of_season   | "That can't be done at this time of year."
+  too_far         | "That valley is too far to move the gers."
+  too_few         | "You don't have that many at home."
+  too_few_at_home | "The family needs animals worth 20 at home to live on."
+  share_too_small | "They want a larger share of the young."
+  no_room         | "They have no room for so many."
+  no_change       | "That would change nothing."
+  no_help         | "They have nothing to give."
+  no_offer        | "Nobody has asked you to keep any animals."
+  too_dear        | "The sale doesn't cover what you're buying."
+  not_ruined      | "The family still has enough to go on."
+}
+
+// What stands between the family and one neighbor. `share` is their part of the young of the
+// family's animals, and `plea` is the worth that they're asking for this spring.
+pub data Tie { dealings: List<Dealing> = [], share: Share = :half, plea: Count = 0 }
+
+// A neighbor's animals that the family keeps, or is asked to keep, until the spring of that year.
+pub data Boarding { neighbor: Neighbor, animals: Stock, until: Int }
+
+// A year that's over. `register` is as it stood once the next spring's young had been born.
+pub data Year {
+  number: Int,
+  pasture: Valley,
+  camp: Valley,
+  tolls: List<Toll>,
+  births: List<Birth>,
+  register: Register,
+}
+
+pub data Game {
+  seed: Seed,
+  year: Int = 1,
+  season: Season = :spring,
+  register: Register,
+  camp: Valley = first_camp,
+  // Where the family last spent a summer.
+  pasture: Valley? = none,
+  // How fat each valley's animals got in that summer.
+  fat: Map<Valley, Percent> = Map(),
+  hay: Count = 0,
+  pens: Map<Valley, Count>,
+  ties: Map<Neighbor, Tie>,
+  // The worth that the family may ask its neighbors for this spring.
+  need: Count = 0,
+  offer: Boarding? = none,
+  boarding: Boarding? = none,
+  // What the latest winter did.
+  tolls: List<Toll> = [],
+  past: List<Year> = [],
+}
+
+pub fn Game.new(seed: Seed) -> Game {
+  var register = Register()
+  register.add(home, first_herd)
+  for neighbor in Neighbor.all { register.add(own_herd(neighbor), usual_stock(neighbor)) }
+
+  pens = Map.of([first_camp], valley => (valley, Count(1)))
+  Game { seed, register, pens, ties: Map.of(Neighbor.all, neighbor => (neighbor, Tie {})) }
+}
+
+pub fn Game.sky(self) -> Sky { sky_of(@seed, @year) }
+
+pub fn Game.is_over(self) -> Bool { @season is :endured | :ruined }
+
+// Generations are counted from 0.
+pub fn generation_in(year: Int) -> Int { (year - 1) / years_a_generation }
+
+// The worth of all that the family owns, wherever it's kept.
+pub fn Game.fortune(self) -> Count { @register.owned_by(:family).worth() }
+
+pub fn Game.tie(self, neighbor: Neighbor) -> Tie { @ties.get(neighbor) else Tie {} }
+
+pub fn Game.goodwill(self, neighbor: Neighbor) -> Percent { goodwill_from(@tie(neighbor).dealings) }
+
+pub fn Game.standing(self, neighbor: Neighbor) -> Standing { standing_at(@goodwill(neighbor)) }
+
+pub fn Game.record(edit self, neighbor: Neighbor, deed: Deed) {
+  @ties.get_or_insert(neighbor, Tie {}).dealings.push(Dealing { year: @year, deed })
+}
+
+pub fn Game.pens_in(self, valley: Valley) -> Count { @pens.get(valley) else 0 }
+
+// How many sheep a valley will feed in the coming summer.
+pub fn Game.grass_in(self, valley: Valley) -> Count {
+  grown = valley.grass * @sky().over(valley).summer.grass / 100
+  if @pasture == valley { grown * regrowth / 100 } else { grown }
+}
+
+// How fat the animals in `valley` will get, if the family spends the summer in `pasture`.
+pub fn Game.fat_to_come(self, valley: Valley, pasture: Valley) -> Percent {
+  herds = @register.herds().filter(herd => herd.keeper.valley(pasture) == valley)
+  fat_from(@grass_in(valley), herds.sum(herd => @register.stock(herd).worth()))
+}
+
+fn Game.fat_in(self, valley: Valley) -> Percent { @fat.get(valley) else 0 }
+
+// How a keeper's flock would go into the winter, as things stand in the autumn.
+pub fn Game.care_by(self, keeper: Household) -> Care {
+  flock = @register.kept_by(keeper)
+  match keeper {
+    :neighbor(it) => Care { flock, hay: it.hay, pen_room: it.pens, fat: @fat_in(it.valley) }
+    :family => {
+      fat = @fat_in(@pasture else @camp) - (if @pasture == @camp { bare_camp_cost } else { 0 })
+      Care { flock, hay: @hay, pen_room: @pens_in(@camp) * head_a_pen, fat: max(fat, 0) }
+    }
+  }
+}

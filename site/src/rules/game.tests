@@ -1,0 +1,28 @@
+test "the family starts with a herd worth 120, one pen, and no friends" (seed: Seed) {
+  game = Game(seed)
+  expect game.fortune() == 120
+  expect Valley.all.map(valley => game.pens_in(valley)) == [0, 1, 0, 0, 0, 0]
+  expect Neighbor.all.all(neighbor => game.standing(neighbor) == :stranger)
+}
+
+test "last summer's pasture grows less grass" (seed: Seed) {
+  fresh = Game(seed)
+  expect Game { ..fresh, pasture: :lake }.grass_in(:lake) == fresh.grass_in(:lake) * 7 / 10
+  expect Game { ..fresh, pasture: :lake }.grass_in(:larch) == fresh.grass_in(:larch)
+}
+
+test "the family shares a valley's grass with the neighbor who lives there" (seed: Seed) {
+  game = Game(seed)
+  grass = game.grass_in(:larch)
+
+  // Dorj's herd is worth 125, and the family's 120.
+  expect game.fat_to_come(:larch, :larch) == fat_from(grass, 245)
+  expect game.fat_to_come(:larch, :cliffs) == fat_from(grass, 125)
+}
+
+test "wintering on the summer pasture costs fat, and pens stay where they were built" {
+  summered = Game { ..Game(1), pasture: :lake, fat: Map.of([Valley.lake], it => (it, Percent(80))) }
+  stayed = Game { ..summered, camp: :lake }.care_by(:family)
+  moved = Game { ..summered, camp: :cliffs }.care_by(:family)
+  expect (stayed.fat, stayed.pen_room, moved.fat, moved.pen_room) == (45, 0, 80, 40)
+}
