@@ -1,0 +1,140 @@
+// What the family can do with its neighbors in the spring. Each move either happens in full, or is
+// refused and changes nothing.
+import ./game { Boarding, Game, Refusal, Tie, subsistence }
+import ./goodwill { goodwill_from, help_from, least_share, long_drive, room_for }
+import ./land { Neighbor }
+import ./register { Herd, boarded_for, home, own_herd, placed_with }
+import ./stock { Count, Stock }
+import ./young { Share }
+
+// Whether every herd but these two is as it was.
+spec fn only_changes(before: Game, after: Game, a: Herd, b: Herd) -> Bool {
+  every herd: Herd {
+    herd == a or herd == b or after.register.stock(herd) == before.register.stock(herd)
+  }
+}
+
+// Whether just these animals have gone from one herd to the other, and no others have moved.
+spec fn has_moved(before: Game, after: Game, animals: Stock, from: Herd, to: Herd) -> Bool {
+  after.register.stock(from).plus(animals) == before.register.stock(from)
+    and after.register.stock(to) == before.register.stock(to).plus(animals)
+    and only_changes(before, after, from, to)
+}
+
+pub fn share_wanted(game: Game, neighbor: Neighbor) -> Share {
+  least_share(game.standing(neighbor), game.camp.days_to(neighbor.valley) >= long_drive)
+}
+
+// A herd may grow past a neighbor's room, and they don't send it back for that.
+pub fn room_with(game: Game, neighbor: Neighbor) -> Count {
+  max(room_for(game.standing(neighbor)), game.register.stock(placed_with(neighbor)).worth())
+}
+
+// Drives animals one way or the other, so that the neighbor keeps just `wanted` of the family's.
+pub fn agree(edit game: Game, neighbor: Neighbor, wanted: Stock, share: Share) {
+  spec away = placed_with(neighbor)
+  claim if fails { identical(game, old game) }
+  claim if succeeds {
+    game.register.stock(away) == wanted and game.tie(neighbor).share == share
+  }
+
+  // The family owns just what it did, and nobody else's herd is touched.
+  claim game.register.stock(home).plus(game.register.stock(away))
+    == (old game.register.stock(home)).plus(old game.register.stock(away))
+  claim only_changes(old game, game, home, away)
+
+  herd = placed_with(neighbor)
+  check_agreement(game, neighbor, wanted, share)
+  move(edit game, game.register.stock(herd), herd, home)
+  move(edit game, wanted, home, herd)
+  game.ties.get_or_insert(neighbor, Tie {}).share = share
+}
+
+// Animals can always be fetched home, but a neighbor has a say in anything else.
+fn check_agreement(game: Game, neighbor: Neighbor, wanted: Stock, share: Share) {
+  if game.season != :spring { fail Refusal.out_of_season }
+  placed = game.register.stock(placed_with(neighbor))
+  both = game.register.stock(home).plus(placed)
+  if not both.covers(wanted) { fail Refusal.too_few }
+
+  has_new_terms = share != game.tie(neighbor).share and not wanted.is_empty()
+  if not has_new_terms and wanted == placed { fail Refusal.no_change }
+  if has_new_terms or not placed.covers(wanted) {
+    if share.twelfths < share_wanted(game, neighbor).twelfths { fail Refusal.share_too_small }
+  }
+
+  if wanted.worth() > room_with(game, neighbor) { fail Refusal.no_room }
+  if wanted.worth() > placed.worth() and both.minus(wanted).worth() < subsistence {
+    fail Refusal.too_few_at_home
+  }
+}
+
+pub fn give(edit game: Game, neighbor: Neighbor, animals: Stock) {
+  claim if fails { identical(game, old game) }
+  claim if succeeds { has_moved(old game, game, animals, home, own_herd(neighbor)) }
+
+  // Generosity never leaves the family too little to live on.
+  claim if succeeds { game.register.stock(home).worth() >= 20 }
+
+  if game.season != :spring { fail Refusal.out_of_season }
+  if animals.is_empty() { fail Refusal.no_change }
+  if not game.register.stock(home).covers(animals) { fail Refusal.too_few }
+  if game.register.stock(home).worth() - animals.worth() < subsistence {
+    fail Refusal.too_few_at_home
+  }
+
+  move(edit game, animals, home, own_herd(neighbor))
+  plea = game.tie(neighbor).plea
+  game.record(neighbor, if plea > 0 { :relief(animals) } else { :gift(animals) })
+  game.ties.get_or_insert(neighbor, Tie {}).plea = 0
+}
+
+// What a neighbor would give, if the family asked now.
+pub fn help_offered(game: Game, neighbor: Neighbor) -> Stock {
+  help_from(game.register.stock(own_herd(neighbor)), game.goodwill(neighbor), game.need)
+}
+
+pub fn ask(edit game: Game, neighbor: Neighbor) {
+  spec help = help_from(
+    old game.register.stock(own_herd(neighbor)),
+    goodwill_from(old game.tie(neighbor).dealings),
+    old game.need,
+  )
+  claim succeeds == (old game.season == :spring and not help.is_empty())
+  claim if fails { identical(game, old game) }
+  claim if succeeds { has_moved(old game, game, help, own_herd(neighbor), home) }
+
+  if game.season != :spring { fail Refusal.out_of_season }
+  animals = help_offered(game, neighbor)
+  if animals.is_empty() { fail Refusal.no_help }
+
+  move(edit game, animals, own_herd(neighbor), home)
+  game.need -= animals.worth()
+  game.record(neighbor, :help_taken(animals))
+}
+
+// Takes in the animals that a neighbor has asked the family to keep. They stay the neighbor's.
+pub fn board(edit game: Game) {
+  claim if fails { identical(game, old game) }
+  claim if succeeds and old game.offer is some(it) {
+    has_moved(old game, game, it.animals, own_herd(it.neighbor), boarded_for(it.neighbor))
+  }
+
+  if game.season != :spring { fail Refusal.out_of_season }
+  offer = standing_offer(game) else fail Refusal.no_offer
+
+  move(edit game, offer.animals, own_herd(offer.neighbor), boarded_for(offer.neighbor))
+  game.boarding = offer
+  game.offer = none
+}
+
+// An offer lapses if its animals have since been given to the family as help.
+pub fn standing_offer(game: Game) -> Boarding? {
+  offer = try game.offer
+  if game.register.stock(own_herd(offer.neighbor)).covers(offer.animals) { offer } else { none }
+}
+
+// The caller has made sure that the animals are there.
+pub fn move(edit game: Game, animals: Stock, from: Herd, to: Herd) {
+  game.register.move(animals, from, to) catch _ { panic("the animals aren't there") }
+}

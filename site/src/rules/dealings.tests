@@ -1,0 +1,76 @@
+const ten_sheep = Stock { sheep: 10 }
+
+test "animals are placed, and fetched home again, without changing owner" {
+  var game = Game(1)
+  agree(edit game, :dorj, Stock { horses: 2, sheep: 20 }, :half)
+  expect game.register.stock(home) == Stock { horses: 6, sheep: 30, goats: 30 }
+
+  agree(edit game, :dorj, Stock { sheep: 5, goats: 10 }, :half)
+  expect game.register.stock(home) == Stock { horses: 8, sheep: 45, goats: 20 }
+  expect game.fortune() == 120 and game.goodwill(:dorj) == 5
+}
+
+test "a stranger far away wants more of the young than a friend does" {
+  var game = Game(1)
+  expect agree(edit game, :oyuna, ten_sheep, :half) fails Refusal.share_too_small
+  give(edit game, :oyuna, Stock { goats: 20 })
+  agree(edit game, :oyuna, ten_sheep, :half)
+  expect agree(edit game, :oyuna, ten_sheep, :third) fails Refusal.share_too_small
+}
+
+test "animals can be fetched on the old terms after a friendship has cooled" {
+  var game = Game(1)
+  give(edit game, :dorj, Stock { goats: 20 })
+  agree(edit game, :dorj, Stock { sheep: 50 }, :third)
+  game.record(:dorj, :snub)
+
+  agree(edit game, :dorj, Stock { sheep: 45 }, :third)
+  expect agree(
+    edit game,
+    :dorj,
+    Stock { sheep: 44, goats: 1 },
+    :third,
+  ) fails Refusal.share_too_small
+}
+
+test "an agreement is refused if it can't be kept" {
+  var game = Game(1)
+  expect agree(edit game, :dorj, Stock { sheep: 41 }, :half) fails Refusal.no_room
+  expect agree(edit game, :dorj, Stock { goats: 31 }, :half) fails Refusal.too_few
+  expect agree(edit game, :dorj, Stock {}, :two_thirds) fails Refusal.no_change
+
+  agree(edit game, :dorj, Stock { sheep: 40 }, :half)
+  agree(edit game, :tuya, Stock { horses: 8 }, :half)
+  expect agree(edit game, :bold, Stock { goats: 21 }, :half) fails Refusal.too_few_at_home
+  agree(edit game, :bold, Stock { goats: 20 }, :half)
+
+  game.season = :autumn
+  expect agree(edit game, :bold, Stock {}, :half) fails Refusal.out_of_season
+}
+
+test "only the gift that answers a plea counts double" {
+  var game = Game(1)
+  game.ties[:bold] = Tie { plea: 10 }
+  give(edit game, :bold, ten_sheep)
+  expect game.goodwill(:bold) == 25
+  give(edit game, :bold, ten_sheep)
+  expect game.goodwill(:bold) == 35 and game.fortune() == 100
+}
+
+test "help is only for a family in need, and uses up goodwill" {
+  var game = Game(1)
+  give(edit game, :saran, Stock { sheep: 30 })
+  expect ask(edit game, :saran) fails Refusal.no_help
+
+  game.need = 50
+  ask(edit game, :saran)
+  expect (game.fortune(), game.need, game.goodwill(:saran)) == (125, 15, 0)
+  expect ask(edit game, :saran) fails Refusal.no_help
+}
+
+test "boarded animals join the family's flock, but not its fortune" {
+  var game = Game { ..Game(1), offer: Boarding { neighbor: :temur, animals: ten_sheep, until: 4 } }
+  board(edit game)
+  expect game.fortune() == 120 and game.register.kept_by(:family).sheep == 60
+  expect board(edit game) fails Refusal.no_offer
+}
