@@ -1,4 +1,5 @@
 // Animals are counted in whole heads, and valued in sheep, as herders do.
+import json { Json }
 
 // `worth` is in sheep, and is also how much grass the animal eats. `fertility` is how many young a
 // hundred of them bear in the best of years, and `frailty` is how winter hurts them beside sheep.
@@ -11,7 +12,7 @@ pub table Kind | one: Str | many: Str | worth: Size | fertility: Size | frailty:
 pub type Count = Int where it >= 0
 pub type Percent = Int where 0 <= it <= 100
 
-pub data Stock { horses: Count = 0, sheep: Count = 0, goats: Count = 0 }
+pub data Stock is Json { horses: Count = 0, sheep: Count = 0, goats: Count = 0 }
 
 pub fn Stock.count(self, kind: Kind) -> Count {
   match kind {

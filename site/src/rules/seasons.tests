@@ -1,0 +1,59 @@
+import ./dealings { agree, board }
+import ./game { Boarding, Tie }
+import ./register { boarded_for }
+
+test "the family eats eight sheep's worth, and horses last" {
+  expect meat_from(Stock { horses: 8, sheep: 50, goats: 30 }) == Stock { sheep: 5, goats: 3 }
+  expect meat_from(Stock { horses: 4, goats: 2 }) == Stock { horses: 2, goats: 2 }
+}
+
+test "the gers only move to a valley within reach" {
+  var game = Game(1)
+  expect set_out(edit game, :wells) fails Refusal.too_far
+  set_out(edit game, :rivers)
+  expect game.fortune() == 112
+  expect face_winter(edit game, :larch, Trade {}) fails Refusal.too_far
+  face_winter(edit game, :wells, Trade {})
+  expect (game.season, game.pasture, game.camp) == (:winter, :rivers, :wells)
+}
+
+test "a plea that's ignored is remembered once" {
+  var game = Game(1)
+  game.ties[:bold] = Tie { plea: 10 }
+  set_out(edit game, :cliffs)
+  expect game.tie(:bold).dealings.map(dealing => dealing.deed) == [:snub]
+  expect game.tie(:bold).plea == 0 and game.tie(:dorj).dealings == []
+}
+
+test "a trade buys hay, and builds pens at the winter camp" {
+  var game = Game(1)
+  set_out(edit game, :cliffs)
+  prepare(edit game, :lake, Trade { sell: Stock { sheep: 12 }, pens: 1 })
+  expect game.register.stock(home) == Stock { horses: 8, sheep: 33, goats: 27 }
+  expect (game.pens_in(:lake), game.pens_in(:cliffs)) == (1, 1)
+  expect game.hay * market.hay_price(sign_at_fair(game)) == 120
+}
+
+test "animals that are away or boarded can't be sold" {
+  var game = Game {
+    ..Game(1),
+    offer: Boarding { neighbor: :temur, animals: Stock { sheep: 20 }, until: 4 },
+  }
+
+  board(edit game)
+  agree(edit game, :dorj, Stock { sheep: 40 }, :half)
+  set_out(edit game, :cliffs)
+  expect prepare(edit game, :cliffs, Trade { sell: Stock { sheep: 9 } }) fails Refusal.too_few
+  prepare(edit game, :cliffs, Trade { sell: Stock { sheep: 8 } })
+  expect game.register.stock(boarded_for(:temur)) == Stock { sheep: 20 }
+}
+
+test "only a ruined family can give up, and it can't set out" {
+  var game = Game(1)
+  game.register.remove(home, Stock { horses: 8, sheep: 50, goats: 10 })
+  expect give_up(edit game) fails Refusal.not_ruined
+  game.register.remove(home, Stock { goats: 1 })
+  expect set_out(edit game, :cliffs) fails Refusal.too_few_at_home
+  give_up(edit game)
+  expect game.is_over()
+}
