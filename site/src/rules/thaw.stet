@@ -1,0 +1,149 @@
+// The turn of the year: the young are born, and the neighbors come to call.
+import random
+import ./dealings { move }
+import ./flocks { Birth, Toll, give_birth }
+import ./game { Boarding, Game, Refusal, Tie, Year, generation_in }
+import ./goodwill { livelihood, spare_worth }
+import ./land { Neighbor }
+import ./register { Herd, boarded_for, own_herd }
+import ./stock { Count }
+import ./weather { last_year }
+import ./young { Share, born_to, divide }
+
+// A family that has less than this worth may always ask for help.
+pub const modest_fortune = 100
+
+pub const boarding_years = 3
+pub const boarding_share = Share.half
+const boarding_worth = 30
+const smallest_plea = 6
+const largest_plea = 20
+
+pub fn thaw(edit game: Game) {
+  if game.season != :winter { fail Refusal.out_of_season }
+
+  births = bear_young(edit game)
+  game.past.push(Year {
+    number: game.year,
+    pasture: game.pasture else game.camp,
+    camp: game.camp,
+    tolls: game.tolls,
+    births,
+    register: game.register,
+  })
+
+  if game.year == last_year {
+    game.season = :endured
+    return
+  }
+
+  (game.year, game.season) = (game.year + 1, :spring)
+  for birth in births { remember(edit game, birth) }
+  if generation_in(game.year) > generation_in(game.year - 1) { pass_to_heir(edit game) }
+  game.need = need_of(game)
+  hear_pleas(edit game)
+  settle_boarding(edit game)
+}
+
+// The keeper's share that was agreed for a herd.
+fn share_for(ties: Map<Neighbor, Tie>, herd: Herd) -> Share {
+  match herd.keeper {
+    :family => boarding_share
+    :neighbor(neighbor) => (ties.get(neighbor) else Tie {}).share
+  }
+}
+
+fn bear_young(edit game: Game) -> List<Birth> {
+  // The young of each herd that's with a neighbor are divided by the terms made with that neighbor,
+  // and those of a herd that the family keeps for a neighbor are halved.
+  claim result.size == game.tolls.size
+  claim every i, toll in game.tolls { is_as_agreed(game, toll, result[i]) }
+
+  var births = List<Birth>()
+  for toll in game.tolls {
+    births.push(give_birth(edit game.register, toll, share_for(game.ties, toll.herd)))
+  }
+
+  births
+}
+
+spec fn is_as_agreed(game: Game, toll: Toll, birth: Birth) -> Bool {
+  born = born_to(toll.left, toll.winter, toll.fat)
+  birth.herd == toll.herd and match (toll.herd.owner, toll.herd.keeper) {
+    (:family, :neighbor(keeper)) => birth.young == divide(born, game.tie(keeper).share)
+    (:neighbor(_), :family) => birth.young == divide(born, :half)
+    else => true
+  }
+}
+
+fn remember(edit game: Game, birth: Birth) {
+  match (birth.herd.owner, birth.herd.keeper) {
+    (:family, :neighbor(keeper)) => if not birth.young.to_keeper.is_empty() {
+      game.record(keeper, :young_shared(birth.young.to_keeper))
+    }
+    (:neighbor(owner), :family) => game.record(owner, :boarding)
+    else => {}
+  }
+}
+
+// The heir marries into the household of the best friend who isn't yet kin. Everyone else who has
+// dealt with the family waits to see what the heir is made of.
+fn pass_to_heir(edit game: Game) {
+  friends = Neighbor.all.filter(it => game.standing(it) != :stranger and not is_kin(game, it))
+  if friends.max_by(it => game.goodwill(it)) is some(in_laws) { game.record(in_laws, :wedding) }
+
+  for neighbor in Neighbor.all {
+    if is_kin(game, neighbor) or game.tie(neighbor).dealings.is_empty() { continue }
+    game.record(neighbor, :succession)
+  }
+}
+
+pub fn is_kin(game: Game, neighbor: Neighbor) -> Bool {
+  game.tie(neighbor).dealings.any(dealing => dealing.deed == :wedding)
+}
+
+// Neighbors will bring the family back to a modest fortune, or to three quarters of what it took
+// into the winter if that's more.
+fn need_of(game: Game) -> Count {
+  own = game.tolls.filter(toll => toll.herd.owner == :family)
+  before = own.sum(toll => toll.left.worth() + toll.lost.worth())
+  max(max(modest_fortune, before * 3 / 4) - game.fortune(), 0)
+}
+
+// Nobody begs from a family that has nothing to spare itself.
+fn hear_pleas(edit game: Game) {
+  if game.fortune() <= livelihood { return }
+  for neighbor in Neighbor.all {
+    shortfall = livelihood - game.register.stock(own_herd(neighbor)).worth()
+    if shortfall > 0 {
+      game.ties.get_or_insert(neighbor, Tie {}).plea = shortfall.clamp(smallest_plea, largest_plea)
+    }
+  }
+}
+
+// A boarding is kept in the game for the spring in which it ends, so that the page can tell of it.
+fn settle_boarding(edit game: Game) {
+  if game.boarding is some(boarding) and game.year <= boarding.until {
+    herd = boarded_for(boarding.neighbor)
+    if game.year == boarding.until {
+      move(edit game, game.register.stock(herd), herd, own_herd(boarding.neighbor))
+    }
+
+    return
+  }
+
+  game.boarding = none
+  game.offer = boarding_offer(game)
+}
+
+// In some springs, a neighbor with plenty wants some of it kept in another valley.
+fn boarding_offer(game: Game) -> Boarding? {
+  var rng = random.stream(game.seed, 100 + game.year)
+  neighbor = Neighbor.all[rng.below(Neighbor.all.size)]
+  own = game.register.stock(own_herd(neighbor))
+  until = game.year + boarding_years
+
+  if rng.below(3) == 0 or neighbor.valley == game.camp { return none }
+  if spare_worth(own) < boarding_worth or until > last_year { return none }
+  Boarding { neighbor, animals: own.portion(boarding_worth), until }
+}
