@@ -1,4 +1,5 @@
 // The six valleys, and the households that live in them.
+import json { Json }
 import ./stock { Stock }
 
 // The longest move that a family can make with its gers in one season, in days.
@@ -55,3 +56,6 @@ pub fn Household.valley(self, camp: Valley) -> Valley {
     :neighbor(neighbor) => neighbor.valley
   }
 }
+
+pub Valley is Json
+pub Neighbor is Json

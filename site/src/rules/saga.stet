@@ -1,0 +1,70 @@
+// A game is saved as its seed and its moves, and everything else is worked out by playing those
+// again. So a saved game can't hold a state that the rules couldn't reach.
+import json { Json }
+import ./dealings
+import ./game { Game, Refusal }
+import ./land { Neighbor, Valley }
+import ./market { Trade }
+import ./seasons
+import ./stock { Stock }
+import ./thaw { thaw }
+import ./weather { Seed }
+import ./young { Share }
+
+pub type Move =
+  | agree(Neighbor, Stock, Share)
+  | give(Neighbor, Stock)
+  | ask(Neighbor)
+  | board
+  | set_out(Valley)
+  | give_up
+  | face_winter(Valley, Trade)
+  | thaw
+
+pub Move is Json
+
+pub fn play(edit game: Game, move: Move) {
+  match move {
+    :agree(neighbor, wanted, share) => dealings.agree(edit game, neighbor, wanted, share)
+    :give(neighbor, animals) => dealings.give(edit game, neighbor, animals)
+    :ask(neighbor) => dealings.ask(edit game, neighbor)
+    :board => dealings.board(edit game)
+    :set_out(pasture) => seasons.set_out(edit game, pasture)
+    :give_up => seasons.give_up(edit game)
+    :face_winter(camp, trade) => seasons.face_winter(edit game, camp, trade)
+    :thaw => thaw(edit game)
+  }
+}
+
+// Why the rules would refuse a move, if they would.
+pub fn refusal_of(game: Game, move: Move) -> Refusal? {
+  var trial = copy game
+  play(edit trial, move) catch refusal { return refusal }
+  none
+}
+
+pub data Saga is Json { seed: Seed, moves: List<Move> = [] }
+
+// A move that's refused changes nothing, so one that has been put into a save by hand is skipped.
+pub fn Saga.game(self) -> Game {
+  var game = Game(@seed)
+  for move in @moves {
+    play(edit game, move) catch _ { continue }
+  }
+
+  game
+}
+
+pub fn Saga.add(edit self, move: Move) {
+  if refusal_of(@game(), move) is some(refusal) { fail refusal }
+  @moves.push(move)
+}
+
+// Only a spring's dealings can be taken back, since the other moves show what the weather does.
+pub fn Saga.can_undo(self) -> Bool {
+  @moves.last() is some(:agree(_, _, _) | :give(_, _) | :ask(_) | :board)
+}
+
+pub fn Saga.undo(edit self) {
+  if @can_undo() { _ = @moves.pop() }
+}

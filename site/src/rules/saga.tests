@@ -1,0 +1,86 @@
+import json
+import ./game { subsistence }
+import ./land { Household }
+import ./register { home, placed_with }
+import ./stock { total }
+
+type Small = Int where 0 <= it <= 30
+data Some { horses: Small, sheep: Small, goats: Small }
+
+// Moves with small numbers, so that many of them are allowed.
+type Whim =
+  | place(Neighbor, Some, Share)
+  | gift(Neighbor, Some)
+  | beg(Neighbor)
+  | host
+  | go(Valley, Some)
+
+fn Some.stock(self) -> Stock {
+  Stock { horses: @horses / 8, sheep: @sheep, goats: @goats / 2 }
+}
+
+fn move_for(whim: Whim, game: Game) -> Move {
+  match whim {
+    :place(neighbor, animals, share) => :agree(neighbor, animals.stock(), share)
+    :gift(neighbor, animals) => :give(neighbor, animals.stock())
+    :beg(neighbor) => :ask(neighbor)
+    :host => :board
+    :go(valley, animals) => match game.season {
+      :spring => :set_out(valley)
+      :autumn => :face_winter(valley, Trade { sell: animals.stock() })
+      else => :thaw
+    }
+  }
+}
+
+// A move that gets on with the game, whatever state it's in.
+fn way_on(game: Game) -> Move {
+  if game.season == :autumn { return :face_winter(game.camp, Trade {}) }
+  if game.season == :winter { return :thaw }
+  if game.fortune() < subsistence { return :give_up }
+  if game.register.stock(home).worth() >= subsistence { return :set_out(game.camp) }
+
+  keeper = Neighbor.all.first_where(it => not game.register.stock(placed_with(it)).is_empty())
+  :agree(keeper else panic("the fortune is nowhere"), Stock {}, :half)
+}
+
+test "whatever is tried, the game can be finished, and its save plays out the same" (
+  seed: Seed,
+  whims: List<Whim>,
+) {
+  var game = Game(seed), saga = Saga { seed }
+  for whim in whims {
+    move = move_for(whim, game)
+    play(edit game, move) catch _ { continue }
+    saga.moves.push(move)
+  }
+
+  while not game.is_over() {
+    move = way_on(game)
+    play(edit game, move)
+    saga.moves.push(move)
+  }
+
+  households = [Household.family] + Neighbor.all.map(it => Household.neighbor(it))
+  owned = total(households.map(it => game.register.owned_by(it)))
+  expect owned == total(households.map(it => game.register.kept_by(it)))
+  expect json.decode<Saga>(json.encode(saga)).game() == game
+}
+
+test "a dealing can be undone, but a season can't" {
+  var saga = Saga { seed: 1 }
+  saga.add(:give(:bold, Stock { sheep: 9 }))
+  saga.undo()
+  expect saga.game().fortune() == 120
+
+  saga.add(:set_out(:lake))
+  saga.undo()
+  expect saga.game().season == :autumn
+}
+
+test "a refused move isn't saved, and one that's forged is skipped" {
+  var saga = Saga { seed: 1 }
+  expect saga.add(:thaw) fails Refusal.out_of_season
+  expect saga.moves == []
+  expect Saga { seed: 1, moves: [:give(:bold, Stock { sheep: 51 })] }.game() == Game(1)
+}
