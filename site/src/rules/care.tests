@@ -11,13 +11,13 @@ test "each horse opens the snow for seven sheep or goats" {
     Care { ..neglected, flock: Stock { ..flock, horses } }.loss(:white, :sheep)
   })
 
-  // The toll is 70, and leading half of the flock or all of it prevents 13% or 26% of that.
-  expect losses == [70, 60, 51, 51]
+  // The toll is 60, and leading half of the flock or all of it prevents 13% or 26% of that.
+  expect losses == [60, 52, 44, 44]
 }
 
-test "even the best care loses two sheep in five to an iron dzud" {
+test "even the best care loses nearly half of its sheep to an iron dzud" {
   best = Care { flock, hay: 70, pen_room: 80, fat: 100 }
-  expect Kind.all.map(kind => best.loss(:iron, kind)) == [41, 42, 48]
+  expect Kind.all.map(kind => best.loss(:iron, kind)) == [47, 47, 54]
 }
 
 test "hay that a winter doesn't need is kept" {

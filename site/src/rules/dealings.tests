@@ -12,24 +12,24 @@ test "animals are placed, and fetched home again, without changing owner" {
 
 test "a stranger far away wants more of the young than a friend does" {
   var game = Game(1)
-  expect agree(edit game, :oyuna, ten_sheep, :half) fails Refusal.share_too_small
-  give(edit game, :oyuna, Stock { goats: 20 })
-  agree(edit game, :oyuna, ten_sheep, :half)
   expect agree(edit game, :oyuna, ten_sheep, :third) fails Refusal.share_too_small
+  give(edit game, :oyuna, Stock { goats: 20 })
+  agree(edit game, :oyuna, ten_sheep, :third)
+  expect agree(edit game, :oyuna, ten_sheep, :quarter) fails Refusal.share_too_small
 }
 
 test "animals can be fetched on the old terms after a friendship has cooled" {
   var game = Game(1)
   give(edit game, :dorj, Stock { goats: 20 })
-  agree(edit game, :dorj, Stock { sheep: 50 }, :third)
+  agree(edit game, :dorj, Stock { sheep: 50 }, :quarter)
   game.record(:dorj, :snub)
 
-  agree(edit game, :dorj, Stock { sheep: 45 }, :third)
+  agree(edit game, :dorj, Stock { sheep: 45 }, :quarter)
   expect agree(
     edit game,
     :dorj,
     Stock { sheep: 44, goats: 1 },
-    :third,
+    :quarter,
   ) fails Refusal.share_too_small
 }
 
@@ -37,7 +37,7 @@ test "an agreement is refused if it can't be kept" {
   var game = Game(1)
   expect agree(edit game, :dorj, Stock { sheep: 41 }, :half) fails Refusal.no_room
   expect agree(edit game, :dorj, Stock { goats: 31 }, :half) fails Refusal.too_few
-  expect agree(edit game, :dorj, Stock {}, :two_thirds) fails Refusal.no_change
+  expect agree(edit game, :dorj, Stock {}, :third) fails Refusal.no_change
 
   agree(edit game, :dorj, Stock { sheep: 40 }, :half)
   agree(edit game, :tuya, Stock { horses: 8 }, :half)

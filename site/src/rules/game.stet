@@ -4,7 +4,7 @@ import ./flocks { Birth, Toll }
 import ./goodwill { Dealing, Deed, Standing, goodwill_from, standing_at }
 import ./land { Household, Neighbor, Valley, usual_stock }
 import ./register { Register, home, own_herd }
-import ./stock { Count, Percent, Stock }
+import ./stock { Count, Percent, Stock, percent_of }
 import ./weather { Seed, Sky, sky_of, years_a_generation }
 import ./young { Share }
 
@@ -19,6 +19,9 @@ const regrowth = 70
 
 // The fat that's lost by wintering on grass that the herd has been eating all summer.
 pub const bare_camp_cost = 35
+
+// The largest flock that the family has the hands to herd well, by its worth.
+pub const manageable_flock = 150
 
 pub type Season = spring | autumn | winter | endured | ruined
 
@@ -61,8 +64,8 @@ pub data Game {
   camp: Valley = first_camp,
   // Where the family last spent a summer.
   pasture: Valley? = none,
-  // How fat each valley's animals got in that summer.
-  fat: Map<Valley, Percent> = Map(),
+  // How fat each keeper's flock got in that summer.
+  fat: Map<Household, Percent> = Map(),
   hay: Count = 0,
   pens: Map<Valley, Count>,
   ties: Map<Neighbor, Tie>,
@@ -112,22 +115,33 @@ pub fn Game.grass_in(self, valley: Valley) -> Count {
   if @pasture == valley { grown * regrowth / 100 } else { grown }
 }
 
-// How fat the animals in `valley` will get, if the family spends the summer in `pasture`.
-pub fn Game.fat_to_come(self, valley: Valley, pasture: Valley) -> Percent {
+// How fat a keeper's flock will get, if the family spends the summer in `pasture`.
+pub fn Game.fat_to_come(self, keeper: Household, pasture: Valley) -> Percent {
+  valley = keeper.valley(pasture)
   herds = @register.herds().filter(herd => herd.keeper.valley(pasture) == valley)
-  fat_from(@grass_in(valley), herds.sum(herd => @register.stock(herd).worth()))
+  fat = fat_from(@grass_in(valley), herds.sum(herd => @register.stock(herd).worth()))
+  if keeper == :family { max(fat - @neglect(), 0) } else { fat }
 }
 
-fn Game.fat_in(self, valley: Valley) -> Percent { @fat.get(valley) else 0 }
+// The fat that the family's flock loses by being too large to herd well.
+pub fn Game.neglect(self) -> Percent {
+  ((@register.kept_by(:family).worth() - manageable_flock) * 2 / 3).clamp(0, 100)
+}
 
 // How a keeper's flock would go into the winter, as things stand in the autumn.
 pub fn Game.care_by(self, keeper: Household) -> Care {
   flock = @register.kept_by(keeper)
+  fat = @fat.get(keeper) else 0
   match keeper {
-    :neighbor(it) => Care { flock, hay: it.hay, pen_room: it.pens, fat: @fat_in(it.valley) }
+    :neighbor(it) => Care {
+      flock,
+      hay: percent_of(flock.small(), it.hay),
+      pen_room: percent_of(flock.small(), it.pens),
+      fat,
+    }
     :family => {
-      fat = @fat_in(@pasture else @camp) - (if @pasture == @camp { bare_camp_cost } else { 0 })
-      Care { flock, hay: @hay, pen_room: @pens_in(@camp) * head_a_pen, fat: max(fat, 0) }
+      left = fat - (if @pasture == @camp { bare_camp_cost } else { 0 })
+      Care { flock, hay: @hay, pen_room: @pens_in(@camp) * head_a_pen, fat: max(left, 0) }
     }
   }
 }

@@ -16,13 +16,28 @@ test "the family shares a valley's grass with the neighbor who lives there" (see
   grass = game.grass_in(:larch)
 
   // Dorj's herd is worth 125, and the family's 120.
-  expect game.fat_to_come(:larch, :larch) == fat_from(grass, 245)
-  expect game.fat_to_come(:larch, :cliffs) == fat_from(grass, 125)
+  expect game.fat_to_come(:family, :larch) == fat_from(grass, 245)
+  expect game.fat_to_come(:neighbor(:dorj), :cliffs) == fat_from(grass, 125)
 }
 
 test "wintering on the summer pasture costs fat, and pens stay where they were built" {
-  summered = Game { ..Game(1), pasture: :lake, fat: Map.of([Valley.lake], it => (it, Percent(80))) }
+  summered = Game {
+    ..Game(1),
+    pasture: :lake,
+    fat: Map.of([Household.family], it => (it, Percent(80))),
+  }
+
   stayed = Game { ..summered, camp: :lake }.care_by(:family)
   moved = Game { ..summered, camp: :cliffs }.care_by(:family)
   expect (stayed.fat, stayed.pen_room, moved.fat, moved.pen_room) == (45, 0, 80, 40)
+}
+
+test "a flock that's too large to herd loses two points of fat for every three sheep" {
+  var game = Game(1)
+  game.register.add(home, Stock { sheep: 30 })
+  expect game.neglect() == 0
+  game.register.add(register.boarded_for(:bold), Stock { sheep: 30 })
+  expect game.neglect() == 20
+  expect game.fat_to_come(:family, :larch)
+    == max(game.fat_to_come(:neighbor(:dorj), :larch) - 20, 0)
 }

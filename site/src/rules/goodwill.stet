@@ -63,12 +63,12 @@ pub const long_drive = 8
 
 // The smallest share of the young for which a neighbor will take animals in.
 pub table least_share(standing: Standing, is_long_drive: Bool) -> Share {
-  :stranger | true  => :two_thirds
-  :stranger | false => :half
-  :friend   | true  => :half
-  :friend   | false => :third
-  :sworn    | true  => :third
-  :sworn    | false => :quarter
+  :stranger | true  => :half
+  :stranger | false => :third
+  :friend   | true  => :third
+  :friend   | false => :quarter
+  :sworn    | true  => :quarter
+  :sworn    | false => :sixth
 }
 
 // The most of the family's animals that a neighbor will keep, by their worth.

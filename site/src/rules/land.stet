@@ -1,6 +1,6 @@
 // The six valleys, and the households that live in them.
 import json { Json }
-import ./stock { Stock }
+import ./stock { Percent, Stock }
 
 // The longest move that a family can make with its gers in one season, in days.
 pub const longest_move = 5
@@ -27,14 +27,15 @@ pub fn Valley.days_to(self, other: Valley) -> Int {
 
 pub fn Valley.can_reach(self, other: Valley) -> Bool { @days_to(other) <= longest_move }
 
-// Each neighbor lives in one valley all year. `hay` and `pens` are for that many sheep and goats.
-pub table Neighbor | title: Str | valley: Valley | hay: Size | pens: Size | about: Str {
-  dorj             | "Dorj"     | :larch         | 60        | 120        | "Builds the stoutest pens on the steppe."
-  tuya             | "Tuya"     | :cliffs        | 60        | 60         | "Keeps goats, and too few horses to lead them."
-  bold             | "Bold"     | :lake          | 40        | 40         | "A horse breeder, whose herd can open any snow."
-  saran            | "Saran"    | :rivers        | 120       | 50         | "Mows the water meadows, and has hay to show for it."
-  temur            | "Temur"    | :eagle         | 70        | 70         | "Rich in good years, high up where the storms hit."
-  oyuna            | "Oyuna"    | :wells         | 50        | 50         | "Lives on thin grass, under the kindest sky."
+// Each neighbor lives in one valley all year. They have `hay` and `pens` for that percentage of
+// the sheep and goats that they keep.
+pub table Neighbor | title: Str | valley: Valley | hay: Percent | pens: Percent | about: Str {
+  dorj             | "Dorj"     | :larch         | 70           | 100           | "Builds the stoutest pens on the steppe."
+  tuya             | "Tuya"     | :cliffs        | 70           | 60            | "Keeps goats, and too few horses to lead them."
+  bold             | "Bold"     | :lake          | 60           | 40            | "A horse breeder, whose herd can open any snow."
+  saran            | "Saran"    | :rivers        | 100          | 50            | "Mows the water meadows, and has hay to show for it."
+  temur            | "Temur"    | :eagle         | 80           | 60            | "Rich in good years, high up where the storms hit."
+  oyuna            | "Oyuna"    | :wells         | 60           | 50            | "Lives on thin grass, under the kindest sky."
 }
 
 // What a neighbor starts with. They sell most of whatever they have beyond this.
@@ -48,6 +49,8 @@ pub table usual_stock(neighbor: Neighbor) -> Stock {
 }
 
 pub type Household = family | neighbor(Neighbor)
+
+pub const households = [Household.family] + Neighbor.all.map(it => Household.neighbor(it))
 
 // Where a household's flock is, given where the family has its camp.
 pub fn Household.valley(self, camp: Valley) -> Valley {

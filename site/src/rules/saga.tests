@@ -1,6 +1,6 @@
 import json
 import ./game { subsistence }
-import ./land { Household }
+import ./land { households }
 import ./register { home, placed_with }
 import ./stock { total }
 
@@ -61,7 +61,6 @@ test "whatever is tried, the game can be finished, and its save plays out the sa
     saga.moves.push(move)
   }
 
-  households = [Household.family] + Neighbor.all.map(it => Household.neighbor(it))
   owned = total(households.map(it => game.register.owned_by(it)))
   expect owned == total(households.map(it => game.register.kept_by(it)))
   expect json.decode<Saga>(json.encode(saga)).game() == game

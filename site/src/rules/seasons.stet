@@ -1,7 +1,7 @@
 // The moves that take a game from spring through summer and autumn, and into the winter.
 import ./flocks { Wintering, pass_winter }
 import ./game { Game, Refusal, subsistence }
-import ./land { Household, Neighbor, Valley, usual_stock }
+import ./land { Neighbor, Valley, households, usual_stock }
 import ./market { Trade }
 import ./register { Herd, home, own_herd }
 import ./stock { Count, Kind, Stock }
@@ -18,7 +18,7 @@ pub fn set_out(edit game: Game, pasture: Valley) {
   if not game.camp.can_reach(pasture) { fail Refusal.too_far }
   if game.register.stock(home).worth() < subsistence { fail Refusal.too_few_at_home }
 
-  game.fat = Map.of(Valley.all, valley => (valley, game.fat_to_come(valley, pasture)))
+  game.fat = Map.of(households, keeper => (keeper, game.fat_to_come(keeper, pasture)))
   (game.season, game.camp, game.pasture) = (:autumn, pasture, pasture)
   (game.need, game.offer) = (0, none)
 
@@ -102,8 +102,7 @@ pub fn face_winter(edit game: Game, camp: Valley, trade: Trade) {
 
   sky = game.sky()
   prepare(edit game, camp, trade)
-  keepers = [Household.family] + Neighbor.all.map(neighbor => Household.neighbor(neighbor))
-  cares = Map.of(keepers, keeper => (keeper, game.care_by(keeper)))
+  cares = Map.of(households, keeper => (keeper, game.care_by(keeper)))
 
   game.hay = game.care_by(:family).hay_left(sky.over(camp).winter)
   game.tolls = pass_winter(edit game.register, Wintering { sky, camp, cares })

@@ -14,8 +14,8 @@ pub type Seed = Int where 1 <= it <= 99_999, "Choose a number from 1 to 99999."
 pub table Winter | title: Str   | toll: Size | births: Percent | hay_eaten: Percent {
   mild           | "Mild"       | 5          | 100             | 30
   hard           | "Hard"       | 22         | 85              | 60
-  white          | "White dzud" | 70         | 55              | 100
-  iron           | "Iron dzud"  | 150        | 35              | 100
+  white          | "White dzud" | 60         | 55              | 100
+  iron           | "Iron dzud"  | 170        | 35              | 100
 }
 
 pub table Summer | title: Str | grass: Size {
@@ -51,7 +51,7 @@ pub fn sky_of(seed: Seed, year: Int) -> Sky {
     severity = storm.severity_in(valley) + rng.between(-6, 6)
     valleys.push(Weather {
       summer: summer_for(rng.below(100)),
-      sign: sign_for(severity + misreading + rng.between(-24, 24)),
+      sign: sign_for(severity + misreading + rng.between(-40, 40)),
       winter: winter_for(severity),
     })
   }
@@ -69,16 +69,16 @@ fn is_great_dzud(seed: Seed, year: Int) -> Bool {
 fn draw_storm(edit rng: random.Rng, is_great: Bool) -> Storm {
   near = Valley.all[rng.below(Valley.all.size)]
   force = if is_great {
-    rng.between(120, 138)
+    rng.between(152, 165)
   } else {
-    min(rng.between(20, 125), rng.between(20, 135))
+    min(rng.between(15, 115), rng.between(15, 115))
   }
 
   Storm { x: near.x + rng.between(-70, 70), y: near.y + rng.between(-70, 70), force }
 }
 
 // This is steep enough that no storm ices over all six valleys.
-const weakening_a_map_unit = 0.17
+const weakening_a_map_unit = 0.245
 
 fn Storm.severity_in(self, valley: Valley) -> Int {
   weakening = valley.distance_to(@x, @y) * weakening_a_map_unit

@@ -23,8 +23,8 @@ test "the farther a valley is, the less often it shares an iron dzud" {
     struck.count(sky => sky.over(valley).winter == :iron) * 100 / struck.size
   })
 
-  // The next valley shares about half of them, and the far end of the steppe hardly any.
-  expect 45 <= shared[0] <= 55 and shared[0] > shared[1] > shared[2] and shared[2] < 10
+  // The next valley shares about two thirds of them, and the far end of the steppe hardly any.
+  expect 60 <= shared[0] <= 70 and shared[0] > shared[1] > shared[2] and shared[2] < 10
 }
 
 test "the signs are worth heeding, but not to be trusted" {

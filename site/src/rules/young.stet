@@ -4,11 +4,11 @@ import ./stock { Count, Kind, Percent, Stock, percent_of }
 import ./weather { Winter }
 
 // The keeper's share of the young.
-pub table Share | title: Str   | twelfths: Size {
-  quarter       | "a quarter"  | 3
-  third         | "a third"    | 4
-  half          | "half"       | 6
-  two_thirds    | "two thirds" | 8
+pub table Share | title: Str  | twelfths: Size {
+  sixth         | "a sixth"   | 2
+  quarter       | "a quarter" | 3
+  third         | "a third"   | 4
+  half          | "half"      | 6
 }
 
 pub Share is Json
@@ -23,7 +23,7 @@ pub fn born_to(herd: Stock, winter: Winter, fat: Percent) -> Stock {
 }
 
 fn birth_rate(kind: Kind, winter: Winter, fat: Percent) -> Percent {
-  kind.fertility * winter.births * (50 + fat / 2) / 10_000
+  kind.fertility * winter.births * (20 + fat * 4 / 5) / 10_000
 }
 
 pub data Division { to_owner: Stock, to_keeper: Stock }

@@ -1,0 +1,49 @@
+// A cousin who makes the family's camps under the same sky, and is careful about hay and pens, but
+// deals with nobody. The page shows his fortune beside the family's.
+import ./game { Game, Year }
+import ./land { Valley }
+import ./market { Trade }
+import ./register { home }
+import ./seasons { face_winter, set_out, sign_at_fair }
+import ./stock { Count, Stock }
+import ./thaw { modest_fortune, thaw }
+import ./weather { Seed }
+
+// The same trade, selling the fewest sheep and goats that pay for it and for hay for the whole
+// flock. If no sale would, it sells none of them.
+pub fn with_enough_hay(game: Game, trade: Trade) -> Trade {
+  small = Stock { ..game.register.stock(home), horses: 0 }
+  flock = game.register.kept_by(:family).plus(trade.buy)
+
+  for count in 0..=small.head() {
+    sell = Stock { ..small.portion(count), horses: trade.sell.horses }
+    hay = Trade { ..trade, sell }.hay(sign_at_fair(game)) else continue
+    if game.hay + hay >= flock.small() - count { return Trade { ..trade, sell } }
+  }
+
+  Trade { ..trade, sell: Stock { horses: trade.sell.horses } }
+}
+
+// Enough hay, and one more pen if it's needed and the herd can stand the cost.
+pub fn careful_trade(game: Game, camp: Valley) -> Trade {
+  care = Game { ..game, camp }.care_by(:family)
+  builds = care.penned() < care.flock.small() and care.flock.small() >= modest_fortune
+  with_enough_hay(game, Trade { pens: if builds { 1 } else { 0 } })
+}
+
+// The cousin's fortune after each of these years. It's 0 once he has had to leave the steppe.
+pub fn fortunes_alone(seed: Seed, years: [Year]) -> List<Count> {
+  var game = Game(seed), fortunes = List<Count>()
+  for year in years {
+    live_through(edit game, year) catch _ { break }
+    fortunes.push(game.fortune())
+  }
+
+  fortunes + List.filled(years.size - fortunes.size, Count(0))
+}
+
+fn live_through(edit game: Game, year: Year) {
+  set_out(edit game, year.pasture)
+  face_winter(edit game, year.camp, careful_trade(game, year.camp))
+  thaw(edit game)
+}

@@ -1,0 +1,35 @@
+import ./players { Player, played }
+
+// The final fortunes of a hundred games, from the worst to the best. A ruined family has nothing.
+fn outcomes(player: Player) -> List<Int> {
+  games = List.filled_by(100, i => played(player, i + 1).game())
+  games.map(game => if game.season == :ruined { 0 } else { game.fortune() }).sorted()
+}
+
+test "care beats carelessness, and good neighbors beat care" {
+  set_time_limit(2m)
+  (careless, alone, neighborly) = (outcomes(:careless), outcomes(:alone), outcomes(:neighborly))
+  expect careless.count(it => it == 0) >= 15
+  expect careless[50] < alone[50] and alone[50] * 3 / 2 < neighborly[50]
+
+  // In the unluckiest games, it's neighbors who make the difference between poverty and a living.
+  expect alone[10] < 100 and neighborly[10] > 120 and neighborly[0] > 0
+}
+
+test "the cousin fares just as a careful family that deals with nobody does" (seed: Seed) {
+  past = played(:alone, seed).game().past
+  expect fortunes_alone(seed, past) == past.map(year => year.register.owned_by(:family).worth())
+}
+
+test "the smallest sale that feeds the flock is suggested" {
+  var game = Game(1)
+  set_out(edit game, :cliffs)
+  price = market.hay_price(sign_at_fair(game))
+  trade = with_enough_hay(game, Trade {})
+  sold = trade.sell.small()
+
+  // The family has 72 sheep and goats, and one fewer sold would be one more to feed.
+  fewer = Trade { sell: Stock { sheep: 45, goats: 27 }.portion(sold - 1) }
+  expect trade.income() / price >= 72 - sold and fewer.income() / price < 73 - sold
+  expect with_enough_hay(Game { ..game, hay: 72 }, trade) == Trade {}
+}

@@ -1,0 +1,69 @@
+// Simple players, for the tests of the game's balance and for those that need a game in progress.
+import ./dealings { room_with, share_wanted }
+import ./game { Game, subsistence }
+import ./land { Neighbor, Valley }
+import ./loner { careful_trade }
+import ./market { Trade }
+import ./register { home, placed_with }
+import ./saga { Move, Saga, play }
+import ./stock { Stock }
+import ./weather { Seed }
+
+// A careless player buys nothing. The others are careful, and differ in how they treat neighbors.
+pub type Player = careless | alone | neighborly
+
+type Sitting { game: Game, saga: Saga }
+
+fn Sitting.attempt(edit self, move: Move) {
+  play(edit @game, move) catch _ { return }
+  @saga.moves.push(move)
+}
+
+// Plays until the spring of that year, or until the game is over.
+pub fn played(player: Player, seed: Seed, until: Int = 99) -> Saga {
+  var sitting = Sitting { game: Game(seed), saga: Saga { seed } }
+  while not sitting.game.is_over() and sitting.game.year < until {
+    if player == :neighborly { sitting.visit_neighbors() }
+    sitting.attempt(:give_up)
+    sitting.attempt(:set_out(best_pasture(sitting.game)))
+
+    camp = safest_camp(sitting.game)
+    trade = if player == :careless { Trade {} } else { careful_trade(sitting.game, camp) }
+    sitting.attempt(:face_winter(camp, trade))
+    sitting.attempt(:thaw)
+  }
+
+  sitting.saga
+}
+
+fn Sitting.visit_neighbors(edit self) {
+  for neighbor in Neighbor.all {
+    if @game.fortune() < 100 { @attempt(:ask(neighbor)) }
+    @attempt(:give(neighbor, @game.register.stock(home).portion(@game.tie(neighbor).plea)))
+  }
+
+  @attempt(:board)
+  for neighbor in Neighbor.all.sorted_by(it => -@game.camp.days_to(it.valley)) {
+    at_home = @game.register.stock(home)
+    placed = @game.register.stock(placed_with(neighbor))
+    if at_home.worth() < 2 * subsistence {
+      @attempt(:agree(neighbor, Stock {}, :half))
+    } else if at_home.worth() > 140 {
+      more =
+        at_home.portion(min(at_home.worth() - 130, room_with(@game, neighbor) - placed.worth()))
+      @attempt(:agree(neighbor, placed.plus(more), share_wanted(@game, neighbor)))
+    }
+  }
+}
+
+fn within_reach(game: Game) -> List<Valley> { Valley.all.filter(it => game.camp.can_reach(it)) }
+
+fn best_pasture(game: Game) -> Valley {
+  within_reach(game).max_by(it => game.fat_to_come(:family, it)) else game.camp
+}
+
+fn safest_camp(game: Game) -> Valley {
+  sky = game.sky()
+  within_reach(game).min_by(it => (Int(sky.over(it).sign), it == game.camp, -game.pens_in(it)))
+    else game.camp
+}
