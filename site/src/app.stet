@@ -1,7 +1,59 @@
+import widgets/dialog
+import widgets/toasts
 import ./map/scene { scene_of }
 import ./map/steppe_map { SteppeMap }
-import ./rules/game { Game }
+import ./panels/autumn { Autumn }
+import ./panels/panel { Tally }
+import ./panels/spring { Spring }
+import ./panels/welcome { Welcome }
+import ./panels/winter { Winter }
+import ./rules/weather { last_year }
+import ./session
+import ./words { head_in }
 
 view Page() {
-  <main class="light"><SteppeMap scene={scene_of(Game(1))}/></main>
+  <div class="page light">
+    <Masthead/>
+    <main>
+      <div class="map"><SteppeMap scene={scene_of(session.game)}/></div>
+      <div class="season">
+        if not session.has_begun {
+          <Welcome/>
+        } else {
+          match session.game.season {
+            :spring => <Spring/>
+            :autumn => <Autumn/>
+            else => <Winter/>
+          }
+        }
+      </div>
+    </main>
+    <dialog.ConfirmDialog/>
+    <toasts.ToastList/>
+  </div>
+}
+
+view Masthead() {
+  live game = session.game
+
+  <header>
+    <h1>"Wealth on the Hoof"</h1>
+    if session.has_begun {
+      <p class="year">"Year {@game.year} of {last_year} · {head_in(@game.year)}'s time"</p>
+      <p class="fortune">
+        <Tally animals={@game.register.owned_by(:family)}/>
+        <span>"worth " <strong>"{@game.fortune()}"</strong> " sheep"</span>
+      </p>
+      <nav aria-label="Game">
+        <button class="ghost small" on.click={await start_over()}>"New game"</button>
+      </nav>
+    }
+  </header>
+}
+
+fn start_over() {
+  detail = "This family's story will be lost."
+  if await dialog.confirm("Start a new game?", detail, accept: "Start over", is_destructive: true) {
+    session.abandon()
+  }
 }

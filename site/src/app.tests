@@ -1,4 +1,5 @@
 import test_tabs { css, open_tab }
+import ./playing { fortune, open_game, summer_at, text_of, winter_at }
 
 with test_tabs
 
@@ -7,4 +8,85 @@ test "the map shows the family's first herd, a figure for each ten sheep's worth
   expect tab.count(css(".figure .ours.horse")) == 4
   expect tab.count(css(".figure .ours.sheep")) == 5
   expect tab.count(css(".figure .ours.goat")) == 3
+}
+
+test "a game begins on the steppe that's asked for, and not without one" {
+  tab = open_tab("/")
+  for entry in ["", "0", "100000", "abc"] {
+    tab.type(css("input"), entry)
+    expect tab.is_disabled("Choose a number from 1 to 99999")
+  }
+
+  tab.type(css("input"), "14")
+  tab.click("Begin")
+  expect text_of(tab, ".year") == "Year 1 of 18 · Naran's time" and fortune(tab) == "120"
+  expect tab.texts(css(".outlook"))[..2] == ["Rainy · grass for 487", "Dry · grass for 201"]
+}
+
+test "the pastures within reach are offered, each with the fat that it would give" {
+  tab = open_game()
+  expect tab.is_disabled("Choose a summer pasture")
+  expect tab.is_visible("Camp at Two Rivers") and not tab.is_visible("Camp at Eagle Pass")
+
+  // At Red Cliffs there's grass for 201 of 230, and at Two Rivers for 360 of 250.
+  expect tab.texts(css(".camps small"))
+    == ["Fat herd, 100%", "Lean herd, 33%", "Fat herd, 100%", "Fat herd, 100%"]
+  tab.click(css(".camps [data-valley=lake]"))
+  expect tab.attribute("Camp at Crane Lake", "aria-pressed") == "true"
+}
+
+test "an unprepared family loses most of its herd to the ice" {
+  tab = open_game()
+  summer_at(tab, "Larch Vale")
+  expect fortune(tab) == "112" and tab.is_disabled("Choose a winter camp")
+  expect text_of(tab, ".camps small")
+    == "Uneasy signs · grazed | Ominous signs · 1 pen | Fair signs"
+  expect text_of(tab, ".valley[data-valley=cliffs] .outlook") == "Ominous signs"
+
+  winter_at(tab, "Red Cliffs")
+  expect text_of(tab, "#season-title") == "Iron dzud at Red Cliffs"
+  expect text_of(tab, ".reckoning") == "Your fortune goes from 112 to 26."
+  expect text_of(tab, ".tolls.ours small") == "Lost 4 horses, 41 sheep and 25 goats"
+  expect text_of(tab, ".tolls.theirs strong") == "Tuya's own"
+  expect tab.count(css(".figure.lost .ours")) == 8
+  expect text_of(tab, ".valley.iron .valley-name") == "Red Cliffs"
+
+  tab.click("Wait for the thaw")
+  expect text_of(tab, "#season-title") == "Year of the Snake"
+    and tab.is_focused(css("#season-title"))
+}
+
+test "a double click doesn't skip the winter" {
+  tab = open_game([:set_out(:larch)])
+  tab.click("Camp at Red Cliffs")
+  tab.double_click("Winter at Red Cliffs")
+  expect tab.is_visible("Wait for the thaw")
+}
+
+test "a game outlasts a reload, and a second tab follows it" {
+  tab = open_game()
+  other = open_tab("/")
+  other.click("Camp at Two Rivers")
+  summer_at(tab, "Larch Vale")
+  tab.reload()
+  expect fortune(tab) == "112"
+  expect other.is_disabled("Choose a winter camp")
+}
+
+test "starting over asks first" {
+  tab = open_game([:set_out(:larch)])
+  tab.click("New game")
+  tab.press("escape")
+  expect fortune(tab) == "112"
+  tab.click("New game")
+  tab.click("Start over")
+  tab.click("Begin")
+  expect fortune(tab) == "120"
+}
+
+test "a save that can't be read gives a fresh start" {
+  tab = open_game()
+  tab.store(:local, "wealth-on-the-hoof", `{"saga":{"seed":-3}}`)
+  tab.reload()
+  expect tab.is_visible("Begin")
 }

@@ -3,7 +3,8 @@ path, rect { transition: fill 1.2s, stroke 1.2s }
 .ground { fill: var(--ground) }
 .sky { fill: var(--sky) }
 .rock { fill: var(--rock) }
-.far { opacity: 0.55 }
+.far { --rock: var(--far-rock) }
+.far .shade { opacity: 0.5 }
 .snow { fill: #fff }
 .shade { fill: #1d2a4426 }
 .lake { fill: var(--water) }

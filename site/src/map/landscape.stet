@@ -16,15 +16,15 @@ const near_peaks = [
 
 const larches = [
   (18, 150), (34, 132), (14, 282), (36, 304), (20, 326), (58, 326), (82, 340), (44, 348),
-  (108, 336), (22, 372), (66, 366), (290, 290), (308, 306), (276, 314), (606, 200), (598, 232),
-  (616, 250),
+  (108, 336), (22, 372), (66, 366), (290, 290), (308, 306), (276, 314),
+  (622, 262), (604, 286),
 ]
 
 const mesas = [(62, 470, 46), (84, 560, 38), (30, 536, 30), (150, 602, 26)]
 const dunes = [(720, 590), (780, 606), (930, 596), (975, 566), (960, 350), (900, 342), (985, 385)]
 
 const tufts = [
-  (170, 342), (235, 338), (330, 352), (470, 340), (640, 322), (810, 338), (390, 590), (300, 600),
+  (170, 342), (235, 338), (330, 352), (640, 322), (810, 338), (390, 590), (300, 600),
   (560, 596), (650, 584), (140, 388), (420, 400), (712, 420),
 ]
 
@@ -36,7 +36,7 @@ pub view Landscape() {
     <rect class="ground" width={width} height={height}/>
     <rect class="sky" width={width} height="70"/>
     for i, (x, y, size) in far_peaks key i { <Peak x={x} y={y} size={size} is_far={true}/> }
-    <path class="ground" d="M0 74Q130 52 260 72T520 68 780 66 1015 76V120H0z"/>
+    <path class="ground" d="M0 66Q130 54 260 64T520 62 780 58 1015 66V120H0z"/>
     <path class="river" d={river}/>
     <path class="river stream" d={stream}/>
     <path class="lake" d="M430 322c10-18 60-20 96-18s56 12 30 26-50 8-76 12-58-2-50-20z"/>

@@ -3,7 +3,7 @@ import ../rules/flocks { Toll }
 import ../rules/game { Game, Season, Year }
 import ../rules/land { Household, Valley, households }
 import ../rules/register { Herd }
-import ../rules/stock { Kind, Stock }
+import ../rules/stock { Count, Kind, Stock }
 import ../rules/weather { Seed, Sky, sky_of }
 
 // Each figure on the map stands for animals of about this worth.
@@ -11,7 +11,14 @@ pub const worth_a_figure = 10
 
 pub data Grazing { herd: Herd, alive: Stock, lost: Stock = Stock {} }
 
-pub data Scene { season: Season, sky: Sky, camp: Valley, herds: List<Grazing> }
+// `grass` is only known in the spring.
+pub data Scene {
+  season: Season,
+  sky: Sky,
+  camp: Valley,
+  herds: List<Grazing>,
+  grass: Map<Valley, Count> = Map(),
+}
 
 pub fn scene_of(game: Game) -> Scene {
   herds = if game.season == :winter {
@@ -20,7 +27,8 @@ pub fn scene_of(game: Game) -> Scene {
     game.register.herds().map(herd => Grazing { herd, alive: game.register.stock(herd) })
   }
 
-  Scene { season: game.season, sky: game.sky(), camp: game.camp, herds }
+  grass = Map.of(Valley.all, valley => (valley, game.grass_in(valley)))
+  Scene { season: game.season, sky: game.sky(), camp: game.camp, herds, grass }
 }
 
 pub fn winter_of(seed: Seed, year: Year) -> Scene {
@@ -73,7 +81,7 @@ fn Scene.flock_of(self, keeper: Household) -> List<Figure> {
   figures
 }
 
-const golden_angle = 2.39996
+pub const golden_angle = 2.39996
 const flock_depth = 36.0
 
 // Spreads points evenly over an oval, like a sunflower's seeds, and lists them from left to right.

@@ -2,6 +2,7 @@
   --ground: #c3c88c;
   --sky: #bcdcec;
   --rock: #8f9a8c;
+  --far-rock: #a5bcc4;
   --water: #7db4cf;
   --trees: #4f7a4a;
   --sandstone: #c9805a;
@@ -15,6 +16,7 @@
   --ground: #d3b878;
   --sky: #ecd9b8;
   --rock: #a08f7c;
+  --far-rock: #cbb9a4;
   --water: #86abbd;
   --trees: #c07f24;
   --sand: #ead6a4;
@@ -24,6 +26,7 @@
   --ground: #d9dfe3;
   --sky: #a9b8cb;
   --rock: #aebaca;
+  --far-rock: #d3dbe6;
   --water: #b4d2e4;
   --trees: #76858c;
   --sandstone: #c2a9a2;
@@ -33,6 +36,24 @@
 text { text-anchor: middle; fill: var(--ink); pointer-events: none }
 
 .pasture { fill: var(--pasture); stroke: #fff8; stroke-width: 2; transition: fill 1.2s, stroke 0.2s }
+.spring .valley.rainy { --pasture: #97c96f }
+.spring .valley.dry { --pasture: #dcd595 }
+.valley.mild { --pasture: #ebe8d2 }
+.valley.hard { --pasture: #eef1f3 }
+.valley.white { --pasture: #fff }
+.valley.iron { --pasture: #a5d0f0 }
+.valley.iron .pasture { stroke: #3f7fb8; stroke-width: 3 }
+
+.target { fill: transparent; stroke: #fffdf6; stroke-width: 3; stroke-dasharray: 9 7; cursor: pointer; outline: none }
+.target:hover { fill: #fff3 }
+.target:focus-visible { stroke: var(--ink) }
+.chosen .target { stroke: var(--ours); stroke-width: 4; stroke-dasharray: none }
+
+.outlook { font-size: 15px }
+.outlook.fair { fill: #2c5a24 }
+.outlook.uneasy { fill: #74430a; font-weight: 700 }
+.outlook.ominous { fill: #fff; font-weight: 700; stroke: #2b2f55; stroke-width: 8; stroke-linejoin: round; paint-order: stroke }
+.white .outlook, .iron .outlook { font-size: 17px; font-weight: 700; fill: #16386b }
 .valley-name { font: 700 21px var(--font-heading) }
 .household-name { font-size: 14px; font-weight: 700; fill: var(--theirs) }
 .ours .household-name { fill: var(--ours-dark) }

@@ -3,10 +3,13 @@ import ../rules/land { Household, Neighbor, Valley }
 import ./figures { Animal, Ger }
 import ./landscape { Landscape }
 import ./scene { Scene }
+import ./storm { Snowfall, StormShadow }
+import ../session
 
 const valley_outline = "M-134-8C-138-66-82-104-8-104S132-78 136-10 112 104 6 106-130 66-134-8z"
 
-pub view SteppeMap(scene: Scene) {
+// A map that isn't live shows the past, and nothing on it can be chosen.
+pub view SteppeMap(scene: Scene, is_live: Bool = true) {
   <svg
     class="steppe {scene.season.name}"
     viewBox="0 0 {landscape.width} {landscape.height}"
@@ -14,7 +17,10 @@ pub view SteppeMap(scene: Scene) {
     aria-label="Map of the steppe"
   >
     <Landscape/>
-    for valley in Valley.all { <ValleyGround valley={valley}/> }
+    if scene.season == :winter { <StormShadow storm={scene.sky.storm}/> }
+    for valley in Valley.all {
+      <ValleyGround scene={scene} valley={valley} is_live={is_live}/>
+    }
     for neighbor in Neighbor.all {
       <Homestead scene={scene} keeper={:neighbor(neighbor)} name={neighbor.title}/>
     }
@@ -28,14 +34,54 @@ pub view SteppeMap(scene: Scene) {
         <Animal kind={figure.kind} is_ours={figure.is_ours}/>
       </g>
     }
+    if scene.season == :winter { <Snowfall storm={scene.sky.storm}/> }
   </svg>
 }
 
-view ValleyGround(valley: Valley) {
-  <g class="valley" transform="translate({valley.x} {valley.y})">
+view ValleyGround(scene: Scene, valley: Valley, is_live: Bool) {
+  live weather = scene.sky.over(valley)
+  live can_choose = is_live and session.is_choosing_camp and scene.camp.can_reach(valley)
+  live is_chosen = @can_choose and session.destination == valley
+
+  <g
+    class="valley {if scene.season == :winter { @weather.winter.name } else { @weather.summer.name }}"
+    class.chosen={@is_chosen}
+    data-valley={valley.name}
+    transform="translate({valley.x} {valley.y})"
+  >
     <path class="pasture" d={valley_outline}/>
-    <text class="valley-name" y="-74">{valley.title}</text>
+    if @can_choose {
+      <path
+        class="target"
+        d={valley_outline}
+        role="button"
+        tabindex="0"
+        aria-label="Camp at {valley.title}"
+        aria-pressed={@is_chosen}
+        on.click={session.choose(valley)}
+        on.keydown.enter={session.choose(valley)}
+        on.keydown.space.prevent={session.choose(valley)}
+      />
+    }
+    <text class="valley-name" y="-76">{valley.title}</text>
+    if session.has_begun {
+      <Outlook scene={scene} valley={valley}/>
+    }
   </g>
+}
+
+// What's known of a valley's weather at this time of year.
+view Outlook(scene: Scene, valley: Valley) {
+  live weather = scene.sky.over(valley)
+
+  match scene.season {
+    :spring => <text class="outlook" y="-56">
+      "{@weather.summer.title} · grass for {scene.grass.get(valley) else 0}"
+    </text>
+    :autumn => <text class="outlook {@weather.sign.name}" y="-56">{@weather.sign.title}</text>
+    :winter => <text class="outlook" y="-56">{@weather.winter.title}</text>
+    else => {}
+  }
 }
 
 view Homestead(scene: Scene, keeper: Household, name: Str) {

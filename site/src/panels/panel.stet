@@ -1,0 +1,59 @@
+// The frame that each season's panel is drawn in, and the parts that they share.
+import ../map/figures { AnimalIcon }
+import ../rules/land { Valley }
+import ../rules/stock { Kind, Stock }
+import ../session
+import ../words { counted }
+
+pub view Panel(kicker: Str, title: Str, children: view(), footer: view()) {
+  <div class="panel">
+    <div class="panel-body">
+      <hgroup>
+        <p>{kicker}</p>
+        <h2 id="season-title" tabindex="-1">{title}</h2>
+      </hgroup>
+      children()
+    </div>
+    <footer>footer()</footer>
+  </div>
+}
+
+// Each season's button is in the same place, so the second click of a double click is ignored.
+pub view Onward(label: Str, is_ready: Bool = true, on.press) {
+  <button
+    class="primary onward"
+    disabled={not is_ready}
+    on.click={if event.click_count <= 1 { on.press() }}
+  >
+    {label}
+  </button>
+}
+
+// The valleys that the gers can be moved to, with what `detail` says of each.
+pub view Camps(label: Str, detail: view(Valley)) {
+  <div class="tiles camps" role="group" aria-label={label}>
+    for valley in Valley.all.filter(it => session.game.camp.can_reach(it)) {
+      <button
+        class="tile"
+        data-valley={valley.name}
+        aria-pressed={session.destination == valley}
+        on.click={session.choose(valley)}
+      >
+        <strong>{valley.title}</strong>
+        <small>detail(valley)</small>
+      </button>
+    }
+  </div>
+}
+
+// A count of each kind of animal, beside its picture.
+pub view Tally(animals: Stock) {
+  <span class="tally">
+    for kind in Kind.all {
+      <span role="img" aria-label={counted(animals.count(kind), kind)}>
+        <AnimalIcon kind={kind}/>
+        "{animals.count(kind)}"
+      </span>
+    }
+  </span>
+}

@@ -1,0 +1,34 @@
+// What the page tests share.
+import json
+import test_tabs { BrowserTab, css, open_blank_tab }
+import ./rules/saga { Move, Saga }
+import ./rules/weather { Seed }
+
+// On this steppe the first summer is rainy at Larch Vale, dry at Red Cliffs and ordinary elsewhere.
+// The first winter is an iron dzud at Red Cliffs, and is mild at Eagle Pass and Salt Wells.
+pub const icy_start = 14
+
+pub fn open_saga(saga: Saga) -> BrowserTab {
+  tab = open_blank_tab()
+  tab.store(:local, "wealth-on-the-hoof", "\{\"saga\":{json.encode(saga)}}")
+  tab.visit("/")
+  tab
+}
+
+pub fn open_game(moves: List<Move> = [], seed: Seed = icy_start) -> BrowserTab {
+  open_saga(Saga { seed, moves })
+}
+
+pub fn text_of(tab: BrowserTab, selector: Str) -> Text { tab.texts(css(selector)).join(" | ") }
+
+pub fn fortune(tab: BrowserTab) -> Text { text_of(tab, ".fortune strong") }
+
+pub fn summer_at(tab: BrowserTab, valley: Str) {
+  tab.click("Camp at {valley}")
+  tab.click("Summer at {valley}")
+}
+
+pub fn winter_at(tab: BrowserTab, valley: Str) {
+  tab.click("Camp at {valley}")
+  tab.click("Winter at {valley}")
+}

@@ -1,0 +1,51 @@
+// The game that's being played, and the choices that haven't yet become a move.
+import json { Json }
+import storage
+import widgets/toasts
+import ./rules/game { Game }
+import ./rules/land { Valley }
+import ./rules/saga { Move, Saga }
+import ./rules/weather { Seed }
+
+data Save is Json { saga: Saga? = none }
+
+live save = storage.slot("wealth-on-the-hoof", Save {}, on.outside_change: forget_plans())
+
+pub live has_begun = @save.value.saga is not none
+
+// Until a game begins, the map shows how every game starts.
+pub live game = @save.value.saga?.game() else Game(1)
+
+// The valley that's been picked for the coming summer or winter.
+pub var destination: Valley? = none
+
+pub live is_choosing_camp = @has_begun and @game.season is :spring | :autumn
+
+pub fn choose(valley: Valley) { @destination = valley }
+
+fn forget_plans() { @destination = none }
+
+pub fn begin(seed: Seed) {
+  @save.set(Save { saga: Saga { seed } })
+  forget_plans()
+}
+
+pub fn abandon() {
+  @save.set(Save {})
+  forget_plans()
+}
+
+// The page only offers moves that are allowed, but another tab may have just moved on.
+pub fn play(move: Move) {
+  @save.change(it => if edit it.saga is some(saga) { saga.add(move) }) catch refusal {
+    toasts.show(refusal.reason, kind: :error)
+    return
+  }
+}
+
+// Plays a move that ends the season, and starts the reader at the top of the next one.
+pub fn end_season(move: Move) {
+  play(move)
+  forget_plans()
+  Window.focus("season-title")
+}
