@@ -18,15 +18,9 @@ pub view Panel(kicker: Str, title: Str, children: view(), footer: view()) {
   </div>
 }
 
-// Each season's button is in the same place, so the second click of a double click is ignored.
+// The button that ends a season.
 pub view Onward(label: Str, is_ready: Bool = true, on.press) {
-  <button
-    class="primary onward"
-    disabled={not is_ready}
-    on.click={if event.click_count <= 1 { on.press() }}
-  >
-    {label}
-  </button>
+  <button class="primary onward" disabled={not is_ready} on.click={on.press()}>{label}</button>
 }
 
 // The valleys that the gers can be moved to, with what `detail` says of each.

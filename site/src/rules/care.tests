@@ -2,7 +2,7 @@ const flock = Stock { horses: 10, sheep: 50, goats: 20 }
 const neglected = Care { flock: Stock { ..flock, horses: 0 }, hay: 0, pen_room: 0, fat: 0 }
 
 test "a mild winter takes little, and an iron dzud takes most of a neglected flock" {
-  expect neglected.deaths(:mild, neglected.flock) == Stock { sheep: 3, goats: 1 }
+  expect neglected.deaths(:mild, neglected.flock) == Stock { sheep: 2, goats: 1 }
   expect neglected.deaths(:iron, neglected.flock) == Stock { sheep: 46, goats: 18 }
 }
 

@@ -18,8 +18,8 @@ test "animals die by the weather where they're kept, and not where their owner i
 
   cares = Map.of(herds, herd => (herd.keeper, no_care))
   tolls = pass_winter(edit register, Wintering { sky: uneven_sky(), camp: :larch, cares })
-  expect tolls.map(toll => toll.lost.sheep) == [92, 92, 92, 5]
-  expect herds.map(herd => register.stock(herd).sheep) == [8, 8, 8, 95]
+  expect tolls.map(toll => toll.lost.sheep) == [92, 92, 92, 3]
+  expect herds.map(herd => register.stock(herd).sheep) == [8, 8, 8, 97]
 }
 
 test "the keeper's young become the keeper's, and the owner's stay where they were born" {

@@ -12,8 +12,8 @@ pub type Seed = Int where 1 <= it <= 99_999, "Choose a number from 1 to 99999."
 // `toll` is the percentage of sheep that it would kill if nothing protected them, which may be
 // more than all of them. `births` is the percentage of the usual young that the survivors bear.
 pub table Winter | title: Str   | toll: Size | births: Percent | hay_eaten: Percent {
-  mild           | "Mild"       | 5          | 100             | 30
-  hard           | "Hard"       | 22         | 85              | 60
+  mild           | "Mild"       | 3          | 100             | 30
+  hard           | "Hard"       | 15         | 95              | 60
   white          | "White dzud" | 60         | 55              | 100
   iron           | "Iron dzud"  | 170        | 35              | 100
 }
@@ -90,7 +90,7 @@ fn winter_for(severity: Int) -> Winter {
     :iron
   } else if severity >= 52 {
     :white
-  } else if severity >= 22 {
+  } else if severity >= 0 {
     :hard
   } else {
     :mild
