@@ -52,7 +52,7 @@ meter::-webkit-meter-bar { height: 6px; background: var(--line); border: 0 }
 meter::-webkit-meter-optimum-value { background: var(--meter, #6f9a46) }
 meter::-moz-meter-bar { background: var(--meter, #6f9a46) }
 
-.sign.fair { color: #35682b }
+.sign.good { color: #35682b }
 .sign.uneasy { color: #8a5208; font-weight: 600 }
 .sign.ominous { padding: 0 5px; color: #fff; font-weight: 600; background: #2b2f55; border-radius: 4px }
 

@@ -40,7 +40,7 @@ test "an unprepared family loses most of its herd to the ice" {
   summer_at(tab, "Larch Vale")
   expect fortune(tab) == "112" and tab.is_disabled("Choose a winter camp")
   expect text_of(tab, ".camps small")
-    == "Uneasy signs · grazed | Ominous signs · 1 pen | Fair signs"
+    == "Uneasy signs · grazed | Ominous signs · 1 pen | Good signs"
   expect text_of(tab, ".valley[data-valley=cliffs] .outlook") == "Ominous signs"
 
   winter_at(tab, "Red Cliffs")

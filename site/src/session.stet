@@ -4,6 +4,7 @@ import storage
 import widgets/toasts
 import ./rules/game { Game }
 import ./rules/land { Valley }
+import ./rules/market { Trade }
 import ./rules/saga { Move, Saga }
 import ./rules/weather { Seed }
 
@@ -19,11 +20,18 @@ pub live game = @save.value.saga?.game() else Game(1)
 // The valley that's been picked for the coming summer or winter.
 pub var destination: Valley? = none
 
+pub var trade = Trade {}
+
 pub live is_choosing_camp = @has_begun and @game.season is :spring | :autumn
 
 pub fn choose(valley: Valley) { @destination = valley }
 
-fn forget_plans() { @destination = none }
+pub fn plan(take planned: Trade) { @trade = planned }
+
+fn forget_plans() {
+  @destination = none
+  @trade = Trade {}
+}
 
 pub fn begin(seed: Seed) {
   @save.set(Save { saga: Saga { seed } })

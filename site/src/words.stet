@@ -29,7 +29,7 @@ pub fn fatness(fat: Int) -> Str {
   if fat >= 75 {
     "Fat"
   } else if fat >= 45 {
-    "Fair"
+    "Sturdy"
   } else if fat >= 20 {
     "Lean"
   } else {

@@ -50,7 +50,7 @@ text { text-anchor: middle; fill: var(--ink); pointer-events: none }
 .chosen .target { stroke: var(--ours); stroke-width: 4; stroke-dasharray: none }
 
 .outlook { font-size: 15px }
-.outlook.fair { fill: #2c5a24 }
+.outlook.good { fill: #2c5a24 }
 .outlook.uneasy { fill: #74430a; font-weight: 700 }
 .outlook.ominous { fill: #fff; font-weight: 700; stroke: #2b2f55; stroke-width: 8; stroke-linejoin: round; paint-order: stroke }
 .white .outlook, .iron .outlook { font-size: 17px; font-weight: 700; fill: #16386b }

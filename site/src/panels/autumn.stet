@@ -1,36 +1,83 @@
+import ../rules/care { Care, followers_a_horse }
+import ../rules/forecast { Forecast, forecast_for }
 import ../rules/game { bare_camp_cost }
-import ../rules/market { Trade }
+import ../rules/weather { Winter }
 import ../session
 import ../words { year_name }
+import ./fair { Fair }
 import ./panel { Camps, Onward, Panel }
 
 pub view Autumn() {
   live game = session.game
+  live camp = session.destination else @game.camp
+  live forecast = forecast_for(@game, @camp, session.trade)
 
   <Panel kicker="Autumn" title={year_name(@game.year)}>
-    <section>
-      <h3>"Winter camp"</h3>
-      <p class="hint">
-        "The signs are often right. Staying on grass that you've grazed all summer costs {bare_camp_cost} points of fat."
-      </p>
-      <Camps label="Winter camp">
-        view detail(valley) {
-          sign = @game.sky().over(valley).sign
-          <span class="sign {sign.name}">{sign.title}</span>
-          if @game.pens_in(valley) > 0 { " · {@game.pens_in(valley).with_noun("pen", "pens")}" }
-          if @game.pasture == valley { " · grazed" }
-        }
-      </Camps>
-    </section>
+    <WinterCamps/>
+    <Fair/>
+    if @forecast is some(forecast) { <Readiness care={forecast.care}/> }
     view footer() {
-      if session.destination is some(camp) {
-        <Onward
-          label="Winter at {camp.title}"
-          on.press={session.end_season(:face_winter(camp, Trade {}))}
-        />
-      } else {
+      if @forecast is some(forecast) { <Losses forecast={forecast} place={@camp.title}/> }
+      if @forecast is none {
+        <Onward label="Balance your trade" is_ready={false} on.press={}/>
+      } else if session.destination is none {
         <Onward label="Choose a winter camp" is_ready={false} on.press={}/>
+      } else {
+        <Onward
+          label="Winter at {@camp.title}"
+          on.press={session.end_season(:face_winter(@camp, session.trade))}
+        />
       }
     }
   </Panel>
+}
+
+view WinterCamps() {
+  live game = session.game
+
+  <section>
+    <h3>"Winter camp"</h3>
+    <Camps label="Winter camp">
+      view detail(valley) {
+        sign = @game.sky().over(valley).sign
+        <span class="sign {sign.name}">{sign.title}</span>
+        if @game.pens_in(valley) > 0 { " · {@game.pens_in(valley).with_noun("pen", "pens")}" }
+        if @game.pasture == valley { " · grazed" }
+      }
+    </Camps>
+    <p class="hint">"Signs can be wrong. A grazed camp costs {bare_camp_cost} points of fat."</p>
+  </section>
+}
+
+view Readiness(care: Care) {
+  live small = care.flock.small()
+
+  <dl class="readiness">
+    <Gauge name="Led by horses, {followers_a_horse} each" part={care.led()} whole={@small}>
+      "{care.led()} of {@small}"
+    </Gauge>
+    <Gauge name="Hay" part={care.fed()} whole={@small}>"{care.hay} for {@small}"</Gauge>
+    <Gauge name="In pens" part={care.penned()} whole={@small}>"{care.penned()} of {@small}"</Gauge>
+    <Gauge name="Fat" part={care.fat} whole={100}>"{care.fat}%"</Gauge>
+  </dl>
+}
+
+view Gauge(name: Str, part: Int, whole: Int, children: view()) {
+  <div>
+    <dt>{name}</dt>
+    <dd>children()</dd>
+    <dd class="bar" aria-hidden="true"><meter max={whole} value={part}></meter></dd>
+  </div>
+}
+
+view Losses(forecast: Forecast, place: Str) {
+  <p class="hint stake">"Of your {forecast.own.worth()} sheep's worth at {place}, you'd lose:"</p>
+  <dl class="losses">
+    for winter in Winter.all {
+      <div class="weather {winter.name}">
+        <dt>{winter.title}</dt>
+        <dd>"{forecast.loss(winter)}"</dd>
+      </div>
+    }
+  </dl>
 }

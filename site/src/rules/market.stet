@@ -21,7 +21,7 @@ pub fn buying_price(kind: Kind) -> Count { selling_price(kind) * 4 / 3 }
 
 // The price of a winter's hay for one animal. The traders read the signs too.
 pub table hay_price(sign: Sign) -> Int {
-  :fair    => 2
+  :good    => 2
   :uneasy  => 3
   :ominous => 4
 }

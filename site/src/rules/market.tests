@@ -5,8 +5,8 @@ test "what's left of a sale is taken in hay, which costs more when the signs are
 }
 
 test "there's no credit at the fair" {
-  expect Trade { sell: Stock { sheep: 5 }, pens: 1 }.hay(:fair) is none
-  expect Trade { sell: Stock { sheep: 6 }, pens: 1 }.hay(:fair) == 0
+  expect Trade { sell: Stock { sheep: 5 }, pens: 1 }.hay(:good) is none
+  expect Trade { sell: Stock { sheep: 6 }, pens: 1 }.hay(:good) == 0
 }
 
 test "buying an animal back costs more than it sold for" (kind: Kind) {

@@ -26,7 +26,7 @@ pub table Summer | title: Str | grass: Size {
 
 // What the elders make of the coming winter. They're often right.
 pub table Sign | title: Str {
-  fair         | "Fair signs"
+  good         | "Good signs"
   uneasy       | "Uneasy signs"
   ominous      | "Ominous signs"
 }
@@ -98,7 +98,7 @@ fn winter_for(severity: Int) -> Winter {
 }
 
 fn sign_for(severity: Int) -> Sign {
-  if severity >= 70 { :ominous } else if severity >= 35 { :uneasy } else { :fair }
+  if severity >= 70 { :ominous } else if severity >= 35 { :uneasy } else { :good }
 }
 
 table summer_for(roll: Int) -> Summer {

@@ -1,0 +1,20 @@
+// What an autumn's plan would come to, in each kind of winter.
+import ./care { Care }
+import ./game { Game }
+import ./land { Valley }
+import ./market { Trade }
+import ./register { home }
+import ./seasons { prepare }
+import ./stock { Count, Stock }
+import ./weather { Winter }
+
+// `own` is the part of the flock that the family owns.
+pub data Forecast { care: Care, own: Stock }
+
+// It's none if the plan would be refused.
+pub fn forecast_for(take game: Game, camp: Valley, trade: Trade) -> Forecast? {
+  prepare(edit game, camp, trade) catch _ { return none }
+  Forecast { care: game.care_by(:family), own: game.register.stock(home) }
+}
+
+pub fn Forecast.loss(self, winter: Winter) -> Count { @care.deaths(winter, @own).worth() }
