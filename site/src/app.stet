@@ -2,6 +2,7 @@ import widgets/dialog
 import widgets/toasts
 import ./map/scene { scene_of }
 import ./map/steppe_map { SteppeMap }
+import ./neighbors/visit { Visit }
 import ./panels/autumn { Autumn }
 import ./panels/panel { Tally }
 import ./panels/spring { Spring }
@@ -28,6 +29,7 @@ view Page() {
         }
       </div>
     </main>
+    if session.visiting is some(neighbor) { <Visit key={neighbor.name} neighbor={neighbor}/> }
     <dialog.ConfirmDialog/>
     <toasts.ToastList/>
   </div>

@@ -3,7 +3,7 @@ import json { Json }
 import storage
 import widgets/toasts
 import ./rules/game { Game }
-import ./rules/land { Valley }
+import ./rules/land { Neighbor, Valley }
 import ./rules/market { Trade }
 import ./rules/saga { Move, Saga }
 import ./rules/weather { Seed }
@@ -22,13 +22,21 @@ pub var destination: Valley? = none
 
 pub var trade = Trade {}
 
+pub var visiting: Neighbor? = none
+
+pub live can_undo = @save.value.saga?.can_undo() else false
 pub live is_choosing_camp = @has_begun and @game.season is :spring | :autumn
 
 pub fn choose(valley: Valley) { @destination = valley }
 
 pub fn plan(take planned: Trade) { @trade = planned }
 
+pub fn visit(neighbor: Neighbor) { @visiting = neighbor }
+
+pub fn leave() { @visiting = none }
+
 fn forget_plans() {
+  @visiting = none
   @destination = none
   @trade = Trade {}
 }
@@ -49,6 +57,16 @@ pub fn play(move: Move) {
     toasts.show(refusal.reason, kind: :error)
     return
   }
+}
+
+pub fn undo() {
+  @save.change(it => if edit it.saga is some(saga) { saga.undo() })
+}
+
+// Plays a move that ends a visit.
+pub fn conclude(move: Move) {
+  play(move)
+  leave()
 }
 
 // Plays a move that ends the season, and starts the reader at the top of the next one.

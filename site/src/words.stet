@@ -1,5 +1,6 @@
 // How the page puts the game into words.
 import ./rules/game { generation_in }
+import ./rules/goodwill { Deed }
 import ./rules/stock { Kind, Stock }
 import ./rules/weather { Winter }
 
@@ -44,8 +45,19 @@ pub table winter_story(winter: Winter) -> Str {
   :iron  => "It thaws for a day, and then freezes. The whole valley is sealed under ice."
 }
 
-expect described(Stock { horses: 2, sheep: 13, goats: 1 }) == "2 horses, 13 sheep and 1 goat"
-expect described(Stock { horses: 1, goats: 2 }) == "1 horse and 2 goats"
-expect described(Stock { sheep: 1 }) == "1 sheep" and described(Stock {}) == "nothing"
-expect (year_name(1), year_name(17)) == ("Year of the Dragon", "Year of the Monkey")
-expect (head_in(6), head_in(7), head_in(18)) == ("Naran", "Batu", "Altan")
+pub fn deed_text(deed: Deed) -> Text {
+  match deed {
+    :gift(animals) => "You gave them {described(animals)}"
+    :relief(animals) => "You gave them {described(animals)} in their need"
+    :snub => "You rode past them in their need"
+    :young_shared(animals) => "Their share of your young was {described(animals)}"
+    :boarding => "You kept their animals through a winter"
+    :help_taken(animals) => "They gave you {described(animals)} in your need"
+    :wedding => "Your heir married one of their children"
+    :succession => "Your heir has yet to prove a friend"
+  }
+}
+
+pub fn signed(number: Int) -> Text {
+  if number < 0 { "−{-number}" } else { "+{number}" }
+}

@@ -38,13 +38,13 @@ pub view Animal(kind: Kind, is_ours: Bool = true) {
 }
 
 // An animal to set in a line of text.
-pub view AnimalIcon(kind: Kind) {
+pub view AnimalIcon(kind: Kind, is_ours: Bool = true) {
   <svg
     class="animal-icon"
     viewBox={if kind == :horse { "-16 -26 34 28" } else { "-12 -21 26 23" }}
     aria-hidden="true"
   >
-    <Animal kind={kind}/>
+    <Animal kind={kind} is_ours={is_ours}/>
   </svg>
 }
 

@@ -40,6 +40,11 @@ fn after_toll(toll: Toll) -> Grazing {
   Grazing { herd: toll.herd, alive: toll.left, lost: toll.lost }
 }
 
+// The worth of the family's animals that are alive in this keeper's flock.
+pub fn Scene.ours_with(self, keeper: Household) -> Int {
+  @herds.filter(it => it.herd == Herd { owner: :family, keeper }).sum(it => it.alive.worth())
+}
+
 pub data Point { x: F64, y: F64 }
 
 // A neighbor's ger is on the left of its valley, and the family's is on the right.

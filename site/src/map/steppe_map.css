@@ -55,11 +55,8 @@ text { text-anchor: middle; fill: var(--ink); pointer-events: none }
 .outlook.ominous { fill: #fff; font-weight: 700; stroke: #2b2f55; stroke-width: 8; stroke-linejoin: round; paint-order: stroke }
 .white .outlook, .iron .outlook { font-size: 17px; font-weight: 700; fill: #16386b }
 .valley-name { font: 700 21px var(--font-heading) }
-.household-name { font-size: 14px; font-weight: 700; fill: var(--theirs) }
-.ours .household-name { fill: var(--ours-dark) }
 
-.homestead, .figure { transition: transform 1.1s ease-in-out }
-.figure { pointer-events: none; animation: arrive 0.8s }
+.figure { pointer-events: none; transition: transform 1.1s ease-in-out; animation: arrive 0.8s }
 .figure.lost { opacity: 0.2; filter: grayscale(1); transition: transform 1.1s ease-in-out, opacity 1.5s 1s, filter 1.5s 1s }
 
 @keyframes arrive { from { opacity: 0 } }

@@ -1,6 +1,7 @@
 // The map: the valleys, and every herd where it stands.
-import ../rules/land { Household, Neighbor, Valley }
-import ./figures { Animal, Ger }
+import ../rules/land { Valley, households }
+import ./figures { Animal }
+import ./homestead { Homestead, Threads }
 import ./landscape { Landscape }
 import ./scene { Scene }
 import ./storm { Snowfall, StormShadow }
@@ -21,10 +22,10 @@ pub view SteppeMap(scene: Scene, is_live: Bool = true) {
     for valley in Valley.all {
       <ValleyGround scene={scene} valley={valley} is_live={is_live}/>
     }
-    for neighbor in Neighbor.all {
-      <Homestead scene={scene} keeper={:neighbor(neighbor)} name={neighbor.title}/>
+    <Threads scene={scene}/>
+    for keeper in households key keeper {
+      <Homestead scene={scene} keeper={keeper} is_live={is_live and session.has_begun}/>
     }
-    <Homestead scene={scene} keeper={:family} name="Home"/>
     for figure in scene.figures() {
       <g
         class="figure"
@@ -82,17 +83,4 @@ view Outlook(scene: Scene, valley: Valley) {
     :winter => <text class="outlook" y="-56">{@weather.winter.title}</text>
     else => {}
   }
-}
-
-view Homestead(scene: Scene, keeper: Household, name: Str) {
-  live at = scene.ger_of(keeper)
-
-  <g
-    class="homestead"
-    class.ours={keeper == :family}
-    style.transform="translate({@at.x}px, {@at.y}px)"
-  >
-    <Ger is_ours={keeper == :family}/>
-    <text class="household-name" y="18">{name}</text>
-  </g>
 }

@@ -41,11 +41,11 @@ pub view Camps(label: Str, detail: view(Valley)) {
 }
 
 // A count of each kind of animal, beside its picture.
-pub view Tally(animals: Stock) {
+pub view Tally(animals: Stock, is_ours: Bool = true) {
   <span class="tally">
     for kind in Kind.all {
       <span role="img" aria-label={counted(animals.count(kind), kind)}>
-        <AnimalIcon kind={kind}/>
+        <AnimalIcon kind={kind} is_ours={is_ours}/>
         "{animals.count(kind)}"
       </span>
     }

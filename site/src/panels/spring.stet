@@ -1,3 +1,4 @@
+import ../neighbors/tiles { NeighborTiles }
 import ../rules/game { manageable_flock }
 import ../rules/seasons { year_of_meat }
 import ../session
@@ -8,6 +9,18 @@ pub view Spring() {
   live game = session.game
 
   <Panel kicker="Spring" title={year_name(@game.year)}>
+    <section>
+      <div class="heading">
+        <h3>"Neighbors"</h3>
+        if session.can_undo {
+          <button class="small" on.click={session.undo()}>"Undo"</button>
+        }
+      </div>
+      <p class="hint">
+        "Visit one to place animals. The farther off, the less they share your luck."
+      </p>
+      <NeighborTiles/>
+    </section>
     <section>
       <h3>"Summer pasture"</h3>
       <p class="hint">

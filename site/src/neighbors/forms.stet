@@ -1,0 +1,122 @@
+// The two things that the family can propose on a visit.
+import ../map/figures { AnimalIcon }
+import ../rules/dealings { room_with, share_wanted }
+import ../rules/game { subsistence }
+import ../rules/goodwill { goodwill_after }
+import ../rules/land { Neighbor }
+import ../rules/register { home, placed_with }
+import ../rules/saga { Move, refusal_of }
+import ../rules/stock { Count, Kind, Stock }
+import ../rules/young { Share }
+import ../session
+import ../words { described }
+
+pub view Placing(neighbor: Neighbor) {
+  live placed = session.game.register.stock(placed_with(neighbor))
+  live at_home = session.game.register.stock(home)
+  live room = room_with(session.game, neighbor)
+  live least = share_wanted(session.game, neighbor)
+  var wanted = @placed
+  var share = if @placed.is_empty() { @least } else { session.game.tie(neighbor).share }
+
+  // A mix like the herd at home, as far as the neighbor has room and the family can do without it.
+  live sendable =
+    @at_home.portion(max(min(@room - @placed.worth(), @at_home.worth() - subsistence), 0))
+
+  <form on.submit={session.conclude(:agree(neighbor, @wanted, @share))}>
+    <Sliders animals={edit @wanted} pool={@at_home.plus(@placed)} to="With {neighbor.title}"/>
+    <div class="row">
+      <span class="room" class.over={@wanted.worth() > @room}>
+        "Worth {@wanted.worth()}, with room for {@room}"
+      </span>
+      <button
+        type="button"
+        class="small end"
+        disabled={@sendable.is_empty()}
+        on.click={@wanted = @placed.plus(@sendable)}
+      >
+        "Fill with a mix"
+      </button>
+      <button
+        type="button"
+        class="small"
+        disabled={@wanted.is_empty()}
+        on.click={@wanted = Stock {}}
+      >
+        "All home"
+      </button>
+    </div>
+    <div class="terms">
+      <span id="share-label">"{neighbor.title}'s share of the young"</span>
+      <div class="segmented" role="group" aria-labelledby="share-label">
+        for choice in Share.all {
+          <button type="button" aria-pressed={@share == choice} on.click={@share = choice}>
+            {choice.title}
+          </button>
+        }
+      </div>
+      <p class="hint">
+        "{neighbor.title} asks for {@least.title} or more. Each sheep's worth of young that they get earns you a point of goodwill."
+      </p>
+    </div>
+    <Proposal move={:agree(neighbor, @wanted, @share)} label="Shake on it"/>
+  </form>
+}
+
+pub view Giving(neighbor: Neighbor) {
+  var gift = Stock {}
+  live goodwill = session.game.goodwill(neighbor)
+  live is_in_need = session.game.tie(neighbor).plea > 0
+  live after = goodwill_after(@goodwill, if @is_in_need { :relief(@gift) } else { :gift(@gift) })
+
+  <form on.submit={session.conclude(:give(neighbor, @gift))}>
+    <Sliders
+      animals={edit @gift}
+      pool={session.game.register.stock(home)}
+      to="For {neighbor.title}"
+    />
+    <p class="hint outcome">
+      if @gift.is_empty() {
+        "A gift is theirs for good. Each sheep's worth earns a point of goodwill, or two if they've asked for help."
+      } else {
+        "A gift of {described(@gift)} would take their goodwill from {@goodwill} to {@after}."
+      }
+    </p>
+    <Proposal move={:give(neighbor, @gift)} label="Make the gift"/>
+  </form>
+}
+
+// Divides each kind in `pool` between home and somewhere else, which gets `animals`.
+view Sliders(edit animals: Stock, pool: Stock, to: Str) {
+  <div class="sliders">
+    <small class="from">"At home"</small>
+    <small class="to">{to}</small>
+    for kind in Kind.all {
+      count = @animals.count(kind)
+      <AnimalIcon kind={kind}/>
+      <span class="staying">"{pool.count(kind) - count}"</span>
+      <input
+        type="range"
+        aria-label="{to}: {kind.many}"
+        min="0"
+        max={pool.count(kind)}
+        disabled={pool.count(kind) == 0}
+        value={count}
+        on.input={@animals = @animals.with_count(kind, value)}
+      />
+      <strong class="going">"{count}"</strong>
+    }
+  </div>
+}
+
+// A form's button, and the reason that it can't be pressed.
+view Proposal(move: Move, label: Str) {
+  live refusal = refusal_of(session.game, move)
+
+  <footer>
+    <p role="status">
+      if @refusal is some(refusal) and refusal != :no_change { {refusal.reason} }
+    </p>
+    <button class="primary" disabled={@refusal is not none}>{label}</button>
+  </footer>
+}

@@ -1,0 +1,30 @@
+import ../rules/land { Neighbor }
+import ../rules/register { placed_with }
+import ../rules/thaw { is_kin }
+import ../session
+
+pub view NeighborTiles() {
+  live game = session.game
+
+  <div class="tiles neighbors">
+    for neighbor in Neighbor.all {
+      placed = @game.register.stock(placed_with(neighbor)).worth()
+      <button class="tile" data-neighbor={neighbor.name} on.click={session.visit(neighbor)}>
+        <span class="name">
+          <strong>{neighbor.title}</strong>
+          if placed > 0 { <span class="placed">"keeps {placed}"</span> }
+        </span>
+        <small>
+          "{@game.standing(neighbor).title}"
+          if is_kin(@game, neighbor) { ", kin" }
+          " · {distance_text(@game.camp.days_to(neighbor.valley))}"
+        </small>
+        <meter aria-label="Goodwill" max="100" value={@game.goodwill(neighbor)}></meter>
+      </button>
+    }
+  </div>
+}
+
+pub fn distance_text(days: Int) -> Text {
+  if days == 0 { "next door" } else { "{days} days" }
+}

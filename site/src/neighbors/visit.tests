@@ -1,0 +1,94 @@
+import test_tabs { BrowserTab, css }
+import ../playing { fortune, open_game, summer_at, text_of, winter_at }
+import ../rules/stock { Stock }
+
+with test_tabs
+
+fn call_on(tab: BrowserTab, neighbor: Neighbor) { tab.click(css(".tile", showing: neighbor.title)) }
+
+test "animals placed far away come through the ice, and their young are shared" {
+  tab = open_game()
+  call_on(tab, :oyuna)
+  expect text_of(tab, ".facts dd") == "7 35 35 | 35 | 5, stranger | 10 days"
+  expect tab.is_disabled("Shake on it") and tab.attribute("half", "aria-pressed") == "true"
+  tab.type("With Oyuna: sheep", "30")
+  tab.type("With Oyuna: horses", "2")
+  expect text_of(tab, ".staying") == "6 | 20 | 30"
+  tab.click("Shake on it")
+  expect fortune(tab) == "120" and text_of(tab, "[data-neighbor=oyuna] .placed") == "keeps 40"
+
+  summer_at(tab, "Larch Vale")
+  winter_at(tab, "Red Cliffs")
+  expect text_of(tab, ".tolls.ours strong") == "At home | With Oyuna"
+  expect text_of(tab, ".tolls.ours .weather") == "Iron dzud | Mild"
+  expect tab.texts(css(".tolls.ours small"))[1] == "Lost nothing"
+
+  // Thirty sheep bear 13 lambs and two horses a foal, and the odd ones go to the keeper.
+  tab.click("Wait for the thaw")
+  expect text_of(tab, "[data-neighbor=oyuna] .placed") == "keeps 46"
+  call_on(tab, :oyuna)
+  tab.click("Past dealings")
+  expect text_of(tab, ".dealings li > *")
+    == "Year 2 | Their share of your young was 1 horse and 7 sheep | +12"
+}
+
+test "a proposal that would be refused says why" {
+  tab = open_game()
+  call_on(tab, :dorj)
+  tab.type("With Dorj: sheep", "41")
+  expect tab.is_visible("They have no room for so many.") and tab.is_disabled("Shake on it")
+  tab.click("Fill with a mix")
+  expect text_of(tab, ".room") == "Worth 40, with room for 40"
+  tab.click("a quarter")
+  expect tab.is_visible("They want a larger share of the young.") and tab.is_disabled("Shake on it")
+  tab.click("a third")
+  expect not tab.is_disabled("Shake on it")
+}
+
+test "a visit that's broken off changes nothing, and leaves nothing behind" {
+  tab = open_game()
+  call_on(tab, :dorj)
+  tab.click("Fill with a mix")
+  tab.press("escape")
+  expect tab.count(css(".placed")) == 0
+  call_on(tab, :dorj)
+  expect text_of(tab, ".going") == "0 | 0 | 0"
+}
+
+test "animals can be fetched home in the spring, and only then" {
+  tab = open_game([:agree(:bold, Stock { goats: 9 }, :half)])
+  call_on(tab, :bold)
+  tab.click("All home")
+  tab.click("Shake on it")
+  expect tab.count(css(".placed")) == 0
+
+  tab.click("Undo")
+  summer_at(tab, "Larch Vale")
+  tab.click("Visit Bold")
+  expect tab.is_visible("Bold keeps 9 goats of yours. Animals are only driven in the spring.")
+  expect not tab.is_visible("Shake on it")
+}
+
+test "a gift makes a friend, and can be taken back until the summer" {
+  tab = open_game()
+  call_on(tab, :temur)
+  tab.click("Give")
+  tab.type("For Temur: horses", "4")
+  expect text_of(tab, ".outcome") == "A gift of 4 horses would take their goodwill from 5 to 25."
+  tab.click("Make the gift")
+  expect fortune(tab) == "100" and text_of(tab, "[data-neighbor=temur] small") == "Friend · 9 days"
+
+  tab.click("Undo")
+  expect fortune(tab) == "120" and not tab.is_visible("Undo")
+}
+
+test "the map ties the family's ger to each herd that it has away" {
+  tab = open_game([
+    :agree(:bold, Stock { horses: 1, goats: 9 }, :half),
+    :agree(:temur, Stock { sheep: 30 }, :half),
+  ])
+  expect text_of(tab, ".homestead .tag text") == "76 | 14 | 30"
+  threads = ["bold", "temur"].map(it => tab.attribute(css(".thread.{it}"), "d") else "")
+  expect threads.all(it => it.starts_with("M 313")) and tab.count(css(".thread")) == 2
+  expect threads[0].ends_with("437 183") and threads[1].ends_with("762 178")
+}
