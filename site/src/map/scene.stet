@@ -11,13 +11,14 @@ pub const worth_a_figure = 10
 
 pub data Grazing { herd: Herd, alive: Stock, lost: Stock = Stock {} }
 
-// `grass` is only known in the spring.
+// `grass` and `grazed`, which is last summer's pasture, are only shown in the spring.
 pub data Scene {
   season: Season,
   sky: Sky,
   camp: Valley,
   herds: List<Grazing>,
   grass: Map<Valley, Count> = Map(),
+  grazed: Valley? = none,
 }
 
 pub fn scene_of(game: Game) -> Scene {
@@ -28,7 +29,14 @@ pub fn scene_of(game: Game) -> Scene {
   }
 
   grass = Map.of(Valley.all, valley => (valley, game.grass_in(valley)))
-  Scene { season: game.season, sky: game.sky(), camp: game.camp, herds, grass }
+  Scene {
+    season: game.season,
+    sky: game.sky(),
+    camp: game.camp,
+    herds,
+    grass,
+    grazed: game.pasture,
+  }
 }
 
 pub fn winter_of(seed: Seed, year: Year) -> Scene {

@@ -77,7 +77,7 @@ view Outlook(scene: Scene, valley: Valley) {
 
   match scene.season {
     :spring => <text class="outlook" y="-56">
-      "{@weather.summer.title} · grass for {scene.grass.get(valley) else 0}"
+      "{if scene.grazed == valley { "Grazed" } else { @weather.summer.title }} · grass for {scene.grass.get(valley) else 0}"
     </text>
     :autumn => <text class="outlook {@weather.sign.name}" y="-56">{@weather.sign.title}</text>
     :winter => <text class="outlook" y="-56">{@weather.winter.title}</text>

@@ -1,7 +1,12 @@
-import test_tabs
+import test_tabs { BrowserTab }
 import ../playing { fortune, open_game, summer_at, text_of, winter_at }
 
 with test_tabs
+
+fn sell_sheep(tab: BrowserTab, entry: Str) {
+  tab.type("Sell sheep", entry)
+  tab.press("tab")
+}
 
 // After a summer at Larch Vale the family has 8 horses, 45 sheep and 27 goats, as fat as can be.
 // The signs there are uneasy, so hay costs 3.
@@ -11,7 +16,7 @@ test "a sale buys hay and a pen, and the winter takes what was forecast" {
   tab.click("Camp at Red Cliffs")
   expect text_of(tab, ".readiness dd:not(.bar)") == "56 of 72 | 0 for 72 | 40 of 72 | 100%"
 
-  tab.type("Sell sheep", "12")
+  sell_sheep(tab, "12")
   tab.click("Sell goats: more")
   tab.click("Build pens: more")
   expect text_of(tab, ".balance") == "The 135 silver that's left buys hay for 45, at 3 each."
@@ -44,19 +49,18 @@ test "a trade that doesn't pay for itself holds up the winter" {
   expect text_of(tab, ".readiness dd:not(.bar)").starts_with("56 of 56 | 56 for 56")
 }
 
-test "a number that can't be sold is brought into range" {
+test "a number that can't be sold is brought into range, and anything else is ignored" {
   tab = open_game([:set_out(:larch)])
 
-  // Each key is judged as it comes, so a minus sign never gets into the field.
-  for (entry, taken) in [("500", "45"), ("-4", "4"), ("7", "7"), ("", "0"), ("lots", "0")] {
-    tab.type("Sell sheep", entry)
+  for (entry, taken) in [("500", "45"), ("-4", "0"), ("7", "7"), ("", "7"), ("lots", "7")] {
+    sell_sheep(tab, entry)
     expect tab.value("Sell sheep") == taken
   }
 }
 
 test "one autumn's trade isn't carried into the next" {
   tab = open_game([:set_out(:larch)])
-  tab.type("Sell sheep", "5")
+  sell_sheep(tab, "5")
   winter_at(tab, "Crane Lake")
   tab.click("Wait for the thaw")
   summer_at(tab, "Two Rivers")

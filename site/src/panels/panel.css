@@ -6,7 +6,7 @@
   border: 1px solid var(--line);
   border-radius: 14px;
 }
-.panel-body { flex: 1; display: grid; align-content: start; gap: 14px; padding: 16px 18px; overflow-y: auto }
+.panel-body { flex: 1; display: grid; grid-auto-rows: max-content; gap: 14px; padding: 16px 18px; overflow-y: auto }
 
 hgroup { display: grid; gap: 0 }
 hgroup p { font-size: 0.75rem; font-weight: 700; letter-spacing: 0.08em; text-transform: uppercase; color: var(--ours) }

@@ -1,14 +1,20 @@
+import widgets/dialog
+import ../neighbors/callers { Callers }
 import ../neighbors/tiles { NeighborTiles }
-import ../rules/game { manageable_flock }
+import ../rules/game { manageable_flock, subsistence }
+import ../rules/register { home }
 import ../rules/seasons { year_of_meat }
 import ../session
 import ../words { fatness, year_name }
+import ./news { News }
 import ./panel { Camps, Onward, Panel }
 
 pub view Spring() {
   live game = session.game
 
   <Panel kicker="Spring" title={year_name(@game.year)}>
+    <News/>
+    <Callers/>
     <section>
       <div class="heading">
         <h3>"Neighbors"</h3>
@@ -44,9 +50,33 @@ pub view Spring() {
 }
 
 view SetOut() {
-  if session.destination is some(pasture) {
+  live game = session.game
+
+  if @game.fortune() < subsistence {
+    <p class="note">
+      "A family can't live on less than {subsistence} sheep's worth. Unless the neighbors make that up, this is the end."
+    </p>
+    <Onward label="Leave the steppe" on.press={await give_up()}/>
+  } else if @game.register.stock(home).worth() < subsistence {
+    <p class="note">
+      "You need {subsistence} sheep's worth at home to live on. Visit a neighbor who keeps some of yours."
+    </p>
+    <Onward label="Bring some animals home" is_ready={false} on.press={}/>
+  } else if session.destination is some(pasture) {
     <Onward label="Summer at {pasture.title}" on.press={session.end_season(:set_out(pasture))}/>
   } else {
     <Onward label="Choose a summer pasture" is_ready={false} on.press={}/>
+  }
+}
+
+fn give_up() {
+  detail = "This ends the game. Have you asked everyone who could help?"
+  if await dialog.confirm(
+    "Leave the steppe for good?",
+    detail,
+    accept: "Leave",
+    is_destructive: true,
+  ) {
+    session.end_season(:give_up)
   }
 }

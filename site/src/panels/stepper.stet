@@ -9,8 +9,8 @@ pub view Stepper(label: Str, count: Count, most: Count, on.set: Count) {
     <input
       aria-label={label}
       inputmode="numeric"
-      value="{count}"
-      on.input={on.set((value.trim().to_int() else 0).clamp(0, most))}
+      value={Int(count)}
+      on.change={on.set(value.clamp(0, most))}
     />
     <button
       aria-label="{label}: more"

@@ -1,0 +1,83 @@
+// Who comes to the family's door in the spring, and whose doors the family can go to.
+import ../rules/dealings { help_offered, standing_offer }
+import ../rules/goodwill { snub_cost, spare_worth }
+import ../rules/land { Neighbor }
+import ../rules/register { home, own_herd }
+import ../rules/saga { refusal_of }
+import ../rules/thaw { boarding_share, boarding_years }
+import ../session
+import ../words { described }
+
+pub view Callers() {
+  live game = session.game
+
+  if @game.need > 0 { <Help/> }
+  for neighbor in Neighbor.all if @game.tie(neighbor).plea > 0 { <Plea neighbor={neighbor}/> }
+  if standing_offer(@game) is some(offer) {
+    <div class="caller offer">
+      <p>
+        <strong>"{offer.neighbor.title} asks you to keep {described(offer.animals)} "</strong>
+        "for {boarding_years} winters, for {boarding_share.title} of their young."
+      </p>
+      <button class="small" on.click={session.play(:board)}>"Take them in"</button>
+    </div>
+  }
+}
+
+view Help() {
+  live game = session.game
+
+  <div class="caller help">
+    <p>
+      <strong>"Word of your hardship has gone round. "</strong>
+      "You may ask for up to {@game.need} sheep's worth. Each one uses up a point of goodwill."
+    </p>
+    <ul>
+      for neighbor in Neighbor.all {
+        help = help_offered(@game, neighbor)
+        <li>
+          if not help.is_empty() {
+            <span>"{neighbor.title} offers {described(help)}"</span>
+            <button
+              class="small"
+              aria-label="Ask {neighbor.title}"
+              on.click={session.play(:ask(neighbor))}
+            >
+              "Ask"
+            </button>
+          } else if @game.goodwill(neighbor) == 0 {
+            <span class="muted">"{neighbor.title} owes you nothing"</span>
+          } else if spare_worth(@game.register.stock(own_herd(neighbor))) == 0 {
+            <span class="muted">"{neighbor.title} has nothing to spare"</span>
+          } else {
+            <span class="muted">"{neighbor.title} can't split a horse"</span>
+          }
+        </li>
+      }
+    </ul>
+  </div>
+}
+
+view Plea(neighbor: Neighbor) {
+  live game = session.game
+  live gift = @game.register.stock(home).portion(@game.tie(neighbor).plea)
+
+  <div class="caller plea">
+    <p>
+      <strong>"{neighbor.title} has too little to live on. "</strong>
+      if refusal_of(@game, :give(neighbor, @gift)) is none {
+        "A gift of {described(@gift)} would count double. "
+      } else {
+        "Any gift would count double, if you had more at home. "
+      }
+      "Giving nothing costs {snub_cost} goodwill."
+    </p>
+    <button
+      class="small"
+      disabled={refusal_of(@game, :give(neighbor, @gift)) is not none}
+      on.click={session.play(:give(neighbor, @gift))}
+    >
+      "Help {neighbor.title}"
+    </button>
+  </div>
+}

@@ -1,0 +1,79 @@
+import test_tabs { css }
+import ../playing { fortune, open_game, open_saga, summer_at, text_of }
+import ../rules/market { Trade }
+import ../rules/players { played }
+import ../rules/saga { Move }
+import ../rules/stock { Stock }
+
+with test_tabs
+
+const into_the_ice: List<Move> = [:set_out(:larch), :face_winter(:cliffs, Trade {}), :thaw]
+const out_of_the_ice: List<Move> = [:set_out(:larch), :face_winter(:lake, Trade {}), :thaw]
+
+// This leaves the family with 64, of which 18 is at home.
+const generous_spring: List<Move> = [
+  :give(:saran, Stock { goats: 20 }),
+  :agree(:oyuna, Stock { horses: 2, sheep: 30 }, :half),
+]
+
+test "after the ice, each neighbor offers what past dealings and their own luck allow" {
+  tab = open_game(generous_spring + into_the_ice)
+  expect tab.texts(css(".help li span")) == [
+    "Dorj offers 4 sheep and 1 goat",
+    "Tuya has nothing to spare",
+    "Bold offers 4 sheep and 1 goat",
+    "Saran offers 1 horse, 15 sheep and 5 goats",
+    "Temur offers 4 sheep and 1 goat",
+    "Oyuna offers 1 horse, 7 sheep and 5 goats",
+  ]
+  expect fortune(tab) == "64" and tab.is_disabled("Bring some animals home")
+
+  tab.click("Ask Saran")
+  expect fortune(tab) == "89" and tab.is_visible("Saran owes you nothing")
+  expect tab.has_text(css(".help p"), "up to 11 sheep's worth")
+  tab.click("Ask Oyuna")
+  expect fortune(tab) == "100" and tab.count(css(".help")) == 0
+  expect tab.is_disabled("Choose a summer pasture")
+}
+
+test "the spring tells how the young were divided" {
+  tab = open_game(generous_spring + into_the_ice)
+  tab.click("The thaw brought you 6 sheep.")
+  expect text_of(tab, "details li")
+    == "Of your herd with Oyuna: 6 sheep for you, and 1 horse and 7 sheep for them."
+  expect text_of(tab, ".valley[data-valley=larch] .outlook") == "Grazed · grass for 273"
+}
+
+test "helping a ruined neighbor makes a friend" {
+  tab = open_game(out_of_the_ice)
+  before = fortune(tab).to_int() else 0
+  expect tab.count(css(".plea")) == 1
+  tab.click("Help Tuya")
+  expect fortune(tab) == "{before - 20}" and tab.count(css(".plea")) == 0
+  tab.click("Visit Tuya")
+  expect tab.is_visible("45, friend")
+}
+
+test "riding past a ruined neighbor is remembered" {
+  tab = open_game(out_of_the_ice)
+  summer_at(tab, "Crane Lake")
+  tab.click("Visit Tuya")
+  expect text_of(tab, ".dealings li > *") == "Year 2 | You rode past them in their need | −5"
+}
+
+test "a neighbor's animals join the flock at home, and can make it too large" {
+  tab = open_saga(played(:alone, 6, until: 2))
+  before = fortune(tab)
+  expect tab.count(css(".crowded")) == 0
+  tab.click("Take them in")
+  expect fortune(tab) == before and tab.count(css(".offer")) == 0
+  expect text_of(tab, ".crowded")
+    .starts_with("A flock worth {(before.to_int() else 0) + 30} is more")
+}
+
+test "a new generation is announced, with its wedding" {
+  tab = open_saga(played(:neighborly, 1, until: 7))
+  expect text_of(tab, ".succession")
+    .starts_with("Naran has grown old, and Batu leads the family now. There's a wedding")
+  expect tab.texts(css(".neighbors small")).count(it => it.contains("kin")) == 1
+}

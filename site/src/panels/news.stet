@@ -1,0 +1,75 @@
+// What the thaw has brought.
+import ../rules/flocks { Birth }
+import ../rules/game { Game, generation_in }
+import ../rules/land { Neighbor }
+import ../rules/stock { Stock, total }
+import ../session
+import ../words { described, head_in }
+
+pub view News() {
+  live game = session.game
+
+  if @game.past.last() is some(year) {
+    if generation_in(@game.year) > generation_in(year.number) { <Succession/> }
+    <Births births={year.births}/>
+  }
+  if @game.boarding is some(boarding) and boarding.until == @game.year {
+    <p class="returned">"{boarding.neighbor.title} has come for the animals that you kept."</p>
+  }
+}
+
+fn just_married_into(game: Game) -> Neighbor? {
+  Neighbor.all.first_where(
+    it => game.tie(it).dealings
+      .any(dealing => dealing.deed == :wedding and dealing.year == game.year)
+  )
+}
+
+view Succession() {
+  live year = session.game.year
+
+  <p class="note succession">
+    <strong>
+      "{head_in(@year - 1)} has grown old, and {head_in(@year)} leads the family now. "
+    </strong>
+    if just_married_into(session.game) is some(in_laws) {
+      "There's a wedding at {in_laws.title}'s ger, and kin don't forget. "
+    }
+    "A quarter of the goodwill of those who aren't kin has to be earned again."
+  </p>
+}
+
+// The family's part of a herd's young, as its owner or as its keeper.
+pub fn our_part(birth: Birth) -> Stock {
+  if birth.herd.owner == :family { return birth.young.to_owner }
+  if birth.herd.keeper == :family { birth.young.to_keeper } else { Stock {} }
+}
+
+view Births(births: List<Birth>) {
+  live summary = "The thaw brought you {described(total(births.map(our_part)))}."
+  live shared = births.filter(birth => birth.herd.owner != birth.herd.keeper)
+
+  if @shared.is_empty() {
+    <p class="births">{@summary}</p>
+  } else {
+    <details>
+      <summary class="births">{@summary}</summary>
+      <ul>
+        for birth in @shared key birth.herd {
+          (ours, theirs) = (
+            our_part(birth),
+            birth.young.to_owner.plus(birth.young.to_keeper).minus(our_part(birth)),
+          )
+          <li>
+            match (birth.herd.owner, birth.herd.keeper) {
+              (_, :neighbor(keeper)) => "Of your herd with {keeper.title}: "
+              (:neighbor(owner), _) => "Of {owner.title}'s herd with you: "
+              else => {}
+            }
+            "{described(ours)} for you, and {described(theirs)} for them."
+          </li>
+        }
+      </ul>
+    </details>
+  }
+}
