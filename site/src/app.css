@@ -13,6 +13,7 @@ main {
   gap: 12px 16px;
 }
 .map { grid-area: map; position: relative; overflow: hidden; border-radius: 14px; box-shadow: 0 1px 4px #0003 }
+.records { grid-area: records; align-self: start; padding: 0 14px 6px; background: var(--paper); border: 1px solid var(--line); border-radius: 14px }
 .season { grid-area: season; position: sticky; top: 12px; height: calc(100dvh - 72px); max-height: 900px }
 
 @media (max-width: 900px) {

@@ -1,13 +1,14 @@
 import widgets/dialog
 import widgets/toasts
-import ./map/scene { scene_of }
-import ./map/steppe_map { SteppeMap }
+import widgets/tooltips
+import ./map/atlas { Atlas }
 import ./neighbors/visit { Visit }
 import ./panels/autumn { Autumn }
 import ./panels/panel { Tally }
 import ./panels/spring { Spring }
 import ./panels/welcome { Welcome }
 import ./panels/winter { Winter }
+import ./records/records { Records }
 import ./rules/weather { last_year }
 import ./session
 import ./words { head_in }
@@ -16,7 +17,7 @@ view Page() {
   <div class="page light">
     <Masthead/>
     <main>
-      <div class="map"><SteppeMap scene={scene_of(session.game)}/></div>
+      <div class="map"><Atlas/></div>
       <div class="season">
         if not session.has_begun {
           <Welcome/>
@@ -28,10 +29,12 @@ view Page() {
           }
         }
       </div>
+      <div class="records"><Records/></div>
     </main>
     if session.visiting is some(neighbor) { <Visit key={neighbor.name} neighbor={neighbor}/> }
     <dialog.ConfirmDialog/>
     <toasts.ToastList/>
+    <tooltips.Tooltips/>
   </div>
 }
 

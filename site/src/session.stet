@@ -24,10 +24,16 @@ pub var trade = Trade {}
 
 pub var visiting: Neighbor? = none
 
+// The year whose winter is on the map, in place of the present.
+pub var recalled: Int? = none
+
 pub live can_undo = @save.value.saga?.can_undo() else false
 pub live is_choosing_camp = @has_begun and @game.season is :spring | :autumn
 
-pub fn choose(valley: Valley) { @destination = valley }
+pub fn choose(valley: Valley) {
+  @destination = valley
+  @recalled = none
+}
 
 pub fn plan(take planned: Trade) { @trade = planned }
 
@@ -35,7 +41,10 @@ pub fn visit(neighbor: Neighbor) { @visiting = neighbor }
 
 pub fn leave() { @visiting = none }
 
+pub fn recall(year: Int?) { @recalled = year }
+
 fn forget_plans() {
+  @recalled = none
   @visiting = none
   @destination = none
   @trade = Trade {}

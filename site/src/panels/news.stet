@@ -1,8 +1,9 @@
 // What the thaw has brought.
+import ../records/annals { our_part }
 import ../rules/flocks { Birth }
 import ../rules/game { Game, generation_in }
 import ../rules/land { Neighbor }
-import ../rules/stock { Stock, total }
+import ../rules/stock { total }
 import ../session
 import ../words { described, head_in }
 
@@ -37,12 +38,6 @@ view Succession() {
     }
     "A quarter of the goodwill of those who aren't kin has to be earned again."
   </p>
-}
-
-// The family's part of a herd's young, as its owner or as its keeper.
-pub fn our_part(birth: Birth) -> Stock {
-  if birth.herd.owner == :family { return birth.young.to_owner }
-  if birth.herd.keeper == :family { birth.young.to_keeper } else { Stock {} }
 }
 
 view Births(births: List<Birth>) {

@@ -46,7 +46,7 @@ pub fn thaw(edit game: Game) {
 }
 
 // The keeper's share that was agreed for a herd.
-fn share_for(ties: Map<Neighbor, Tie>, herd: Herd) -> Share {
+pub fn share_for(ties: Map<Neighbor, Tie>, herd: Herd) -> Share {
   match herd.keeper {
     :family => boarding_share
     :neighbor(neighbor) => (ties.get(neighbor) else Tie {}).share
