@@ -26,6 +26,7 @@ h2, h3 { font-family: var(--font-heading); letter-spacing: 0 }
 section { display: grid; gap: 6px }
 h3 { font-size: 1.15rem }
 .heading { display: flex; align-items: center; justify-content: space-between; min-height: 28px }
+.story { font: italic 1.1rem/1.4 var(--font-heading) }
 .hint { font-size: 0.8125rem; line-height: 1.35; color: var(--muted-foreground) }
 .note { padding: 8px 12px; font-size: 0.875rem; line-height: 1.4; background: #fbecc8; border-radius: var(--radius) }
 

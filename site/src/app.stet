@@ -4,6 +4,7 @@ import widgets/tooltips
 import ./map/atlas { Atlas }
 import ./neighbors/visit { Visit }
 import ./panels/autumn { Autumn }
+import ./panels/ending { Ending }
 import ./panels/panel { Tally }
 import ./panels/spring { Spring }
 import ./panels/welcome { Welcome }
@@ -17,7 +18,7 @@ view Page() {
   <div class="page light">
     <Masthead/>
     <main>
-      <div class="map"><Atlas/></div>
+      <div class="map" id="map"><Atlas/></div>
       <div class="season">
         if not session.has_begun {
           <Welcome/>
@@ -25,7 +26,8 @@ view Page() {
           match session.game.season {
             :spring => <Spring/>
             :autumn => <Autumn/>
-            else => <Winter/>
+            :winter => <Winter/>
+            :endured | :ruined => <Ending/>
           }
         }
       </div>

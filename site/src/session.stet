@@ -41,10 +41,26 @@ pub fn visit(neighbor: Neighbor) { @visiting = neighbor }
 
 pub fn leave() { @visiting = none }
 
-pub fn recall(year: Int?) { @recalled = year }
+pub fn recall(year: Int?) {
+  retell.stop()
+  @recalled = year
+}
+
+// Shows each of the past winters in turn.
+pub action retell() {
+  restart if running
+
+  Window.scroll_into_view("map")
+  for year in 1..=@game.past.size {
+    @recalled = year
+    await sleep(1.8s)
+  }
+
+  @recalled = none
+}
 
 fn forget_plans() {
-  @recalled = none
+  recall(none)
   @visiting = none
   @destination = none
   @trade = Trade {}

@@ -1,4 +1,3 @@
-.story { font: italic 1.1rem/1.4 var(--font-heading) }
 .reckoning { padding: 10px 14px; background: var(--felt); border-radius: var(--radius) }
 .reckoning strong { font: 700 1.4rem var(--font-heading) }
 

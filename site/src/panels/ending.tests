@@ -1,0 +1,68 @@
+import test_tabs { css, wait }
+import ../playing { fortune, open_game, open_saga, summer_at, text_of, winter_at }
+import ../rules/market { Trade }
+import ../rules/players { played }
+import ../rules/saga { Move }
+import ../rules/stock { Stock }
+
+with test_tabs
+
+// Everything but the horses is given away or sold, and the ice takes three of the six that are
+// left.
+const folly: List<Move> = [
+  :give(:tuya, Stock { horses: 2, sheep: 10 }),
+  :set_out(:larch),
+  :face_winter(:cliffs, Trade { sell: Stock { sheep: 35, goats: 27 } }),
+  :thaw,
+]
+
+test "a ruined family can still be saved by its neighbors" {
+  tab = open_game(folly)
+  expect fortune(tab) == "15" and tab.is_visible("Leave the steppe")
+  tab.click("Ask Dorj")
+  expect tab.is_disabled("Choose a summer pasture") and not tab.is_visible("Leave the steppe")
+}
+
+test "leaving the steppe asks first, and then sums up the game" {
+  tab = open_game(folly)
+  tab.click("Leave the steppe")
+  tab.press("escape")
+  tab.click("Leave the steppe")
+  tab.click("Leave")
+  expect text_of(tab, ".panel hgroup > *") == "After 1 winter on steppe 14 | The road to town"
+  expect text_of(tab, ".rivals dd") == "15 | 46"
+  expect text_of(tab, ".sums dd") == "15 | 20 | 0 | 0 | Tuya"
+
+  tab.click("Face the same weather again")
+  expect fortune(tab) == "120" and tab.is_visible("Rainy · grass for 487")
+}
+
+test "a whole game can be played by pressing the page's buttons" {
+  set_time_limit(2m)
+  tab = open_game(seed: 2)
+  for year in 1..=18 {
+    expect text_of(tab, ".year").starts_with("Year {year} of 18")
+    summer_at(tab, "Larch Vale")
+    tab.click("Sell enough for hay")
+    winter_at(tab, "Red Cliffs")
+    tab.click("Wait for the thaw")
+  }
+
+  expect text_of(tab, ".panel hgroup p") == "After 18 winters on steppe 2"
+  expect text_of(tab, ".rivals .ours") == fortune(tab) and tab.count(css(".column")) == 18
+}
+
+test "the winters are retold in turn, until that's stopped or a new game begins" {
+  tab = open_saga(played(:neighborly, 4))
+  tab.click("Watch the winters again")
+  wait(4s)
+  expect text_of(tab, ".recalling span").starts_with("Winter 3,")
+  tab.click("Stop")
+  wait(4s)
+  expect tab.count(css(".recalling")) == 0
+
+  tab.click("Watch the winters again")
+  tab.click("Try another steppe")
+  wait(4s)
+  expect tab.count(css(".recalling")) == 0 and tab.is_visible("Begin")
+}

@@ -1,0 +1,53 @@
+// What a finished game comes to.
+import ../rules/game { Game, first_herd }
+import ../rules/goodwill { Deed }
+import ../rules/land { Neighbor }
+import ./annals { annals_of }
+
+// The amounts are worths in sheep.
+pub data Legacy {
+  fortune: Int,
+  cousin: Int,
+  lowest: Int,
+  given: Int,
+  young_shared: Int,
+  received: Int,
+}
+
+pub fn legacy_of(game: Game) -> Legacy {
+  annals = annals_of(game)
+  var legacy = Legacy {
+    fortune: game.fortune(),
+    cousin: annals.last()?.cousin else first_herd.worth(),
+    lowest: annals.map(it => it.fortune).min() else game.fortune(),
+    given: 0,
+    young_shared: 0,
+    received: 0,
+  }
+
+  for neighbor in Neighbor.all {
+    for dealing in game.tie(neighbor).dealings { legacy.count(dealing.deed) }
+  }
+
+  legacy
+}
+
+fn Legacy.count(edit self, deed: Deed) {
+  match deed {
+    :gift(animals) | :relief(animals) => @given += animals.worth()
+    :young_shared(animals) => @young_shared += animals.worth()
+    :help_taken(animals) => @received += animals.worth()
+    else => {}
+  }
+}
+
+pub table Renown | least_fortune: Int | title: Str                 | story: Str {
+  poor           | 0                  | "Smoke from one small ger" | "The herd is thinner than the one Naran began with, but the family is still here."
+  respected      | 120                | "A family that endured"    | "Three great dzuds have come and gone, and the grandchildren still ride their own horses."
+  rich           | 300                | "A name in every valley"   | "Wherever a traveler stops for tea, somebody has a good word for the family."
+  sung           | 550                | "The stuff of songs"       | "They say that no storm was ever wide enough to cover all of this family's herds."
+}
+
+pub fn renown_for(fortune: Int) -> Renown {
+  Renown.all.last_where(it => fortune >= it.least_fortune) else :poor
+}
