@@ -5,7 +5,8 @@ h1 { font-size: 1.6rem; color: var(--ours-dark) }
 .year { color: var(--muted-foreground) }
 .fortune { display: flex; align-items: center; gap: 14px; margin-left: auto; font-size: 1.05rem }
 .fortune strong { font: 700 1.6rem var(--font-heading); color: var(--ours) }
-nav { display: flex }
+nav { display: flex; margin-left: auto }
+.fortune + nav { margin-left: 0 }
 
 main {
   display: grid;
@@ -19,7 +20,8 @@ main {
 @media (max-width: 900px) {
   .page { padding-inline: 8px }
   header { gap: 0 12px; padding-block: 6px }
-  h1 { flex: 1 0 auto; font-size: 1.3rem }
+  h1 { flex: 1 0 auto; font-size: 1.2rem }
+  nav button { padding-inline: 6px }
   .fortune { order: 2; justify-content: space-between; width: 100% }
   .year { order: 1; width: 100%; font-size: 0.875rem }
   main { grid-template: "map" "season" "records" / minmax(0, 1fr) }

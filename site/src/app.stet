@@ -1,6 +1,7 @@
 import widgets/dialog
 import widgets/toasts
 import widgets/tooltips
+import ./guide { Guide }
 import ./map/atlas { Atlas }
 import ./neighbors/visit { Visit }
 import ./panels/autumn { Autumn }
@@ -41,6 +42,7 @@ view Page() {
 }
 
 view Masthead() {
+  var shows_guide = false
   live game = session.game
 
   <header>
@@ -51,11 +53,15 @@ view Masthead() {
         <Tally animals={@game.register.owned_by(:family)}/>
         <span>"worth " <strong>"{@game.fortune()}"</strong> " sheep"</span>
       </p>
-      <nav aria-label="Game">
-        <button class="ghost small" on.click={await start_over()}>"New game"</button>
-      </nav>
     }
+    <nav aria-label="Game">
+      <button class="ghost small" on.click={@shows_guide = true}>"How to play"</button>
+      if session.has_begun {
+        <button class="ghost small" on.click={await start_over()}>"New game"</button>
+      }
+    </nav>
   </header>
+  if @shows_guide { <Guide on.close={@shows_guide = false}/> }
 }
 
 fn start_over() {

@@ -90,3 +90,15 @@ test "a save that can't be read gives a fresh start" {
   tab.reload()
   expect tab.is_visible("Begin")
 }
+
+test "the guide gives the terms that the neighbors really ask" {
+  tab = open_tab("/")
+  tab.click("How to play")
+  expect tab.texts(css(".standings li")) == [
+    "Stranger, from 0 goodwill: keeps 40, for a third of the young, or half if far.",
+    "Friend, from 25 goodwill: keeps 60, for a quarter of the young, or a third if far.",
+    "Sworn friend, from 60 goodwill: keeps 80, for a sixth of the young, or a quarter if far.",
+  ]
+  tab.click("Back to the herds")
+  expect tab.count(css(".standings")) == 0
+}

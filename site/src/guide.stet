@@ -1,0 +1,49 @@
+// The rules, in a player's words.
+import widgets/dialog
+import ./map/figures { AnimalIcon }
+import ./map/scene { worth_a_figure }
+import ./rules/care { followers_a_horse }
+import ./rules/game { manageable_flock, subsistence }
+import ./rules/goodwill { Standing, least_share, livelihood, long_drive, room_for }
+import ./rules/stock { Kind }
+import ./rules/thaw { modest_fortune }
+
+pub view Guide(on.close) {
+  <dialog.Dialog class="guide light" aria-label="How to play" on.close={on.close()}>
+    <article>
+      <h2 tabindex="-1" autofocus>"How to play"</h2>
+      <p>
+        "Bring your family through eighteen winters, with as large a fortune as you can. If it's ever left with less than {subsistence} sheep's worth, and nobody makes that up, it has to leave the steppe."
+      </p>
+      <h3>"The animals"</h3>
+      <ul class="animals">
+        <li><AnimalIcon kind={:horse}/><span>"A horse is worth {Kind.horse.worth} sheep. It's hardy and slow to breed, and breaks the snow for {followers_a_horse} sheep or goats."</span></li>
+        <li><AnimalIcon kind={:sheep}/><span>"Sheep are what wealth is counted in, and sell well."</span></li>
+        <li><AnimalIcon kind={:goat}/><span>"A goat is worth a sheep. Goats breed fastest, sell for less, and die first."</span></li>
+      </ul>
+      <p>
+        "On the map, yours are red, and each figure is about {worth_a_figure} sheep's worth. A flock of more than {manageable_flock} at home gets thin."
+      </p>
+      <h3>"The winters"</h3>
+      <p>
+        "A " <em>"dzud"</em> " is a winter that kills herds: a white one with deep snow, and an iron one with ice. Each generation meets a great one. A storm weakens with distance, and every herd in a valley has the same weather. Horses, hay, pens and fat each soften it, but none stops it."
+      </p>
+      <h3>"The neighbors"</h3>
+      <p>
+        "Animals that you place stay yours, and their keeper takes a share of each spring's young, to the nearest whole animal. Goodwill grows with gifts, with those shares, and when you keep a neighbor's animals. A neighbor {long_drive} or more days away counts as far."
+      </p>
+      <ul class="standings">
+        for standing in Standing.all {
+          <li>
+            <strong>"{standing.title}, from {standing.least_goodwill} goodwill: "</strong>
+            "keeps {room_for(standing)}, for {least_share(standing, false).title} of the young, or {least_share(standing, true).title} if far."
+          </li>
+        }
+      </ul>
+      <p>
+        "You may ask for help when a spring finds you with less than {modest_fortune}, or less than three quarters of what you took into the winter. Each neighbor gives up to a sheep's worth for each point of goodwill, but keeps {livelihood} to live on."
+      </p>
+      <button class="primary" on.click={on.close()}>"Back to the herds"</button>
+    </article>
+  </dialog.Dialog>
+}
