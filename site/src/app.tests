@@ -33,6 +33,8 @@ test "the pastures within reach are offered, each with the fat that it would giv
     == ["Fat herd, 100%", "Lean herd, 33%", "Fat herd, 100%", "Fat herd, 100%"]
   tab.click(css(".camps [data-valley=lake]"))
   expect tab.attribute("Camp at Crane Lake", "aria-pressed") == "true"
+  tab.click("Camp at Red Cliffs")
+  expect text_of(tab, ".prospect") == "The herd will reach 33% of its best fat."
 }
 
 test "an unprepared family loses most of its herd to the ice" {
@@ -41,6 +43,8 @@ test "an unprepared family loses most of its herd to the ice" {
   expect fortune(tab) == "112" and tab.is_disabled("Choose a winter camp")
   expect text_of(tab, ".camps small")
     == "Uneasy signs · grazed | Ominous signs · 1 pen | Good signs"
+  expect text_of(tab, ".steppe .pens text") == "1 pen"
+    and tab.count(css("[data-valley=cliffs] .pens")) == 1
   expect text_of(tab, ".valley[data-valley=cliffs] .outlook") == "Ominous signs"
 
   winter_at(tab, "Red Cliffs")
@@ -97,7 +101,7 @@ test "the guide gives the terms that the neighbors really ask" {
   expect tab.texts(css(".standings li")) == [
     "Stranger, from 0 goodwill: keeps 40, for a third of the young, or half if far.",
     "Friend, from 25 goodwill: keeps 60, for a quarter of the young, or a third if far.",
-    "Sworn friend, from 60 goodwill: keeps 80, for a sixth of the young, or a quarter if far.",
+    "Sworn, from 60 goodwill: keeps 80, for a sixth of the young, or a quarter if far.",
   ]
   tab.click("Back to the herds")
   expect tab.count(css(".standings")) == 0

@@ -17,16 +17,29 @@ pub view Guide(on.close) {
       </p>
       <h3>"The animals"</h3>
       <ul class="animals">
-        <li><AnimalIcon kind={:horse}/><span>"A horse is worth {Kind.horse.worth} sheep. It's hardy and slow to breed, and breaks the snow for {followers_a_horse} sheep or goats."</span></li>
-        <li><AnimalIcon kind={:sheep}/><span>"Sheep are what wealth is counted in, and sell well."</span></li>
-        <li><AnimalIcon kind={:goat}/><span>"A goat is worth a sheep. Goats breed fastest, sell for less, and die first."</span></li>
+        <li>
+          <AnimalIcon kind={:horse}/>
+          <span>
+            "A horse is worth {Kind.horse.worth} sheep. It's hardy and slow to breed, and breaks the snow for {followers_a_horse} sheep or goats."
+          </span>
+        </li>
+        <li>
+          <AnimalIcon kind={:sheep}/>
+          <span>"Sheep are what wealth is counted in, and sell well."</span>
+        </li>
+        <li>
+          <AnimalIcon kind={:goat}/>
+          <span>"A goat is worth a sheep. Goats breed fastest, sell for less, and die first."</span>
+        </li>
       </ul>
       <p>
         "On the map, yours are red, and each figure is about {worth_a_figure} sheep's worth. A flock of more than {manageable_flock} at home gets thin."
       </p>
       <h3>"The winters"</h3>
       <p>
-        "A " <em>"dzud"</em> " is a winter that kills herds: a white one with deep snow, and an iron one with ice. Each generation meets a great one. A storm weakens with distance, and every herd in a valley has the same weather. Horses, hay, pens and fat each soften it, but none stops it."
+        "A "
+        <em>"dzud"</em>
+        " is a winter that kills herds: a white one with deep snow, and an iron one with ice. Each generation meets a great one. A storm weakens with distance, and every herd in a valley has the same weather. Horses, hay, pens and fat each soften it, but none stops it."
       </p>
       <h3>"The neighbors"</h3>
       <p>

@@ -28,7 +28,9 @@ const tufts = [
   (560, 596), (650, 584), (140, 388), (420, 400), (712, 420),
 ]
 
-const river = "M 606 120 C 640 200 560 280 520 318 S 400 340 404 420 S 440 540 400 630"
+const river =
+  "M 606 120 C 640 200 560 280 520 318 S 400 340 404 420 S 440 540 400 630 S 380 700 390 740"
+
 const stream = "M 706 352 C 690 420 730 470 700 530 S 520 570 416 560"
 
 pub view Landscape() {

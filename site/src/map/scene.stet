@@ -17,6 +17,7 @@ pub data Scene {
   sky: Sky,
   camp: Valley,
   herds: List<Grazing>,
+  pens: Map<Valley, Count> = Map(),
   grass: Map<Valley, Count> = Map(),
   grazed: Valley? = none,
 }
@@ -34,6 +35,7 @@ pub fn scene_of(game: Game) -> Scene {
     sky: game.sky(),
     camp: game.camp,
     herds,
+    pens: game.pens,
     grass,
     grazed: game.pasture,
   }
@@ -41,7 +43,13 @@ pub fn scene_of(game: Game) -> Scene {
 
 pub fn winter_of(seed: Seed, year: Year) -> Scene {
   sky = sky_of(seed, year.number)
-  Scene { season: :winter, sky, camp: year.camp, herds: year.tolls.map(after_toll) }
+  Scene {
+    season: :winter,
+    sky,
+    camp: year.camp,
+    herds: year.tolls.map(after_toll),
+    pens: year.pens,
+  }
 }
 
 fn after_toll(toll: Toll) -> Grazing {
@@ -62,7 +70,14 @@ pub fn Scene.ger_of(self, keeper: Household) -> Point {
 }
 
 // An `id` stays with a figure from one scene to the next, so that it walks to its new place.
-pub data Figure { key id: Text, kind: Kind, is_ours: Bool, is_lost: Bool, at: Point }
+pub data Figure {
+  key id: Text,
+  kind: Kind,
+  is_ours: Bool,
+  is_lost: Bool,
+  at: Point = Point { x: 0.0, y: 0.0 },
+  scale: F64 = 1.0,
+}
 
 pub fn Scene.figures(self) -> List<Figure> { households.flat_map(keeper => @flock_of(keeper)) }
 
@@ -82,20 +97,24 @@ fn Scene.flock_of(self, keeper: Household) -> List<Figure> {
       for i in 0..figure_count(grazing.alive.plus(grazing.lost), kind) {
         id = "{place} {is_ours} {kind.name} {i}"
         is_lost = i >= figure_count(grazing.alive, kind)
-        figures.push(Figure { id, kind, is_ours, is_lost, at: Point { x: 0.0, y: 0.0 } })
+        figures.push(Figure { id, kind, is_ours, is_lost })
       }
     }
   }
 
   // A neighbor's flock has the whole valley to spread over, until the family comes.
   (middle, reach) = if valley == @camp { (@ger_of(keeper).x, 52.0) } else { (F64(valley.x), 98.0) }
-  spots = scatter(figures.size, Point { x: middle, y: F64(valley.y + 58) }, reach)
-  for i, edit figure in figures { figure.at = spots[i] }
+  spots = scatter(figures.size, Point { x: middle, y: F64(valley.y + 61) }, reach)
+  scale = (reach / room_a_figure / F64(max(figures.size, 1))).sqrt().clamp(0.6, 1.0)
+  for i, edit figure in figures { (figure.at, figure.scale) = (spots[i], scale) }
   figures
 }
 
 pub const golden_angle = 2.39996
-const flock_depth = 36.0
+const flock_depth = 33.0
+
+// In a crowd, figures shrink until each has this much of the flock's reach.
+const room_a_figure = 4.5
 
 // Spreads points evenly over an oval, like a sunflower's seeds, and lists them from left to right.
 // A few points keep to its middle.

@@ -54,9 +54,18 @@ text { text-anchor: middle; fill: var(--ink); pointer-events: none }
 .outlook.uneasy { fill: #74430a; font-weight: 700 }
 .outlook.ominous { fill: #fff; font-weight: 700; stroke: #2b2f55; stroke-width: 8; stroke-linejoin: round; paint-order: stroke }
 .white .outlook, .iron .outlook { font-size: 17px; font-weight: 700; fill: #16386b }
+.pens path { stroke: var(--ours-dark); stroke-width: 2; stroke-linecap: round; pointer-events: none }
+.pens text { font-size: 13px; fill: var(--ours-dark) }
 .valley-name { font: 700 21px var(--font-heading) }
 
 .figure { pointer-events: none; transition: transform 1.1s ease-in-out; animation: arrive 0.8s }
 .figure.lost { opacity: 0.2; filter: grayscale(1); transition: transform 1.1s ease-in-out, opacity 1.5s 1s, filter 1.5s 1s }
 
 @keyframes arrive { from { opacity: 0 } }
+
+/* On a phone the names grow, and a strip of bare ground keeps the zoom buttons off the valleys. */
+@media (max-width: 600px) {
+  .steppe { padding-bottom: 30px; background: var(--ground); transition: background 1.2s }
+  .valley-name { font-size: 28px }
+  .outlook, .white .outlook, .iron .outlook { font-size: 20px; translate: 0 3px }
+}

@@ -30,7 +30,7 @@ pub view SteppeMap(scene: Scene, is_live: Bool = true) {
       <g
         class="figure"
         class.lost={figure.is_lost}
-        style.transform="translate({figure.at.x}px, {figure.at.y}px)"
+        style.transform="translate({figure.at.x}px, {figure.at.y}px) scale({figure.scale})"
       >
         <Animal kind={figure.kind} is_ours={figure.is_ours}/>
       </g>
@@ -64,6 +64,7 @@ view ValleyGround(scene: Scene, valley: Valley, is_live: Bool) {
         on.keydown.space.prevent={session.choose(valley)}
       />
     }
+    if scene.pens.get(valley) is some(count) and count > 0 { <Pens count={count}/> }
     <text class="valley-name" y="-76">{valley.title}</text>
     if session.has_begun {
       <Outlook scene={scene} valley={valley}/>
@@ -83,4 +84,11 @@ view Outlook(scene: Scene, valley: Valley) {
     :winter => <text class="outlook" y="-56">{@weather.winter.title}</text>
     else => {}
   }
+}
+
+view Pens(count: Int) {
+  <g class="pens" transform="translate(-108 -14)">
+    <path d="M-16 2v-12M-8 2v-14M0 2v-14M8 2v-14M16 2v-12M-19-2h38M-19-8h38"/>
+    <text y="20">{count.with_noun("pen", "pens")}</text>
+  </g>
 }

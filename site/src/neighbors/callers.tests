@@ -75,5 +75,5 @@ test "a new generation is announced, with its wedding" {
   tab = open_saga(played(:neighborly, 1, until: 7))
   expect text_of(tab, ".succession")
     .starts_with("Naran has grown old, and Batu leads the family now. There's a wedding")
-  expect tab.texts(css(".neighbors small")).count(it => it.contains("kin")) == 1
+  expect tab.texts(css(".neighbors small")).count(it => it.starts_with("Kin")) == 1
 }

@@ -4,6 +4,7 @@ form { display: grid; gap: 12px }
 .from { grid-column: 1 / 3; white-space: nowrap }
 .to { grid-column: 3 / 5; text-align: right }
 .going { text-align: right; color: var(--ours) }
+.room { flex: 1; line-height: 1.2 }
 .over, footer p { font-weight: 700; color: var(--ours) }
 
 .terms { display: grid; gap: 4px }

@@ -1,10 +1,11 @@
 // The two things that the family can propose on a visit.
 import ../map/figures { AnimalIcon }
+import ../rules/care { led_in }
 import ../rules/dealings { room_with, share_wanted }
 import ../rules/game { subsistence }
 import ../rules/goodwill { goodwill_after }
 import ../rules/land { Neighbor }
-import ../rules/register { home, placed_with }
+import ../rules/register { home, own_herd, placed_with }
 import ../rules/saga { Move, refusal_of }
 import ../rules/stock { Count, Kind, Stock }
 import ../rules/young { Share }
@@ -18,6 +19,8 @@ pub view Placing(neighbor: Neighbor) {
   live least = share_wanted(session.game, neighbor)
   var wanted = @placed
   var share = if @placed.is_empty() { @least } else { session.game.tie(neighbor).share }
+
+  live flock = session.game.register.stock(own_herd(neighbor)).plus(@wanted)
 
   // A mix like the herd at home, as far as the neighbor has room and the family can do without it.
   live sendable =
@@ -46,6 +49,9 @@ pub view Placing(neighbor: Neighbor) {
         "All home"
       </button>
     </div>
+    <p class="hint led">
+      "With yours, {neighbor.title}'s horses could lead {led_in(@flock)} of {@flock.small()} sheep and goats through the snow."
+    </p>
     <div class="terms">
       <span id="share-label">"{neighbor.title}'s share of the young"</span>
       <div class="segmented" role="group" aria-labelledby="share-label">

@@ -12,11 +12,12 @@ pub view NeighborTiles() {
       <button class="tile" data-neighbor={neighbor.name} on.click={session.visit(neighbor)}>
         <span class="name">
           <strong>{neighbor.title}</strong>
-          if placed > 0 { <span class="placed">"keeps {placed}"</span> }
+          if placed > 0 {
+            <span class="placed"><span class="sr-only">"keeps "</span>"{placed}"</span>
+          }
         </span>
         <small>
-          "{@game.standing(neighbor).title}"
-          if is_kin(@game, neighbor) { ", kin" }
+          if is_kin(@game, neighbor) { "Kin" } else { {@game.standing(neighbor).title} }
           " · {distance_text(@game.camp.days_to(neighbor.valley))}"
         </small>
         <meter aria-label="Goodwill" max="100" value={@game.goodwill(neighbor)}></meter>
@@ -26,5 +27,5 @@ pub view NeighborTiles() {
 }
 
 pub fn distance_text(days: Int) -> Text {
-  if days == 0 { "next door" } else { "{days} days" }
+  if days == 0 { "here" } else { "{days} days" }
 }

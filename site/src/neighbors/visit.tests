@@ -14,6 +14,7 @@ test "animals placed far away come through the ice, and their young are shared" 
   tab.type("With Oyuna: sheep", "30")
   tab.type("With Oyuna: horses", "2")
   expect text_of(tab, ".staying") == "6 | 20 | 30"
+  expect text_of(tab, ".led").contains("could lead 63 of 100 sheep and goats")
   tab.click("Shake on it")
   expect fortune(tab) == "120" and text_of(tab, "[data-neighbor=oyuna] .placed") == "keeps 40"
 

@@ -27,7 +27,7 @@ pub view Ending() {
       <div><dt>"Your cousin's, alone"</dt><dd>"{@legacy.cousin}"</dd></div>
     </dl>
     <dl class="sums">
-      <div><dt>"Your poorest spring"</dt><dd>"{@legacy.lowest}"</dd></div>
+      <div><dt>"Your poorest thaw"</dt><dd>"{@legacy.lowest}"</dd></div>
       <div><dt>"Given away"</dt><dd>"{@legacy.given}"</dd></div>
       <div><dt>"Young shared with keepers"</dt><dd>"{@legacy.young_shared}"</dd></div>
       <div><dt>"Given to you in need"</dt><dd>"{@legacy.received}"</dd></div>

@@ -22,9 +22,7 @@ pub view Spring() {
           <button class="small" on.click={session.undo()}>"Undo"</button>
         }
       </div>
-      <p class="hint">
-        "Visit one to place animals. The farther off, the less they share your luck."
-      </p>
+      <p class="hint">"Visit one to place animals. Far valleys have other luck."</p>
       <NeighborTiles/>
     </section>
     <section>
@@ -63,8 +61,12 @@ view SetOut() {
     </p>
     <Onward label="Bring some animals home" is_ready={false} on.press={}/>
   } else if session.destination is some(pasture) {
+    <p class="hint prospect">
+      "The herd will reach {@game.fat_to_come(:family, pasture)}% of its best fat."
+    </p>
     <Onward label="Summer at {pasture.title}" on.press={session.end_season(:set_out(pasture))}/>
   } else {
+    <p class="hint">"Press a valley on the map that has a dashed edge."</p>
     <Onward label="Choose a summer pasture" is_ready={false} on.press={}/>
   }
 }

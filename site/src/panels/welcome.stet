@@ -7,7 +7,7 @@ pub view Welcome() {
 
   <Panel kicker="Three generations, eighteen winters" title="All that you own has four legs">
     <p class="lead">
-      "Your family has 8 horses, 50 sheep and 30 goats. One icy winter can kill most of them, and one is surely coming."
+      "Your family has 8 horses, 50 sheep and 30 goats. One dzud, a winter of deep snow or ice, can kill most of them. And one is surely coming."
     </p>
     <ol class="steps">
       <li>

@@ -1,4 +1,4 @@
-.chart { display: grid; grid-template: 124px auto / auto 1fr; gap: 2px 6px; font-size: 0.75rem; color: var(--muted-foreground) }
+.chart { display: grid; margin-top: 12px; grid-template: 112px auto / auto 1fr; gap: 2px 6px; font-size: 0.75rem; color: var(--muted-foreground) }
 .axis { display: flex; flex-direction: column; justify-content: space-between; margin-block: -0.5em; line-height: 1; text-align: right }
 
 .plot {

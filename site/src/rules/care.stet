@@ -15,11 +15,13 @@ const hay_relief = 22
 const pen_relief = 12
 const fat_relief = 12
 
+pub fn led_in(flock: Stock) -> Count { min(flock.horses * followers_a_horse, flock.small()) }
+
 // How a flock goes into the winter. It has hay, and room in pens, for that many sheep and goats.
 pub data Care { flock: Stock, hay: Count, pen_room: Count, fat: Percent }
 
 // How many of the sheep and goats have a horse to follow, hay to eat, and a pen to sleep in.
-pub fn Care.led(self) -> Count { min(@flock.horses * followers_a_horse, @flock.small()) }
+pub fn Care.led(self) -> Count { led_in(@flock) }
 pub fn Care.fed(self) -> Count { min(@hay, @flock.small()) }
 pub fn Care.penned(self) -> Count { min(@pen_room, @flock.small()) }
 

@@ -51,6 +51,7 @@ pub data Year {
   number: Int,
   pasture: Valley,
   camp: Valley,
+  pens: Map<Valley, Count>,
   tolls: List<Toll>,
   births: List<Birth>,
   register: Register,

@@ -48,10 +48,10 @@ pub fn goodwill_from(dealings: [Dealing]) -> Percent {
   goodwill
 }
 
-pub table Standing | title: Str     | least_goodwill: Percent {
-  stranger         | "Stranger"     | 0
-  friend           | "Friend"       | 25
-  sworn            | "Sworn friend" | 60
+pub table Standing | title: Str | least_goodwill: Percent {
+  stranger         | "Stranger" | 0
+  friend           | "Friend"   | 25
+  sworn            | "Sworn"    | 60
 }
 
 pub fn standing_at(goodwill: Percent) -> Standing {

@@ -27,6 +27,7 @@ pub fn thaw(edit game: Game) {
     number: game.year,
     pasture: game.pasture else game.camp,
     camp: game.camp,
+    pens: game.pens,
     tolls: game.tolls,
     births,
     register: game.register,
