@@ -1,5 +1,6 @@
-import test_tabs { css, open_tab }
-import ./playing { fortune, open_game, summer_at, text_of, winter_at }
+import test_tabs { css, open_tab, wait }
+import ./playing { fortune, open_game, open_saga, summer_at, text_of, winter_at }
+import ./rules/players { played }
 
 with test_tabs
 
@@ -105,4 +106,24 @@ test "the guide gives the terms that the neighbors really ask" {
   ]
   tab.click("Back to the herds")
   expect tab.count(css(".standings")) == 0
+}
+
+test "every season fits a phone" {
+  tab = open_saga(played(:neighborly, 4, until: 10))
+  tab.resize(360, 740)
+  for _ in 0..2 {
+    expect not tab.overflows_horizontally(css("html"))
+      and not tab.overflows_horizontally(css(".panel-body"))
+    tab.click(css(".camps [data-valley=cliffs]"))
+    tab.click(css(".onward"))
+    wait(1s)
+  }
+
+  tab.click("Chronicle")
+  expect tab.is_visible("Wait for the thaw") and not tab.overflows_horizontally(css("html"))
+}
+
+test "pressing things at random breaks nothing" {
+  set_time_limit(2m)
+  open_saga(played(:neighborly, 4, until: 10)).run_random_steps(120)
 }

@@ -66,3 +66,11 @@ test "one autumn's trade isn't carried into the next" {
   summer_at(tab, "Two Rivers")
   expect tab.value("Sell sheep") == "0"
 }
+
+test "a number that's still being typed counts when the family leaves" {
+  tab = open_game([:set_out(:larch)])
+  tab.click("Camp at Red Cliffs")
+  tab.type("Sell sheep", "12")
+  tab.click("Winter at Red Cliffs")
+  expect text_of(tab, ".reckoning").starts_with("Your fortune goes from 100 to")
+}

@@ -6,7 +6,7 @@ import ./game { Game, Refusal }
 import ./land { Neighbor, Valley }
 import ./market { Trade }
 import ./seasons
-import ./stock { Stock }
+import ./stock { Kind, Stock }
 import ./thaw { thaw }
 import ./weather { Seed }
 import ./young { Share }
@@ -23,7 +23,21 @@ pub type Move =
 
 pub Move is Json
 
+// No herd comes near this. A move from a damaged save might, and its sums could then overflow.
+const most_of_a_kind = 1_000_000
+
+fn Move.is_countable(self) -> Bool {
+  stocks: List<Stock> = match self {
+    :agree(_, animals, _) | :give(_, animals) => [animals]
+    :face_winter(_, trade) => [trade.sell, trade.buy]
+    else => []
+  }
+
+  stocks.all(animals => Kind.all.all(kind => animals.count(kind) <= most_of_a_kind))
+}
+
 pub fn play(edit game: Game, move: Move) {
+  if not move.is_countable() { fail Refusal.too_few }
   match move {
     :agree(neighbor, wanted, share) => dealings.agree(edit game, neighbor, wanted, share)
     :give(neighbor, animals) => dealings.give(edit game, neighbor, animals)

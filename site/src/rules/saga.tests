@@ -83,3 +83,15 @@ test "a refused move isn't saved, and one that's forged is skipped" {
   expect saga.moves == []
   expect Saga { seed: 1, moves: [:give(:bold, Stock { sheep: 51 })] }.game() == Game(1)
 }
+
+test "no move that can be written into a save stops the game from opening" (moves: List<Move>) {
+  expect Saga { seed: 1, moves }.game().year >= 1
+}
+
+test "a forged move with more animals than can be counted is refused" {
+  countless = Stock { horses: Int.max_value(), sheep: Int.max_value() }
+  expect refusal_of(Game(1), :give(:bold, countless)) == Refusal.too_few
+
+  autumn = Saga { seed: 1, moves: [:set_out(:lake)] }.game()
+  expect refusal_of(autumn, :face_winter(:lake, Trade { buy: countless })) == Refusal.too_few
+}
