@@ -1,6 +1,7 @@
 import test_tabs { css, open_tab, wait }
-import ./playing { fortune, open_game, open_saga, summer_at, text_of, winter_at }
+import ./playing { fortune, icy_start, open_game, open_saga, summer_at, text_of, winter_at }
 import ./rules/players { played }
+import ./rules/weather { sky_of }
 
 with test_tabs
 
@@ -52,6 +53,10 @@ test "an unprepared family loses most of its herd to the ice" {
   expect text_of(tab, "#season-title") == "Iron dzud at Red Cliffs"
   expect text_of(tab, ".reckoning") == "Your fortune goes from 112 to 26."
   expect text_of(tab, ".tolls.ours small") == "Lost 4 horses, 41 sheep and 25 goats"
+  expect (tab.attribute(css(".tolls.ours .survivors span"), "style") else "").contains("width: 23%")
+  storm = sky_of(icy_start, 1).storm
+  expect ["cx", "cy"].map(it => tab.attribute(css("circle.storm"), it) else "")
+    == ["{storm.x}", "{storm.y}"]
   expect text_of(tab, ".tolls.theirs strong") == "Tuya's own"
   expect tab.count(css(".figure.lost .ours")) == 8
   expect text_of(tab, ".valley.iron .valley-name") == "Red Cliffs"

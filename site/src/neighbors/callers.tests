@@ -1,5 +1,5 @@
 import test_tabs { css }
-import ../playing { fortune, open_game, open_saga, summer_at, text_of }
+import ../playing { fortune, open_game, open_saga, summer_at, text_of, winter_at }
 import ../rules/market { Trade }
 import ../rules/players { played }
 import ../rules/saga { Move }
@@ -76,4 +76,32 @@ test "a new generation is announced, with its wedding" {
   expect text_of(tab, ".succession")
     .starts_with("Naran has grown old, and Batu leads the family now. There's a wedding")
   expect tab.texts(css(".neighbors small")).count(it => it.starts_with("Kin")) == 1
+}
+
+test "boarded animals are no part of the fortune, and are fetched after three winters" {
+  set_time_limit(1m)
+  tab = open_saga(played(:alone, 6, until: 2))
+  expect text_of(tab, ".offer p")
+    == "Temur asks you to keep 2 horses, 15 sheep and 5 goats for 3 winters, for half of their young."
+  tab.click("Take them in")
+
+  for _ in 0..3 {
+    expect tab.count(css(".returned")) == 0
+    summer_at(tab, "Larch Vale")
+    before = fortune(tab)
+    winter_at(tab, "Crane Lake")
+    expect text_of(tab, ".reckoning") == "Your fortune goes from {before} to {fortune(tab)}."
+    expect text_of(tab, ".tolls.ours strong") == "At home | Temur's, in your care"
+    tab.click("Wait for the thaw")
+  }
+
+  expect text_of(tab, ".returned") == "Temur has come for the animals that you kept."
+}
+
+test "a gift that's chosen by hand counts double too" {
+  tab = open_game(out_of_the_ice)
+  tab.click("Visit Tuya")
+  tab.click("Give")
+  tab.type("For Tuya: goats", "6")
+  expect text_of(tab, ".outcome") == "A gift of 6 goats would take their goodwill from 5 to 17."
 }

@@ -57,3 +57,12 @@ test "only a ruined family can give up, and it can't set out" {
   give_up(edit game)
   expect game.is_over()
 }
+
+test "the flock eats the hay, and what's left is kept" {
+  var game = Game { ..Game(1), hay: 100 }
+  set_out(edit game, :cliffs)
+  face_winter(edit game, :lake, Trade {})
+
+  // A hard winter takes six tenths of a ration for each of the 72 sheep and goats.
+  expect game.sky().over(:lake).winter == :hard and game.hay == 57
+}
