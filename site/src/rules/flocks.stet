@@ -34,6 +34,13 @@ pub fn pass_winter(edit register: Register, wintering: Wintering) -> List<Toll> 
       and toll.winter == wintering.sky.over(toll.valley).winter
   }
 
+  // Its dead are those of that winter, under its keeper's care.
+  claim every toll in result {
+    wintering.cares.get(toll.herd.keeper) is some(care)
+      and toll.lost == care.deaths(toll.winter, old register.stock(toll.herd))
+  }
+
+  // So herds in the same valley face the same winter.
   claim every a in result {
     every b in result { a.valley != b.valley or a.winter == b.winter }
   }
