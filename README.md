@@ -38,8 +38,8 @@ and one keeper.
 
 **Offspring are divided in whole animals, as agreed.**
 - Proved: for each kind, the owner's and the keeper's young add up to those born, and the keeper's
-  are the whole number nearest to their share. A tie goes to the keeper. The share is the one last
-  agreed with that neighbor, or half for animals that the family keeps, and each part is added to
+  are the whole number nearest to their share. A tie goes to the keeper. The share is the one on
+  record with that neighbor, or half for animals that the family keeps, and each part is added to
   the right herd.
 - Only tested: how many are born, and that each share is the fraction that its name says.
 

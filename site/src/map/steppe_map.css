@@ -47,12 +47,14 @@ text { text-anchor: middle; fill: var(--ink); pointer-events: none }
 .target { fill: transparent; stroke: #fffdf6; stroke-width: 3; stroke-dasharray: 9 7; cursor: pointer; outline: none }
 .target:hover { fill: #fff3 }
 .target:focus-visible { stroke: var(--ink) }
-.chosen .target { stroke: var(--ours); stroke-width: 4; stroke-dasharray: none }
+.target[aria-pressed="true"] { stroke: var(--ours); stroke-width: 4; stroke-dasharray: none }
 
+/* A rim in the color of the ground keeps the threads from running through the words. */
+.valley-name, .outlook { stroke: var(--pasture); stroke-width: 5; stroke-linejoin: round; paint-order: stroke; transition: stroke 1.2s }
 .outlook { font-size: 15px }
 .outlook.good { fill: #2c5a24 }
 .outlook.uneasy { fill: #74430a; font-weight: 700 }
-.outlook.ominous { fill: #fff; font-weight: 700; stroke: #2b2f55; stroke-width: 8; stroke-linejoin: round; paint-order: stroke }
+.outlook.ominous { fill: #fff; font-weight: 700; stroke: #2b2f55; stroke-width: 8 }
 .white .outlook, .iron .outlook { font-size: 17px; font-weight: 700; fill: #16386b }
 .pens path { stroke: var(--ours-dark); stroke-width: 2; stroke-linecap: round; pointer-events: none }
 .pens text { font-size: 13px; fill: var(--ours-dark) }

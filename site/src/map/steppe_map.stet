@@ -20,9 +20,21 @@ pub view SteppeMap(scene: Scene, is_live: Bool = true) {
     <Landscape/>
     if scene.season == :winter { <StormShadow storm={scene.sky.storm}/> }
     for valley in Valley.all {
-      <ValleyGround scene={scene} valley={valley} is_live={is_live}/>
+      <InValley scene={scene} valley={valley}>
+        <path class="pasture" d={valley_outline}/>
+        if is_live and session.is_choosing_camp and scene.camp.can_reach(valley) {
+          <Target valley={valley}/>
+        }
+        if scene.pens.get(valley) is some(count) and count > 0 { <Pens count={count}/> }
+      </InValley>
     }
     <Threads scene={scene}/>
+    for valley in Valley.all {
+      <InValley scene={scene} valley={valley}>
+        <text class="valley-name" y="-76">{valley.title}</text>
+        if session.has_begun { <Outlook scene={scene} valley={valley}/> }
+      </InValley>
+    }
     for keeper in households key keeper {
       <Homestead scene={scene} keeper={keeper} is_live={is_live and session.has_begun}/>
     }
@@ -39,37 +51,31 @@ pub view SteppeMap(scene: Scene, is_live: Bool = true) {
   </svg>
 }
 
-view ValleyGround(scene: Scene, valley: Valley, is_live: Bool) {
+// Draws from the middle of a valley, in the colors of its weather.
+view InValley(scene: Scene, valley: Valley, children: view()) {
   live weather = scene.sky.over(valley)
-  live can_choose = is_live and session.is_choosing_camp and scene.camp.can_reach(valley)
-  live is_chosen = @can_choose and session.destination == valley
 
   <g
     class="valley {if scene.season == :winter { @weather.winter.name } else { @weather.summer.name }}"
-    class.chosen={@is_chosen}
     data-valley={valley.name}
     transform="translate({valley.x} {valley.y})"
   >
-    <path class="pasture" d={valley_outline}/>
-    if @can_choose {
-      <path
-        class="target"
-        d={valley_outline}
-        role="button"
-        tabindex="0"
-        aria-label="Camp at {valley.title}"
-        aria-pressed={@is_chosen}
-        on.click={session.choose(valley)}
-        on.keydown.enter={session.choose(valley)}
-        on.keydown.space.prevent={session.choose(valley)}
-      />
-    }
-    if scene.pens.get(valley) is some(count) and count > 0 { <Pens count={count}/> }
-    <text class="valley-name" y="-76">{valley.title}</text>
-    if session.has_begun {
-      <Outlook scene={scene} valley={valley}/>
-    }
+    children()
   </g>
+}
+
+view Target(valley: Valley) {
+  <path
+    class="target"
+    d={valley_outline}
+    role="button"
+    tabindex="0"
+    aria-label="Camp at {valley.title}"
+    aria-pressed={session.destination == valley}
+    on.click={session.choose(valley)}
+    on.keydown.enter={session.choose(valley)}
+    on.keydown.space.prevent={session.choose(valley)}
+  />
 }
 
 // What's known of a valley's weather at this time of year.

@@ -24,7 +24,7 @@ pub view Fair() {
     </div>
     <div class="stalls">
       for kind in Kind.all { <Stall kind={kind}/> }
-      <span class="pens">"Build pens for {head_a_pen}. They stay put."</span>
+      <span class="pens">"A pen holds {head_a_pen}, and stays put."</span>
       <span class="price">"{pen_price} each"</span>
       <Stepper
         label="Build pens"

@@ -6,6 +6,6 @@
 .tolls small, .survivors { grid-column: 1 / -1 }
 .survivors { height: 7px; overflow: hidden; background: var(--line); border-radius: 4px }
 .survivors span { display: block; height: 100%; background: var(--ours); animation: dwindle 1.5s 0.8s backwards }
-.theirs .survivors span { background: var(--theirs) }
+.neighbors-own .survivors span { background: var(--theirs) }
 
 @keyframes dwindle { from { width: 100% } }

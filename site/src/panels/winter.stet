@@ -49,7 +49,7 @@ pub view Winter() {
 view TollRow(toll: Toll) {
   live before = toll.left.worth() + toll.lost.worth()
 
-  <li>
+  <li class.neighbors-own={toll.herd.owner != :family}>
     <strong>
       match (toll.herd.owner, toll.herd.keeper) {
         (:family, :family) => "At home"

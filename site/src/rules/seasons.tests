@@ -66,3 +66,12 @@ test "the flock eats the hay, and what's left is kept" {
   // A hard winter takes six tenths of a ration for each of the 72 sheep and goats.
   expect game.sky().over(:lake).winter == :hard and game.hay == 57
 }
+
+test "neighbors sell two thirds of what they have beyond their usual herd, and none of the family's" {
+  var game = Game(1)
+  game.register.add(own_herd(:dorj), Stock { horses: 3, sheep: 30 })
+  agree(edit game, :dorj, Stock { sheep: 40 }, :half)
+  set_out(edit game, :cliffs)
+  expect game.register.stock(own_herd(:dorj)) == Stock { horses: 10, sheep: 65, goats: 25 }
+  expect game.register.kept_by(:neighbor(:dorj)).sheep == 105
+}
