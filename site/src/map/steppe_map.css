@@ -45,7 +45,7 @@ text { text-anchor: middle; fill: var(--ink); pointer-events: none }
 .valley.iron .pasture { stroke: #3f7fb8; stroke-width: 3 }
 
 .target { fill: transparent; stroke: #fffdf6; stroke-width: 3; stroke-dasharray: 9 7; cursor: pointer; outline: none }
-.target:hover { fill: #fff3 }
+.target:hover { stroke: var(--ours) }
 .target:focus-visible { stroke: var(--ink) }
 .target[aria-pressed="true"] { stroke: var(--ours); stroke-width: 4; stroke-dasharray: none }
 
