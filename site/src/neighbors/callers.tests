@@ -1,9 +1,10 @@
 import test_tabs { css }
 import ../playing { fortune, open_game, open_saga, summer_at, text_of, winter_at }
 import ../rules/market { Trade }
-import ../rules/players { played }
-import ../rules/saga { Move }
+import ../rules/players { after_plain_years, played }
+import ../rules/saga { Move, Saga }
 import ../rules/stock { Stock }
+import ../rules/weather { Seed }
 
 with test_tabs
 
@@ -104,4 +105,33 @@ test "a gift that's chosen by hand counts double too" {
   tab.click("Give")
   tab.type("For Tuya: goats", "6")
   expect text_of(tab, ".outcome") == "A gift of 6 goats would take their goodwill from 5 to 17."
+}
+
+// The spring of year 5, when the animals that the family took in during year 2 are fetched.
+fn after_boarding(seed: Seed) -> Saga {
+  var saga = after_plain_years(Saga { seed }, 1)
+  saga.add(:board)
+  after_plain_years(saga, 3)
+}
+
+test "a neighbor who has enough once their animals are back makes no plea" {
+  tab = open_saga(after_boarding(88))
+  expect text_of(tab, ".returned") == "Dorj has come for the animals that you kept."
+  expect not tab.is_visible("Help Dorj")
+  tab.click("Visit Dorj")
+  expect tab.texts(css(".facts .tally > span")) == ["7", "35", "10"]
+  expect tab.texts(css(".facts dd"))[1..3] == ["10", "5, stranger"]
+  tab.click("Close")
+
+  summer_at(tab, "Larch Vale")
+  tab.click("Visit Dorj")
+  expect tab.texts(css(".facts dd"))[2] == "5, stranger"
+}
+
+test "a neighbor who is still short once their animals are back asks for just the rest" {
+  tab = open_saga(after_boarding(81))
+  expect text_of(tab, ".returned") == "Oyuna has come for the animals that you kept."
+  expect tab.has_text(css(".plea", showing: "Oyuna"), "A gift of 5 sheep and 3 goats would")
+  tab.click("Visit Oyuna")
+  expect tab.texts(css(".facts .tally > span")) == ["6", "16", "16"]
 }

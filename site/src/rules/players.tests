@@ -2,7 +2,7 @@
 import ./dealings { room_with, share_wanted }
 import ./game { Game, subsistence }
 import ./land { Neighbor, Valley }
-import ./loner { careful_trade }
+import ./loner { careful_trade, with_enough_hay }
 import ./market { Trade }
 import ./register { home, placed_with }
 import ./saga { Move, Saga, play }
@@ -30,6 +30,18 @@ pub fn played(player: Player, seed: Seed, until: Int = 99) -> Saga {
     camp = safest_camp(sitting.game)
     trade = if player == :careless { Trade {} } else { careful_trade(sitting.game, camp) }
     sitting.attempt(:face_winter(camp, trade))
+    sitting.attempt(:thaw)
+  }
+
+  sitting.saga
+}
+
+// Adds plain years to a game: a summer at Larch Vale, enough hay, and a winter at Red Cliffs.
+pub fn after_plain_years(saga: Saga, years: Int) -> Saga {
+  var sitting = Sitting { game: saga.game(), saga }
+  for _ in 0..years {
+    sitting.attempt(:set_out(:larch))
+    sitting.attempt(:face_winter(:cliffs, with_enough_hay(sitting.game, Trade {})))
     sitting.attempt(:thaw)
   }
 
