@@ -100,6 +100,14 @@ pub fn Game.fortune(self) -> Count { @register.owned_by(:family).worth() }
 
 pub fn Game.tie(self, neighbor: Neighbor) -> Tie { @ties.get(neighbor) else Tie {} }
 
+// Whoever is asking for help has less than 70 of their own, and no plea outlasts its spring.
+pub spec fn pleas_are_true(game: Game) -> Bool {
+  every neighbor: Neighbor {
+    game.tie(neighbor).plea == 0
+      or (game.register.stock(own_herd(neighbor)).worth() < 70 and game.season is :spring | :ruined)
+  }
+}
+
 pub fn Game.goodwill(self, neighbor: Neighbor) -> Percent { goodwill_from(@tie(neighbor).dealings) }
 
 pub fn Game.standing(self, neighbor: Neighbor) -> Standing { standing_at(@goodwill(neighbor)) }

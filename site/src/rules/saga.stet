@@ -2,7 +2,7 @@
 // again. So a saved game can't hold a state that the rules couldn't reach.
 import json { Json }
 import ./dealings
-import ./game { Game, Refusal }
+import ./game { Game, Refusal, pleas_are_true }
 import ./land { Neighbor, Valley }
 import ./market { Trade }
 import ./seasons
@@ -37,6 +37,8 @@ fn Move.is_countable(self) -> Bool {
 }
 
 pub fn play(edit game: Game, move: Move) {
+  claim if pleas_are_true(old game) { pleas_are_true(game) }
+
   if not move.is_countable() { fail Refusal.too_few }
   match move {
     :agree(neighbor, wanted, share) => dealings.agree(edit game, neighbor, wanted, share)
@@ -61,6 +63,9 @@ pub data Saga is Json { seed: Seed, moves: List<Move> = [] }
 
 // A move that's refused changes nothing, so one that has been put into a save by hand is skipped.
 pub fn Saga.game(self) -> Game {
+  // Whatever has been played, nobody who has enough to live on is asking for help.
+  claim pleas_are_true(result)
+
   var game = Game(@seed)
   for move in @moves {
     play(edit game, move) catch _ { continue }

@@ -2,7 +2,7 @@
 import random
 import ./dealings { move }
 import ./flocks { Birth, Toll, give_birth }
-import ./game { Boarding, Game, Refusal, Tie, Year, generation_in }
+import ./game { Boarding, Game, Refusal, Tie, Year, generation_in, pleas_are_true }
 import ./goodwill { livelihood, spare_worth }
 import ./land { Neighbor }
 import ./register { Herd, boarded_for, own_herd }
@@ -20,6 +20,11 @@ const smallest_plea = 6
 const largest_plea = 20
 
 pub fn thaw(edit game: Game) {
+  // Each plea is for what the neighbor's own herd falls short by, as the spring opens.
+  claim if succeeds and game.season == :spring and pleas_are_true(old game) {
+    every neighbor: Neighbor { game.tie(neighbor).plea == plea_due(game, neighbor) }
+  }
+
   if game.season != :winter { fail Refusal.out_of_season }
 
   births = bear_young(edit game)
@@ -39,11 +44,21 @@ pub fn thaw(edit game: Game) {
   }
 
   (game.year, game.season) = (game.year + 1, :spring)
-  for birth in births { remember(edit game, birth) }
+  for birth in births {
+    invariant every it: Neighbor { game.tie(it).plea == old game.tie(it).plea }
+
+    remember(edit game, birth)
+  }
+
   if generation_in(game.year) > generation_in(game.year - 1) { pass_to_heir(edit game) }
   game.need = need_of(game)
   hear_pleas(edit game)
   settle_boarding(edit game)
+}
+
+spec fn plea_due(game: Game, neighbor: Neighbor) -> Int {
+  own = game.register.stock(own_herd(neighbor)).worth()
+  if own < 70 and game.fortune() > 70 { min(max(70 - own, 6), 20) } else { 0 }
 }
 
 // The keeper's share that was agreed for a herd.
@@ -90,6 +105,8 @@ fn remember(edit game: Game, birth: Birth) {
 // The heir marries into the household of the best friend who isn't yet kin. Everyone else who has
 // dealt with the family waits to see what the heir is made of.
 fn pass_to_heir(edit game: Game) {
+  claim every it: Neighbor { game.tie(it).plea == old game.tie(it).plea }
+
   friends = Neighbor.all.filter(it => game.standing(it) != :stranger and not is_kin(game, it))
   if friends.max_by(it => game.goodwill(it)) is some(in_laws) { game.record(in_laws, :wedding) }
 
@@ -113,8 +130,19 @@ fn need_of(game: Game) -> Count {
 
 // Nobody begs from a family that has nothing to spare itself.
 fn hear_pleas(edit game: Game) {
+  claim identical(game, Game { ..old game, ties: game.ties })
+  claim every neighbor: Neighbor {
+    old game.tie(neighbor).plea > 0 or game.tie(neighbor).plea == plea_due(game, neighbor)
+  }
+
   if game.fortune() <= livelihood { return }
-  for neighbor in Neighbor.all {
+  for at, neighbor in Neighbor.all {
+    invariant identical(game, Game { ..old game, ties: game.ties })
+    invariant every other: Neighbor {
+      old game.tie(other).plea > 0
+        or game.tie(other).plea == if Int(other) < at { plea_due(old game, other) } else { 0 }
+    }
+
     shortfall = livelihood - game.register.stock(own_herd(neighbor)).worth()
     if shortfall > 0 {
       game.ties.get_or_insert(neighbor, Tie {}).plea = shortfall.clamp(smallest_plea, largest_plea)
