@@ -51,6 +51,13 @@ and one keeper.
   or ignoring a plea never raises it.
 - Only tested: how many points each dealing is worth, and how the family's need is worked out.
 
+**Only a neighbor who is short asks for help.** They ask for what their own herd falls short of 70
+by when the spring opens, from 6 to 20. Animals that they fetched from the family that spring count
+toward it, and those that the family still keeps don't. Nobody asks a family whose fortune is 70 or
+less.
+- Proved: each spring opens with just those pleas, and no series of moves leaves a neighbor asking
+  while their own herd is worth 70 or more. Adding up the family's fortune is only tested.
+
 **Herds in the same valley always face the same weather.**
 - Proved: every herd goes through the winter of its keeper's valley, whoever owns it, and loses
   what that winter takes under that keeper's care.

@@ -52,8 +52,8 @@ pub fn thaw(edit game: Game) {
 
   if generation_in(game.year) > generation_in(game.year - 1) { pass_to_heir(edit game) }
   game.need = need_of(game)
-  hear_pleas(edit game)
   settle_boarding(edit game)
+  hear_pleas(edit game)
 }
 
 spec fn plea_due(game: Game, neighbor: Neighbor) -> Int {
