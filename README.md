@@ -81,7 +81,8 @@ rich again as one who goes it alone. On any one steppe, the cousin may still win
 - Silver can't be saved. What a sale doesn't spend is taken in hay, so wealth stays on the hoof.
 - A flock at home that's worth more than 150 gets thin. Without that, going it alone paid best.
 - A save is a seed and a list of moves, and is played again to load it. So a change to the rules'
-  numbers changes the games that people have saved.
+  numbers changes the games that people have saved. A saved move that the rules now refuse is
+  skipped.
 
 ## The code
 

@@ -135,3 +135,19 @@ test "a neighbor who is still short once their animals are back asks for just th
   tab.click("Visit Oyuna")
   expect tab.texts(css(".facts .tally > span")) == ["6", "16", "16"]
 }
+
+test "a save that answered a plea which is no longer made opens, and plays by today's rules" {
+  // Counted double, this gift would have made a friend, who takes animals for a quarter.
+  var saga = after_boarding(88)
+  saga.moves.extend([
+    :give(:dorj, Stock { sheep: 12 }),
+    :agree(:dorj, Stock { sheep: 10 }, :quarter),
+    :set_out(:larch),
+  ])
+
+  tab = open_saga(saga)
+  expect tab.is_disabled("Choose a winter camp")
+  tab.click("Visit Dorj")
+  expect tab.has_text(css(".visit .note"), "Dorj keeps nothing of yours.")
+  expect tab.texts(css(".dealings li > *"))[..3] == ["Year 5", "You gave them 12 sheep", "+12"]
+}

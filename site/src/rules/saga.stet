@@ -61,7 +61,8 @@ pub fn refusal_of(game: Game, move: Move) -> Refusal? {
 
 pub data Saga is Json { seed: Seed, moves: List<Move> = [] }
 
-// A move that's refused changes nothing, so one that has been put into a save by hand is skipped.
+// A move that's refused changes nothing, so one that has been put into a save by hand, or that
+// only earlier rules allowed, is skipped.
 pub fn Saga.game(self) -> Game {
   // Whatever has been played, nobody who has enough to live on is asking for help.
   claim pleas_are_true(result)
