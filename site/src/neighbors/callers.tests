@@ -1,5 +1,6 @@
 import test_tabs { css }
-import ../playing { fortune, open_game, open_saga, summer_at, text_of, winter_at }
+import ../playing { fortune, icy_start, open_game, open_saga, summer_at, text_of, winter_at }
+import ../rules/game { first_herd }
 import ../rules/market { Trade }
 import ../rules/players { after_plain_years, played }
 import ../rules/saga { Move, Saga }
@@ -150,4 +151,49 @@ test "a save that answered a plea which is no longer made opens, and plays by to
   tab.click("Visit Dorj")
   expect tab.has_text(css(".visit .note"), "Dorj keeps nothing of yours.")
   expect tab.texts(css(".dealings li > *"))[..3] == ["Year 5", "You gave them 12 sheep", "+12"]
+}
+
+// A spring in which Tuya asks for 20, and the family has just these animals at home. It has placed
+// the rest with its neighbors.
+fn asked_with(at_home: Stock) -> Saga {
+  var saga = Saga { seed: icy_start, moves: out_of_the_ice }
+  for keeper in Neighbor.all {
+    rest = saga.game().register.stock(home).minus(at_home)
+    if not rest.is_empty() { saga.add(:agree(keeper, rest.portion(40), :half)) }
+  }
+
+  saga
+}
+
+test "a family that can't afford the whole plea is offered what it can give" {
+  saga = Saga { seed: icy_start, moves: [:agree(:oyuna, first_herd.portion(40), :half)] }
+  tab = open_saga(after_plain_years(saga, 1))
+  expect text_of(tab, ".plea p")
+    == "Tuya has too little to live on. A gift of 1 horse, 8 sheep and 3 goats would count double. Giving nothing costs 15 goodwill."
+  tab.click("Help Tuya")
+  expect tab.count(css(".plea")) == 0
+  tab.click("Herd book")
+  expect tab.texts(css("tbody td"))[..6] == ["You", "You", "Red Cliffs", "2", "6", "4"]
+  tab.click("Visit Tuya")
+  expect tab.is_visible("37, friend")
+}
+
+test "a plea can be answered with whatever animals are over the 20 that the family needs" {
+  (at_home, gift) = each(
+    (Stock { sheep: 21 }, "1 sheep"),
+    (Stock { horses: 4, goats: 3 }, "3 goats"),
+    (Stock { horses: 5 }, "1 horse"),
+  )
+
+  tab = open_saga(asked_with(at_home))
+  expect tab.has_text(css(".plea"), "A gift of {gift} would count double.")
+  tab.click("Help Tuya")
+  expect tab.count(css(".plea")) == 0 and text_of(tab, ".tag text").starts_with("20 | ")
+}
+
+test "a plea that no animal can be spared for says why" {
+  tab = open_saga(asked_with(Stock { sheep: 20 }))
+  expect tab.is_disabled("Help Tuya")
+  expect text_of(tab, ".plea p")
+    == "Tuya has too little to live on. You can't give any animal and still have 20 sheep's worth at home. Giving nothing costs 15 goodwill."
 }
