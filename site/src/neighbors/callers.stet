@@ -1,5 +1,5 @@
 // Who comes to the family's door in the spring, and whose doors the family can go to.
-import ../rules/dealings { help_offered, standing_offer }
+import ../rules/dealings { gift_for_plea, help_offered, standing_offer }
 import ../rules/goodwill { snub_cost, spare_worth }
 import ../rules/land { Neighbor }
 import ../rules/register { home, own_herd }
@@ -60,7 +60,7 @@ view Help() {
 
 view Plea(neighbor: Neighbor) {
   live game = session.game
-  live gift = @game.register.stock(home).portion(@game.tie(neighbor).plea)
+  live gift = gift_for_plea(@game.register.stock(home), @game.tie(neighbor).plea)
 
   <div class="caller plea">
     <p>

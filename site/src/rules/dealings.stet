@@ -69,7 +69,13 @@ fn check_agreement(game: Game, neighbor: Neighbor, wanted: Stock, share: Share) 
   }
 }
 
+spec fn can_give(at_home: Stock, gift: Stock) -> Bool {
+  not gift.is_empty() and at_home.covers(gift) and at_home.worth() - gift.worth() >= 20
+}
+
 pub fn give(edit game: Game, neighbor: Neighbor, animals: Stock) {
+  claim succeeds
+    == (old game.season == :spring and can_give(old game.register.stock(home), animals))
   claim if fails { identical(game, old game) }
   claim if succeeds { has_moved(old game, game, animals, home, own_herd(neighbor)) }
 
@@ -87,6 +93,23 @@ pub fn give(edit game: Game, neighbor: Neighbor, animals: Stock) {
   plea = game.tie(neighbor).plea
   game.record(neighbor, if plea > 0 { :relief(animals) } else { :gift(animals) })
   game.ties.get_or_insert(neighbor, Tie {}).plea = 0
+}
+
+// The gift that the page offers in answer to a plea for that worth.
+pub fn gift_for_plea(at_home: Stock, plea: Count) -> Stock {
+  // It's what was asked for, or else all that the family has over 20.
+  claim if at_home.worth() - plea >= 20 {
+    result == at_home.portion(plea)
+  } else {
+    result.worth() == max(at_home.worth() - 20, 0)
+  }
+
+  // If any gift at all would be allowed, this one is. No plea is for less than 6.
+  claim every gift: Stock {
+    if plea >= 6 and can_give(at_home, gift) { can_give(at_home, result) }
+  }
+
+  at_home.portion(plea)
 }
 
 // What a neighbor would give, if the family asked now.

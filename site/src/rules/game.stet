@@ -100,11 +100,12 @@ pub fn Game.fortune(self) -> Count { @register.owned_by(:family).worth() }
 
 pub fn Game.tie(self, neighbor: Neighbor) -> Tie { @ties.get(neighbor) else Tie {} }
 
-// Whoever is asking for help has less than 70 of their own, and no plea outlasts its spring.
+// Whoever is asking for help has less than 70 of their own, and asks for 6 to 20. No plea outlasts
+// its spring.
 pub spec fn pleas_are_true(game: Game) -> Bool {
   every neighbor: Neighbor {
-    game.tie(neighbor).plea == 0
-      or (game.register.stock(own_herd(neighbor)).worth() < 70 and game.season is :spring | :ruined)
+    (plea, own) = (game.tie(neighbor).plea, game.register.stock(own_herd(neighbor)))
+    plea == 0 or (own.worth() < 70 and 6 <= plea <= 20 and game.season is :spring | :ruined)
   }
 }
 
