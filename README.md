@@ -58,6 +58,13 @@ less.
 - Proved: each spring opens with just those pleas, and no series of moves leaves a neighbor asking
   while their own herd is worth 70 or more. Adding up the family's fortune is only tested.
 
+**A plea can be answered whenever the family can give anything.** It offers the gift that was asked
+for, in the mix of the herd at home, or else as much as leaves 20 there.
+- Proved: that gift is allowed whenever any gift would be. If the family can afford the plea, the
+  gift is worth no more than the plea, and falls short by less than a horse's worth. If it can't,
+  the gift is all that it has over 20.
+- Only tested: the gift's mix, and that the plea names it and its button gives it.
+
 **Herds in the same valley always face the same weather.**
 - Proved: every herd goes through the winter of its keeper's valley, whoever owns it, and loses
   what that winter takes under that keeper's care.

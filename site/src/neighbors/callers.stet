@@ -1,5 +1,6 @@
 // Who comes to the family's door in the spring, and whose doors the family can go to.
 import ../rules/dealings { gift_for_plea, help_offered, standing_offer }
+import ../rules/game { subsistence }
 import ../rules/goodwill { snub_cost, spare_worth }
 import ../rules/land { Neighbor }
 import ../rules/register { home, own_herd }
@@ -68,7 +69,7 @@ view Plea(neighbor: Neighbor) {
       if refusal_of(@game, :give(neighbor, @gift)) is none {
         "A gift of {described(@gift)} would count double. "
       } else {
-        "Any gift would count double, if you had more at home. "
+        "You can't give any animal and still have {subsistence} sheep's worth at home. "
       }
       "Giving nothing costs {snub_cost} goodwill."
     </p>

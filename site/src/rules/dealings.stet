@@ -70,7 +70,7 @@ fn check_agreement(game: Game, neighbor: Neighbor, wanted: Stock, share: Share) 
 }
 
 spec fn can_give(at_home: Stock, gift: Stock) -> Bool {
-  not gift.is_empty() and at_home.covers(gift) and at_home.worth() - gift.worth() >= 20
+  at_home.covers(gift) and not gift.is_empty() and at_home.worth() - gift.worth() >= 20
 }
 
 pub fn give(edit game: Game, neighbor: Neighbor, animals: Stock) {
@@ -109,7 +109,7 @@ pub fn gift_for_plea(at_home: Stock, plea: Count) -> Stock {
     if plea >= 6 and can_give(at_home, gift) { can_give(at_home, result) }
   }
 
-  at_home.portion(plea)
+  at_home.portion(min(plea, max(at_home.worth() - subsistence, 0)))
 }
 
 // What a neighbor would give, if the family asked now.
