@@ -1,8 +1,8 @@
 import test_tabs { css, wait }
 import ../playing { fortune, open_game, open_saga, summer_at, text_of, winter_at }
 import ../rules/market { Trade }
-import ../rules/players { played }
-import ../rules/saga { Move }
+import ../rules/players { after_plain_years, played }
+import ../rules/saga { Move, Saga }
 import ../rules/stock { Stock }
 
 with test_tabs
@@ -65,4 +65,23 @@ test "the winters are retold in turn, until that's stopped or a new game begins"
   tab.click("Try another steppe")
   wait(4s)
   expect tab.count(css(".recalling")) == 0 and tab.is_visible("Begin")
+}
+
+test "the last thaw's share of the young counts like any other" {
+  tab = open_saga(after_plain_years(Saga { seed: 12 }, 17))
+  tab.click("Visit Oyuna")
+  tab.click("Fill with a mix")
+  tab.click("half")
+  tab.click("Shake on it")
+  summer_at(tab, "Larch Vale")
+  tab.click("Sell enough for hay")
+  winter_at(tab, "Red Cliffs")
+  tab.click("Wait for the thaw")
+
+  expect text_of(tab, ".rivals .ours") == "189"
+  expect text_of(tab, ".sums > div:nth-child(3) > *") == "Young shared with keepers | 9"
+  tab.click("Visit Oyuna")
+  expect tab.is_visible("9, stranger")
+  expect tab.texts(css(".dealings li > *"))[..3]
+    == ["Year 18", "Their share of your young was 1 horse, 1 sheep and 3 goats", "+9"]
 }
