@@ -1,4 +1,8 @@
+import ../rules/players { Player, played }
+import ../rules/saga { play }
 import ../rules/stock { Stock }
+import ../rules/weather { Seed }
+import ../rules/young { born_to }
 
 test "each kind of dealing is added up by itself" {
   var game = Game(1)
@@ -8,6 +12,32 @@ test "each kind of dealing is added up by itself" {
   game.record(:tuya, :help_taken(Stock { sheep: 4 }))
   legacy = legacy_of(game)
   expect (legacy.given, legacy.young_shared, legacy.received) == (25, 3, 4)
+}
+
+// This watches the family's herds move by move, and never looks at the record of dealings.
+test "each sum is the total of what happened in the whole game" (player: Player, seed: Seed) {
+  var game = Game(seed), given = 0, received = 0, young_shared = 0, thaws = List<Int>()
+  for move in played(player, seed).moves {
+    before = copy game
+    play(edit game, move)
+    match move {
+      :give(_, _) => given += before.fortune() - game.fortune()
+      :ask(_) => received += game.fortune() - before.fortune()
+      :thaw => {
+        thaws.push(game.fortune())
+        for toll in before.tolls {
+          if toll.herd.owner != :family or toll.herd.keeper == :family { continue }
+          kept = game.register.stock(toll.herd).worth() - toll.left.worth()
+          young_shared += born_to(toll.left, toll.winter, toll.fat).worth() - kept
+        }
+      }
+      else => {}
+    }
+  }
+
+  legacy = legacy_of(game)
+  expect (legacy.given, legacy.received, legacy.young_shared) == (given, received, young_shared)
+  expect legacy.lowest == thaws.min()
 }
 
 expect [0, 119, 120, 300, 549, 550].map(renown_for)

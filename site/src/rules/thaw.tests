@@ -1,9 +1,10 @@
 import ./dealings { board }
-import ./goodwill { Deed }
+import ./goodwill { Dealing, Deed }
 import ./market { Trade }
 import ./register { home, placed_with }
 import ./seasons { face_winter, set_out }
 import ./stock { Stock }
+import ./weather { Seed }
 
 // A game whose winter has just left one herd like this, and done nothing else.
 fn after_winter(herd: Herd, left: Stock, lost: Stock = Stock {}, year: Int = 1) -> Game {
@@ -27,6 +28,18 @@ test "a keeper takes the agreed share of the young, and thinks the better of the
   expect game.register.stock(placed_with(:bold)) == Stock { sheep: 65 }
   expect game.register.stock(own_herd(:bold)).sheep == 47
   expect (game.goodwill(:bold), game.year, game.season) == (12, 2, :spring)
+}
+
+test "every thaw's shares and boarding are recorded, under the year that the family is then in" {
+  year = each(1..=18)
+  (herd, deed) = each(
+    (placed_with(:bold), Deed.young_shared(Stock { sheep: 11 })),
+    (boarded_for(:bold), Deed.boarding),
+  )
+
+  var game = after_winter(herd, Stock { sheep: 50 }, year: year)
+  thaw(edit game)
+  expect game.tie(:bold).dealings.first() == Dealing { year: min(year + 1, 18), deed }
 }
 
 test "a family is in need when it's poor, or has lost more than a quarter" {
@@ -86,4 +99,16 @@ test "the game ends with the spring after the eighteenth winter" {
   thaw(edit game)
   expect game.season == :endured and game.fortune() == 72
   expect thaw(edit game) fails Refusal.out_of_season
+}
+
+test "the end of the game can make a friend, but brings no heir, wedding, plea or offer" (
+  seed: Seed,
+) {
+  var game = Game { ..after_winter(placed_with(:bold), Stock { sheep: 100 }, year: 18), seed }
+  game.record(:dorj, :gift(Stock { sheep: 10 }))
+  game.register.remove(own_herd(:tuya), Stock { goats: 55 })
+  thaw(edit game)
+  expect Neighbor.all.map(it => game.goodwill(it)) == [15, 5, 27, 5, 5, 5]
+  expect game.standing(:bold) == :friend
+  expect Neighbor.all.all(it => game.tie(it).plea == 0) and game.offer is none
 }
