@@ -65,6 +65,11 @@ for, in the mix of the herd at home, or else as much as leaves 20 there.
   the gift is all that it has over 20.
 - Only tested: the gift's mix, and that the plea names it and its button gives it.
 
+**Every thaw counts, including the last.** Its shares of young, and a winter of keeping a neighbor's
+animals, go into goodwill, past dealings and the ending. The last thaw's stand under year 18. The end
+brings no heir, wedding, plea or offer.
+- Only tested: this, and that each of the ending's sums is the total of the whole game.
+
 **Herds in the same valley always face the same weather.**
 - Proved: every herd goes through the winter of its keeper's valley, whoever owns it, and loses
   what that winter takes under that keeper's care.

@@ -40,16 +40,17 @@ pub fn thaw(edit game: Game) {
 
   if game.year == last_year {
     game.season = :endured
-    return
+  } else {
+    (game.year, game.season) = (game.year + 1, :spring)
   }
 
-  (game.year, game.season) = (game.year + 1, :spring)
   for birth in births {
     invariant every it: Neighbor { game.tie(it).plea == old game.tie(it).plea }
 
     remember(edit game, birth)
   }
 
+  if game.is_over() { return }
   if generation_in(game.year) > generation_in(game.year - 1) { pass_to_heir(edit game) }
   game.need = need_of(game)
   settle_boarding(edit game)
