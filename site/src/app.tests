@@ -1,4 +1,4 @@
-import test_tabs { css, open_tab, wait }
+import test_tabs { BrowserTab, css, open_tab, wait }
 import ./playing { fortune, icy_start, open_game, open_saga, summer_at, text_of, winter_at }
 import ./rules/players { played }
 import ./rules/weather { sky_of }
@@ -126,6 +126,26 @@ test "every season fits a phone" {
 
   tab.click("Chronicle")
   expect tab.is_visible("Wait for the thaw") and not tab.overflows_horizontally(css("html"))
+}
+
+// How many pixels of nothing the wheel can reach, below the records and the season's panel. It
+// scrolls to find out, since whatever sticks out of the page's box lengthens the page too.
+fn blank_at_foot(tab: BrowserTab, width: Int, height: Int) -> F64 {
+  tab.resize(width, height)
+  boxes = [".records", ".panel"].map(it => tab.bounding_box(css(it)))
+  lowest = boxes.map(box => box.y + box.height).max() else panic("there are two")
+
+  tab.scroll_by(css("h1"), 0.0, 9000.0)
+  wait(1s)
+  scrolled = -tab.bounding_box(css("html")).y
+  if scrolled == 0.0 { 0.0 } else { scrolled + F64(height) - lowest }
+}
+
+test "the page ends just below the chart, in a spring and at the ending" {
+  set_time_limit(2m)
+  (width, height) = each((1366, 768), (1440, 1000))
+  tab = open_saga(played(:neighborly, 4, until: each(1, 99)))
+  expect blank_at_foot(tab, width, height) <= 40.0
 }
 
 test "pressing things at random breaks nothing" {
