@@ -1,6 +1,8 @@
 import test_tabs { BrowserTab, css, open_tab, wait }
 import ./playing { fortune, icy_start, open_game, open_saga, summer_at, text_of, winter_at }
-import ./rules/players { played }
+import ./rules/players { after_plain_years, played }
+import ./rules/saga { Saga }
+import ./rules/stock { Stock }
 import ./rules/weather { sky_of }
 
 with test_tabs
@@ -132,6 +134,8 @@ test "every season fits a phone" {
 // scrolls to find out, since whatever sticks out of the page's box lengthens the page too.
 fn blank_at_foot(tab: BrowserTab, width: Int, height: Int) -> F64 {
   tab.resize(width, height)
+  tab.scroll_by(css(".records"), 0.0, -9000.0)
+  wait(1s)
   boxes = [".records", ".panel"].map(it => tab.bounding_box(css(it)))
   lowest = boxes.map(box => box.y + box.height).max() else panic("there are two")
 
@@ -146,6 +150,27 @@ test "the page ends just below the chart, in a spring and at the ending" {
   (width, height) = each((1366, 768), (1440, 1000))
   tab = open_saga(played(:neighborly, 4, until: each(1, 99)))
   expect blank_at_foot(tab, width, height) <= 40.0
+}
+
+test "no season, record or window leaves the page running on into nothing" {
+  set_time_limit(2m)
+
+  // This spring's panel has far more than fits, since the family is in need and has animals away.
+  placed = Saga { seed: icy_start, moves: [:agree(:oyuna, Stock { sheep: 40 }, :half)] }
+  spring = after_plain_years(placed, 1)
+  tab = match each("spring", "autumn", "winter", "ending") {
+    "spring" => open_saga(spring)
+    "autumn" => open_game(spring.moves[..2].list())
+    "winter" => open_game(spring.moves[..3].list())
+    else => open_saga(played(:neighborly, 4))
+  }
+
+  for record in ["Fortune", "Herd book", "Chronicle"] {
+    tab.click(record)
+    for (width, height) in [(1366, 768), (1920, 1080), (920, 500), (1000, 1200), (390, 800)] {
+      expect blank_at_foot(tab, width, height) <= 40.0
+    }
+  }
 }
 
 test "pressing things at random breaks nothing" {
