@@ -15,7 +15,7 @@
   --font-heading: "Iowan Old Style", "Palatino Linotype", Palatino, Georgia, "Liberation Serif", serif;
 }
 
-body, .page { background: var(--felt); color: var(--ink) }
+html, body, .page { background: var(--felt); color: var(--ink) }
 h1, h2, h3, p, ul, ol, dl { margin: 0 }
 h2, h3 { font-family: var(--font-heading); letter-spacing: 0 }
 

@@ -8,9 +8,10 @@ h1 { font-size: 1.6rem; color: var(--ours-dark) }
 nav { display: flex; margin-left: auto }
 .fortune + nav { margin-left: 0 }
 
+/* Were the map's row `auto`, the records' row would be made as high as the whole panel. */
 main {
   display: grid;
-  grid-template: "map season" auto "records season" 1fr / minmax(0, 1fr) 400px;
+  grid-template: "map season" min-content "records season" 1fr / minmax(0, 1fr) 400px;
   gap: 12px 16px;
 }
 .map { grid-area: map; position: relative; overflow: hidden; border-radius: 14px; box-shadow: 0 1px 4px #0003 }
