@@ -31,10 +31,11 @@ and one keeper.
   that have been removed.
 - Proved: placing or fetching animals leaves the family owning just what it did. A gift, help or
   taking in a neighbor's animals moves just those animals, between just those two herds. A gift
-  leaves the family at least 20 sheep's worth at home. If any of these is refused, nothing changes.
+  is accepted just when it's spring and the family would still have 20 sheep's worth at home. If any
+  of these is refused, nothing changes.
 - Proved: the fair sells only the family's own animals at home.
-- Only tested: which proposals are accepted, what's eaten, what neighbors sell, the return of
-  boarded animals, and the totals for each owner and keeper.
+- Only tested: which proposals other than gifts are accepted, what's eaten, what neighbors sell, the
+  return of boarded animals, and the totals for each owner and keeper.
 
 **Offspring are divided in whole animals, as agreed.**
 - Proved: for each kind, the owner's and the keeper's young add up to those born, and the keeper's
@@ -100,6 +101,8 @@ rich again as one who goes it alone. On any one steppe, the cousin may still win
 
 In site/src, rules/ has the game, with no vars or views, and session.stet has the page's state. The
 views are in map/, panels/, neighbors/ and records/.
+
+The page ends just below the records or the season's panel, whichever is lower, in any window.
 
 The page uses Stet's look, dialog, tabs, toasts, tooltips, icons, data_table and zoomable. It leaves
 out extra/undo, since undoing a dealing only has to drop the last saved move, and that also works

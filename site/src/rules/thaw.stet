@@ -129,7 +129,8 @@ fn need_of(game: Game) -> Count {
   max(max(modest_fortune, before * 3 / 4) - game.fortune(), 0)
 }
 
-// Nobody begs from a family that has nothing to spare itself.
+// This comes once the neighbors' herds are as a visit will show them. Nobody begs from a family
+// that has nothing to spare itself.
 fn hear_pleas(edit game: Game) {
   claim identical(game, Game { ..old game, ties: game.ties })
   claim every neighbor: Neighbor {
