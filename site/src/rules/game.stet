@@ -4,7 +4,7 @@ import ./flocks { Birth, Toll }
 import ./goodwill { Dealing, Deed, Standing, goodwill_from, standing_at }
 import ./land { Household, Neighbor, Valley, usual_stock }
 import ./register { Register, home, own_herd }
-import ./stock { Count, Percent, Stock, percent_of }
+import ./stock { Count, Percent, Stock, percent_of, worth_of }
 import ./weather { Seed, Sky, sky_of, years_a_generation }
 import ./young { Share }
 
@@ -105,7 +105,7 @@ pub fn Game.tie(self, neighbor: Neighbor) -> Tie { @ties.get(neighbor) else Tie 
 pub spec fn pleas_are_true(game: Game) -> Bool {
   every neighbor: Neighbor {
     (plea, own) = (game.tie(neighbor).plea, game.register.stock(own_herd(neighbor)))
-    plea == 0 or (own.worth() < 70 and 6 <= plea <= 20 and game.season is :spring | :ruined)
+    plea == 0 or (worth_of(own) < 70 and 6 <= plea <= 20 and game.season is :spring | :ruined)
   }
 }
 

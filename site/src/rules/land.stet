@@ -52,6 +52,11 @@ pub type Household = family | neighbor(Neighbor)
 
 pub const households = [Household.family] + Neighbor.all.map(it => Household.neighbor(it))
 
+// The totals for each owner and keeper go through this list.
+pub proof fn each_household_is_listed_once(household: Household) {
+  claim households.count(it => it == household) == 1
+}
+
 // Where a household's flock is, given where the family has its camp.
 pub fn Household.valley(self, camp: Valley) -> Valley {
   match self {

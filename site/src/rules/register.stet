@@ -1,7 +1,7 @@
 // The register says who owns and who keeps every animal on the steppe. Animals exist nowhere else,
 // and only the three functions here can change it.
-import ./land { Household, Neighbor }
-import ./stock { Stock, total }
+import ./land { Household, Neighbor, households }
+import ./stock { Kind, Stock, total }
 
 // A herd is all the animals that have this one owner and this one keeper.
 pub data Herd { owner: Household, keeper: Household }
@@ -24,13 +24,18 @@ pub fn own_herd(neighbor: Neighbor) -> Herd {
 
 pub data TooFew {}
 
-spec fn head_of(stock: Stock) -> Int { stock.horses + stock.sheep + stock.goats }
-
 // `arrived` counts the animals that were ever born or bought, and `departed` those that died or
 // were sold or eaten.
-pub type Register { stocks: Map<Herd, Stock> = Map(), arrived: Int = 0, departed: Int = 0 }
-  // Every living animal is in exactly one herd. None is counted twice, and none goes missing.
-  claim @stocks.values().sum(head_of) == @arrived - @departed
+pub type Register {
+  stocks: Map<Herd, Stock> = Map(),
+  arrived: Stock = Stock {},
+  departed: Stock = Stock {},
+}
+  // Every living animal is in exactly one herd. None is counted twice, goes missing or changes
+  // kind.
+  claim @stocks.values().sum(it => it.horses) == @arrived.horses - @departed.horses
+  claim @stocks.values().sum(it => it.sheep) == @arrived.sheep - @departed.sheep
+  claim @stocks.values().sum(it => it.goats) == @arrived.goats - @departed.goats
 
 pub fn Register.new() -> Register { Register {} }
 
@@ -47,12 +52,20 @@ pub fn Register.herds(self) -> List<Herd> {
 }
 
 pub fn Register.owned_by(self, owner: Household) -> Stock {
-  total(@herds().filter(herd => herd.owner == owner).map(herd => @stock(herd)))
+  claim every kind: Kind {
+    result.count(kind) == households.sum(keeper => @stock(Herd { owner, keeper }).count(kind))
+  }
+
+  total(households.map(keeper => @stock(Herd { owner, keeper })))
 }
 
 // A household's flock, which grazes and winters as one, whoever owns the animals in it.
 pub fn Register.kept_by(self, keeper: Household) -> Stock {
-  total(@herds().filter(herd => herd.keeper == keeper).map(herd => @stock(herd)))
+  claim every kind: Kind {
+    result.count(kind) == households.sum(owner => @stock(Herd { owner, keeper }).count(kind))
+  }
+
+  total(households.map(owner => @stock(Herd { owner, keeper })))
 }
 
 pub fn Register.add(edit self, herd: Herd, animals: Stock) {
@@ -60,7 +73,7 @@ pub fn Register.add(edit self, herd: Herd, animals: Stock) {
   claim every other: Herd { other == herd or @stock(other) == old @stock(other) }
 
   @stocks[herd] = @stock(herd).plus(animals)
-  @arrived += animals.head()
+  @arrived = @arrived.plus(animals)
 }
 
 pub fn Register.remove(edit self, herd: Herd, animals: Stock) {
@@ -71,7 +84,7 @@ pub fn Register.remove(edit self, herd: Herd, animals: Stock) {
 
   if not @stock(herd).covers(animals) { fail TooFew {} }
   @stocks[herd] = @stock(herd).minus(animals)
-  @departed += animals.head()
+  @departed = @departed.plus(animals)
 }
 
 // Gives animals a new owner, a new keeper or both. It counts as no arrival and no departure.

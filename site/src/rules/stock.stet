@@ -35,20 +35,36 @@ pub fn Stock.small(self) -> Count { @sheep + @goats }
 
 pub fn Stock.head(self) -> Count { @horses + @sheep + @goats }
 
-pub fn Stock.worth(self) -> Count { @horses * Kind.horse.worth + @sheep + @goats }
+// Claims use this where a herd may be of any size, since a spec function can't overflow.
+pub spec fn worth_of(stock: Stock) -> Int { 5 * stock.horses + stock.sheep + stock.goats }
 
-pub fn Stock.is_empty(self) -> Bool { @head() == 0 }
+pub fn Stock.worth(self) -> Count {
+  claim result == worth_of(self)
+
+  @horses * Kind.horse.worth + @sheep + @goats
+}
+
+pub fn Stock.is_empty(self) -> Bool {
+  claim result == (self == Stock {})
+
+  @head() == 0
+}
 
 pub fn Stock.covers(self, part: Stock) -> Bool {
+  claim result == every kind: Kind { @count(kind) >= part.count(kind) }
+
   @horses >= part.horses and @sheep >= part.sheep and @goats >= part.goats
 }
 
 pub fn Stock.plus(self, more: Stock) -> Stock {
+  claim every kind: Kind { result.count(kind) == @count(kind) + more.count(kind) }
+
   Stock { horses: @horses + more.horses, sheep: @sheep + more.sheep, goats: @goats + more.goats }
 }
 
 pub fn Stock.minus(self, part: Stock) -> Stock {
   require @covers(part)
+  claim every kind: Kind { result.count(kind) == @count(kind) - part.count(kind) }
 
   Stock { horses: @horses - part.horses, sheep: @sheep - part.sheep, goats: @goats - part.goats }
 }

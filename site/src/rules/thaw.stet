@@ -6,7 +6,7 @@ import ./game { Boarding, Game, Refusal, Tie, Year, generation_in, pleas_are_tru
 import ./goodwill { livelihood, spare_worth }
 import ./land { Neighbor }
 import ./register { Herd, boarded_for, own_herd }
-import ./stock { Count }
+import ./stock { Count, worth_of }
 import ./weather { last_year }
 import ./young { Share, born_to, divide }
 
@@ -24,6 +24,8 @@ pub fn thaw(edit game: Game) {
   claim if succeeds and game.season == :spring and pleas_are_true(old game) {
     every neighbor: Neighbor { game.tie(neighbor).plea == plea_due(game, neighbor) }
   }
+
+  claim if pleas_are_true(old game) { pleas_are_true(game) }
 
   if game.season != :winter { fail Refusal.out_of_season }
 
@@ -58,7 +60,7 @@ pub fn thaw(edit game: Game) {
 }
 
 spec fn plea_due(game: Game, neighbor: Neighbor) -> Int {
-  own = game.register.stock(own_herd(neighbor)).worth()
+  own = worth_of(game.register.stock(own_herd(neighbor)))
   if own < 70 and game.fortune() > 70 { min(max(70 - own, 6), 20) } else { 0 }
 }
 
