@@ -78,9 +78,10 @@ brings no heir, wedding, plea or offer.
   storm, and that no storm ices all six.
 
 **Horses break the crust for smaller stock.**
-- Proved: more horses, hay, pens or fat never raises the share of any kind that dies. In a white
-  dzud, or an iron one with hay for all, a smaller share of sheep dies with enough horses than with
-  none.
+- Proved: more horses, hay, pens or fat never raises the share of any kind that dies. With a horse
+  for every seven, a smaller share of sheep and of goats dies than with none, in a hard winter or a
+  white dzud. That holds in an iron dzud too, unless 92% die even with the horses. Hay for all rules
+  that out for sheep. For goats it takes hay for all, and either pens for all or 42% fat.
 - Only tested: the sizes of the losses, and that the autumn's forecast matches them.
 
 All that the page shows is only tested, by page tests that read its figures back. So is the balance:

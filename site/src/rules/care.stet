@@ -44,6 +44,11 @@ pub fn Care.loss(self, winter: Winter, kind: Kind) -> Percent {
 pub fn Care.deaths(self, winter: Winter, herd: Stock) -> Stock {
   claim herd.covers(result)
 
+  // Each kind loses its own percentage, to the nearest whole animal.
+  claim every kind: Kind {
+    -50 < result.count(kind) * 100 - herd.count(kind) * @loss(winter, kind) <= 50
+  }
+
   Stock {
     horses: percent_of(herd.horses, @loss(winter, :horse)),
     sheep: percent_of(herd.sheep, @loss(winter, :sheep)),
@@ -63,13 +68,24 @@ pub proof fn better_care_never_harms(worse: Care, better: Care, winter: Winter, 
   claim better.loss(winter, kind) <= worse.loss(winter, kind)
 }
 
-// In a dzud, sheep that all have a horse to follow do better than the same sheep with no horses.
-pub proof fn horses_save_sheep(care: Care, winter: Winter) {
-  require winter == :white or (winter == :iron and care.fed() == care.flock.small())
-  require care.flock.sheep > 0 and care.led() == care.flock.small()
+// Sheep and goats that have a horse for every seven do better than they would with no horses, in
+// every winter but a mild one.
+pub proof fn horses_save_small_stock(care: Care, winter: Winter, kind: Kind) {
+  require kind != :horse and care.flock.count(kind) > 0 and winter != :mild
+  require care.flock.horses * 7 >= care.flock.small()
 
+  // Ice takes the most that any winter can, with horses or without, unless there's other care too.
+  // Hay for all is enough for sheep. Goats need pens for all as well, or some fat.
+  spec is_fed = care.hay >= care.flock.small()
+  spec is_warm = care.pen_room >= care.flock.small() or care.fat >= 42
   spec horseless = Care { ..care, flock: Stock { ..care.flock, horses: 0 } }
-  claim care.loss(winter, :sheep) < horseless.loss(winter, :sheep)
+  claim if winter != :iron or (is_fed and (kind == :sheep or is_warm)) {
+    care.loss(winter, kind) < horseless.loss(winter, kind)
+  }
+
+  claim care.loss(winter, kind) < horseless.loss(winter, kind) or care.loss(winter, kind) == 92
+
+  prove care.relief(kind) == horseless.relief(kind) + 26
 }
 
 // How fat a valley's animals get in a summer, where `mouths` is their worth in sheep. They're thin

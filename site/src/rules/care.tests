@@ -15,6 +15,21 @@ test "each horse opens the snow for seven sheep or goats" {
   expect losses == [60, 52, 44, 44]
 }
 
+test "horses open the snow for goats too" {
+  losses = [0, 5, 10, 20].map(horses => {
+    Care { ..neglected, flock: Stock { ..flock, horses } }.loss(:white, :goat)
+  })
+
+  expect losses == [69, 60, 51, 51]
+}
+
+test "under ice, horses and hay save no goats that are thin and have no pens" {
+  fed = Care { flock, hay: 70, pen_room: 0, fat: 41 }
+  cares = [fed, Care { ..fed, fat: 42 }, Care { ..fed, pen_room: 70 }]
+  expect cares.map(care => care.loss(:iron, :goat)) == [92, 91, 70]
+  expect cares.all(care => Care { ..care, flock: neglected.flock }.loss(:iron, :goat) == 92)
+}
+
 test "even the best care loses nearly half of its sheep to an iron dzud" {
   best = Care { flock, hay: 70, pen_room: 80, fat: 100 }
   expect Kind.all.map(kind => best.loss(:iron, kind)) == [47, 47, 54]
