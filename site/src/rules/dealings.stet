@@ -1,10 +1,10 @@
 // What the family can do with its neighbors in the spring. Each move either happens in full, or is
 // refused and changes nothing.
-import ./game { Boarding, Game, Refusal, Tie, subsistence }
+import ./game { Boarding, Game, Refusal, Tie, goodwill_with, has_recorded, subsistence }
 import ./goodwill { goodwill_from, help_from, least_share, long_drive, room_for }
 import ./land { Neighbor }
 import ./register { Herd, boarded_for, home, own_herd, placed_with }
-import ./stock { Count, Stock }
+import ./stock { Count, Stock, worth_of }
 import ./young { Share }
 
 // Whether every herd but these two is as it was.
@@ -19,6 +19,11 @@ spec fn has_moved(before: Game, after: Game, animals: Stock, from: Herd, to: Her
   after.register.stock(from).plus(animals) == before.register.stock(from)
     and after.register.stock(to) == before.register.stock(to).plus(animals)
     and only_changes(before, after, from, to)
+}
+
+// Whether all stands as it did with every neighbor but this one.
+spec fn only_concerns(before: Game, after: Game, neighbor: Neighbor) -> Bool {
+  every other: Neighbor { other == neighbor or after.tie(other) == before.tie(other) }
 }
 
 pub fn share_wanted(game: Game, neighbor: Neighbor) -> Share {
@@ -82,6 +87,29 @@ pub fn give(edit game: Game, neighbor: Neighbor, animals: Stock) {
   // Generosity never leaves the family too little to live on.
   claim if succeeds { game.register.stock(home).worth() >= 20 }
 
+  // The neighbor who got the gift remembers it, and nobody else does. It answers their plea, and
+  // then counts double.
+  spec is_relief = old game.tie(neighbor).plea > 0
+  claim if succeeds {
+    has_recorded(
+      old game,
+      game,
+      neighbor,
+      if is_relief { :relief(animals) } else { :gift(animals) },
+    ) and game.tie(neighbor).plea == 0
+  }
+
+  claim if succeeds {
+    goodwill_with(game, neighbor) == min(
+      goodwill_with(old game, neighbor) + worth_of(animals) * (if is_relief { 2 } else { 1 }),
+      100,
+    )
+  }
+
+  claim only_concerns(old game, game, neighbor)
+  claim game.tie(neighbor).share == old game.tie(neighbor).share
+  claim identical(game, Game { ..old game, register: game.register, ties: game.ties })
+
   if game.season != :spring { fail Refusal.out_of_season }
   if animals.is_empty() { fail Refusal.no_change }
   if not game.register.stock(home).covers(animals) { fail Refusal.too_few }
@@ -126,6 +154,24 @@ pub fn ask(edit game: Game, neighbor: Neighbor) {
   claim succeeds == (old game.season == :spring and not help.is_empty())
   claim if fails { identical(game, old game) }
   claim if succeeds { has_moved(old game, game, help, own_herd(neighbor), home) }
+  claim if succeeds { has_recorded(old game, game, neighbor, :help_taken(help)) }
+
+  // Each sheep's worth that comes home uses up a point of need and one of that neighbor's goodwill,
+  // so asking again can't be paid from the same points.
+  claim if succeeds { game.need == old game.need - worth_of(help) }
+  claim if succeeds {
+    goodwill_with(game, neighbor) == goodwill_with(old game, neighbor) - worth_of(help)
+  }
+
+  claim only_concerns(old game, game, neighbor)
+  claim game.tie(neighbor)
+    == Tie { ..old game.tie(neighbor), dealings: game.tie(neighbor).dealings }
+  claim identical(game, Game {
+    ..old game,
+    register: game.register,
+    ties: game.ties,
+    need: game.need,
+  })
 
   if game.season != :spring { fail Refusal.out_of_season }
   animals = help_offered(game, neighbor)

@@ -68,6 +68,14 @@ test "help is only for a family in need, and uses up goodwill" {
   expect ask(edit game, :saran) fails Refusal.no_help
 }
 
+test "help from one neighbor leaves less to ask of the next" {
+  var game = Game { ..Game(1), need: 12 }
+  for neighbor in [Neighbor.dorj, :saran, :temur] { ask(edit game, neighbor) }
+  expect ask(edit game, :bold) fails Refusal.no_help
+  expect Neighbor.all.map(it => game.goodwill(it)) == [0, 5, 5, 0, 3, 5]
+  expect (game.fortune(), game.need) == (132, 0)
+}
+
 test "boarded animals join the family's flock, but not its fortune" {
   var game = Game { ..Game(1), offer: Boarding { neighbor: :temur, animals: ten_sheep, until: 4 } }
   board(edit game)

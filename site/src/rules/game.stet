@@ -1,7 +1,7 @@
 // The state of one game, and the questions that can be asked of it.
 import ./care { Care, fat_from, head_a_pen }
 import ./flocks { Birth, Toll }
-import ./goodwill { Dealing, Deed, Standing, goodwill_from, standing_at }
+import ./goodwill { Dealing, Deed, Standing, goodwill_from, goodwill_of, standing_at }
 import ./land { Household, Neighbor, Valley, usual_stock }
 import ./register { Register, home, own_herd }
 import ./stock { Count, Percent, Stock, percent_of, worth_of }
@@ -109,12 +109,26 @@ pub spec fn pleas_are_true(game: Game) -> Bool {
   }
 }
 
-pub fn Game.goodwill(self, neighbor: Neighbor) -> Percent { goodwill_from(@tie(neighbor).dealings) }
+pub spec fn goodwill_with(game: Game, neighbor: Neighbor) -> Int {
+  goodwill_of(game.tie(neighbor).dealings)
+}
+
+pub fn Game.goodwill(self, neighbor: Neighbor) -> Percent {
+  claim result == goodwill_with(self, neighbor)
+
+  goodwill_from(@tie(neighbor).dealings)
+}
 
 pub fn Game.standing(self, neighbor: Neighbor) -> Standing { standing_at(@goodwill(neighbor)) }
 
 pub fn Game.record(edit self, neighbor: Neighbor, deed: Deed) {
   @ties.get_or_insert(neighbor, Tie {}).dealings.push(Dealing { year: @year, deed })
+}
+
+// Whether a neighbor remembers all that they did before, and just this deed besides.
+pub spec fn has_recorded(before: Game, after: Game, neighbor: Neighbor, deed: Deed) -> Bool {
+  after.tie(neighbor).dealings
+    == before.tie(neighbor).dealings + [Dealing { year: after.year, deed }]
 }
 
 pub fn Game.pens_in(self, valley: Valley) -> Count { @pens.get(valley) else 0 }

@@ -1,5 +1,5 @@
 // A neighbor's goodwill is nothing but the sum of past dealings, and is what their help rests on.
-import ./stock { Count, Percent, Stock }
+import ./stock { Count, Percent, Stock, worth_of }
 import ./young { Share }
 
 // A neighbor gives nothing that would leave them with less than this worth, and asks for help
@@ -42,7 +42,26 @@ pub fn goodwill_after(goodwill: Percent, deed: Deed) -> Percent {
   (goodwill + change).clamp(0, 100)
 }
 
+// Every dealing counts once, in its order.
+pub spec fn goodwill_of(dealings: [Dealing]) -> Int {
+  claim 0 <= result <= 100
+
+  last = dealings.last() else return 5
+  before = goodwill_of(dealings[..dealings.size - 1])
+  match last.deed {
+    :gift(animals) | :young_shared(animals) => min(before + worth_of(animals), 100)
+    :relief(animals) => min(before + 2 * worth_of(animals), 100)
+    :boarding => min(before + 5, 100)
+    :wedding => min(before + 20, 100)
+    :help_taken(animals) => max(before - worth_of(animals), 0)
+    :snub => max(before - 15, 0)
+    :succession => before - before / 4
+  }
+}
+
 pub fn goodwill_from(dealings: [Dealing]) -> Percent {
+  claim result == goodwill_of(dealings)
+
   var goodwill: Percent = acquaintance
   for dealing in dealings { goodwill = goodwill_after(goodwill, dealing.deed) }
   goodwill
