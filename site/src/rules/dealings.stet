@@ -4,7 +4,7 @@ import ./game { Boarding, Game, Refusal, Tie, goodwill_with, has_recorded, subsi
 import ./goodwill { goodwill_from, help_from, least_share, long_drive, room_for }
 import ./land { Neighbor }
 import ./register { Herd, boarded_for, home, own_herd, placed_with }
-import ./stock { Count, Stock, worth_of }
+import ./stock { Count, Kind, Stock, worth_of }
 import ./young { Share }
 
 // Whether every herd but these two is as it was.
@@ -35,9 +35,27 @@ pub fn room_with(game: Game, neighbor: Neighbor) -> Count {
   max(room_for(game.standing(neighbor)), game.register.stock(placed_with(neighbor)).worth())
 }
 
+// Fetching needs nobody's consent. More animals or new terms need a share that the neighbor will
+// take, and a larger herd needs room with them, and 20 left at home.
+spec fn can_agree(game: Game, neighbor: Neighbor, wanted: Stock, share: Share) -> Bool {
+  (at_home, placed) = (game.register.stock(home), game.register.stock(placed_with(neighbor)))
+  if placed.covers(wanted) and (wanted == Stock {} or share == game.tie(neighbor).share) {
+    return wanted != placed
+  }
+
+  growth = worth_of(wanted) - worth_of(placed)
+  (every kind: Kind {
+    wanted.count(kind) <= at_home.count(kind) + placed.count(kind)
+  })
+    and share.twelfths >= share_wanted(game, neighbor).twelfths
+    and (growth <= 0 or worth_of(wanted) <= room_for(game.standing(neighbor)))
+    and (growth <= 0 or worth_of(at_home) - growth >= 20)
+}
+
 // Drives animals one way or the other, so that the neighbor keeps just `wanted` of the family's.
 pub fn agree(edit game: Game, neighbor: Neighbor, wanted: Stock, share: Share) {
   spec away = placed_with(neighbor)
+  claim succeeds == (old game.season == :spring and can_agree(old game, neighbor, wanted, share))
   claim if fails { identical(game, old game) }
   claim if succeeds {
     game.register.stock(away) == wanted and game.tie(neighbor).share == share
@@ -47,6 +65,17 @@ pub fn agree(edit game: Game, neighbor: Neighbor, wanted: Stock, share: Share) {
   claim game.register.stock(home).plus(game.register.stock(away))
     == (old game.register.stock(home)).plus(old game.register.stock(away))
   claim only_changes(old game, game, home, away)
+
+  // No keeper can hold the family's animals back, whatever has come between them.
+  spec placed = old game.register.stock(away)
+  claim if old game.season == :spring and placed.covers(wanted) and wanted != placed {
+    succeeds or (share != old game.tie(neighbor).share and not wanted.is_empty())
+  }
+
+  // It sets the terms with this neighbor alone, and earns nothing until there are young to share.
+  claim only_concerns(old game, game, neighbor)
+  claim game.tie(neighbor) == Tie { ..old game.tie(neighbor), share: game.tie(neighbor).share }
+  claim identical(game, Game { ..old game, register: game.register, ties: game.ties })
 
   herd = placed_with(neighbor)
   check_agreement(game, neighbor, wanted, share)
@@ -184,9 +213,23 @@ pub fn ask(edit game: Game, neighbor: Neighbor) {
 
 // Takes in the animals that a neighbor has asked the family to keep. They stay the neighbor's.
 pub fn board(edit game: Game) {
+  claim succeeds
+    == (old game.season == :spring
+      and old game.offer is some(it)
+      and old game.register.stock(own_herd(it.neighbor)).covers(it.animals))
   claim if fails { identical(game, old game) }
   claim if succeeds and old game.offer is some(it) {
     has_moved(old game, game, it.animals, own_herd(it.neighbor), boarded_for(it.neighbor))
+  }
+
+  // The offer becomes the agreement, and can't be taken a second time.
+  claim if succeeds {
+    identical(game, Game {
+      ..old game,
+      register: game.register,
+      boarding: old game.offer,
+      offer: none,
+    })
   }
 
   if game.season != :spring { fail Refusal.out_of_season }
@@ -203,7 +246,8 @@ pub fn standing_offer(game: Game) -> Boarding? {
   if game.register.stock(own_herd(offer.neighbor)).covers(offer.animals) { offer } else { none }
 }
 
-// The caller has made sure that the animals are there.
 pub fn move(edit game: Game, animals: Stock, from: Herd, to: Herd) {
+  proved require from != to and game.register.stock(from).covers(animals)
+
   game.register.move(animals, from, to) catch _ { panic("the animals aren't there") }
 }

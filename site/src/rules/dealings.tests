@@ -76,6 +76,14 @@ test "help from one neighbor leaves less to ask of the next" {
   expect (game.fortune(), game.need) == (132, 0)
 }
 
+test "an offer lapses once its animals are no longer the neighbor's to send" {
+  animals = Game(1).register.stock(own_herd(:temur))
+  var game = Game { ..Game(1), need: 5, offer: Boarding { neighbor: :temur, animals, until: 4 } }
+  expect standing_offer(game) is not none
+  ask(edit game, :temur)
+  expect board(edit game) fails Refusal.no_offer
+}
+
 test "boarded animals join the family's flock, but not its fortune" {
   var game = Game { ..Game(1), offer: Boarding { neighbor: :temur, animals: ten_sheep, until: 4 } }
   board(edit game)
