@@ -147,6 +147,16 @@ pub fn Game.fat_to_come(self, keeper: Household, pasture: Valley) -> Percent {
   if keeper == :family { max(fat - @neglect(), 0) } else { fat }
 }
 
+// Flocks in one valley share its summer too. Only the family's can be thinner, by being too large.
+pub proof fn a_valley_fattens_alike(game: Game, neighbor: Neighbor) {
+  spec valley = neighbor.valley
+  claim if game.fat_to_come(:family, valley) returns ours {
+    if game.fat_to_come(:neighbor(neighbor), valley) returns theirs {
+      ours == max(theirs - game.neglect(), 0)
+    }
+  }
+}
+
 // The fat that the family's flock loses by being too large to herd well.
 pub fn Game.neglect(self) -> Percent {
   ((@register.kept_by(:family).worth() - manageable_flock) * 2 / 3).clamp(0, 100)

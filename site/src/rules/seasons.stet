@@ -1,10 +1,10 @@
 // The moves that take a game from spring through summer and autumn, and into the winter.
 import ./flocks { Wintering, pass_winter }
-import ./game { Game, Refusal, subsistence }
-import ./land { Neighbor, Valley, households, usual_stock }
+import ./game { Game, Refusal, Tie, has_recorded, subsistence }
+import ./land { Household, Neighbor, Valley, households, usual_stock }
 import ./market { Trade }
 import ./register { Herd, home, own_herd }
-import ./stock { Count, Kind, Stock }
+import ./stock { Count, Kind, Stock, worth_of }
 import ./weather { Sign }
 
 // The worth that the family eats in a year.
@@ -12,7 +12,43 @@ pub const year_of_meat = 8
 
 // Ends the spring. The family summers in `pasture`, and is still there when the autumn comes.
 pub fn set_out(edit game: Game, pasture: Valley) {
+  spec at_home = old game.register.stock(home)
+  claim succeeds
+    == (old game.season == :spring and old game.camp.can_reach(pasture) and worth_of(at_home) >= 20)
   claim if fails { identical(game, old game) }
+
+  // Nobody eats or sells an animal that they keep for someone else.
+  claim every herd: Herd {
+    herd.owner == herd.keeper or game.register.stock(herd) == old game.register.stock(herd)
+  }
+
+  claim if succeeds {
+    game.register.stock(home).plus(meat_from(at_home)) == at_home
+  }
+
+  claim if succeeds {
+    every neighbor: Neighbor { has_summered(old game, game, neighbor) }
+  }
+
+  claim if succeeds {
+    every keeper: Household {
+      game.fat.get(keeper) == (old game).fat_to_come(keeper, pasture)
+    }
+  }
+
+  claim if succeeds {
+    identical(game, Game {
+      ..old game,
+      season: :autumn,
+      camp: pasture,
+      pasture,
+      need: 0,
+      offer: none,
+      fat: game.fat,
+      register: game.register,
+      ties: game.ties,
+    })
+  }
 
   if game.season != :spring { fail Refusal.out_of_season }
   if not game.camp.can_reach(pasture) { fail Refusal.too_far }
@@ -23,20 +59,69 @@ pub fn set_out(edit game: Game, pasture: Valley) {
   (game.need, game.offer) = (0, none)
 
   remove(edit game, home, meat_from(game.register.stock(home)))
-  for neighbor in Neighbor.all {
-    if game.tie(neighbor).plea > 0 { game.record(neighbor, :snub) }
-    remove(
-      edit game,
-      own_herd(neighbor),
-      surplus_of(neighbor, game.register.stock(own_herd(neighbor))),
-    )
-  }
+  pass_neighbors_summer(edit game)
+}
 
-  for _, edit tie in game.ties { tie.plea = 0 }
+fn pass_neighbors_summer(edit game: Game) {
+  claim every neighbor: Neighbor { has_summered(old game, game, neighbor) }
+  claim only_changes_neighbors(old game, game)
+
+  for at, neighbor in Neighbor.all {
+    invariant only_changes_neighbors(old game, game)
+    invariant every other: Neighbor {
+      if Int(other) < at {
+        has_summered(old game, game, other)
+      } else {
+        game.tie(other) == old game.tie(other)
+          and game.register.stock(own_herd(other)) == old game.register.stock(own_herd(other))
+      }
+    }
+
+    if game.tie(neighbor).plea > 0 { game.record(neighbor, :snub) }
+    game.ties.get_or_insert(neighbor, Tie {}).plea = 0
+    own = own_herd(neighbor)
+    remove(edit game, own, surplus_of(neighbor, game.register.stock(own)))
+  }
+}
+
+// Whether all is as it was, apart from the neighbors' own herds and their ties with the family.
+spec fn only_changes_neighbors(before: Game, after: Game) -> Bool {
+  identical(after, Game { ..before, register: after.register, ties: after.ties })
+    and every herd: Herd {
+      (herd.owner == herd.keeper and herd != home)
+        or after.register.stock(herd) == before.register.stock(herd)
+    }
+}
+
+// A neighbor has sold two thirds of their surplus, and remembers a plea that went unanswered. The
+// terms stand.
+spec fn has_summered(before: Game, after: Game, neighbor: Neighbor) -> Bool {
+  (was, now) = (before.tie(neighbor), after.tie(neighbor))
+  has_sold_surplus(before, after, neighbor)
+    and now.share == was.share
+    and now.plea == 0
+    and if was.plea > 0 {
+      has_recorded(before, after, neighbor, :snub)
+    } else {
+      now.dealings == was.dealings
+    }
+}
+
+spec fn has_sold_surplus(before: Game, after: Game, neighbor: Neighbor) -> Bool {
+  every kind: Kind {
+    had = before.register.stock(own_herd(neighbor)).count(kind)
+    after.register.stock(own_herd(neighbor)).count(kind)
+      == had - max(had - usual_stock(neighbor).count(kind), 0) * 2 / 3
+  }
 }
 
 // A horse is only eaten when the sheep and goats run short.
 pub fn meat_from(herd: Stock) -> Stock {
+  claim herd.covers(result)
+  claim result.sheep + result.goats == min(herd.sheep + herd.goats, 8)
+  claim min(worth_of(herd), 8) <= worth_of(result) < 8 + 5
+  claim herd.sheep + herd.goats < 8 or result.horses == 0
+
   small = Stock { ..herd, horses: 0 }.portion(year_of_meat)
   Stock {
     ..small,
@@ -55,6 +140,9 @@ fn surplus_of(neighbor: Neighbor, own: Stock) -> Stock {
 }
 
 pub fn give_up(edit game: Game) {
+  claim succeeds == (old game.season == :spring and old game.fortune() < 20)
+  claim identical(game, if fails { old game } else { Game { ..old game, season: :ruined } })
+
   if game.season != :spring { fail Refusal.out_of_season }
   if game.fortune() >= subsistence { fail Refusal.not_ruined }
   game.season = :ruined
@@ -109,7 +197,8 @@ pub fn face_winter(edit game: Game, camp: Valley, trade: Trade) {
   game.season = :winter
 }
 
-// The caller has made sure that the animals are there.
 fn remove(edit game: Game, herd: Herd, animals: Stock) {
+  proved require game.register.stock(herd).covers(animals)
+
   game.register.remove(herd, animals) catch _ { panic("the animals aren't there") }
 }

@@ -1,5 +1,5 @@
 import ./dealings { agree, board }
-import ./game { Boarding, Tie }
+import ./game { Boarding }
 import ./register { boarded_for }
 
 test "the family eats eight sheep's worth, and horses last" {
