@@ -21,11 +21,25 @@ fn Wintering.toll_on(self, herd: Herd, animals: Stock) -> Toll {
 }
 
 pub fn pass_winter(edit register: Register, wintering: Wintering) -> List<Toll> {
+  proved require every keeper: Household { wintering.cares.has(keeper) }
+
   // No herd is passed over, and each loses just what's reported.
   claim result.map(toll => toll.herd) == old register.herds()
   claim every toll in result {
     register.stock(toll.herd) == toll.left
       and toll.left.plus(toll.lost) == old register.stock(toll.herd)
+  }
+
+  claim every herd: Herd {
+    if old register.stock(herd) == Stock {} {
+      register.stock(herd) == Stock {}
+    } else {
+      any toll in result { toll.herd == herd }
+    }
+  }
+
+  claim every later in 0..result.size {
+    every earlier in 0..later { result[earlier].herd != result[later].herd }
   }
 
   // A herd is where its keeper is, and faces that valley's winter, whoever owns it.
@@ -38,6 +52,7 @@ pub fn pass_winter(edit register: Register, wintering: Wintering) -> List<Toll> 
   claim every toll in result {
     wintering.cares.get(toll.herd.keeper) is some(care)
       and toll.lost == care.deaths(toll.winter, old register.stock(toll.herd))
+      and toll.fat == care.fat
   }
 
   // So herds in the same valley face the same winter.

@@ -4,7 +4,7 @@ import ./game { Game }
 import ./land { Valley }
 import ./market { Trade }
 import ./register { home }
-import ./seasons { prepare }
+import ./seasons { prepared }
 import ./stock { Count, Stock }
 import ./weather { Winter }
 
@@ -13,8 +13,8 @@ pub data Forecast { care: Care, own: Stock }
 
 // It's none if the plan would be refused.
 pub fn forecast_for(take game: Game, camp: Valley, trade: Trade) -> Forecast? {
-  prepare(edit game, camp, trade) catch _ { return none }
-  Forecast { care: game.care_by(:family), own: game.register.stock(home) }
+  ready = prepared(game, camp, trade) catch _ { return none }
+  Forecast { care: ready.care_by(:family), own: ready.register.stock(home) }
 }
 
 pub fn Forecast.loss(self, winter: Winter) -> Count { @care.deaths(winter, @own).worth() }

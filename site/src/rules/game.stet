@@ -3,9 +3,9 @@ import ./care { Care, fat_from, head_a_pen }
 import ./flocks { Birth, Toll }
 import ./goodwill { Dealing, Deed, Standing, goodwill_from, goodwill_of, standing_at }
 import ./land { Household, Neighbor, Valley, usual_stock }
-import ./register { Register, home, own_herd }
+import ./register { Herd, Register, home, own_herd }
 import ./stock { Count, Percent, Stock, percent_of, worth_of }
-import ./weather { Seed, Sky, sky_of, years_a_generation }
+import ./weather { Seed, Sky, Winter, sky_of, years_a_generation }
 import ./young { Share }
 
 // A family can't live on the steppe with less than this worth at its door.
@@ -162,8 +162,43 @@ pub fn Game.neglect(self) -> Percent {
   ((@register.kept_by(:family).worth() - manageable_flock) * 2 / 3).clamp(0, 100)
 }
 
+// A flock has the fat of its own summer, unless it winters on grass that it has already eaten.
+pub spec fn winter_fat(game: Game, keeper: Household) -> Percent {
+  fat = game.fat.get(keeper) else 0
+  if keeper == :family and game.pasture == game.camp { max(fat - 35, 0) } else { fat }
+}
+
+// The winter that a keeper's whole flock meets this year.
+pub spec fn winter_of(game: Game, keeper: Household) -> Winter {
+  sky_of(game.seed, game.year).over(keeper.valley(game.camp)).winter
+}
+
+// All winter, there's one toll for each herd that has animals, and it says how the herd stands.
+pub spec fn tolls_are_true(game: Game) -> Bool {
+  (every later in 0..game.tolls.size {
+    every earlier in 0..later { game.tolls[earlier].herd != game.tolls[later].herd }
+  })
+    and (every herd: Herd {
+      game.register.stock(herd) == Stock {} or any toll in game.tolls { toll.herd == herd }
+    })
+    and every toll in game.tolls {
+      toll.left == game.register.stock(toll.herd)
+        and toll.winter == winter_of(game, toll.herd.keeper)
+        and toll.fat == winter_fat(game, toll.herd.keeper)
+    }
+}
+
 // How a keeper's flock would go into the winter, as things stand in the autumn.
 pub fn Game.care_by(self, keeper: Household) -> Care {
+  // The flock is all that they keep, so placed horses break the crust for their keeper's sheep too.
+  claim result.flock == @register.kept_by(keeper)
+  claim result.fat == winter_fat(self, keeper)
+  claim match keeper {
+    :family => result.hay == @hay and result.pen_room == 40 * @pens_in(@camp)
+    :neighbor(it) => result.hay == percent_of(result.flock.small(), it.hay)
+      and result.pen_room == percent_of(result.flock.small(), it.pens)
+  }
+
   flock = @register.kept_by(keeper)
   fat = @fat.get(keeper) else 0
   match keeper {

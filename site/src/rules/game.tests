@@ -20,6 +20,18 @@ test "the family shares a valley's grass with the neighbor who lives there" (see
   expect game.fat_to_come(:neighbor(:dorj), :cliffs) == fat_from(grass, 125)
 }
 
+test "a neighbor winters the family's animals with their own, on their own hay and pens" {
+  var game = Game { ..Game(1), hay: 500 }
+  game.fat[:family] = 90
+  game.fat[:neighbor(:tuya)] = 30
+  game.register.add(register.placed_with(:tuya), Stock { horses: 4, sheep: 15 })
+
+  // With her own 85 she has 100 sheep and goats, and hay for 70% of them and pens for 60%.
+  expect game.care_by(:neighbor(:tuya))
+    == Care { flock: Stock { horses: 9, sheep: 45, goats: 55 }, hay: 70, pen_room: 60, fat: 30 }
+  expect game.care_by(:family) == Care { flock: first_herd, hay: 500, pen_room: 40, fat: 90 }
+}
+
 test "wintering on the summer pasture costs fat, and pens stay where they were built" {
   summered = Game {
     ..Game(1),

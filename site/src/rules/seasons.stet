@@ -1,6 +1,8 @@
 // The moves that take a game from spring through summer and autumn, and into the winter.
 import ./flocks { Wintering, pass_winter }
-import ./game { Game, Refusal, Tie, has_recorded, subsistence }
+import ./game {
+  Game, Refusal, Tie, has_recorded, subsistence, tolls_are_true, winter_fat, winter_of,
+}
 import ./land { Household, Neighbor, Valley, households, usual_stock }
 import ./market { Trade }
 import ./register { Herd, home, own_herd }
@@ -151,9 +153,16 @@ pub fn give_up(edit game: Game) {
 // The fair is held where the family spent the summer, and hay is priced by the signs there.
 pub fn sign_at_fair(game: Game) -> Sign { game.sky().over(game.pasture else game.camp).sign }
 
-// Makes the autumn's trade and moves to the winter camp. The page calls this on a copy of the game,
-// to show what a plan would come to.
+spec fn can_prepare(game: Game, camp: Valley, trade: Trade) -> Bool {
+  game.season == :autumn
+    and game.camp.can_reach(camp)
+    and game.register.stock(home).covers(trade.sell)
+    and trade.spending() <= trade.income()
+}
+
+// Makes the autumn's trade and moves to the winter camp.
 pub fn prepare(edit game: Game, camp: Valley, trade: Trade) {
+  claim succeeds == can_prepare(old game, camp, trade)
   claim if fails { identical(game, old game) }
 
   // Only the family's own animals at home are sold, and never any that it keeps for a neighbor.
@@ -163,6 +172,24 @@ pub fn prepare(edit game: Game, camp: Valley, trade: Trade) {
 
   claim every herd: Herd {
     herd == home or game.register.stock(herd) == old game.register.stock(herd)
+  }
+
+  // The family gets the hay and the pens that it has paid for, at the camp that it chose.
+  claim if succeeds { trade.hay(sign_at_fair(old game)) == game.hay - old game.hay }
+  claim if succeeds {
+    every valley: Valley {
+      game.pens_in(valley) == old game.pens_in(valley) + if valley == camp { trade.pens } else { 0 }
+    }
+  }
+
+  claim if succeeds {
+    identical(game, Game {
+      ..old game,
+      camp,
+      register: game.register,
+      hay: game.hay,
+      pens: game.pens,
+    })
   }
 
   if game.season != :autumn { fail Refusal.out_of_season }
@@ -177,7 +204,28 @@ pub fn prepare(edit game: Game, camp: Valley, trade: Trade) {
   game.pens.get_or_insert(camp, 0) += trade.pens
 }
 
+// The game as it would go into the winter. The page uses this to show what a plan would come to.
+pub fn prepared(take game: Game, camp: Valley, trade: Trade) -> Game {
+  prepare(edit game, camp, trade)
+  game
+}
+
+// Every herd has lost just what its keeper's winter takes under its keeper's care, and nothing
+// else has happened to it.
+pub spec fn has_wintered(before: Game, after: Game) -> Bool {
+  every herd: Herd {
+    animals = before.register.stock(herd)
+    if animals == Stock {} {
+      after.register.stock(herd) == Stock {}
+    } else {
+      dead = before.care_by(herd.keeper).deaths(winter_of(before, herd.keeper), animals)
+      after.register.stock(herd).plus(dead) == animals
+    }
+  }
+}
+
 pub fn face_winter(edit game: Game, camp: Valley, trade: Trade) {
+  claim succeeds == can_prepare(old game, camp, trade)
   claim if fails { identical(game, old game) }
 
   // Every herd faces this year's winter in the valley of its keeper.
@@ -188,13 +236,68 @@ pub fn face_winter(edit game: Game, camp: Valley, trade: Trade) {
     }
   }
 
-  sky = game.sky()
+  claim if succeeds {
+    has_wintered(prepared(old game, camp, trade), game) and tolls_are_true(game)
+  }
+
+  claim if succeeds {
+    identical(game, Game {
+      ..prepared(old game, camp, trade),
+      season: :winter,
+      register: game.register,
+      hay: game.hay,
+      tolls: game.tolls,
+    })
+  }
+
   prepare(edit game, camp, trade)
+  winter_herds(edit game)
+}
+
+fn winter_herds(edit game: Game) {
+  claim has_wintered(old game, game)
+  claim tolls_are_true(game)
+
+  // What's reported lost is what the register has lost.
+  claim every toll in game.tolls {
+    toll.valley == toll.herd.keeper.valley(game.camp)
+      and toll.left.plus(toll.lost) == old game.register.stock(toll.herd)
+  }
+
+  claim identical(game, Game {
+    ..old game,
+    season: :winter,
+    register: game.register,
+    hay: game.hay,
+    tolls: game.tolls,
+  })
+
+  (sky, camp) = (game.sky(), game.camp)
   cares = Map.of(households, keeper => (keeper, game.care_by(keeper)))
+  prove every keeper: Household { cares.get(keeper) == (old game).care_by(keeper) }
+  prove every keeper: Household {
+    cares.get(keeper) is some(care) and care.fat == winter_fat(old game, keeper)
+  }
 
   game.hay = game.care_by(:family).hay_left(sky.over(camp).winter)
   game.tolls = pass_winter(edit game.register, Wintering { sky, camp, cares })
   game.season = :winter
+
+  prove every toll in game.tolls { toll.left == game.register.stock(toll.herd) }
+  prove every toll in game.tolls { toll.winter == winter_of(old game, toll.herd.keeper) }
+  prove every toll in game.tolls { toll.fat == winter_fat(old game, toll.herd.keeper) }
+  prove every toll in game.tolls {
+    toll.lost == (old game).care_by(toll.herd.keeper)
+      .deaths(toll.winter, old game.register.stock(toll.herd))
+  }
+
+  prove every herd: Herd {
+    old game.register.stock(herd) != Stock {} or game.register.stock(herd) == Stock {}
+  }
+
+  prove every herd: Herd {
+    old game.register.stock(herd) == Stock {} or any toll in game.tolls { toll.herd == herd }
+  }
 }
 
 fn remove(edit game: Game, herd: Herd, animals: Stock) {
