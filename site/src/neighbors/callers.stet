@@ -1,11 +1,12 @@
 // Who comes to the family's door in the spring, and whose doors the family can go to.
+import ../rules/births { boarding_share }
 import ../rules/dealings { gift_for_plea, help_offered, standing_offer }
 import ../rules/game { subsistence }
 import ../rules/goodwill { snub_cost, spare_worth }
 import ../rules/land { Neighbor }
 import ../rules/register { home, own_herd }
 import ../rules/saga { refusal_of }
-import ../rules/thaw { boarding_share, boarding_years }
+import ../rules/thaw { boarding_years }
 import ../session
 import ../words { described }
 

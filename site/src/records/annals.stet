@@ -1,12 +1,12 @@
 // The figures that the chart, the tables and the ending are drawn from.
 import fields
+import ../rules/births { share_for }
 import ../rules/flocks { Birth }
 import ../rules/game { Game }
 import ../rules/land { Household }
 import ../rules/loner { fortunes_alone }
 import ../rules/register { Herd, home }
 import ../rules/stock { Stock }
-import ../rules/thaw { share_for }
 import ../rules/weather { Winter, sky_of }
 
 // One year of the family's story. The amounts are worths, and the fortunes are from after the thaw.

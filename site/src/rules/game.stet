@@ -109,6 +109,15 @@ pub spec fn pleas_are_true(game: Game) -> Bool {
   }
 }
 
+pub spec fn no_neighbor_keeps_for_another(game: Game) -> Bool {
+  every herd: Herd {
+    herd.owner == herd.keeper
+      or herd.owner == :family
+      or herd.keeper == :family
+      or game.register.stock(herd) == Stock {}
+  }
+}
+
 pub spec fn goodwill_with(game: Game, neighbor: Neighbor) -> Int {
   goodwill_of(game.tie(neighbor).dealings)
 }
@@ -173,19 +182,23 @@ pub spec fn winter_of(game: Game, keeper: Household) -> Winter {
   sky_of(game.seed, game.year).over(keeper.valley(game.camp)).winter
 }
 
-// All winter, there's one toll for each herd that has animals, and it says how the herd stands.
-pub spec fn tolls_are_true(game: Game) -> Bool {
+// There's one toll for each herd that has animals, and it says how many those are.
+pub spec fn tolls_match_register(game: Game) -> Bool {
   (every later in 0..game.tolls.size {
     every earlier in 0..later { game.tolls[earlier].herd != game.tolls[later].herd }
   })
     and (every herd: Herd {
       game.register.stock(herd) == Stock {} or any toll in game.tolls { toll.herd == herd }
     })
-    and every toll in game.tolls {
-      toll.left == game.register.stock(toll.herd)
-        and toll.winter == winter_of(game, toll.herd.keeper)
-        and toll.fat == winter_fat(game, toll.herd.keeper)
-    }
+    and every toll in game.tolls { toll.left == game.register.stock(toll.herd) }
+}
+
+// The thaw goes by the tolls, so all winter they have to say how each herd stands.
+pub spec fn tolls_are_true(game: Game) -> Bool {
+  tolls_match_register(game) and every toll in game.tolls {
+    toll.winter == winter_of(game, toll.herd.keeper)
+      and toll.fat == winter_fat(game, toll.herd.keeper)
+  }
 }
 
 // How a keeper's flock would go into the winter, as things stand in the autumn.

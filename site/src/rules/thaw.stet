@@ -1,20 +1,19 @@
 // The turn of the year: the young are born, and the neighbors come to call.
 import random
+import ./births { bear_young }
 import ./dealings { move }
-import ./flocks { Birth, Toll, give_birth }
+import ./flocks { Birth }
 import ./game { Boarding, Game, Refusal, Tie, Year, generation_in, pleas_are_true }
 import ./goodwill { livelihood, spare_worth }
 import ./land { Neighbor }
-import ./register { Herd, boarded_for, own_herd }
+import ./register { boarded_for, own_herd }
 import ./stock { Count, worth_of }
 import ./weather { last_year }
-import ./young { Share, born_to, divide }
 
 // A family that has less than this worth may always ask for help.
 pub const modest_fortune = 100
 
 pub const boarding_years = 3
-pub const boarding_share = Share.half
 const boarding_worth = 30
 const smallest_plea = 6
 const largest_plea = 20
@@ -62,37 +61,6 @@ pub fn thaw(edit game: Game) {
 spec fn plea_due(game: Game, neighbor: Neighbor) -> Int {
   own = worth_of(game.register.stock(own_herd(neighbor)))
   if own < 70 and game.fortune() > 70 { min(max(70 - own, 6), 20) } else { 0 }
-}
-
-// The keeper's share that was agreed for a herd.
-pub fn share_for(ties: Map<Neighbor, Tie>, herd: Herd) -> Share {
-  match herd.keeper {
-    :family => boarding_share
-    :neighbor(neighbor) => (ties.get(neighbor) else Tie {}).share
-  }
-}
-
-fn bear_young(edit game: Game) -> List<Birth> {
-  // The young of each herd that's with a neighbor are divided by the terms made with that neighbor,
-  // and those of a herd that the family keeps for a neighbor are halved.
-  claim result.size == game.tolls.size
-  claim every i, toll in game.tolls { is_as_agreed(game, toll, result[i]) }
-
-  var births = List<Birth>()
-  for toll in game.tolls {
-    births.push(give_birth(edit game.register, toll, share_for(game.ties, toll.herd)))
-  }
-
-  births
-}
-
-spec fn is_as_agreed(game: Game, toll: Toll, birth: Birth) -> Bool {
-  born = born_to(toll.left, toll.winter, toll.fat)
-  birth.herd == toll.herd and match (toll.herd.owner, toll.herd.keeper) {
-    (:family, :neighbor(keeper)) => birth.young == divide(born, game.tie(keeper).share)
-    (:neighbor(_), :family) => birth.young == divide(born, :half)
-    else => true
-  }
 }
 
 fn remember(edit game: Game, birth: Birth) {

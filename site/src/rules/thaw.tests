@@ -1,7 +1,8 @@
 import ./dealings { board }
+import ./flocks { Toll }
 import ./goodwill { Dealing, Deed }
 import ./market { Trade }
-import ./register { home, placed_with }
+import ./register { Herd, home, placed_with }
 import ./seasons { face_winter, set_out }
 import ./stock { Stock }
 import ./weather { Seed }

@@ -13,8 +13,21 @@ pub table Share | title: Str  | twelfths: Size {
 
 pub Share is Json
 
+// How many are born to that many of a kind.
+pub spec fn young_of(mothers: Count, kind: Kind, winter: Winter, fat: Percent) -> Int {
+  opaque
+
+  claim 0 <= result <= mothers
+
+  (mothers * birth_rate(kind, winter, fat) + 50) / 100
+}
+
 // The young of a herd that came through this winter, and went into it with this much fat.
 pub fn born_to(herd: Stock, winter: Winter, fat: Percent) -> Stock {
+  claim every kind: Kind {
+    result.count(kind) == young_of(herd.count(kind), kind, winter, fat)
+  }
+
   Stock {
     horses: percent_of(herd.horses, birth_rate(:horse, winter, fat)),
     sheep: percent_of(herd.sheep, birth_rate(:sheep, winter, fat)),
@@ -33,6 +46,16 @@ pub spec fn is_share_of(part: Int, whole: Int, share: Share) -> Bool {
   -6 < part * 12 - whole * share.twelfths <= 6
 }
 
+// The keeper's part of that many young, by the name of their share.
+pub spec fn part_due(young: Int, share: Share) -> Int {
+  match share {
+    :sixth => (young + 3) / 6
+    :quarter => (young + 2) / 4
+    :third => (young + 1) / 3
+    :half => (young + 1) / 2
+  }
+}
+
 // Each kind is divided by itself. An animal that falls exactly between the two goes to the keeper,
 // who sat up with it.
 pub fn divide(young: Stock, share: Share) -> Division {
@@ -42,6 +65,10 @@ pub fn divide(young: Stock, share: Share) -> Division {
 
   claim every kind: Kind {
     is_share_of(result.to_keeper.count(kind), young.count(kind), share)
+  }
+
+  claim every kind: Kind {
+    result.to_keeper.count(kind) == part_due(young.count(kind), share)
   }
 
   to_keeper = Stock {
