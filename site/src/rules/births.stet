@@ -32,6 +32,15 @@ pub fn bear_young(edit game: Game) -> List<Birth> {
     }
   }
 
+  // Nobody comes to keep another's animals by a birth.
+  claim if tolls_match_register(old game) and no_neighbor_keeps_for_another(old game) {
+    every herd: Herd {
+      herd.owner == herd.keeper
+        or old game.register.stock(herd) != Stock {}
+        or game.register.stock(herd) == Stock {}
+    }
+  }
+
   claim identical(game, Game { ..old game, register: game.register })
 
   var births = List<Birth>()
@@ -65,6 +74,9 @@ pub spec fn grown(game: Game, herd: Herd, kind: Kind) -> Int {
 // How many of a kind are born to a herd that has come through the winter.
 spec fn young_in(game: Game, herd: Herd, kind: Kind) -> Int {
   opaque
+
+  claim 0 <= result <= game.register.stock(herd).count(kind)
+
   toll = game.tolls.first_where(toll => toll.herd == herd) else return 0
   young_of(game.register.stock(herd).count(kind), kind, toll.winter, toll.fat)
 }

@@ -3,7 +3,7 @@ import ./care { Care, fat_from, head_a_pen }
 import ./flocks { Birth, Toll }
 import ./goodwill { Dealing, Deed, Standing, goodwill_from, goodwill_of, standing_at }
 import ./land { Household, Neighbor, Valley, usual_stock }
-import ./register { Herd, Register, home, own_herd }
+import ./register { Herd, Register, boarded_for, home, own_herd }
 import ./stock { Count, Percent, Stock, percent_of, worth_of }
 import ./weather { Seed, Sky, Winter, sky_of, years_a_generation }
 import ./young { Share }
@@ -116,6 +116,26 @@ pub spec fn no_neighbor_keeps_for_another(game: Game) -> Bool {
       or herd.keeper == :family
       or game.register.stock(herd) == Stock {}
   }
+}
+
+// The family only keeps a neighbor's animals under an agreement that hasn't run out. That lasts for
+// three winters at most, and never past the last spring.
+pub spec fn boarding_is_true(game: Game) -> Bool {
+  (every neighbor: Neighbor {
+    game.register.stock(boarded_for(neighbor)) == Stock {}
+      or (game.boarding is some(it) and it.neighbor == neighbor and game.year < it.until)
+  })
+    and (if game.boarding is some(it) { it.until <= min(game.year + 3, 18) and game.offer is none })
+    and (if game.offer is some(it) { it.until == game.year + 3 and it.until <= 18 })
+}
+
+// What holds after every move. `play` keeps it, and the claims about a thaw rest on it.
+pub spec fn is_sound(game: Game) -> Bool {
+  1 <= game.year <= 18
+    and (game.season != :endured or game.year == 18)
+    and no_neighbor_keeps_for_another(game)
+    and boarding_is_true(game)
+    and (game.season != :winter or tolls_are_true(game))
 }
 
 pub spec fn goodwill_with(game: Game, neighbor: Neighbor) -> Int {

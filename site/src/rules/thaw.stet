@@ -1,13 +1,16 @@
 // The turn of the year: the young are born, and the neighbors come to call.
 import random
-import ./births { bear_young }
+import ./births { bear_young, grown }
 import ./dealings { move }
 import ./flocks { Birth }
-import ./game { Boarding, Game, Refusal, Tie, Year, generation_in, pleas_are_true }
+import ./game {
+  Boarding, Game, Refusal, Tie, Year, boarding_is_true, generation_in, is_sound,
+  no_neighbor_keeps_for_another, pleas_are_true,
+}
 import ./goodwill { livelihood, spare_worth }
 import ./land { Neighbor }
-import ./register { boarded_for, own_herd }
-import ./stock { Count, worth_of }
+import ./register { Herd, boarded_for, own_herd }
+import ./stock { Count, Kind, Stock, worth_of }
 import ./weather { last_year }
 
 // A family that has less than this worth may always ask for help.
@@ -19,6 +22,24 @@ const smallest_plea = 6
 const largest_plea = 20
 
 pub fn thaw(edit game: Game) {
+  claim succeeds == (old game.season == :winter)
+  claim if fails { identical(game, old game) }
+  claim if succeeds and is_sound(old game) { has_thawed(old game, game) }
+  claim if is_sound(old game) { is_sound(game) }
+
+  // The terms with every neighbor stay as they were made.
+  claim every neighbor: Neighbor { game.tie(neighbor).share == old game.tie(neighbor).share }
+
+  // The year turns, until the eighteenth winter is over.
+  claim game.seed == old game.seed
+  claim if succeeds {
+    if old game.year == 18 {
+      game.year == 18 and game.season == :endured
+    } else {
+      game.year == old game.year + 1 and game.season == :spring
+    }
+  }
+
   // Each plea is for what the neighbor's own herd falls short by, as the spring opens.
   claim if succeeds and game.season == :spring and pleas_are_true(old game) {
     every neighbor: Neighbor { game.tie(neighbor).plea == plea_due(game, neighbor) }
@@ -45,17 +66,60 @@ pub fn thaw(edit game: Game) {
     (game.year, game.season) = (game.year + 1, :spring)
   }
 
-  for birth in births {
-    invariant every it: Neighbor { game.tie(it).plea == old game.tie(it).plea }
-
-    remember(edit game, birth)
+  remember_all(edit game, births)
+  prove every it: Neighbor {
+    game.tie(it).plea == old game.tie(it).plea and game.tie(it).share == old game.tie(it).share
   }
 
   if game.is_over() { return }
   if generation_in(game.year) > generation_in(game.year - 1) { pass_to_heir(edit game) }
   game.need = need_of(game)
   settle_boarding(edit game)
+  prove every it: Neighbor {
+    game.tie(it).plea == old game.tie(it).plea and game.tie(it).share == old game.tie(it).share
+  }
+
+  prove if is_sound(old game) { boarding_is_true(game) }
+  prove if is_sound(old game) { no_neighbor_keeps_for_another(game) }
+  prove if is_sound(old game) { has_thawed(old game, game) }
   hear_pleas(edit game)
+}
+
+// Every herd has grown by just its agreed share of the young. Boarded animals whose time is up have
+// all gone home, with their owner's share, and no others have moved.
+pub spec fn has_thawed(before: Game, after: Game) -> Bool {
+  every herd: Herd {
+    every kind: Kind {
+      after.register.stock(herd).count(kind) == count_in_spring(before, herd, kind)
+    }
+  }
+}
+
+spec fn count_in_spring(game: Game, herd: Herd, kind: Kind) -> Int {
+  if game.boarding is some(it) and it.until == game.year + 1 {
+    boarded = boarded_for(it.neighbor)
+    if herd == boarded { return 0 }
+    if herd == own_herd(it.neighbor) { return grown(game, herd, kind) + grown(game, boarded, kind) }
+  }
+
+  grown(game, herd, kind)
+}
+
+// Whether all is as it was, apart from what the neighbors remember.
+spec fn only_adds_dealings(before: Game, after: Game) -> Bool {
+  identical(after, Game { ..before, ties: after.ties }) and every it: Neighbor {
+    after.tie(it).plea == before.tie(it).plea and after.tie(it).share == before.tie(it).share
+  }
+}
+
+fn remember_all(edit game: Game, births: [Birth]) {
+  claim only_adds_dealings(old game, game)
+
+  for birth in births {
+    invariant only_adds_dealings(old game, game)
+
+    remember(edit game, birth)
+  }
 }
 
 spec fn plea_due(game: Game, neighbor: Neighbor) -> Int {
@@ -76,7 +140,7 @@ fn remember(edit game: Game, birth: Birth) {
 // The heir marries into the household of the best friend who isn't yet kin. Everyone else who has
 // dealt with the family waits to see what the heir is made of.
 fn pass_to_heir(edit game: Game) {
-  claim every it: Neighbor { game.tie(it).plea == old game.tie(it).plea }
+  claim only_adds_dealings(old game, game)
 
   friends = Neighbor.all.filter(it => game.standing(it) != :stranger and not is_kin(game, it))
   if friends.max_by(it => game.goodwill(it)) is some(in_laws) { game.record(in_laws, :wedding) }
@@ -103,6 +167,10 @@ fn need_of(game: Game) -> Count {
 // that has nothing to spare itself.
 fn hear_pleas(edit game: Game) {
   claim identical(game, Game { ..old game, ties: game.ties })
+  claim every it: Neighbor {
+    game.tie(it) == Tie { ..old game.tie(it), plea: game.tie(it).plea }
+  }
+
   claim every neighbor: Neighbor {
     old game.tie(neighbor).plea > 0 or game.tie(neighbor).plea == plea_due(game, neighbor)
   }
@@ -110,6 +178,10 @@ fn hear_pleas(edit game: Game) {
   if game.fortune() <= livelihood { return }
   for at, neighbor in Neighbor.all {
     invariant identical(game, Game { ..old game, ties: game.ties })
+    invariant every it: Neighbor {
+      game.tie(it) == Tie { ..old game.tie(it), plea: game.tie(it).plea }
+    }
+
     invariant every other: Neighbor {
       old game.tie(other).plea > 0
         or game.tie(other).plea == if Int(other) < at { plea_due(old game, other) } else { 0 }
@@ -124,6 +196,19 @@ fn hear_pleas(edit game: Game) {
 
 // A boarding is kept in the game for the spring in which it ends, so that the page can tell of it.
 fn settle_boarding(edit game: Game) {
+  claim if old game.boarding is some(it) and it.until == game.year {
+    has_gone_home(old game, game, it.neighbor)
+  } else {
+    identical(game.register, old game.register)
+  }
+
+  claim if old game.boarding is some(it) and game.year <= it.until {
+    identical(game, Game { ..old game, register: game.register })
+  } else {
+    identical(game, Game { ..old game, boarding: none, offer: game.offer })
+      and (if game.offer is some(offer) { offer.until == game.year + 3 and offer.until <= 18 })
+  }
+
   if game.boarding is some(boarding) and game.year <= boarding.until {
     herd = boarded_for(boarding.neighbor)
     if game.year == boarding.until {
@@ -137,8 +222,22 @@ fn settle_boarding(edit game: Game) {
   game.offer = boarding_offer(game)
 }
 
+spec fn has_gone_home(before: Game, after: Game, neighbor: Neighbor) -> Bool {
+  (boarded, own) = (boarded_for(neighbor), own_herd(neighbor))
+  after.register.stock(boarded) == Stock {}
+    and (every kind: Kind {
+      after.register.stock(own).count(kind)
+        == before.register.stock(own).count(kind) + before.register.stock(boarded).count(kind)
+    })
+    and every herd: Herd {
+      herd == boarded or herd == own or after.register.stock(herd) == before.register.stock(herd)
+    }
+}
+
 // In some springs, a neighbor with plenty wants some of it kept in another valley.
 fn boarding_offer(game: Game) -> Boarding? {
+  claim if result is some(it) { it.until == game.year + 3 and it.until <= 18 }
+
   var rng = random.stream(game.seed, 100 + game.year)
   neighbor = Neighbor.all[rng.below(Neighbor.all.size)]
   own = game.register.stock(own_herd(neighbor))

@@ -2,9 +2,8 @@ import ./dealings { board }
 import ./flocks { Toll }
 import ./goodwill { Dealing, Deed }
 import ./market { Trade }
-import ./register { Herd, home, placed_with }
+import ./register { home, placed_with }
 import ./seasons { face_winter, set_out }
-import ./stock { Stock }
 import ./weather { Seed }
 
 // A game whose winter has just left one herd like this, and done nothing else.
