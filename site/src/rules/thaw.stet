@@ -1,15 +1,15 @@
 // The turn of the year: the young are born, and the neighbors come to call.
 import random
-import ./births { bear_young, grown }
+import ./births { are_as_agreed, bear_young, grown }
 import ./dealings { move }
 import ./flocks { Birth }
 import ./game {
   Boarding, Game, Refusal, Tie, Year, boarding_is_true, generation_in, is_sound,
   no_neighbor_keeps_for_another, pleas_are_true,
 }
-import ./goodwill { livelihood, spare_worth }
+import ./goodwill { Dealing, livelihood, spare_worth }
 import ./land { Neighbor }
-import ./register { Herd, boarded_for, own_herd }
+import ./register { Herd, boarded_for, own_herd, placed_with }
 import ./stock { Count, Kind, Stock, worth_of }
 import ./weather { last_year }
 
@@ -29,6 +29,29 @@ pub fn thaw(edit game: Game) {
 
   // The terms with every neighbor stay as they were made.
   claim every neighbor: Neighbor { game.tie(neighbor).share == old game.tie(neighbor).share }
+
+  // The year's births are filed, and each neighbor remembers their part in them, even at the end.
+  claim if succeeds {
+    game.past.last() is some(year)
+      and are_as_agreed(old game, year.births)
+      and every neighbor: Neighbor {
+        has_only_heirs_after(
+          old game.tie(neighbor).dealings + thanks_for(year.births, neighbor, game.year),
+          game.tie(neighbor).dealings,
+        )
+      }
+  }
+
+  // An heir only takes over in years 7 and 13.
+  claim if succeeds
+      and 1 <= old game.year <= 18
+      and game.year is not 7 | 13
+      and game.past.last() is some(year) {
+    every neighbor: Neighbor {
+      game.tie(neighbor).dealings
+        == old game.tie(neighbor).dealings + thanks_for(year.births, neighbor, game.year)
+    }
+  }
 
   // The year turns, until the eighteenth winter is over.
   claim game.seed == old game.seed
@@ -112,11 +135,36 @@ spec fn only_adds_dealings(before: Game, after: Game) -> Bool {
   }
 }
 
+// A neighbor remembers each share of young that they got, and each winter that the family kept
+// their animals.
+spec fn thanks_for(births: [Birth], neighbor: Neighbor, year: Int) -> [Dealing] {
+  births.flat_map(birth => thanks_for_one(birth, neighbor, year))
+}
+
+spec fn thanks_for_one(birth: Birth, neighbor: Neighbor, year: Int) -> [Dealing] {
+  if birth.herd == boarded_for(neighbor) { return [Dealing { year, deed: :boarding }] }
+  if birth.herd != placed_with(neighbor) or birth.young.to_keeper == Stock {} { return [] }
+  [Dealing { year, deed: :young_shared(birth.young.to_keeper) }]
+}
+
+// Whether `all` is just these dealings, followed by any that a new heir brings.
+spec fn has_only_heirs_after(dealings: [Dealing], all: [Dealing]) -> Bool {
+  all.size >= dealings.size
+    and all[..dealings.size] == dealings
+    and every i in dealings.size..all.size { all[i].deed is :wedding | :succession }
+}
+
 fn remember_all(edit game: Game, births: [Birth]) {
   claim only_adds_dealings(old game, game)
+  claim every it: Neighbor {
+    game.tie(it).dealings == old game.tie(it).dealings + thanks_for(births, it, game.year)
+  }
 
-  for birth in births {
+  for at, birth in births {
     invariant only_adds_dealings(old game, game)
+    invariant every it: Neighbor {
+      game.tie(it).dealings == old game.tie(it).dealings + thanks_for(births[..at], it, game.year)
+    }
 
     remember(edit game, birth)
   }
@@ -128,6 +176,10 @@ spec fn plea_due(game: Game, neighbor: Neighbor) -> Int {
 }
 
 fn remember(edit game: Game, birth: Birth) {
+  claim every it: Neighbor {
+    game.tie(it).dealings == old game.tie(it).dealings + thanks_for_one(birth, it, game.year)
+  }
+
   match (birth.herd.owner, birth.herd.keeper) {
     (:family, :neighbor(keeper)) => if not birth.young.to_keeper.is_empty() {
       game.record(keeper, :young_shared(birth.young.to_keeper))
@@ -141,11 +193,19 @@ fn remember(edit game: Game, birth: Birth) {
 // dealt with the family waits to see what the heir is made of.
 fn pass_to_heir(edit game: Game) {
   claim only_adds_dealings(old game, game)
+  claim every it: Neighbor {
+    has_only_heirs_after(old game.tie(it).dealings, game.tie(it).dealings)
+  }
 
   friends = Neighbor.all.filter(it => game.standing(it) != :stranger and not is_kin(game, it))
   if friends.max_by(it => game.goodwill(it)) is some(in_laws) { game.record(in_laws, :wedding) }
 
   for neighbor in Neighbor.all {
+    invariant only_adds_dealings(old game, game)
+    invariant every it: Neighbor {
+      has_only_heirs_after(old game.tie(it).dealings, game.tie(it).dealings)
+    }
+
     if is_kin(game, neighbor) or game.tie(neighbor).dealings.is_empty() { continue }
     game.record(neighbor, :succession)
   }

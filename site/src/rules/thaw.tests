@@ -1,8 +1,8 @@
 import ./dealings { board }
 import ./flocks { Toll }
-import ./goodwill { Dealing, Deed }
+import ./goodwill { Deed }
 import ./market { Trade }
-import ./register { home, placed_with }
+import ./register { home }
 import ./seasons { face_winter, set_out }
 import ./weather { Seed }
 
