@@ -2,12 +2,14 @@
 // again. So a saved game can't hold a state that the rules couldn't reach.
 import json { Json }
 import ./dealings
-import ./game { Game, Refusal, pleas_are_true }
+import ./game { Game, Refusal, goodwill_with, is_sound, pleas_are_true }
+import ./goodwill { Dealing }
 import ./land { Neighbor, Valley }
 import ./market { Trade }
-import ./seasons
+import ./register { Herd, boarded_for, home, own_herd, placed_with }
+import ./seasons { has_wintered, prepared }
 import ./stock { Kind, Stock }
-import ./thaw { thaw }
+import ./thaw { has_thawed, thaw }
 import ./weather { Seed }
 import ./young { Share }
 
@@ -36,8 +38,82 @@ fn Move.is_countable(self) -> Bool {
   stocks.all(animals => Kind.all.all(kind => animals.count(kind) <= most_of_a_kind))
 }
 
+// The only herds that each move may change.
+spec fn may_change(game: Game, move: Move, herd: Herd) -> Bool {
+  match move {
+    :agree(neighbor, _, _) => herd == home or herd == placed_with(neighbor)
+    :give(neighbor, _) | :ask(neighbor) => herd == home or herd == own_herd(neighbor)
+    :board =>
+      game.offer is some(it) and (herd == own_herd(it.neighbor) or herd == boarded_for(it.neighbor))
+    :set_out(_) => herd.owner == herd.keeper
+    :give_up => false
+    :face_winter(_, _) | :thaw => true
+  }
+}
+
+// The only ways for animals to leave a keeper who doesn't own them.
+spec fn may_leave(game: Game, move: Move, herd: Herd) -> Bool {
+  match move {
+    :face_winter(_, _) => true
+    :agree(neighbor, _, _) => herd == placed_with(neighbor)
+    :thaw =>
+      game.boarding is some(it) and it.until == game.year + 1 and herd == boarded_for(it.neighbor)
+    else => false
+  }
+}
+
+spec fn begins_with(dealings: [Dealing], earlier: [Dealing]) -> Bool {
+  dealings.size >= earlier.size and dealings[..earlier.size] == earlier
+}
+
+// Every change to a game that's being played comes through here.
 pub fn play(edit game: Game, move: Move) {
+  claim if fails { identical(game, old game) }
   claim if pleas_are_true(old game) { pleas_are_true(game) }
+  claim if is_sound(old game) { is_sound(game) }
+
+  claim every herd: Herd {
+    may_change(old game, move, herd) or game.register.stock(herd) == old game.register.stock(herd)
+  }
+
+  claim if succeeds and move is :face_winter(camp, trade) {
+    has_wintered(prepared(old game, camp, trade), game)
+  }
+
+  claim if succeeds and move is :thaw and is_sound(old game) { has_thawed(old game, game) }
+
+  // Animals in another's keeping are never eaten, sold or given away.
+  claim every herd: Herd {
+    if is_sound(old game) and herd.owner != herd.keeper and not may_leave(old game, move, herd) {
+      game.register.stock(herd).covers(old game.register.stock(herd))
+    }
+  }
+
+  // Terms stay as they were made, until they're made anew with that neighbor.
+  claim every neighbor: Neighbor {
+    game.tie(neighbor).share
+      == if succeeds and move is :agree(keeper, _, share) and keeper == neighbor {
+        share
+      } else {
+        old game.tie(neighbor).share
+      }
+  }
+
+  // No dealing is ever forgotten or rewritten.
+  claim every neighbor: Neighbor {
+    begins_with(game.tie(neighbor).dealings, old game.tie(neighbor).dealings)
+  }
+
+  // Once a spring has opened, nothing renews need, and only a gift wins back a neighbor's goodwill.
+  claim move is :thaw or game.need <= old game.need
+  claim every neighbor: Neighbor {
+    move is :thaw
+      or (move is :give(to, _) and to == neighbor)
+      or goodwill_with(game, neighbor) <= goodwill_with(old game, neighbor)
+  }
+
+  // The weather follows from these two, so no move can change a year's.
+  claim game.seed == old game.seed and (move is :thaw or game.year == old game.year)
 
   if not move.is_countable() { fail Refusal.too_few }
   match move {
@@ -66,9 +142,17 @@ pub data Saga is Json { seed: Seed, moves: List<Move> = [] }
 pub fn Saga.game(self) -> Game {
   // Whatever has been played, nobody who has enough to live on is asking for help.
   claim pleas_are_true(result)
+  claim is_sound(result)
+
+  // A family that sees out the eighteen winters has sent every boarded animal home.
+  claim every neighbor: Neighbor {
+    result.season != :endured or result.register.stock(boarded_for(neighbor)) == Stock {}
+  }
 
   var game = Game(@seed)
   for move in @moves {
+    invariant pleas_are_true(game) and is_sound(game)
+
     play(edit game, move) catch _ { continue }
   }
 
@@ -86,5 +170,12 @@ pub fn Saga.can_undo(self) -> Bool {
 }
 
 pub fn Saga.undo(edit self) {
+  // A season can't be taken back, so nobody can look at a winter and then place animals to suit it.
+  claim if old @moves.last() is none | some(:set_out(_) | :face_winter(_, _) | :thaw | :give_up) {
+    identical(self, old self)
+  } else {
+    @seed == old @seed and @moves == (old @moves)[..old @moves.size - 1]
+  }
+
   if @can_undo() { _ = @moves.pop() }
 }

@@ -1,7 +1,6 @@
 import json
 import ./game { subsistence }
 import ./land { households }
-import ./register { home, placed_with }
 import ./stock { total }
 
 type Small = Int where 0 <= it <= 30
