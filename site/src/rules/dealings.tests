@@ -1,3 +1,5 @@
+import ./land { Valley }
+
 const ten_sheep = Stock { sheep: 10 }
 
 test "animals are placed, and fetched home again, without changing owner" {
@@ -16,6 +18,15 @@ test "a stranger far away wants more of the young than a friend does" {
   give(edit game, :oyuna, Stock { goats: 20 })
   agree(edit game, :oyuna, ten_sheep, :third)
   expect agree(edit game, :oyuna, ten_sheep, :quarter) fails Refusal.share_too_small
+}
+
+test "a neighbor is far from eight days away, counted from where the family is now" {
+  far = [Valley.larch, :wells].map(camp => {
+    Neighbor.all.filter(it => share_wanted(Game { ..Game(1), camp }, it) == :half)
+  })
+
+  // Saran is just eight days from Larch Vale, and so is Bold from Salt Wells.
+  expect far == [[:saran, :temur, :oyuna], [:dorj, :tuya, :bold]]
 }
 
 test "animals can be fetched on the old terms after a friendship has cooled" {

@@ -2,7 +2,7 @@ import ./dealings { board }
 import ./flocks { Toll }
 import ./goodwill { Deed }
 import ./market { Trade }
-import ./register { home }
+import ./register { Register, home }
 import ./seasons { face_winter, set_out }
 import ./weather { Seed }
 
@@ -53,6 +53,29 @@ test "a family is in need when it's poor, or has lost more than a quarter" {
   expect needs == [28, 0, 0, 162]
 }
 
+test "need counts the family's losses wherever they fell, and nobody else's" {
+  needs = [placed_with(:bold), boarded_for(:bold), own_herd(:bold)].map(herd => {
+    var game = after_winter(herd, Stock {}, lost: Stock { sheep: 200 })
+    thaw(edit game)
+    game.need
+  })
+
+  // Three quarters of 200 is 150, and the family still has 120 at home.
+  expect needs == [30, 0, 0]
+}
+
+test "animals that are away count against need, and boarded ones don't" {
+  needs = [placed_with(:bold), boarded_for(:bold)].map(herd => {
+    var game = after_winter(home, Stock { sheep: 50 })
+    game.register.add(herd, Stock { sheep: 10 })
+    thaw(edit game)
+    game.need
+  })
+
+  // With their lambs, the sheep at home come to 72.
+  expect needs == [18, 28]
+}
+
 test "a ruined neighbor asks for help, unless the family is as poor" {
   var game = after_winter(own_herd(:tuya), Stock { sheep: 40 })
   var poor = copy game
@@ -73,6 +96,67 @@ test "the heir marries the best friend's child, and has to earn the rest" {
   (game.year, game.season) = (12, :winter)
   thaw(edit game)
   expect Neighbor.all.map(it => game.goodwill(it)) == [50, 5, 5, 80, 5, 5]
+}
+
+test "the heir doesn't marry among strangers" {
+  var game = after_winter(home, Stock { sheep: 200 }, year: 6)
+  game.record(:dorj, :gift(Stock { sheep: 19 }))
+  thaw(edit game)
+  expect Neighbor.all.map(it => game.goodwill(it)) == [18, 5, 5, 5, 5, 5]
+}
+
+// The offers that a game in this state would be made, on a hundred steppes.
+fn offers_to(game: Game) -> List<Boarding> {
+  List.filled_by(100, i => boarding_offer(Game { ..game, seed: i + 1 })).filter_map(it => it)
+}
+
+test "only a neighbor in another valley, with 30 to spare, asks the family to keep animals" {
+  var game = Game { ..Game(1), year: 2, camp: :lake }
+  game.register.remove(own_herd(:dorj), Stock { sheep: 25 })
+  game.register.remove(own_herd(:saran), Stock { sheep: 31 })
+
+  // Dorj is left with 100, and Saran with 99. Bold lives at the lake.
+  offers = offers_to(game)
+  expect Neighbor.all.filter(it => offers.any(offer => offer.neighbor == it))
+    == [:dorj, :tuya, :temur, :oyuna]
+  expect offers.all(offer => offer.animals.worth() == 30 and offer.until == 5)
+}
+
+test "the last offers come in year 15" {
+  expect not offers_to(Game { ..Game(1), year: 15 }).is_empty()
+  expect offers_to(Game { ..Game(1), year: 16 }).is_empty()
+}
+
+test "one spring, worked by hand, with two keepers on different terms and a boarding that ends" {
+  var game = Game { ..Game(1), season: :winter, year: 3, register: Register() }
+  game.boarding = Boarding { neighbor: :bold, animals: Stock { sheep: 25 }, until: 4 }
+  game.ties[:dorj] = Tie { share: :sixth }
+  game.ties[:bold] = Tie { share: :quarter }
+
+  herds = [home, placed_with(:dorj), placed_with(:bold), boarded_for(:bold), own_herd(:bold)]
+  for i, sheep in [100, 75, 50, 25, 200] {
+    (herd, left) = (herds[i], Stock { sheep })
+    game.register.add(herd, left)
+    game.tolls.push(Toll { herd, valley: :cliffs, winter: :mild, fat: 100, left, lost: Stock {} })
+  }
+
+  thaw(edit game)
+
+  // The lambs are 44, 33, 22, 11 and 88. Dorj's sixth of 33, Bold's quarter of 22 and the family's
+  // half of 11 each come to five and a half, and so to 6.
+  expect herds.map(herd => game.register.stock(herd).sheep) == [150, 102, 66, 0, 288 + 6 + 30]
+  expect game.register.stock(own_herd(:dorj)) == Stock { sheep: 6 }
+  expect deeds_with(game, :bold) == [:young_shared(Stock { sheep: 6 }), :boarding]
+}
+
+test "a year is filed with its own camps and pens" {
+  var game = Game(1)
+  set_out(edit game, :larch)
+  face_winter(edit game, :lake, Trade { sell: Stock { sheep: 12 }, pens: 2 })
+  thaw(edit game)
+  year = game.past[0]
+  expect (year.number, year.pasture, year.camp) == (1, :larch, :lake)
+  expect year.pens.get(:lake) == 2 and year.pens.get(:cliffs) == 1
 }
 
 test "boarded animals go back to their owner after three winters" {
