@@ -1,6 +1,7 @@
 import json
 import ./game { subsistence }
 import ./land { households }
+import ./players { played }
 import ./stock { total }
 
 type Small = Int where 0 <= it <= 30
@@ -83,6 +84,10 @@ test "a refused move isn't saved, and one that's forged is skipped" {
   expect Saga { seed: 1, moves: [:give(:bold, Stock { sheep: 51 })] }.game() == Game(1)
 }
 
+test "the moves after a forged one are still played" {
+  expect Saga { seed: 1, moves: [:thaw, :set_out(:lake)] }.game().season == :autumn
+}
+
 test "no move that can be written into a save stops the game from opening" (moves: List<Move>) {
   expect Saga { seed: 1, moves }.game().year >= 1
 }
@@ -93,4 +98,13 @@ test "a forged move with more animals than can be counted is refused" {
 
   autumn = Saga { seed: 1, moves: [:set_out(:lake)] }.game()
   expect refusal_of(autumn, :face_winter(:lake, Trade { buy: countless })) == Refusal.too_few
+}
+
+// A save is played again to load it, so any change to the rules' numbers changes the games that
+// people have saved. These figures are only what the rules gave when this was written. Change them
+// if that's what you mean to do.
+test "the same steppes, played the same way, still end with the same herds" {
+  games = List.filled_by(40, i => played(:neighborly, i + 1).game())
+  owned = households.map(it => games.sum(game => game.register.owned_by(it).worth()))
+  expect owned == [14238, 6006, 5406, 5848, 5521, 7119, 5599]
 }
