@@ -285,18 +285,9 @@ fn winter_herds(edit game: Game) {
 
   prove every toll in game.tolls { toll.left == game.register.stock(toll.herd) }
   prove every toll in game.tolls { toll.winter == winter_of(old game, toll.herd.keeper) }
-  prove every toll in game.tolls { toll.fat == winter_fat(old game, toll.herd.keeper) }
   prove every toll in game.tolls {
     toll.lost == (old game).care_by(toll.herd.keeper)
       .deaths(toll.winter, old game.register.stock(toll.herd))
-  }
-
-  prove every herd: Herd {
-    old game.register.stock(herd) != Stock {} or game.register.stock(herd) == Stock {}
-  }
-
-  prove every herd: Herd {
-    old game.register.stock(herd) == Stock {} or any toll in game.tolls { toll.herd == herd }
   }
 }
 

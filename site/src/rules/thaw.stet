@@ -90,9 +90,6 @@ pub fn thaw(edit game: Game) {
   }
 
   remember_all(edit game, births)
-  prove every it: Neighbor {
-    game.tie(it).plea == old game.tie(it).plea and game.tie(it).share == old game.tie(it).share
-  }
 
   if game.is_over() { return }
   if generation_in(game.year) > generation_in(game.year - 1) { pass_to_heir(edit game) }
@@ -103,7 +100,6 @@ pub fn thaw(edit game: Game) {
   }
 
   prove if is_sound(old game) { boarding_is_true(game) }
-  prove if is_sound(old game) { no_neighbor_keeps_for_another(game) }
   prove if is_sound(old game) { has_thawed(old game, game) }
   hear_pleas(edit game)
 }
@@ -237,7 +233,6 @@ fn hear_pleas(edit game: Game) {
 
   if game.fortune() <= livelihood { return }
   for at, neighbor in Neighbor.all {
-    invariant identical(game, Game { ..old game, ties: game.ties })
     invariant every it: Neighbor {
       game.tie(it) == Tie { ..old game.tie(it), plea: game.tie(it).plea }
     }

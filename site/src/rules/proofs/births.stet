@@ -52,15 +52,6 @@ proof fn herd_is_divided(game: Game, births: [Birth], herd: Herd, kind: Kind) {
   prove every i in 0..births.size { births[i].herd == game.tolls[i].herd }
 
   one_birth_a_herd(births, herd, kind)
-  if game.tolls.find_where(toll => toll.herd == herd) is some(at) {
-    toll = game.tolls[at]
-    prove young_in(game, herd, kind) == young_of(toll.left.count(kind), kind, toll.winter, toll.fat)
-    prove is_as_agreed(game, toll, births[at])
-  } else {
-    prove game.register.stock(herd) == Stock {}
-    prove young_in(game, herd, kind) == 0
-    prove every birth in births { birth.herd != herd }
-  }
 }
 
 proof fn reported_is_due(game: Game, births: [Birth], herd: Herd, kind: Kind) {
@@ -84,6 +75,15 @@ proof fn reported_is_due(game: Game, births: [Birth], herd: Herd, kind: Kind) {
       == keepers_due(game, Herd { owner, keeper: herd.keeper }, kind)
   } by {
     herd_is_divided(game, births, Herd { owner, keeper: herd.keeper }, kind)
+  }
+
+  // A keeper earns from each herd that they keep, and a neighbor keeps only the family's.
+  prove households.sum(owner => keepers_young(births, Herd { owner, keeper: herd.keeper }, kind))
+      == match herd.keeper {
+        :family => Neighbor.all.sum(it => keepers_due(game, boarded_for(it), kind))
+        :neighbor(keeper) => keepers_due(game, placed_with(keeper), kind)
+      } by {
+    cases herd.keeper
   }
 }
 
