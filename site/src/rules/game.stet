@@ -96,7 +96,11 @@ pub fn Game.is_over(self) -> Bool { @season is :endured | :ruined }
 pub fn generation_in(year: Int) -> Int { (year - 1) / years_a_generation }
 
 // The worth of all that the family owns, wherever it's kept.
-pub fn Game.fortune(self) -> Count { @register.owned_by(:family).worth() }
+pub fn Game.fortune(self) -> Count {
+  claim result == worth_of(@register.owned_by(:family))
+
+  @register.owned_by(:family).worth()
+}
 
 pub fn Game.tie(self, neighbor: Neighbor) -> Tie { @ties.get(neighbor) else Tie {} }
 
@@ -199,7 +203,8 @@ pub spec fn winter_fat(game: Game, keeper: Household) -> Percent {
 
 // The winter that a keeper's whole flock meets this year.
 pub spec fn winter_of(game: Game, keeper: Household) -> Winter {
-  sky_of(game.seed, game.year).over(keeper.valley(game.camp)).winter
+  valley = if keeper is :neighbor(it) { it.valley } else { game.camp }
+  sky_of(game.seed, game.year).over(valley).winter
 }
 
 // There's one toll for each herd that has animals, and it says how many those are.

@@ -72,6 +72,9 @@ pub fn play(edit game: Game, move: Move) {
   claim if pleas_are_true(old game) { pleas_are_true(game) }
   claim if is_sound(old game) { is_sound(game) }
 
+  // Nothing can hold up a thaw, and with it the return of boarded animals.
+  claim if move is :thaw { succeeds == (old game.season == :winter) }
+
   claim every herd: Herd {
     may_change(old game, move, herd) or game.register.stock(herd) == old game.register.stock(herd)
   }

@@ -250,6 +250,13 @@ pub fn face_winter(edit game: Game, camp: Valley, trade: Trade) {
     })
   }
 
+  // What's reported lost is what the register has lost.
+  claim if succeeds {
+    every toll in game.tolls {
+      toll.left.plus(toll.lost) == prepared(old game, camp, trade).register.stock(toll.herd)
+    }
+  }
+
   prepare(edit game, camp, trade)
   winter_herds(edit game)
 }
@@ -258,7 +265,6 @@ fn winter_herds(edit game: Game) {
   claim has_wintered(old game, game)
   claim tolls_are_true(game)
 
-  // What's reported lost is what the register has lost.
   claim every toll in game.tolls {
     toll.valley == toll.herd.keeper.valley(game.camp)
       and toll.left.plus(toll.lost) == old game.register.stock(toll.herd)
