@@ -20,37 +20,65 @@ It's written in Stet, whose pages are experimental. It has only been tried in Ch
     stet prove          # proves the claims
     stet release        # writes the site to site/dist
 
+## An open question
+
+Should horses always save some stock from ice? No winter takes more than 92%, and an iron dzud
+reaches that limit, with horses or without, unless there's other care too. So horses alone save no
+sheep there, and horses and hay save no goats that are thin and have no pens. That's been left,
+since a change to it would change every saved game. The autumn's forecast shows it.
+
 ## The rules, and how they're kept
 
-The proofs are about the functions in site/src/rules, for calls that return. They say nothing about
-herds so large that their sums overflow, and a move of over a million of a kind is refused.
+The proofs are about the functions in site/src/rules, for calls that return. They don't rule out a
+panic, and say nothing about herds so large that their sums overflow. A move of over a million of a
+kind is refused.
+
+The page's game is whatever its saved moves lead to, and every move goes through `play`. It's proved
+that a refused move changes nothing, and that any list of moves gives a game that meets `is_sound`,
+which the claims about a thaw rest on. That `play` passes on the animals and the pasture that a move
+names, and refuses no more than it should, is only tested.
 
 **Every animal has one owner and one keeper.** An animal exists only in a herd, which is one owner
 and one keeper.
-- Proved: the herds always add up to the animals that have been added to the register, less those
-  that have been removed.
+- Proved: for each kind, the herds add up to the animals that have been added to the register, less
+  those that have been removed. What a household owns, and what it keeps, are the sums of its herds.
 - Proved: placing or fetching animals leaves the family owning just what it did. A gift, help or
-  taking in a neighbor's animals moves just those animals, between just those two herds. A gift
-  is accepted just when it's spring and the family would still have 20 sheep's worth at home. If any
-  of these is refused, nothing changes.
-- Proved: the fair sells only the family's own animals at home.
-- Only tested: which proposals other than gifts are accepted, what's eaten, what neighbors sell, the
-  return of boarded animals, and the totals for each owner and keeper.
+  taking in a neighbor's animals moves just those animals, between just those two herds.
+- Proved: animals in another's keeping are never eaten, sold or given away, by any move. They leave
+  only by dying in winter, by being fetched, or by going home in the agreed spring.
+- Proved: the family eats and sells only its own animals at home. It eats 8 to 12 sheep's worth, and
+  horses last. Neighbors sell just two thirds of what they own beyond their usual herd.
+- Proved: boarded animals all go home at the thaw of the agreed year, within three winters, so none
+  are left when the eighteenth is over. A family that leaves the steppe sooner is still their keeper.
+- Proved: in spring, placed animals can always be fetched. More animals or new terms are accepted
+  just when the family has the animals, the share is enough, and a larger herd has room and leaves 20
+  sheep's worth at home. A gift is accepted just when it's spring and it leaves 20 too.
+- Only tested: what share and room each neighbor allows, and who asks to have which animals kept.
 
 **Offspring are divided in whole animals, as agreed.**
-- Proved: for each kind, the owner's and the keeper's young add up to those born, and the keeper's
-  are the whole number nearest to their share. A tie goes to the keeper. The share is the one on
-  record with that neighbor, or half for animals that the family keeps, and each part is added to
-  the right herd.
-- Only tested: how many are born, and that each share is the fraction that its name says.
+- Proved: a whole thaw changes each herd by just its agreed share of each kind's young, apart from
+  boarded animals that go home. The keeper's part is the whole number nearest to a sixth, a quarter,
+  a third or half, and joins the keeper's own herd. A tie goes to the keeper, and the rest stay with
+  their mothers.
+- Proved: the share is the one last agreed with that neighbor, since no other move changes it, or
+  half for animals that the family keeps.
+- Proved: every herd bears, once, by the animals that it has left, its keeper's winter and its
+  keeper's fat. The births that are filed for the year are divided in the same way.
+- Only tested: the rates of birth.
 
 **Neighbors help according to past dealings and what they can spare.**
 - Proved: help comes from the neighbor's own herd. It's worth no more than their goodwill or the
   family's need, and leaves them at least 70 sheep's worth. It falls short of the least of those
   limits by less than a horse's worth, and in spring it's given whenever it comes to anything.
-- Proved: a gift, a share of young or keeping their animals never lowers goodwill, and taking help
-  or ignoring a plea never raises it.
-- Only tested: how many points each dealing is worth, and how the family's need is worked out.
+- Proved: each sheep's worth of help uses up a point of need, and one of that neighbor's goodwill.
+  Until the next thaw, no move renews need, and only a gift to that neighbor wins back goodwill.
+- Proved: a gift is remembered by the neighbor who got it, and by nobody else. So are help that was
+  taken and a plea that was ignored. No move erases or rewrites a dealing.
+- Proved: goodwill is the points of those dealings, in their order, kept from 0 to 100. A gift, a
+  share of young or keeping their animals never lowers it, and taking help or ignoring a plea never
+  raises it.
+- Only tested: how a thaw works out the family's need, whom an heir marries, and whose goodwill an
+  heir has to earn again.
 
 **Only a neighbor who is short asks for help.** They ask for what their own herd falls short of 70
 by when the spring opens, from 6 to 20. Animals that they fetched from the family that spring count
@@ -69,20 +97,27 @@ for, in the mix of the herd at home, or else as much as leaves 20 there.
 **Every thaw counts, including the last.** Its shares of young, and a winter of keeping a neighbor's
 animals, go into goodwill, past dealings and the ending. The last thaw's stand under year 18. The end
 brings no heir, wedding, plea or offer.
-- Only tested: this, and that each of the ending's sums is the total of the whole game.
+- Proved: each thaw, including the last, adds just those dealings, and an heir's in years 7 and 13.
+- Only tested: that the end brings no offer, and that each of its sums is the total of the whole game.
 
 **Herds in the same valley always face the same weather.**
-- Proved: every herd goes through the winter of its keeper's valley, whoever owns it, and loses
-  what that winter takes under that keeper's care.
-- Only tested: that a valley's flocks share its summer grass, that far valleys seldom share a
-  storm, and that no storm ices all six.
+- Proved: after the fair, every herd in the register loses just what the winter of its keeper's
+  valley takes, whoever owns it. The tolls report just those losses, once for each herd.
+- Proved: the care that it gets is its own keeper's. That's their hay, pens and fat, and the horses
+  of all the herds that they keep.
+- Proved: no move changes a year's weather, and a season can't be undone. The family's flock gets as
+  fat as that of the neighbor whose valley it summers in, less what it loses by being too large.
+- Only tested: how fat a valley's grass makes them, that far valleys seldom share a storm, and that
+  no storm ices all six.
 
 **Horses break the crust for smaller stock.**
 - Proved: more horses, hay, pens or fat never raises the share of any kind that dies. With a horse
   for every seven, a smaller share of sheep and of goats dies than with none, in a hard winter or a
   white dzud. That holds in an iron dzud too, unless 92% die even with the horses. Hay for all rules
   that out for sheep. For goats it takes hay for all, and either pens for all or 42% fat.
-- Only tested: the sizes of the losses, and that the autumn's forecast matches them.
+- Proved: each kind loses its own share, to the nearest whole animal. So in a small herd, a smaller
+  share may be the same number.
+- Only tested: the sizes of those shares, and that the autumn's forecast matches them.
 
 All that the page shows is only tested, by page tests that read its figures back. So is the balance:
 over a hundred steppes, a simple player who deals with neighbors typically ends at least half as
@@ -95,13 +130,14 @@ rich again as one who goes it alone. On any one steppe, the cousin may still win
 - Silver can't be saved. What a sale doesn't spend is taken in hay, so wealth stays on the hoof.
 - A flock at home that's worth more than 150 gets thin. Without that, going it alone paid best.
 - A save is a seed and a list of moves, and is played again to load it. So a change to the rules'
-  numbers changes the games that people have saved. A saved move that the rules now refuse is
-  skipped.
+  numbers changes the games that people have saved, and a test of forty whole games is there to
+  notice one. A saved move that the rules now refuse is skipped.
 
 ## The code
 
 In site/src, rules/ has the game, with no vars or views, and session.stet has the page's state. The
-views are in map/, panels/, neighbors/ and records/.
+views are in map/, panels/, neighbors/ and records/. The claims about every move are on `play`, in
+rules/saga.stet, and rules/proofs/ has lemmas.
 
 The page ends just below the records or the season's panel, whichever is lower, in any window.
 
