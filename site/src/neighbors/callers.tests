@@ -197,3 +197,18 @@ test "a plea that no animal can be spared for says why" {
   expect text_of(tab, ".plea p")
     == "Tuya has too little to live on. You can't give any animal and still have 20 sheep's worth at home. Giving nothing costs 15 goodwill."
 }
+
+test "a neighbor can't spare the same animals twice, once as help and once to be kept" {
+  // Bold's herd is worth 114. He offers 22 as help, and asks the family to keep 30.
+  tab = open_saga(played(:neighborly, 159, until: 8))
+  expect text_of(tab, ".offer p").starts_with("Bold asks you to keep 3 horses, 10 sheep and 5")
+  tab.click("Ask Bold")
+  expect tab.count(css(".offer")) == 0
+
+  // In the other order, it's his help that shrinks.
+  tab.click("Undo")
+  tab.click("Take them in")
+  tab.click("Ask Bold")
+  tab.click("Visit Bold")
+  expect tab.texts(css(".facts .tally > span")) == ["10", "11", "9"]
+}
