@@ -222,6 +222,11 @@ pub fn board(edit game: Game) {
     has_moved(old game, game, it.animals, own_herd(it.neighbor), boarded_for(it.neighbor))
   }
 
+  // Whatever they've given as help this spring, they keep enough to live on.
+  claim if succeeds and old game.offer is some(it) {
+    worth_of(game.register.stock(own_herd(it.neighbor))) >= 70
+  }
+
   // The offer becomes the agreement, and can't be taken a second time.
   claim if succeeds {
     identical(game, Game {

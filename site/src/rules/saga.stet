@@ -8,7 +8,7 @@ import ./land { Neighbor, Valley }
 import ./market { Trade }
 import ./register { Herd, boarded_for, home, own_herd, placed_with }
 import ./seasons { has_wintered, prepared }
-import ./stock { Kind, Stock }
+import ./stock { Kind, Stock, worth_of }
 import ./thaw { has_thawed, thaw }
 import ./weather { Seed }
 import ./young { Share }
@@ -90,6 +90,13 @@ pub fn play(edit game: Game, move: Move) {
     if is_sound(old game) and herd.owner != herd.keeper and not may_leave(old game, move, herd) {
       game.register.stock(herd).covers(old game.register.stock(herd))
     }
+  }
+
+  // No dealing with the family takes a neighbor below the 70 that they live on, or further below.
+  claim every neighbor: Neighbor {
+    move is :set_out(_) | :face_winter(_, _) | :thaw
+      or worth_of(game.register.stock(own_herd(neighbor)))
+        >= min(worth_of(old game.register.stock(own_herd(neighbor))), 70)
   }
 
   // Terms stay as they were made, until they're made anew with that neighbor.
