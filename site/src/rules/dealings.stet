@@ -1,7 +1,7 @@
 // What the family can do with its neighbors in the spring. Each move either happens in full, or is
 // refused and changes nothing.
 import ./game { Boarding, Game, Refusal, Tie, goodwill_with, has_recorded, subsistence }
-import ./goodwill { goodwill_from, help_from, least_share, long_drive, room_for }
+import ./goodwill { goodwill_from, help_from, least_share, livelihood, long_drive, room_for }
 import ./land { Neighbor }
 import ./register { Herd, boarded_for, home, own_herd, placed_with }
 import ./stock { Count, Kind, Stock, worth_of }
@@ -216,7 +216,8 @@ pub fn board(edit game: Game) {
   claim succeeds
     == (old game.season == :spring
       and old game.offer is some(it)
-      and old game.register.stock(own_herd(it.neighbor)).covers(it.animals))
+      and old game.register.stock(own_herd(it.neighbor)).covers(it.animals)
+      and worth_of(old game.register.stock(own_herd(it.neighbor))) - worth_of(it.animals) >= 70)
   claim if fails { identical(game, old game) }
   claim if succeeds and old game.offer is some(it) {
     has_moved(old game, game, it.animals, own_herd(it.neighbor), boarded_for(it.neighbor))
@@ -245,10 +246,12 @@ pub fn board(edit game: Game) {
   game.offer = none
 }
 
-// An offer lapses if its animals have since been given to the family as help.
+// An offer lapses if the neighbor has since given so much help that they can't spare its animals.
 pub fn standing_offer(game: Game) -> Boarding? {
   offer = try game.offer
-  if game.register.stock(own_herd(offer.neighbor)).covers(offer.animals) { offer } else { none }
+  own = game.register.stock(own_herd(offer.neighbor))
+  can_spare = own.covers(offer.animals) and own.worth() - offer.animals.worth() >= livelihood
+  if can_spare { offer } else { none }
 }
 
 pub fn move(edit game: Game, animals: Stock, from: Herd, to: Herd) {
