@@ -212,3 +212,18 @@ test "a neighbor can't spare the same animals twice, once as help and once to be
   tab.click("Visit Bold")
   expect tab.texts(css(".facts .tally > span")) == ["10", "11", "9"]
 }
+
+test "a save whose sale is now too large still opens in the year that it had reached" {
+  // With half of the young of Bold's animals, the family had 24 sheep to sell. Now it has 22.
+  var saga = played(:neighborly, 159, until: 8)
+  saga.moves.extend([:ask(:bold), :board, :set_out(:lake), :face_winter(:cliffs, Trade {}), :thaw])
+  saga.moves.extend([
+    :set_out(:larch),
+    :face_winter(:cliffs, Trade { sell: Stock { sheep: 24 } }),
+    :thaw,
+  ])
+
+  tab = open_saga(saga)
+  expect text_of(tab, ".year") == "Year 10 of 18 · Batu's time"
+  expect tab.is_disabled("Choose a summer pasture")
+}
