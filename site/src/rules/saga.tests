@@ -88,6 +88,25 @@ test "the moves after a forged one are still played" {
   expect Saga { seed: 1, moves: [:thaw, :set_out(:lake)] }.game().season == :autumn
 }
 
+// Leaving dealings out stands for any change of the rules that would refuse them.
+test "whichever dealings a save loses, it keeps its years and camps, unless the family is ruined" (
+  seed: Seed,
+  lost: u16,
+) {
+  whole = played(:neighborly, seed)
+  var saga = Saga { seed }
+  for i, move in whole.moves {
+    is_season = move is :set_out(_) | :face_winter(_, _) | :thaw
+    if is_season or (lost >> (i % 16)) & 1 == 0 { saga.moves.push(move) }
+  }
+
+  years = saga.game().past
+  for i, year in whole.game().past {
+    expect years.get(i).map(it => (it.pasture, it.camp)) == (year.pasture, year.camp)
+    if years[i].register.owned_by(:family).worth() < subsistence { break }
+  }
+}
+
 test "no move that can be written into a save stops the game from opening" (moves: List<Move>) {
   expect Saga { seed: 1, moves }.game().year >= 1
 }
