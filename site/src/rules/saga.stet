@@ -2,7 +2,7 @@
 // again. So a saved game can't hold a state that the rules couldn't reach.
 import json { Json }
 import ./dealings
-import ./game { Game, Refusal, goodwill_with, is_sound, pleas_are_true }
+import ./game { Game, Refusal, goodwill_with, is_sound, pleas_are_true, subsistence }
 import ./goodwill { Dealing }
 import ./land { Neighbor, Valley }
 import ./market { Trade }
@@ -147,8 +147,6 @@ pub fn refusal_of(game: Game, move: Move) -> Refusal? {
 
 pub data Saga is Json { seed: Seed, moves: List<Move> = [] }
 
-// A move that's refused changes nothing, so one that has been put into a save by hand, or that
-// only earlier rules allowed, is skipped.
 pub fn Saga.game(self) -> Game {
   // Whatever has been played, nobody who has enough to live on is asking for help.
   claim pleas_are_true(result)
@@ -163,10 +161,43 @@ pub fn Saga.game(self) -> Game {
   for move in @moves {
     invariant pleas_are_true(game) and is_sound(game)
 
-    play(edit game, move) catch _ { continue }
+    replay(edit game, move)
   }
 
   game
+}
+
+// A save may hold a move that only earlier rules allowed. A dealing can just be skipped. But
+// skipping a season would put every later move in the wrong year, so the family makes do.
+fn replay(edit game: Game, move: Move) {
+  proved require pleas_are_true(game) and is_sound(game)
+  claim pleas_are_true(game) and is_sound(game)
+
+  if attempt(edit game, move) { return }
+  match move {
+    :set_out(_) => for keeper in Neighbor.all {
+      invariant pleas_are_true(game) and is_sound(game)
+
+      if game.register.stock(home).worth() >= subsistence { return }
+      _ = attempt(edit game, :agree(keeper, Stock {}, game.tie(keeper).share))
+      if attempt(edit game, move) { return }
+    }
+    :face_winter(camp, trade) => {
+      sell = trade.sell.within(game.register.stock(home))
+      if attempt(edit game, :face_winter(camp, Trade { ..trade, sell })) { return }
+      _ = attempt(edit game, :face_winter(camp, Trade { sell }))
+    }
+    else => {}
+  }
+}
+
+// Returns false if the move is refused.
+fn attempt(edit game: Game, move: Move) -> Bool {
+  proved require pleas_are_true(game) and is_sound(game)
+  claim pleas_are_true(game) and is_sound(game)
+
+  play(edit game, move) catch _ { return false }
+  true
 }
 
 pub fn Saga.add(edit self, move: Move) {

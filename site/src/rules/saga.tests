@@ -88,6 +88,32 @@ test "the moves after a forged one are still played" {
   expect Saga { seed: 1, moves: [:thaw, :set_out(:lake)] }.game().season == :autumn
 }
 
+test "a saved sale is cut to what there is, and buys only hay if it no longer pays for the rest" {
+  // The family has 45 sheep and 27 goats. The sheep fetch 900, which pays for seven pens.
+  (pens, built) = each((7, 7), (8, 0))
+  trade = Trade { sell: Stock { sheep: 48 }, pens: market.Pens(pens) }
+  made = Trade { sell: Stock { sheep: 45 }, pens: market.Pens(built) }
+  expect Saga { seed: 1, moves: [:set_out(:larch), :face_winter(:lake, trade)] }.game()
+    == Saga { seed: 1, moves: [:set_out(:larch), :face_winter(:lake, made)] }.game()
+}
+
+test "a saved family that has too little at home fetches herds until it can set out" {
+  game = Saga {
+    seed: 1,
+    moves: [
+      :agree(:dorj, Stock { sheep: 40 }, :half),
+      :agree(:oyuna, Stock { horses: 8 }, :half),
+      :set_out(:larch),
+      :face_winter(:cliffs, Trade { sell: Stock { goats: 24 } }),
+      :thaw,
+      :set_out(:lake),
+    ],
+  }.game()
+
+  expect (game.year, game.season) == (2, :autumn)
+  expect Neighbor.all.filter(it => not game.register.stock(placed_with(it)).is_empty()) == [:oyuna]
+}
+
 // Leaving dealings out stands for any change of the rules that would refuse them.
 test "whichever dealings a save loses, it keeps its years and camps, unless the family is ruined" (
   seed: Seed,

@@ -69,6 +69,15 @@ pub fn Stock.minus(self, part: Stock) -> Stock {
   Stock { horses: @horses - part.horses, sheep: @sheep - part.sheep, goats: @goats - part.goats }
 }
 
+// As many of these animals as there are in `herd`.
+pub fn Stock.within(self, herd: Stock) -> Stock {
+  Stock {
+    horses: min(@horses, herd.horses),
+    sheep: min(@sheep, herd.sheep),
+    goats: min(@goats, herd.goats),
+  }
+}
+
 // Picks animals worth no more than `limit`, in about the same mix as the whole herd.
 pub fn Stock.portion(self, limit: Count) -> Stock {
   claim @covers(result) and result.worth() <= limit
