@@ -85,3 +85,17 @@ test "the last thaw's share of the young counts like any other" {
   expect tab.texts(css(".dealings li > *"))[..3]
     == ["Year 18", "Their share of your young was 1 horse, 1 sheep and 3 goats", "+9"]
 }
+
+test "a family that leaves the steppe gives back the animals that it was keeping" {
+  sale = Trade { sell: Stock { horses: 6, sheep: 45, goats: 27 } }
+  tab = open_game([:set_out(:larch), :face_winter(:cliffs, sale), :thaw], seed: 6)
+  tab.click("Herd book")
+  herds = text_of(tab, "tbody td")
+  tab.click("Take them in")
+  expect text_of(tab, "tbody td").contains("Temur | You")
+
+  tab.click("Leave the steppe")
+  tab.click("Leave")
+  expect tab.is_visible("The road to town")
+  expect text_of(tab, "tbody td") == herds
+}
