@@ -152,9 +152,10 @@ pub fn Saga.game(self) -> Game {
   claim pleas_are_true(result)
   claim is_sound(result)
 
-  // A family that sees out the eighteen winters has sent every boarded animal home.
+  // However the game ends, the family has sent every boarded animal home.
   claim every neighbor: Neighbor {
-    result.season != :endured or result.register.stock(boarded_for(neighbor)) == Stock {}
+    result.season is :spring | :autumn | :winter
+      or result.register.stock(boarded_for(neighbor)) == Stock {}
   }
 
   var game = Game(@seed)
