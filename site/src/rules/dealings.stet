@@ -254,7 +254,25 @@ pub fn standing_offer(game: Game) -> Boarding? {
   if can_spare { offer } else { none }
 }
 
-pub fn move(edit game: Game, animals: Stock, from: Herd, to: Herd) {
+pub spec fn has_gone_home(before: Game, after: Game, neighbor: Neighbor) -> Bool {
+  (boarded, own) = (boarded_for(neighbor), own_herd(neighbor))
+  after.register.stock(boarded) == Stock {}
+    and (every kind: Kind {
+      after.register.stock(own).count(kind)
+        == before.register.stock(own).count(kind) + before.register.stock(boarded).count(kind)
+    })
+    and every herd: Herd {
+      herd == boarded or herd == own or after.register.stock(herd) == before.register.stock(herd)
+    }
+}
+
+// Gives a neighbor back all the animals that the family keeps for them.
+pub fn send_home(edit game: Game, neighbor: Neighbor) {
+  herd = boarded_for(neighbor)
+  move(edit game, game.register.stock(herd), herd, own_herd(neighbor))
+}
+
+fn move(edit game: Game, animals: Stock, from: Herd, to: Herd) {
   proved require from != to and game.register.stock(from).covers(animals)
 
   game.register.move(animals, from, to) catch _ { panic("the animals aren't there") }

@@ -137,6 +137,7 @@ pub spec fn boarding_is_true(game: Game) -> Bool {
 pub spec fn is_sound(game: Game) -> Bool {
   1 <= game.year <= 18
     and (game.season != :endured or game.year == 18)
+    and (game.season != :ruined or game.boarding is none)
     and no_neighbor_keeps_for_another(game)
     and boarding_is_true(game)
     and (game.season != :winter or tolls_are_true(game))

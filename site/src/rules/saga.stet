@@ -46,7 +46,8 @@ spec fn may_change(game: Game, move: Move, herd: Herd) -> Bool {
     :board =>
       game.offer is some(it) and (herd == own_herd(it.neighbor) or herd == boarded_for(it.neighbor))
     :set_out(_) => herd.owner == herd.keeper
-    :give_up => false
+    :give_up => game.boarding is some(it)
+      and (herd == own_herd(it.neighbor) or herd == boarded_for(it.neighbor))
     :face_winter(_, _) | :thaw => true
   }
 }
@@ -58,6 +59,7 @@ spec fn may_leave(game: Game, move: Move, herd: Herd) -> Bool {
     :agree(neighbor, _, _) => herd == placed_with(neighbor)
     :thaw =>
       game.boarding is some(it) and it.until == game.year + 1 and herd == boarded_for(it.neighbor)
+    :give_up => herd.keeper == :family
     else => false
   }
 }

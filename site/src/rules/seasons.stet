@@ -1,4 +1,5 @@
 // The moves that take a game from spring through summer and autumn, and into the winter.
+import ./dealings { has_gone_home, send_home }
 import ./flocks { Wintering, pass_winter }
 import ./game {
   Game, Refusal, Tie, has_recorded, subsistence, tolls_are_true, winter_fat, winter_of,
@@ -141,13 +142,37 @@ fn surplus_of(neighbor: Neighbor, own: Stock) -> Stock {
   }
 }
 
+// A neighbor whose animals the family was keeping takes them back, and stops asking for help.
 pub fn give_up(edit game: Game) {
   claim succeeds == (old game.season == :spring and old game.fortune() < 20)
-  claim identical(game, if fails { old game } else { Game { ..old game, season: :ruined } })
+  claim if fails { identical(game, old game) }
+  claim if succeeds and old game.boarding is some(it) {
+    has_gone_home(old game, game, it.neighbor) and every neighbor: Neighbor {
+      tie = old game.tie(neighbor)
+      game.tie(neighbor) == if neighbor == it.neighbor { Tie { ..tie, plea: 0 } } else { tie }
+    }
+  } else {
+    identical(game.register, old game.register) and identical(game.ties, old game.ties)
+  }
+
+  claim if succeeds {
+    identical(game, Game {
+      ..old game,
+      season: :ruined,
+      boarding: none,
+      register: game.register,
+      ties: game.ties,
+    })
+  }
 
   if game.season != :spring { fail Refusal.out_of_season }
   if game.fortune() >= subsistence { fail Refusal.not_ruined }
+
   game.season = :ruined
+  if game.boarding.take() is some(boarding) {
+    send_home(edit game, boarding.neighbor)
+    game.ties.get_or_insert(boarding.neighbor, Tie {}).plea = 0
+  }
 }
 
 // The fair is held where the family spent the summer, and hay is priced by the signs there.

@@ -1,7 +1,7 @@
 // The turn of the year: the young are born, and the neighbors come to call.
 import random
 import ./births { are_as_agreed, bear_young, grown }
-import ./dealings { move }
+import ./dealings { has_gone_home, send_home }
 import ./flocks { Birth }
 import ./game {
   Boarding, Game, Refusal, Tie, Year, boarding_is_true, generation_in, is_sound,
@@ -265,28 +265,12 @@ fn settle_boarding(edit game: Game) {
   }
 
   if game.boarding is some(boarding) and game.year <= boarding.until {
-    herd = boarded_for(boarding.neighbor)
-    if game.year == boarding.until {
-      move(edit game, game.register.stock(herd), herd, own_herd(boarding.neighbor))
-    }
-
+    if game.year == boarding.until { send_home(edit game, boarding.neighbor) }
     return
   }
 
   game.boarding = none
   game.offer = boarding_offer(game)
-}
-
-spec fn has_gone_home(before: Game, after: Game, neighbor: Neighbor) -> Bool {
-  (boarded, own) = (boarded_for(neighbor), own_herd(neighbor))
-  after.register.stock(boarded) == Stock {}
-    and (every kind: Kind {
-      after.register.stock(own).count(kind)
-        == before.register.stock(own).count(kind) + before.register.stock(boarded).count(kind)
-    })
-    and every herd: Herd {
-      herd == boarded or herd == own or after.register.stock(herd) == before.register.stock(herd)
-    }
 }
 
 // In some springs, a neighbor with plenty wants some of it kept in another valley.
