@@ -93,3 +93,11 @@ test "the map ties the family's ger to each herd that it has away" {
   expect threads.all(it => it.starts_with("M 313")) and tab.count(css(".thread")) == 2
   expect threads[0].ends_with("437 183") and threads[1].ends_with("762 178")
 }
+
+test "a visit counts the horses and the flock that the neighbor will still have in the winter" {
+  // Tuya usually has 5 horses, so she'll sell 5 of these 8 in the summer.
+  tab = open_game([:give(:tuya, Stock { horses: 8 })])
+  call_on(tab, :tuya)
+  tab.type("With Tuya: sheep", "6")
+  expect text_of(tab, ".led").contains("could lead 56 of 91 sheep and goats")
+}
