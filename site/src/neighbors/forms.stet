@@ -2,10 +2,11 @@
 import ../map/figures { AnimalIcon }
 import ../rules/care { led_in }
 import ../rules/dealings { room_with, share_wanted }
+import ../rules/forecast { winter_flock }
 import ../rules/game { subsistence }
 import ../rules/goodwill { goodwill_after }
 import ../rules/land { Neighbor }
-import ../rules/register { home, own_herd, placed_with }
+import ../rules/register { home, placed_with }
 import ../rules/saga { Move, refusal_of }
 import ../rules/stock { Count, Kind, Stock }
 import ../rules/young { Share }
@@ -20,7 +21,7 @@ pub view Placing(neighbor: Neighbor) {
   var wanted = @placed
   var share = if @placed.is_empty() { @least } else { session.game.tie(neighbor).share }
 
-  live flock = session.game.register.stock(own_herd(neighbor)).plus(@wanted)
+  live flock = winter_flock(session.game, neighbor, @wanted)
 
   // A mix like the herd at home, as far as the neighbor has room and the family can do without it.
   live sendable =

@@ -1,9 +1,9 @@
-// What an autumn's plan would come to, in each kind of winter.
+// What a plan would come to in the winter.
 import ./care { Care }
 import ./game { Game }
-import ./land { Valley }
+import ./land { Neighbor, Valley }
 import ./market { Trade }
-import ./register { home }
+import ./register { home, own_herd }
 import ./seasons { prepared }
 import ./stock { Count, Stock }
 import ./weather { Winter }
@@ -18,3 +18,8 @@ pub fn forecast_for(take game: Game, camp: Valley, trade: Trade) -> Forecast? {
 }
 
 pub fn Forecast.loss(self, winter: Winter) -> Count { @care.deaths(winter, @own).worth() }
+
+// The flock that a neighbor will take into the winter, if they keep `placed` from this spring on.
+pub fn winter_flock(game: Game, neighbor: Neighbor, placed: Stock) -> Stock {
+  game.register.stock(own_herd(neighbor)).plus(placed)
+}
