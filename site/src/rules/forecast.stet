@@ -4,7 +4,7 @@ import ./game { Game }
 import ./land { Neighbor, Valley }
 import ./market { Trade }
 import ./register { home, own_herd }
-import ./seasons { prepared }
+import ./seasons { prepared, surplus_of }
 import ./stock { Count, Stock }
 import ./weather { Winter }
 
@@ -21,5 +21,6 @@ pub fn Forecast.loss(self, winter: Winter) -> Count { @care.deaths(winter, @own)
 
 // The flock that a neighbor will take into the winter, if they keep `placed` from this spring on.
 pub fn winter_flock(game: Game, neighbor: Neighbor, placed: Stock) -> Stock {
-  game.register.stock(own_herd(neighbor)).plus(placed)
+  own = game.register.stock(own_herd(neighbor))
+  own.minus(surplus_of(neighbor, own)).plus(placed)
 }

@@ -133,7 +133,7 @@ pub fn meat_from(herd: Stock) -> Stock {
 }
 
 // Neighbors sell and eat two thirds of what they have beyond their usual herd.
-fn surplus_of(neighbor: Neighbor, own: Stock) -> Stock {
+pub fn surplus_of(neighbor: Neighbor, own: Stock) -> Stock {
   usual = usual_stock(neighbor)
   Stock {
     horses: max(own.horses - usual.horses, 0) * 2 / 3,
