@@ -85,6 +85,14 @@ test "a game outlasts a reload, and a second tab follows it" {
   expect other.is_disabled("Choose a winter camp")
 }
 
+test "a tab that hasn't heard of a saved game doesn't begin another in its place" {
+  tab = open_tab("/")
+  saved = `{"saga":{"seed":3,"moves":[{"set_out":"larch"}]}}`
+  tab.store(:local, "wealth-on-the-hoof", saved, is_heard: false)
+  tab.click("Begin")
+  expect tab.is_disabled("Choose a winter camp")
+}
+
 test "starting over asks first" {
   tab = open_game([:set_out(:larch)])
   tab.click("New game")

@@ -99,3 +99,11 @@ test "a family that leaves the steppe gives back the animals that it was keeping
   expect tab.is_visible("The road to town")
   expect text_of(tab, "tbody td") == herds
 }
+
+test "the ending asks before it erases the family's story" {
+  tab = open_game(folly + [:give_up])
+  tab.click(each("Face the same weather again", "Try another steppe"))
+  tab.press("escape")
+  tab.reload()
+  expect tab.is_visible("The road to town")
+}
