@@ -15,6 +15,9 @@ import ./rules/weather { last_year }
 import ./session
 import ./words { head_in }
 
+// A saved game is only erased once the player has agreed to lose it.
+claim before session.abandon() { dialog.confirm returned true }
+
 view Page() {
   <div class="page light">
     <Masthead/>
