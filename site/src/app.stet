@@ -60,16 +60,9 @@ view Masthead() {
     <nav aria-label="Game">
       <button class="ghost small" on.click={@shows_guide = true}>"How to play"</button>
       if session.has_begun {
-        <button class="ghost small" on.click={await start_over()}>"New game"</button>
+        <button class="ghost small" on.click={await session.start_over()}>"New game"</button>
       }
     </nav>
   </header>
   if @shows_guide { <Guide on.close={@shows_guide = false}/> }
-}
-
-fn start_over() {
-  detail = "This family's story will be lost."
-  if await dialog.confirm("Start a new game?", detail, accept: "Start over", is_destructive: true) {
-    session.abandon()
-  }
 }

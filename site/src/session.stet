@@ -1,6 +1,7 @@
 // The game that's being played, and the choices that haven't yet become a move.
 import json { Json }
 import storage
+import widgets/dialog
 import widgets/toasts
 import ./rules/game { Game }
 import ./rules/land { Neighbor, Valley }
@@ -66,9 +67,19 @@ fn forget_plans() {
   @trade = Trade {}
 }
 
+// If another tab has just begun a game, this one joins it.
 pub fn begin(seed: Seed) {
-  @save.set(Save { saga: Saga { seed } })
+  @save.change(it => if it.saga is none { it.saga = Saga { seed } })
   forget_plans()
+}
+
+// Without a seed, the player is left to choose one.
+pub fn start_over(seed: Seed? = none) {
+  detail = "This family's story will be lost."
+  if await dialog.confirm("Start a new game?", detail, accept: "Start over", is_destructive: true) {
+    abandon()
+    if seed is some(same) { begin(same) }
+  }
 }
 
 pub fn abandon() {

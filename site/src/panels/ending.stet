@@ -42,8 +42,10 @@ pub view Ending() {
       if session.retell.running { "Stop" } else { "Watch the winters again" }
     </button>
     view footer() {
-      <button on.click={session.begin(@game.seed)}>"Face the same weather again"</button>
-      <Onward label="Try another steppe" on.press={session.abandon()}/>
+      <button on.click={await session.start_over(seed: @game.seed)}>
+        "Face the same weather again"
+      </button>
+      <Onward label="Try another steppe" on.press={await session.start_over()}/>
     }
   </Panel>
 }

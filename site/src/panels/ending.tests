@@ -34,6 +34,7 @@ test "leaving the steppe asks first, and then sums up the game" {
   expect text_of(tab, ".sums dd") == "15 | 20 | 0 | 0 | Tuya"
 
   tab.click("Face the same weather again")
+  tab.click("Start over")
   expect fortune(tab) == "120" and tab.is_visible("Rainy · grass for 487")
 }
 
@@ -63,6 +64,7 @@ test "the winters are retold in turn, until that's stopped or a new game begins"
 
   tab.click("Watch the winters again")
   tab.click("Try another steppe")
+  tab.click("Start over")
   wait(4s)
   expect tab.count(css(".recalling")) == 0 and tab.is_visible("Begin")
 }
