@@ -74,3 +74,12 @@ test "a number that's still being typed counts when the family leaves" {
   tab.click("Winter at Red Cliffs")
   expect text_of(tab, ".reckoning").starts_with("Your fortune goes from 100 to")
 }
+
+test "asking for enough hay keeps the sale that was entered, if no sale would be enough" {
+  tab = open_game([:set_out(:larch)])
+  sell_sheep(tab, "40")
+  tab.type("Buy horses", "11")
+  tab.click("Sell enough for hay")
+  expect tab.value("Sell sheep") == "40"
+  expect text_of(tab, ".balance") == "You're 520 silver short. Sell more, or buy less."
+}
