@@ -12,6 +12,12 @@ import ./weather { Seed }
 // The same trade, selling the fewest sheep and goats that pay for it and for hay for the whole
 // flock. If no sale would, it sells none of them.
 pub fn with_enough_hay(game: Game, trade: Trade) -> Trade {
+  // A plan is only ever changed into one that feeds the whole flock.
+  spec mouths = game.register.kept_by(:family).small() + trade.buy.small()
+  claim result == trade
+    or (result.hay(sign_at_fair(game)) is some(bought)
+      and game.hay + bought >= mouths - result.sell.small())
+
   small = Stock { ..game.register.stock(home), horses: 0 }
   flock = game.register.kept_by(:family).plus(trade.buy)
 
