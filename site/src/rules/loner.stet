@@ -10,7 +10,7 @@ import ./thaw { modest_fortune, thaw }
 import ./weather { Seed }
 
 // The same trade, selling the fewest sheep and goats that pay for it and for hay for the whole
-// flock. If no sale would, it sells none of them.
+// flock. If no sale would, the trade is left as it is.
 pub fn with_enough_hay(game: Game, trade: Trade) -> Trade {
   // A plan is only ever changed into one that feeds the whole flock.
   spec mouths = game.register.kept_by(:family).small() + trade.buy.small()
@@ -27,7 +27,7 @@ pub fn with_enough_hay(game: Game, trade: Trade) -> Trade {
     if game.hay + hay >= flock.small() - count { return Trade { ..trade, sell } }
   }
 
-  Trade { ..trade, sell: Stock { horses: trade.sell.horses } }
+  trade
 }
 
 // Enough hay, and one more pen if it's needed and the herd can stand the cost.
