@@ -74,7 +74,8 @@ pub table Standing | title: Str | least_goodwill: Percent {
 }
 
 pub fn standing_at(goodwill: Percent) -> Standing {
-  Standing.all.last_where(standing => goodwill >= standing.least_goodwill) else :stranger
+  Standing.all.last_where(standing => goodwill >= standing.least_goodwill)
+    else panic("a stranger needs no goodwill")
 }
 
 // A neighbor this many days away comes to fetch the animals, and wants more for the trouble.

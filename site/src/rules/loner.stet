@@ -41,7 +41,11 @@ pub fn careful_trade(game: Game, camp: Valley) -> Trade {
 pub fn fortunes_alone(seed: Seed, years: [Year]) -> List<Count> {
   var game = Game(seed), fortunes = List<Count>()
   for year in years {
-    live_through(edit game, year) catch _ { break }
+    live_through(edit game, year) catch refusal {
+      if refusal != :too_few_at_home { panic("the cousin can make any camp that the family did") }
+      break
+    }
+
     fortunes.push(game.fortune())
   }
 

@@ -21,6 +21,12 @@ test "the cousin fares just as a careful family that deals with nobody does" (se
   expect fortunes_alone(seed, past) == past.map(year => year.register.owned_by(:family).worth())
 }
 
+test "the cousin has nothing from the year after he falls below 20" (player: Player, seed: Seed) {
+  fortunes = fortunes_alone(seed, played(player, seed).game().past)
+  expect fortunes[0] > 0
+  for i in 1..fortunes.size { expect fortunes[i - 1] >= 20 or fortunes[i] == 0 }
+}
+
 test "the smallest sale that feeds the flock is suggested" {
   var game = Game(1)
   set_out(edit game, :cliffs)
