@@ -15,7 +15,7 @@ spec fn only_changes(before: Game, after: Game, a: Herd, b: Herd) -> Bool {
 }
 
 // Whether just these animals have gone from one herd to the other, and no others have moved.
-spec fn has_moved(before: Game, after: Game, animals: Stock, from: Herd, to: Herd) -> Bool {
+pub spec fn has_moved(before: Game, after: Game, animals: Stock, from: Herd, to: Herd) -> Bool {
   after.register.stock(from).plus(animals) == before.register.stock(from)
     and after.register.stock(to) == before.register.stock(to).plus(animals)
     and only_changes(before, after, from, to)
@@ -37,7 +37,7 @@ pub fn room_with(game: Game, neighbor: Neighbor) -> Count {
 
 // Fetching needs nobody's consent. More animals or new terms need a share that the neighbor will
 // take, and a larger herd needs room with them, and 20 left at home.
-spec fn can_agree(game: Game, neighbor: Neighbor, wanted: Stock, share: Share) -> Bool {
+pub spec fn can_agree(game: Game, neighbor: Neighbor, wanted: Stock, share: Share) -> Bool {
   (at_home, placed) = (game.register.stock(home), game.register.stock(placed_with(neighbor)))
   if placed.covers(wanted) and (wanted == Stock {} or share == game.tie(neighbor).share) {
     return wanted != placed
@@ -103,7 +103,7 @@ fn check_agreement(game: Game, neighbor: Neighbor, wanted: Stock, share: Share) 
   }
 }
 
-spec fn can_give(at_home: Stock, gift: Stock) -> Bool {
+pub spec fn can_give(at_home: Stock, gift: Stock) -> Bool {
   at_home.covers(gift) and not gift.is_empty() and at_home.worth() - gift.worth() >= 20
 }
 

@@ -1,13 +1,13 @@
 // A game is saved as its seed and its moves, and everything else is worked out by playing those
 // again. So a saved game can't hold a state that the rules couldn't reach.
 import json { Json }
-import ./dealings
+import ./dealings { can_agree, can_give, has_moved, help_offered, standing_offer }
 import ./game { Game, Refusal, goodwill_with, is_sound, pleas_are_true, subsistence }
 import ./goodwill { Dealing }
 import ./land { Neighbor, Valley }
 import ./market { Trade }
 import ./register { Herd, boarded_for, home, own_herd, placed_with }
-import ./seasons { has_wintered, prepared }
+import ./seasons { can_prepare, has_wintered, prepared }
 import ./stock { Kind, Stock, worth_of }
 import ./thaw { has_thawed, thaw }
 import ./weather { Seed }
@@ -61,6 +61,20 @@ spec fn may_leave(game: Game, move: Move, herd: Herd) -> Bool {
       game.boarding is some(it) and it.until == game.year + 1 and herd == boarded_for(it.neighbor)
     :give_up => herd.keeper == :family
     else => false
+  }
+}
+
+spec fn is_allowed(game: Game, move: Move) -> Bool {
+  (is_spring, at_home) = (game.season == :spring, game.register.stock(home))
+  match move {
+    :agree(neighbor, wanted, share) => is_spring and can_agree(game, neighbor, wanted, share)
+    :give(_, animals) => is_spring and can_give(at_home, animals)
+    :ask(neighbor) => is_spring and not help_offered(game, neighbor).is_empty()
+    :board => is_spring and standing_offer(game) is not none
+    :set_out(pasture) => is_spring and game.camp.can_reach(pasture) and worth_of(at_home) >= 20
+    :give_up => is_spring and game.fortune() < 20
+    :face_winter(camp, trade) => can_prepare(game, camp, trade)
+    :thaw => game.season == :winter
   }
 }
 
@@ -140,8 +154,31 @@ pub fn play(edit game: Game, move: Move) {
   }
 }
 
+// A move is made with just the neighbor, the animals and the valley that it names.
+pub proof fn moves_are_made_as_named(before: Game, move: Move) {
+  claim if after_move(before, move) returns some(after) {
+    match move {
+      :agree(neighbor, wanted, _) => after.register.stock(placed_with(neighbor)) == wanted
+      :give(neighbor, animals) => has_moved(before, after, animals, home, own_herd(neighbor))
+      :ask(neighbor) =>
+        has_moved(before, after, help_offered(before, neighbor), own_herd(neighbor), home)
+      :set_out(valley) | :face_winter(valley, _) => after.camp == valley
+      else => true
+    }
+  }
+}
+
+// `play` as a function of values, which a claim can call.
+fn after_move(take game: Game, move: Move) -> Game? {
+  play(edit game, move) catch _ { return none }
+  game
+}
+
 // Why the rules would refuse a move, if they would.
 pub fn refusal_of(game: Game, move: Move) -> Refusal? {
+  // `play` refuses a move only by that move's own rule.
+  claim (result is none) == (move.is_countable() and is_allowed(game, move))
+
   var trial = copy game
   play(edit trial, move) catch refusal { return refusal }
   none

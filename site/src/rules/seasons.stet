@@ -178,7 +178,7 @@ pub fn give_up(edit game: Game) {
 // The fair is held where the family spent the summer, and hay is priced by the signs there.
 pub fn sign_at_fair(game: Game) -> Sign { game.sky().over(game.pasture else game.camp).sign }
 
-spec fn can_prepare(game: Game, camp: Valley, trade: Trade) -> Bool {
+pub spec fn can_prepare(game: Game, camp: Valley, trade: Trade) -> Bool {
   game.season == :autumn
     and game.camp.can_reach(camp)
     and game.register.stock(home).covers(trade.sell)
