@@ -88,6 +88,17 @@ pub proof fn horses_save_small_stock(care: Care, winter: Winter, kind: Kind) {
   prove care.relief(kind) == horseless.relief(kind) + 26
 }
 
+// Few flocks start with a horse for every seven. A third as many still help, short of ice.
+pub proof fn a_few_horses_help(care: Care, winter: Winter, kind: Kind) {
+  require kind != :horse and care.flock.count(kind) > 0 and winter is :hard | :white
+  require care.flock.horses * 21 >= care.flock.small()
+
+  spec horseless = Care { ..care, flock: Stock { ..care.flock, horses: 0 } }
+  claim care.loss(winter, kind) < horseless.loss(winter, kind)
+
+  prove care.relief(kind) >= horseless.relief(kind) + 8
+}
+
 // How fat a valley's animals get in a summer, where `mouths` is their worth in sheep. They're thin
 // with grass for six in ten of them, and as fat as can be with grass for fourteen.
 pub fn fat_from(grass: Count, mouths: Count) -> Percent {
