@@ -20,12 +20,21 @@ It's written in Stet, whose pages are experimental. It has only been tried in Ch
     stet prove          # proves the claims
     stet release        # writes the site to site/dist
 
-## An open question
+## Open questions
 
-Should horses always save some stock from ice? No winter takes more than 92%, and an iron dzud
-reaches that limit, with horses or without, unless there's other care too. So horses alone save no
-sheep there, and horses and hay save no goats that are thin and have no pens. That's been left,
-since a change to it would change every saved game. The autumn's forecast shows it.
+The brief doesn't settle these, and a change to any of the first three would change saved games.
+
+1. **Should a poor neighbor sell animals?** Each summer they sell two thirds of any kind that they
+   have more of than usual, however little they have in all. So they may sell the family's gift and
+   beg again. That leaves one below 70 in about seven of ten scripted games. They could stop at 70.
+2. **Should horses always save some stock from ice?** No winter takes more than 92%, and an iron dzud
+   reaches that, with horses or without, unless there's other care too. Without hay, horses seldom
+   save anything there. With neighbors, they save no goats in about four iron dzuds of ten, and no
+   sheep in two, and no forecast shows it. Care could be applied after the limit instead.
+3. **Should any gift answer a plea?** One goat ends a plea for 20, and a gift of 48 counts double
+   for a plea of 6. A plea could last until it's met, and only that much count double.
+4. **Is a family with less than 20 at the last thaw ruined?** It can't ask for help then, so it's
+   said to be "still here". It could be sent to town instead.
 
 ## The rules, and how they're kept
 
@@ -35,8 +44,8 @@ kind is refused.
 
 The page's game is whatever its saved moves lead to, and every move goes through `play`. It's proved
 that a refused move changes nothing, and that any list of moves gives a game that meets `is_sound`,
-which the claims about a thaw rest on. That `play` passes on the animals and the pasture that a move
-names, and refuses no more than it should, is only tested.
+which the claims about a thaw rest on. It's also proved that `play` passes on the neighbor, the
+animals and the valley that a move names, and refuses a move only by its own rule.
 
 **Every animal has one owner and one keeper.** An animal exists only in a herd, which is one owner
 and one keeper.
@@ -45,11 +54,11 @@ and one keeper.
 - Proved: placing or fetching animals leaves the family owning just what it did. A gift, help or
   taking in a neighbor's animals moves just those animals, between just those two herds.
 - Proved: animals in another's keeping are never eaten, sold or given away, by any move. They leave
-  only by dying in winter, by being fetched, or by going home in the agreed spring.
+  only by dying in winter, by being fetched, or by going home when their boarding ends.
 - Proved: the family eats and sells only its own animals at home. It eats 8 to 12 sheep's worth, and
   horses last. Neighbors sell just two thirds of what they own beyond their usual herd.
-- Proved: boarded animals all go home at the thaw of the agreed year, within three winters, so none
-  are left when the eighteenth is over. A family that leaves the steppe sooner is still their keeper.
+- Proved: boarded animals all go home at the thaw of the agreed year, within three winters, or when
+  the family leaves the steppe. However the game ends, none are left.
 - Proved: in spring, placed animals can always be fetched. More animals or new terms are accepted
   just when the family has the animals, the share is enough, and a larger herd has room and leaves 20
   sheep's worth at home. A gift is accepted just when it's spring and it leaves 20 too.
@@ -70,6 +79,8 @@ and one keeper.
 - Proved: help comes from the neighbor's own herd. It's worth no more than their goodwill or the
   family's need, and leaves them at least 70 sheep's worth. It falls short of the least of those
   limits by less than a horse's worth, and in spring it's given whenever it comes to anything.
+- Proved: no spring dealing takes a neighbor's own herd below 70, or further below. So their offer
+  of animals to keep lapses if they've since given too much help. Their summer sales can do so.
 - Proved: each sheep's worth of help uses up a point of need, and one of that neighbor's goodwill.
   Until the next thaw, no move renews need, and only a gift to that neighbor wins back goodwill.
 - Proved: a gift is remembered by the neighbor who got it, and by nobody else. So are help that was
@@ -85,7 +96,7 @@ by when the spring opens, from 6 to 20. Animals that they fetched from the famil
 toward it, and those that the family still keeps don't. Nobody asks a family whose fortune is 70 or
 less.
 - Proved: each spring opens with just those pleas, and no series of moves leaves a neighbor asking
-  while their own herd is worth 70 or more. Adding up the family's fortune is only tested.
+  while their own herd is worth 70 or more.
 
 **A plea can be answered whenever the family can give anything.** It offers the gift that was asked
 for, in the mix of the herd at home, or else as much as leaves 20 there.
@@ -115,9 +126,16 @@ brings no heir, wedding, plea or offer.
   for every seven, a smaller share of sheep and of goats dies than with none, in a hard winter or a
   white dzud. That holds in an iron dzud too, unless 92% die even with the horses. Hay for all rules
   that out for sheep. For goats it takes hay for all, and either pens for all or 42% fat.
+  In a hard winter or a white dzud, a horse for every 21 is enough to lower both shares.
 - Proved: each kind loses its own share, to the nearest whole animal. So in a small herd, a smaller
   share may be the same number.
-- Only tested: the sizes of those shares, and that the autumn's forecast matches them.
+- Only tested: the sizes of those shares, that the autumn's forecast matches them, and that a visit
+  counts the flock that a neighbor will have after their summer's sales.
+
+**A saved game isn't lost.**
+- Proved: the page only calls `abandon`, which erases it, after the player has confirmed.
+- Only tested: that beginning a game doesn't replace one, and that a save keeps its years and camps
+  when the rules refuse some of its moves, unless that ruins the family.
 
 All that the page shows is only tested, by page tests that read its figures back. So is the balance:
 over a hundred steppes, a simple player who deals with neighbors typically ends at least half as
@@ -131,7 +149,10 @@ rich again as one who goes it alone. On any one steppe, the cousin may still win
 - A flock at home that's worth more than 150 gets thin. Without that, going it alone paid best.
 - A save is a seed and a list of moves, and is played again to load it. So a change to the rules'
   numbers changes the games that people have saved, and a test of forty whole games is there to
-  notice one. A saved move that the rules now refuse is skipped.
+  notice one. A saved dealing that the rules now refuse is skipped. A saved sale is cut to the
+  animals that there are, and buys only hay if it no longer pays for the rest. A family that now has
+  too little at home fetches herds until it can set out.
+- "Sell enough for hay" changes nothing if no sale of sheep and goats would be enough.
 
 ## The code
 
