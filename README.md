@@ -80,7 +80,8 @@ and one keeper.
   family's need, and leaves them at least 70 sheep's worth. It falls short of the least of those
   limits by less than a horse's worth, and in spring it's given whenever it comes to anything.
 - Proved: no spring dealing takes a neighbor's own herd below 70, or further below. So their offer
-  of animals to keep lapses if they've since given too much help. Their summer sales can do so.
+  of animals to keep lapses if they've since given too much help. That doesn't cover their summer
+  sales, which are the first open question.
 - Proved: each sheep's worth of help uses up a point of need, and one of that neighbor's goodwill.
   Until the next thaw, no move renews need, and only a gift to that neighbor wins back goodwill.
 - Proved: a gift is remembered by the neighbor who got it, and by nobody else. So are help that was
