@@ -20,21 +20,19 @@ It's written in Stet, whose pages are experimental. It has only been tried in Ch
     stet prove          # proves the claims
     stet release        # writes the site to site/dist
 
-## Open questions
+## What the owner has settled
 
-The brief doesn't settle these, and a change to any of the first three would change saved games.
-
-1. **Should a poor neighbor sell animals?** Each summer they sell two thirds of any kind that they
-   have more of than usual, however little they have in all. So they may sell the family's gift and
-   beg again. That leaves one below 70 in about seven of ten scripted games. They could stop at 70.
-2. **Should horses always save some stock from ice?** No winter takes more than 92%, and an iron dzud
-   reaches that, with horses or without, unless there's other care too. Without hay, horses seldom
-   save anything there. With neighbors, they save no goats in about four iron dzuds of ten, and no
-   sheep in two, and no forecast shows it. Care could be applied after the limit instead.
-3. **Should any gift answer a plea?** One goat ends a plea for 20, and a gift of 48 counts double
-   for a plea of 6. A plea could last until it's met, and only that much count double.
-4. **Is a family with less than 20 at the last thaw ruined?** It can't ask for help then, so it's
-   said to be "still here". It could be sent to town instead.
+- **The last thaw can ruin a family.** It counts what each neighbor would give by the usual rule. If
+  that and the fortune come to less than 20, the ending is the road to town. Otherwise the family
+  endures, and the story says so if it needed the help. No animal moves, and no sum includes it.
+- **A summer's sale leaves a neighbor 70.** They sell two thirds of any kind that they have more of
+  than usual, or as much of that as they have over 70, in the same mix.
+- **Horses save some stock from any ice.** A winter takes at most 92% of sheep and goats, less a
+  point for each whole sixth of them that their keeper's horses lead, down to 86%.
+- **A plea lasts until it's met,** or until that neighbor's own herd reaches 70. A gift counts double
+  as far as it's still asked for. Setting out costs 15 goodwill times the part that's unmet, rounded
+  up.
+- **Every valley on the map shows the keyboard's focus,** and the chosen one still looks chosen.
 
 ## The rules, and how they're kept
 
