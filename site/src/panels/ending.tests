@@ -2,6 +2,7 @@ import test_tabs { css, wait }
 import ../playing { fortune, open_game, open_saga, summer_at, text_of, winter_at }
 import ../rules/market { Trade }
 import ../rules/players { after_plain_years, played }
+import ../rules/register { home }
 import ../rules/saga { Move, Saga }
 import ../rules/stock { Stock }
 
@@ -108,4 +109,36 @@ test "the ending asks before it erases the family's story" {
   tab.press("escape")
   tab.reload()
   expect tab.is_visible("The road to town")
+}
+
+// In the last autumn, the family sells all but these animals.
+fn last_winter_with(kept: Stock) -> Saga {
+  var saga = after_plain_years(Saga { seed: 12 }, 17)
+  saga.add(:set_out(:larch))
+  saga.add(:face_winter(:cliffs, Trade { sell: saga.game().register.stock(home).minus(kept) }))
+  saga
+}
+
+test "a family that nobody can bring back to 20 at the last thaw takes the road to town" {
+  tab = open_saga(last_winter_with(Stock { horses: 1 }))
+  tab.click("Wait for the thaw")
+  expect text_of(tab, ".panel hgroup > *") == "After 18 winters on steppe 12 | The road to town"
+  expect text_of(tab, ".rivals .ours") == "5"
+}
+
+test "a family that needs help at the last thaw is told so, and the help is in no sum" {
+  tab = open_saga(last_winter_with(Stock { horses: 3 }))
+  tab.click("Wait for the thaw")
+  expect text_of(tab, "#season-title") == "Smoke from one small ger"
+  expect text_of(tab, ".story")
+    == "The herd is too small to live on, but the family's neighbors will see it through."
+  expect text_of(tab, ".rivals .ours") == "15" and fortune(tab) == "15"
+  expect text_of(tab, ".sums dd") == "15 | 0 | 0 | 0 | None"
+}
+
+test "a family with 20 at the last thaw needs nobody" {
+  tab = open_saga(last_winter_with(Stock { horses: 3, sheep: 4 }))
+  tab.click("Wait for the thaw")
+  expect text_of(tab, ".rivals .ours") == "20"
+  expect text_of(tab, ".story").ends_with("but the family is still here.")
 }

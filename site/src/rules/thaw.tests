@@ -1,9 +1,11 @@
 import ./dealings { board }
 import ./flocks { Toll }
+import ./game { Season }
 import ./goodwill { Deed }
 import ./market { Trade }
 import ./register { Register, home }
 import ./seasons { face_winter, set_out }
+import ./stock { Percent }
 import ./weather { Seed }
 
 // A game whose winter has just left one herd like this, and done nothing else.
@@ -195,4 +197,63 @@ test "the end of the game can make a friend, but brings no heir, wedding, plea o
   expect Neighbor.all.map(it => game.goodwill(it)) == [15, 5, 27, 5, 5, 5]
   expect game.standing(:bold) == :friend
   expect Neighbor.all.all(it => game.tie(it).plea == 0) and game.offer is none
+}
+
+// The last winter has left the family 7 sheep, which bear 3 lambs. Only Dorj and Tuya have any
+// goodwill, and every neighbor has plenty.
+fn last_winter(dorj: Count, tuya: Count) -> Game {
+  var game = after_winter(home, Stock { sheep: 7 }, year: 18)
+  for it in Neighbor.all { game.record(it, :help_taken(Stock { sheep: 5 })) }
+  game.record(:dorj, :gift(Stock { sheep: dorj }))
+  game.record(:tuya, :gift(Stock { sheep: tuya }))
+  game
+}
+
+fn leave_with(edit game: Game, neighbor: Neighbor, own: Stock) {
+  game.register.remove(own_herd(neighbor), game.register.stock(own_herd(neighbor)))
+  game.register.add(own_herd(neighbor), own)
+}
+
+test "a family with 10 at the last thaw endures only if its neighbors would make that 20" {
+  (tuya, ending) = each((4, Season.ruined), (5, Season.endured))
+  var game = last_winter(5, Count(tuya))
+  thaw(edit game)
+  expect (game.season, game.year, game.fortune()) == (ending, 18, 10)
+
+  // The help is only counted.
+  expect Neighbor.all.map(it => game.goodwill(it)) == [5, Percent(tuya), 0, 0, 0, 0]
+  expect Neighbor.all.all(it => game.register.stock(own_herd(it)) == land.usual_stock(it))
+}
+
+test "the last thaw counts only what a neighbor has over 70, in whole animals" {
+  (goodwill, own, ending) = each(
+    (100, Stock { sheep: 70 }, Season.ruined),
+    (100, Stock { sheep: 74 }, Season.ruined),
+    (100, Stock { sheep: 75 }, Season.endured),
+    (4, Stock { horses: 30 }, Season.ruined),
+    (9, Stock { horses: 30 }, Season.endured),
+  )
+
+  var game = last_winter(5, Count(goodwill))
+  leave_with(edit game, :tuya, own)
+  thaw(edit game)
+  expect game.season == ending
+}
+
+test "neighbors who can't split a horse don't pool their goodwill" {
+  var game = last_winter(9, 4)
+  for it in [Neighbor.dorj, :tuya] { leave_with(edit game, it, Stock { horses: 30 }) }
+  thaw(edit game)
+  expect game.season == :ruined
+}
+
+test "the last thaw's own share of the young counts toward the help that saves a family" {
+  // Nine sheep bear 4 lambs. Bold's two make his goodwill 2, and the family is left with 18.
+  var game = last_winter(0, 0)
+  game.register.remove(home, Stock { sheep: 7 })
+  game.register.add(home, Stock { goats: 7 })
+  game.register.add(placed_with(:bold), Stock { sheep: 9 })
+  game.tolls = [Toll { ..game.tolls[0], herd: placed_with(:bold), left: Stock { sheep: 9 } }]
+  thaw(edit game)
+  expect (game.season, game.fortune(), game.goodwill(:bold)) == (:endured, 18, 2)
 }
