@@ -1,7 +1,7 @@
 // The state of one game, and the questions that can be asked of it.
 import ./care { Care, fat_from, head_a_pen }
 import ./flocks { Birth, Toll }
-import ./goodwill { Dealing, Deed, Standing, goodwill_from, goodwill_of, standing_at }
+import ./goodwill { Dealing, Deed, Standing, goodwill_from, goodwill_of, help_from, standing_at }
 import ./land { Household, Neighbor, Valley, usual_stock }
 import ./register { Herd, Register, boarded_for, home, own_herd }
 import ./stock { Count, Percent, Stock, percent_of, worth_of }
@@ -133,10 +133,20 @@ pub spec fn boarding_is_true(game: Game) -> Bool {
     and (if game.offer is some(it) { it.until == game.year + 3 and it.until <= 18 })
 }
 
+// What a neighbor would give to a family that needed all of it.
+pub spec fn most_help(game: Game, neighbor: Neighbor) -> Int {
+  worth_of(help_from(game.register.stock(own_herd(neighbor)), game.goodwill(neighbor), 100))
+}
+
+// Whether the family has 20 to live on, or its neighbors would make that up.
+pub spec fn can_go_on(game: Game) -> Bool {
+  game.fortune() + Neighbor.all.sum(it => most_help(game, it)) >= 20
+}
+
 // What holds after every move. `play` keeps it, and the claims about a thaw rest on it.
 pub spec fn is_sound(game: Game) -> Bool {
   1 <= game.year <= 18
-    and (game.season != :endured or game.year == 18)
+    and (game.season != :endured or (game.year == 18 and can_go_on(game)))
     and (game.season != :ruined or game.boarding is none)
     and no_neighbor_keeps_for_another(game)
     and boarding_is_true(game)

@@ -4,7 +4,7 @@ import ./births { are_as_agreed, bear_young, grown }
 import ./dealings { has_gone_home, send_home }
 import ./flocks { Birth }
 import ./game {
-  Boarding, Game, Refusal, Tie, Year, boarding_is_true, generation_in, is_sound,
+  Boarding, Game, Refusal, Tie, Year, boarding_is_true, can_go_on, generation_in, is_sound,
   no_neighbor_keeps_for_another, pleas_are_true,
 }
 import ./goodwill { Dealing, livelihood, spare_worth }
@@ -53,11 +53,11 @@ pub fn thaw(edit game: Game) {
     }
   }
 
-  // The year turns, until the eighteenth winter is over.
+  // The year turns, until the eighteenth winter is over. Then the family endures if it can go on.
   claim game.seed == old game.seed
   claim if succeeds {
     if old game.year == 18 {
-      game.year == 18 and game.season == :endured
+      game.year == 18 and game.season == if can_go_on(game) { :endured } else { :ruined }
     } else {
       game.year == old game.year + 1 and game.season == :spring
     }
