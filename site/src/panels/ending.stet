@@ -1,4 +1,5 @@
 import ../records/legacy { legacy_of, renown_for }
+import ../rules/game { subsistence }
 import ../rules/land { Neighbor }
 import ../session
 import ../words { head_in }
@@ -18,6 +19,8 @@ pub view Ending() {
     <p class="story">
       if @is_ruined {
         "{head_in(@game.year)} folds the ger for the last time. Animals in a far valley, or a friend who owed a favor, might have saved the family."
+      } else if @legacy.fortune < subsistence {
+        "The herd is too small to live on, but the family's neighbors will see it through."
       } else {
         {@renown.story}
       }

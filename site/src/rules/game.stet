@@ -1,8 +1,8 @@
 // The state of one game, and the questions that can be asked of it.
 import ./care { Care, fat_from, head_a_pen }
 import ./flocks { Birth, Toll }
-import ./goodwill { Dealing, Deed, Standing, goodwill_from, goodwill_of, help_from, standing_at }
-import ./land { Household, Neighbor, Valley, usual_stock }
+import ./goodwill { Dealing, Deed, Standing, goodwill_from, goodwill_of, standing_at }
+import ./land { Household, Neighbor, Valley, households, usual_stock }
 import ./register { Herd, Register, boarded_for, home, own_herd }
 import ./stock { Count, Percent, Stock, percent_of, worth_of }
 import ./weather { Seed, Sky, Winter, sky_of, years_a_generation }
@@ -133,14 +133,18 @@ pub spec fn boarding_is_true(game: Game) -> Bool {
     and (if game.offer is some(it) { it.until == game.year + 3 and it.until <= 18 })
 }
 
-// What a neighbor would give to a family that needed all of it.
+// The most that a neighbor gives: up to their goodwill, keeping 70.
 pub spec fn most_help(game: Game, neighbor: Neighbor) -> Int {
-  worth_of(help_from(game.register.stock(own_herd(neighbor)), game.goodwill(neighbor), 100))
+  own = game.register.stock(own_herd(neighbor))
+  min(goodwill_with(game, neighbor), max(worth_of(own) - 70, 0))
 }
 
-// Whether the family has 20 to live on, or its neighbors would make that up.
+// Whether the family has 20 to live on, or its neighbors have the goodwill and the means to make
+// that up.
 pub spec fn can_go_on(game: Game) -> Bool {
-  game.fortune() + Neighbor.all.sum(it => most_help(game, it)) >= 20
+  households.sum(keeper => worth_of(game.register.stock(Herd { owner: :family, keeper })))
+      + Neighbor.all.sum(it => most_help(game, it))
+    >= 20
 }
 
 // What holds after every move. `play` keeps it, and the claims about a thaw rest on it.

@@ -5,9 +5,9 @@ import ./dealings { has_gone_home, send_home }
 import ./flocks { Birth }
 import ./game {
   Boarding, Game, Refusal, Tie, Year, boarding_is_true, can_go_on, generation_in, is_sound,
-  no_neighbor_keeps_for_another, pleas_are_true,
+  most_help, no_neighbor_keeps_for_another, pleas_are_true, subsistence,
 }
-import ./goodwill { Dealing, livelihood, spare_worth }
+import ./goodwill { Dealing, help_from, livelihood, spare_worth }
 import ./land { Neighbor }
 import ./register { Herd, boarded_for, own_herd, placed_with }
 import ./stock { Count, Kind, Stock, worth_of }
@@ -57,7 +57,8 @@ pub fn thaw(edit game: Game) {
   claim game.seed == old game.seed
   claim if succeeds {
     if old game.year == 18 {
-      game.year == 18 and game.season == if can_go_on(game) { :endured } else { :ruined }
+      game.year == 18
+        and game.season == if game.fortune() + help_at_hand(game) < 20 { :ruined } else { :endured }
     } else {
       game.year == old game.year + 1 and game.season == :spring
     }
@@ -84,14 +85,14 @@ pub fn thaw(edit game: Game) {
   })
 
   if game.year == last_year {
-    game.season = :endured
-  } else {
-    (game.year, game.season) = (game.year + 1, :spring)
+    remember_all(edit game, births)
+    end_game(edit game)
+    return
   }
 
+  (game.year, game.season) = (game.year + 1, :spring)
   remember_all(edit game, births)
 
-  if game.is_over() { return }
   if generation_in(game.year) > generation_in(game.year - 1) { pass_to_heir(edit game) }
   game.need = need_of(game)
   settle_boarding(edit game)
@@ -102,6 +103,53 @@ pub fn thaw(edit game: Game) {
   prove if is_sound(old game) { boarding_is_true(game) }
   prove if is_sound(old game) { has_thawed(old game, game) }
   hear_pleas(edit game)
+}
+
+// There's no spring left to ask for help in, so what the neighbors would give is only counted.
+fn end_game(edit game: Game) {
+  claim identical(game, Game {
+    ..old game,
+    season: if (old game).fortune() + help_at_hand(old game) < 20 { :ruined } else { :endured },
+    boarding: none,
+  })
+
+  claim game.season == :ruined or can_go_on(game)
+
+  game.season = if game.fortune() + help_at_hand(game) < subsistence { :ruined } else { :endured }
+
+  // Any boarded animals went home in the spring.
+  game.boarding = none
+}
+
+// The worth of all that the neighbors would give, to a family that needed it all.
+fn help_at_hand(game: Game) -> Count {
+  claim Neighbor.all.sum(it => least_help(game, it))
+    <= result
+    <= Neighbor.all.sum(it => most_help(game, it))
+
+  var help: Count = 0
+  for at, neighbor in Neighbor.all {
+    invariant Neighbor.all[..at].sum(it => least_help(game, it))
+      <= help
+      <= Neighbor.all[..at].sum(it => most_help(game, it))
+
+    help += help_worth(game, neighbor)
+  }
+
+  help
+}
+
+fn help_worth(game: Game, neighbor: Neighbor) -> Count {
+  claim least_help(game, neighbor) <= result <= most_help(game, neighbor)
+
+  goodwill = game.goodwill(neighbor)
+  help_from(game.register.stock(own_herd(neighbor)), goodwill, goodwill).worth()
+}
+
+// A neighbor only gives less than the most for want of sheep and goats, and by less than a horse.
+spec fn least_help(game: Game, neighbor: Neighbor) -> Int {
+  (own, most) = (game.register.stock(own_herd(neighbor)), most_help(game, neighbor))
+  if own.sheep + own.goats >= most { most } else { max(most - 4, 0) }
 }
 
 // Every herd has grown by just its agreed share of the young. Boarded animals whose time is up have
