@@ -46,8 +46,11 @@ text { text-anchor: middle; fill: var(--ink); pointer-events: none }
 
 .target { fill: transparent; stroke: #fffdf6; stroke-width: 3; stroke-dasharray: 9 7; cursor: pointer; outline: none }
 .target:hover { stroke: var(--ours) }
-.target:focus-visible { stroke: var(--ink) }
 .target[aria-pressed="true"] { stroke: var(--ours); stroke-width: 4; stroke-dasharray: none }
+
+/* The focus has a ring of its own, outside the edge that shows the choice, so neither hides the other. */
+.focus-ring { display: none; fill: none; stroke: var(--ink); stroke-width: 3.5; scale: 1.06 1.075; pointer-events: none }
+.target:focus-visible + .focus-ring { display: inline }
 
 /* A rim in the color of the ground keeps the threads from running through the words. */
 .valley-name, .outlook { stroke: var(--pasture); stroke-width: 5; stroke-linejoin: round; paint-order: stroke; transition: stroke 1.2s }

@@ -76,6 +76,7 @@ view Target(valley: Valley) {
     on.keydown.enter={session.choose(valley)}
     on.keydown.space.prevent={session.choose(valley)}
   />
+  <path class="focus-ring" d={valley_outline}/>
 }
 
 // What's known of a valley's weather at this time of year.
