@@ -2,8 +2,8 @@
 import ./stock { Count, Percent, Stock, worth_of }
 import ./young { Share }
 
-// A neighbor gives nothing that would leave them with less than this worth, and asks for help
-// when they fall below it.
+// A neighbor gives and sells nothing that would leave them with less than this worth, and asks for
+// help when they fall below it.
 pub const livelihood = 70
 
 const acquaintance = 5

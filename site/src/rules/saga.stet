@@ -108,9 +108,10 @@ pub fn play(edit game: Game, move: Move) {
     }
   }
 
-  // No dealing with the family takes a neighbor below the 70 that they live on, or further below.
+  // Only a winter takes a neighbor below the 70 that they live on, or further below.
   claim every neighbor: Neighbor {
-    move is :set_out(_) | :face_winter(_, _) | :thaw
+    move is :face_winter(_, _)
+      or (move is :thaw and not is_sound(old game))
       or worth_of(game.register.stock(own_herd(neighbor)))
         >= min(worth_of(old game.register.stock(own_herd(neighbor))), 70)
   }

@@ -4,6 +4,7 @@ import ./flocks { Wintering, pass_winter }
 import ./game {
   Game, Refusal, Tie, has_recorded, subsistence, tolls_are_true, winter_fat, winter_of,
 }
+import ./goodwill { spare_worth }
 import ./land { Household, Neighbor, Valley, households, usual_stock }
 import ./market { Trade }
 import ./register { Herd, home, own_herd }
@@ -96,11 +97,11 @@ spec fn only_changes_neighbors(before: Game, after: Game) -> Bool {
     }
 }
 
-// A neighbor has sold two thirds of their surplus, and remembers a plea that went unanswered. The
-// terms stand.
+// A neighbor has sold their surplus, and remembers a plea that went unanswered. The terms stand.
 spec fn has_summered(before: Game, after: Game, neighbor: Neighbor) -> Bool {
   (was, now) = (before.tie(neighbor), after.tie(neighbor))
-  has_sold_surplus(before, after, neighbor)
+  own = own_herd(neighbor)
+  has_sold_surplus(neighbor, before.register.stock(own), after.register.stock(own))
     and now.share == was.share
     and now.plea == 0
     and if was.plea > 0 {
@@ -110,11 +111,23 @@ spec fn has_summered(before: Game, after: Game, neighbor: Neighbor) -> Bool {
     }
 }
 
-spec fn has_sold_surplus(before: Game, after: Game, neighbor: Neighbor) -> Bool {
-  every kind: Kind {
-    had = before.register.stock(own_herd(neighbor)).count(kind)
-    after.register.stock(own_herd(neighbor)).count(kind)
-      == had - max(had - usual_stock(neighbor).count(kind), 0) * 2 / 3
+// How many of a kind a neighbor sells when they have plenty.
+spec fn for_sale(neighbor: Neighbor, own: Stock, kind: Kind) -> Int {
+  max(own.count(kind) - usual_stock(neighbor).count(kind), 0) * 2 / 3
+}
+
+// Whether a summer may take a neighbor's herd from `own` to `left`. It takes only what's for sale,
+// and never goes below 70, or further below.
+spec fn may_sell(neighbor: Neighbor, own: Stock, left: Stock) -> Bool {
+  worth_of(left) >= min(worth_of(own), 70) and every kind: Kind {
+    0 <= own.count(kind) - left.count(kind) <= for_sale(neighbor, own, kind)
+  }
+}
+
+// They sell as much as they may, which is all that's for sale if that leaves them 70.
+spec fn has_sold_surplus(neighbor: Neighbor, own: Stock, left: Stock) -> Bool {
+  may_sell(neighbor, own, left) and every other: Stock {
+    if may_sell(neighbor, own, other) { worth_of(left) <= worth_of(other) }
   }
 }
 
@@ -132,14 +145,19 @@ pub fn meat_from(herd: Stock) -> Stock {
   }
 }
 
-// Neighbors sell and eat two thirds of what they have beyond their usual herd.
+// Neighbors sell and eat two thirds of what they have beyond their usual herd, as far as they can
+// spare it.
 pub fn surplus_of(neighbor: Neighbor, own: Stock) -> Stock {
+  claim own.covers(result) and has_sold_surplus(neighbor, own, own.minus(result))
+
   usual = usual_stock(neighbor)
-  Stock {
+  surplus = Stock {
     horses: max(own.horses - usual.horses, 0) * 2 / 3,
     sheep: max(own.sheep - usual.sheep, 0) * 2 / 3,
     goats: max(own.goats - usual.goats, 0) * 2 / 3,
   }
+
+  surplus.fullest_portion(spare_worth(own))
 }
 
 // A neighbor whose animals the family was keeping takes them back, and stops asking for help.

@@ -1,4 +1,5 @@
 import ./dealings { agree, board }
+import ./forecast { winter_flock }
 import ./game { Boarding }
 import ./register { boarded_for }
 
@@ -74,4 +75,25 @@ test "neighbors sell two thirds of what they have beyond their usual herd, and n
   set_out(edit game, :cliffs)
   expect game.register.stock(own_herd(:dorj)) == Stock { horses: 10, sheep: 65, goats: 25 }
   expect game.register.kept_by(:neighbor(:dorj)).sheep == 105
+}
+
+test "a summer's sale stops at 70" {
+  (own, sold) = each(
+    (Stock { horses: 12, sheep: 4, goats: 4 }, Stock {}),
+    (Stock { horses: 14 }, Stock {}),
+    (Stock { horses: 14, sheep: 5, goats: 4 }, Stock { horses: 1 }),
+    (Stock { horses: 11, sheep: 40, goats: 55 }, Stock { horses: 4, sheep: 6 }),
+    // Of 2 horses and 10 sheep, she can spare three quarters.
+    (Stock { horses: 8, sheep: 45 }, Stock { horses: 1, sheep: 10 }),
+    // Of 2 horses and a sheep, it's the horses that leave just 70.
+    (Stock { horses: 9, sheep: 32, goats: 3 }, Stock { horses: 2 }),
+  )
+
+  var game = Game(1)
+  game.register.remove(own_herd(:tuya), usual_stock(:tuya))
+  game.register.add(own_herd(:tuya), own)
+  flock = winter_flock(game, :tuya, Stock {})
+  set_out(edit game, :cliffs)
+  expect game.register.stock(own_herd(:tuya)) == own.minus(sold)
+  expect flock == own.minus(sold)
 }

@@ -92,6 +92,20 @@ pub fn Stock.portion(self, limit: Count) -> Stock {
   Stock { horses, sheep: small - goats, goats }
 }
 
+// Like `portion`, but it takes one more horse and fewer sheep and goats if that comes nearer.
+pub fn Stock.fullest_portion(self, limit: Count) -> Stock {
+  claim @covers(result) and worth_of(result) <= limit
+  claim every part: Stock {
+    if @covers(part) and worth_of(part) <= limit { worth_of(part) <= worth_of(result) }
+  }
+
+  part = @portion(limit)
+  horses = part.horses + 1
+  rest = limit - horses * Kind.horse.worth
+  if part.worth() == limit or horses > @horses or rest < 0 { return part }
+  Stock { ..Stock { ..self, horses: 0 }.portion(rest), horses }
+}
+
 pub fn total(stocks: [Stock]) -> Stock {
   Stock {
     horses: stocks.sum(stock => stock.horses),

@@ -15,3 +15,20 @@ test "half an animal rounds up" {
   expect percent_of(5, 50) == 3
   expect percent_of(5, 49) == 2
 }
+
+test "the fullest portion takes another horse if that comes nearer" {
+  herd = Stock { horses: 3, sheep: 3, goats: 1 }
+  expect herd.portion(12) == Stock { horses: 1, sheep: 3, goats: 1 }
+  expect herd.fullest_portion(12) == Stock { horses: 2, sheep: 2 }
+  expect Stock { horses: 3, goats: 1 }.fullest_portion(9) == Stock { horses: 1, goats: 1 }
+}
+
+test "the fullest portion has the usual mix wherever that's exact" (
+  horses: u8,
+  sheep: u8,
+  goats: u8,
+  limit: u8,
+) {
+  herd = Stock { horses, sheep, goats }
+  expect herd.portion(limit).worth() < limit or herd.fullest_portion(limit) == herd.portion(limit)
+}
