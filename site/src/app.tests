@@ -53,9 +53,9 @@ test "an unprepared family loses most of its herd to the ice" {
 
   winter_at(tab, "Red Cliffs")
   expect text_of(tab, "#season-title") == "Iron dzud at Red Cliffs"
-  expect text_of(tab, ".reckoning") == "Your fortune goes from 112 to 26."
-  expect text_of(tab, ".tolls.ours small") == "Lost 4 horses, 41 sheep and 25 goats"
-  expect (tab.attribute(css(".tolls.ours .survivors span"), "style") else "").contains("width: 23%")
+  expect text_of(tab, ".reckoning") == "Your fortune goes from 112 to 28."
+  expect text_of(tab, ".tolls.ours small") == "Lost 4 horses, 40 sheep and 24 goats"
+  expect (tab.attribute(css(".tolls.ours .survivors span"), "style") else "").contains("width: 25%")
   storm = sky_of(icy_start, 1).storm
   expect ["cx", "cy"].map(it => tab.attribute(css("circle.storm"), it) else "")
     == ["{storm.x}", "{storm.y}"]

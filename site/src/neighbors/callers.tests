@@ -120,8 +120,8 @@ test "a neighbor who has enough once their animals are back makes no plea" {
   expect text_of(tab, ".returned") == "Dorj has come for the animals that you kept."
   expect not tab.is_visible("Help Dorj")
   tab.click("Visit Dorj")
-  expect tab.texts(css(".facts .tally > span")) == ["7", "35", "10"]
-  expect tab.texts(css(".facts dd"))[1..3] == ["10", "5, stranger"]
+  expect tab.texts(css(".facts .tally > span")) == ["7", "35", "13"]
+  expect tab.texts(css(".facts dd"))[1..3] == ["13", "5, stranger"]
   tab.click("Close")
 
   summer_at(tab, "Larch Vale")
@@ -130,11 +130,14 @@ test "a neighbor who has enough once their animals are back makes no plea" {
 }
 
 test "a neighbor who is still short once their animals are back asks for just the rest" {
-  tab = open_saga(after_boarding(81))
-  expect text_of(tab, ".returned") == "Oyuna has come for the animals that you kept."
-  expect tab.has_text(css(".plea", showing: "Oyuna"), "A gift of 5 sheep and 3 goats would")
-  tab.click("Visit Oyuna")
-  expect tab.texts(css(".facts .tally > span")) == ["6", "16", "16"]
+  tab = open_saga(after_boarding(37))
+  expect text_of(tab, ".returned") == "Saran has come for the animals that you kept."
+  expect tab.has_text(
+    css(".plea", showing: "Saran"),
+    "A gift of 1 horse, 4 sheep and 2 goats would",
+  )
+  tab.click("Visit Saran")
+  expect tab.texts(css(".facts .tally > span")) == ["5", "28", "6"]
 }
 
 test "a save that answered a plea which is no longer made opens, and plays by today's rules" {

@@ -83,3 +83,11 @@ test "asking for enough hay keeps the sale that was entered, if no sale would be
   expect tab.value("Sell sheep") == "40"
   expect text_of(tab, ".balance") == "You're 520 silver short. Sell more, or buy less."
 }
+
+test "the forecast counts what horses save from ice, even with no hay" {
+  tab = open_game([:set_out(:larch)])
+  tab.click("Camp at Red Cliffs")
+
+  // The horses lead four whole sixths, so ice takes 88%: 40 sheep and 24 goats, and 4 horses too.
+  expect text_of(tab, ".losses .iron dd") == "84"
+}

@@ -6,8 +6,10 @@ import ./weather { Winter }
 pub const followers_a_horse = 7
 pub const head_a_pen = 40
 
-// Some always come through, however bad the winter is.
+// Some always come through, however bad the winter is. Horses that lead all the sheep and goats
+// take that many points off their worst loss.
 const worst_loss = 92
+const led_points = 6
 
 // The percentage of a winter's toll that each kind of care prevents, if it covers the whole flock.
 const horse_relief = 26
@@ -35,9 +37,15 @@ fn Care.relief(self, kind: Kind) -> Percent {
   from_fat + covered / @flock.small()
 }
 
+// The largest percentage of this kind that any winter takes.
+fn Care.most_lost(self, kind: Kind) -> Percent {
+  if kind == :horse or @flock.small() == 0 { return worst_loss }
+  worst_loss - led_points * @led() / @flock.small()
+}
+
 // The percentage of this kind that dies.
 pub fn Care.loss(self, winter: Winter, kind: Kind) -> Percent {
-  min(winter.toll * kind.frailty * (100 - @relief(kind)) / 10_000, worst_loss)
+  min(winter.toll * kind.frailty * (100 - @relief(kind)) / 10_000, @most_lost(kind))
 }
 
 // The deaths in one of the flock's herds. A keeper tends every owner's animals alike.
@@ -68,35 +76,31 @@ pub proof fn better_care_never_harms(worse: Care, better: Care, winter: Winter, 
   claim better.loss(winter, kind) <= worse.loss(winter, kind)
 }
 
-// Sheep and goats that have a horse for every seven do better than they would with no horses, in
-// every winter but a mild one.
+// Sheep and goats that have a horse for every 21 do better than they would with no horses, in every
+// winter but a mild one, whatever other care they have.
 pub proof fn horses_save_small_stock(care: Care, winter: Winter, kind: Kind) {
   require kind != :horse and care.flock.count(kind) > 0 and winter != :mild
-  require care.flock.horses * 7 >= care.flock.small()
-
-  // Ice takes the most that any winter can, with horses or without, unless there's other care too.
-  // Hay for all is enough for sheep. Goats need pens for all as well, or some fat.
-  spec is_fed = care.hay >= care.flock.small()
-  spec is_warm = care.pen_room >= care.flock.small() or care.fat >= 42
-  spec horseless = Care { ..care, flock: Stock { ..care.flock, horses: 0 } }
-  claim if winter != :iron or (is_fed and (kind == :sheep or is_warm)) {
-    care.loss(winter, kind) < horseless.loss(winter, kind)
-  }
-
-  claim care.loss(winter, kind) < horseless.loss(winter, kind) or care.loss(winter, kind) == 92
-
-  prove care.relief(kind) == horseless.relief(kind) + 26
-}
-
-// Few flocks start with a horse for every seven. A third as many still help, short of ice.
-pub proof fn a_few_horses_help(care: Care, winter: Winter, kind: Kind) {
-  require kind != :horse and care.flock.count(kind) > 0 and winter is :hard | :white
   require care.flock.horses * 21 >= care.flock.small()
 
   spec horseless = Care { ..care, flock: Stock { ..care.flock, horses: 0 } }
   claim care.loss(winter, kind) < horseless.loss(winter, kind)
 
   prove care.relief(kind) >= horseless.relief(kind) + 8
+}
+
+// No winter takes more than 92%, less a point for each whole sixth of the flock that's led. Ice
+// takes just that from a flock that has no hay or pens.
+pub proof fn each_sixth_led_saves_a_point(care: Care, winter: Winter, kind: Kind, sixths: Int) {
+  require kind != :horse and care.flock.count(kind) > 0
+
+  spec small = care.flock.sheep + care.flock.goats
+
+  require sixths * small <= 6 * min(care.flock.horses * 7, small) < (sixths + 1) * small
+
+  claim care.loss(winter, kind) <= 92 - sixths
+  claim if winter == :iron and care.hay == 0 and care.pen_room == 0 {
+    care.loss(winter, kind) == 92 - sixths
+  }
 }
 
 // How fat a valley's animals get in a summer, where `mouths` is their worth in sheep. They're thin

@@ -23,11 +23,26 @@ test "horses open the snow for goats too" {
   expect losses == [69, 60, 51, 51]
 }
 
-test "under ice, horses and hay save no goats that are thin and have no pens" {
+test "under ice, horses save some goats even if they're thin and have no pens" {
   fed = Care { flock, hay: 70, pen_room: 0, fat: 41 }
   cares = [fed, Care { ..fed, fat: 42 }, Care { ..fed, pen_room: 70 }]
-  expect cares.map(care => care.loss(:iron, :goat)) == [92, 91, 70]
+  expect cares.map(care => care.loss(:iron, :goat)) == [86, 86, 70]
   expect cares.all(care => Care { ..care, flock: neglected.flock }.loss(:iron, :goat) == 92)
+}
+
+test "ice takes a point less for each whole sixth of the flock that horses lead" {
+  small = Stock { sheep: 70, goats: 70 }
+  cares =
+    [0, 3, 4, 10, 19, 20, 99].map(horses => Care { ..neglected, flock: Stock { ..small, horses } })
+  expect cares.map(care => care.loss(:iron, :sheep)) == [92, 92, 91, 89, 87, 86, 86]
+  expect [0, 3, 5].map(i => cares[i].deaths(:iron, small)) == [
+    Stock { sheep: 64, goats: 64 },
+    Stock { sheep: 62, goats: 62 },
+    Stock { sheep: 60, goats: 60 },
+  ]
+
+  best = Care { ..cares[5], hay: 140, pen_room: 140, fat: 100 }
+  expect best.deaths(:iron, small) == Stock { sheep: 33, goats: 38 }
 }
 
 test "even the best care loses nearly half of its sheep to an iron dzud" {

@@ -9,7 +9,7 @@ fn outcomes(player: Player) -> List<Int> {
 test "care beats carelessness, and good neighbors beat care" {
   set_time_limit(2m)
   (careless, alone, neighborly) = (outcomes(:careless), outcomes(:alone), outcomes(:neighborly))
-  expect careless.count(it => it == 0) >= 15
+  expect careless.count(it => it == 0) >= 10
   expect careless[50] < alone[50] and alone[50] * 3 / 2 < neighborly[50]
 
   // In the unluckiest games, it's neighbors who make the difference between poverty and a living.

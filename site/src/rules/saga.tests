@@ -151,5 +151,5 @@ test "a forged move with more animals than can be counted is refused" {
 test "the same steppes, played the same way, still end with the same herds" {
   games = List.filled_by(40, i => played(:neighborly, i + 1).game())
   owned = households.map(it => games.sum(game => game.register.owned_by(it).worth()))
-  expect owned == [14304, 6042, 5517, 5845, 5533, 7115, 5634]
+  expect owned == [15282, 6105, 5602, 5837, 5520, 7136, 5681]
 }
