@@ -48,8 +48,9 @@ pub table winter_story(winter: Winter) -> Str {
 pub fn deed_text(deed: Deed) -> Text {
   match deed {
     :gift(animals) => "You gave them {described(animals)}"
-    :relief(animals) => "You gave them {described(animals)} in their need"
-    :snub => "You rode past them in their need"
+    :relief(animals, _) => "You gave them {described(animals)} in their need"
+    :snub(plea) if plea.unmet == plea.asked => "You rode past them in their need"
+    :snub(plea) => "You left {plea.unmet} of their plea for {plea.asked} unmet"
     :young_shared(animals) => "Their share of your young was {described(animals)}"
     :boarding => "You kept their animals through a winter"
     :help_taken(animals) => "They gave you {described(animals)} in your need"

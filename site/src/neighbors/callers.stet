@@ -14,7 +14,9 @@ pub view Callers() {
   live game = session.game
 
   if @game.need > 0 { <Help/> }
-  for neighbor in Neighbor.all if @game.tie(neighbor).plea > 0 { <Plea neighbor={neighbor}/> }
+  for neighbor in Neighbor.all if @game.tie(neighbor).plea is not none {
+    <Plea neighbor={neighbor}/>
+  }
   if standing_offer(@game) is some(offer) {
     <div class="caller offer">
       <p>
@@ -62,7 +64,7 @@ view Help() {
 
 view Plea(neighbor: Neighbor) {
   live game = session.game
-  live gift = gift_for_plea(@game.register.stock(home), @game.tie(neighbor).plea)
+  live gift = gift_for_plea(@game.register.stock(home), @game.tie(neighbor).unmet())
 
   <div class="caller plea">
     <p>

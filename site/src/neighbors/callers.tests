@@ -174,7 +174,7 @@ test "a family that can't afford the whole plea is offered what it can give" {
   expect text_of(tab, ".plea p")
     == "Tuya has too little to live on. A gift of 1 horse, 8 sheep and 3 goats would count double. Giving nothing costs 15 goodwill."
   tab.click("Help Tuya")
-  expect tab.count(css(".plea")) == 0
+  expect tab.is_disabled("Help Tuya")
   tab.click("Herd book")
   expect tab.texts(css("tbody td"))[..6] == ["You", "You", "Red Cliffs", "2", "6", "4"]
   tab.click("Visit Tuya")
@@ -191,7 +191,7 @@ test "a plea can be answered with whatever animals are over the 20 that the fami
   tab = open_saga(asked_with(at_home))
   expect tab.has_text(css(".plea"), "A gift of {gift} would count double.")
   tab.click("Help Tuya")
-  expect tab.count(css(".plea")) == 0 and text_of(tab, ".tag text").starts_with("20 | ")
+  expect tab.is_disabled("Help Tuya") and text_of(tab, ".tag text").starts_with("20 | ")
 }
 
 test "a plea that no animal can be spared for says why" {
@@ -229,4 +229,23 @@ test "a save whose sale is now too large still opens in the year that it had rea
   tab = open_saga(saga)
   expect text_of(tab, ".year") == "Year 10 of 18 · Batu's time"
   expect tab.is_disabled("Choose a summer pasture")
+}
+
+test "a neighbor who was partly helped doesn't say that the family rode past" {
+  tab = open_game(out_of_the_ice + [:give(:tuya, Stock { sheep: 8 })])
+  summer_at(tab, "Crane Lake")
+  tab.click("Visit Tuya")
+  expect tab.texts(css(".dealings li > :not(small)")) == [
+    "You left 12 of their plea for 20 unmet", "−9",
+    "You gave them 8 sheep in their need", "+16",
+  ]
+}
+
+test "past dealings show that a gift counted double only as far as it was asked for" {
+  tab = open_game(
+    out_of_the_ice + [:give(:tuya, Stock { sheep: 8 }), :give(:tuya, Stock { sheep: 30 })]
+  )
+  summer_at(tab, "Crane Lake")
+  tab.click("Visit Tuya")
+  expect text_of(tab, ".dealings strong") == "+42 | +16"
 }

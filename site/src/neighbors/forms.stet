@@ -4,7 +4,7 @@ import ../rules/care { led_in }
 import ../rules/dealings { room_with, share_wanted }
 import ../rules/forecast { winter_flock }
 import ../rules/game { subsistence }
-import ../rules/goodwill { goodwill_after }
+import ../rules/goodwill { deed_of_giving, goodwill_after }
 import ../rules/land { Neighbor }
 import ../rules/register { home, placed_with }
 import ../rules/saga { Move, refusal_of }
@@ -73,8 +73,8 @@ pub view Placing(neighbor: Neighbor) {
 pub view Giving(neighbor: Neighbor) {
   var gift = Stock {}
   live goodwill = session.game.goodwill(neighbor)
-  live is_in_need = session.game.tie(neighbor).plea > 0
-  live after = goodwill_after(@goodwill, if @is_in_need { :relief(@gift) } else { :gift(@gift) })
+  live plea = session.game.tie(neighbor).plea
+  live after = goodwill_after(@goodwill, deed_of_giving(@gift, @plea))
 
   <form on.submit={session.conclude(:give(neighbor, @gift))}>
     <Sliders

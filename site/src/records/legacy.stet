@@ -34,7 +34,7 @@ pub fn legacy_of(game: Game) -> Legacy {
 
 fn Legacy.count(edit self, deed: Deed) {
   match deed {
-    :gift(animals) | :relief(animals) => @given += animals.worth()
+    :gift(animals) | :relief(animals, _) => @given += animals.worth()
     :young_shared(animals) => @young_shared += animals.worth()
     :help_taken(animals) => @received += animals.worth()
     else => {}

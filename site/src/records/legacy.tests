@@ -7,7 +7,7 @@ import ../rules/young { born_to }
 test "each kind of dealing is added up by itself" {
   var game = Game(1)
   game.record(:bold, :gift(Stock { horses: 1 }))
-  game.record(:dorj, :relief(Stock { sheep: 20 }))
+  game.record(:dorj, :relief(Stock { sheep: 20 }, 6))
   game.record(:dorj, :young_shared(Stock { goats: 3 }))
   game.record(:tuya, :help_taken(Stock { sheep: 4 }))
   legacy = legacy_of(game)

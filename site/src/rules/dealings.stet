@@ -1,7 +1,9 @@
 // What the family can do with its neighbors in the spring. Each move either happens in full, or is
 // refused and changes nothing.
 import ./game { Boarding, Game, Refusal, Tie, goodwill_with, has_recorded, subsistence }
-import ./goodwill { goodwill_from, help_from, least_share, livelihood, long_drive, room_for }
+import ./goodwill {
+  Plea, deed_of_giving, goodwill_from, help_from, least_share, livelihood, long_drive, room_for,
+}
 import ./land { Neighbor }
 import ./register { Herd, boarded_for, home, own_herd, placed_with }
 import ./stock { Count, Kind, Stock, worth_of }
@@ -116,23 +118,33 @@ pub fn give(edit game: Game, neighbor: Neighbor, animals: Stock) {
   // Generosity never leaves the family too little to live on.
   claim if succeeds { game.register.stock(home).worth() >= 20 }
 
-  // The neighbor who got the gift remembers it, and nobody else does. It answers their plea, and
-  // then counts double.
-  spec is_relief = old game.tie(neighbor).plea > 0
+  // The neighbor who got the gift remembers it, and nobody else does. It counts double as far as
+  // they were still asking for it.
+  spec unmet = old game.tie(neighbor).unmet()
   claim if succeeds {
     has_recorded(
       old game,
       game,
       neighbor,
-      if is_relief { :relief(animals) } else { :gift(animals) },
-    ) and game.tie(neighbor).plea == 0
+      if unmet > 0 { :relief(animals, unmet) } else { :gift(animals) },
+    )
   }
 
   claim if succeeds {
     goodwill_with(game, neighbor) == min(
-      goodwill_with(old game, neighbor) + worth_of(animals) * (if is_relief { 2 } else { 1 }),
+      goodwill_with(old game, neighbor) + worth_of(animals) + min(worth_of(animals), unmet),
       100,
     )
+  }
+
+  // Their plea falls by its worth, and ends when it's met or they have 70.
+  claim if succeeds {
+    is_poor = worth_of(game.register.stock(own_herd(neighbor))) < 70
+    game.tie(neighbor).unmet() == if is_poor { max(unmet - worth_of(animals), 0) } else { 0 }
+  }
+
+  claim if game.tie(neighbor).plea is some(now) {
+    old game.tie(neighbor).plea is some(was) and now.asked == was.asked
   }
 
   claim only_concerns(old game, game, neighbor)
@@ -146,10 +158,19 @@ pub fn give(edit game: Game, neighbor: Neighbor, animals: Stock) {
     fail Refusal.too_few_at_home
   }
 
+  (deed, plea) =
+    (deed_of_giving(animals, game.tie(neighbor).plea), plea_after(game, neighbor, animals))
   move(edit game, animals, home, own_herd(neighbor))
-  plea = game.tie(neighbor).plea
-  game.record(neighbor, if plea > 0 { :relief(animals) } else { :gift(animals) })
-  game.ties.get_or_insert(neighbor, Tie {}).plea = 0
+  game.record(neighbor, deed)
+  game.ties.get_or_insert(neighbor, Tie {}).plea = plea
+}
+
+// What a neighbor would still be asking for, after this gift.
+pub fn plea_after(game: Game, neighbor: Neighbor, gift: Stock) -> Plea? {
+  plea = try game.tie(neighbor).plea
+  own = game.register.stock(own_herd(neighbor))
+  if gift.worth() >= plea.unmet or own.plus(gift).worth() >= livelihood { return none }
+  Plea { ..plea, unmet: plea.unmet - gift.worth() }
 }
 
 // The gift that the page offers in answer to a plea for that worth.

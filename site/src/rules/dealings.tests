@@ -1,4 +1,5 @@
-import ./land { Valley }
+import ./land { Valley, usual_stock }
+import ./seasons { set_out }
 
 const ten_sheep = Stock { sheep: 10 }
 
@@ -33,7 +34,7 @@ test "animals can be fetched on the old terms after a friendship has cooled" {
   var game = Game(1)
   give(edit game, :dorj, Stock { goats: 20 })
   agree(edit game, :dorj, Stock { sheep: 50 }, :quarter)
-  game.record(:dorj, :snub)
+  game.record(:dorj, :snub(Plea { asked: 20, unmet: 20 }))
 
   agree(edit game, :dorj, Stock { sheep: 45 }, :quarter)
   expect agree(
@@ -61,7 +62,7 @@ test "an agreement is refused if it can't be kept" {
 
 test "only the gift that answers a plea counts double" {
   var game = Game(1)
-  game.ties[:bold] = Tie { plea: 10 }
+  game.ties[:bold] = Tie { plea: Plea { asked: 10, unmet: 10 } }
   give(edit game, :bold, ten_sheep)
   expect game.goodwill(:bold) == 25
   give(edit game, :bold, ten_sheep)
@@ -114,4 +115,44 @@ test "boarded animals join the family's flock, but not its fortune" {
   board(edit game)
   expect game.fortune() == 120 and game.register.kept_by(:family).sheep == 60
   expect board(edit game) fails Refusal.no_offer
+}
+
+// Tuya has goodwill 30 and a herd of that worth, and asks for `asked`.
+fn with_plea(own: Count, asked: Count) -> Game {
+  var game = Game(1)
+  game.register.remove(own_herd(:tuya), usual_stock(:tuya))
+  game.register.add(own_herd(:tuya), Stock { goats: own })
+  game.ties[:tuya] = Tie { plea: Plea { asked, unmet: asked } }
+  game.record(:tuya, :gift(Stock { sheep: 25 }))
+  game
+}
+
+// Her goodwill and what she still asks for after these gifts, and her goodwill on setting out.
+fn outcome_of(take game: Game, gifts: [Stock]) -> (Int, Int, Int) {
+  for gift in gifts { give(edit game, :tuya, gift) }
+  (goodwill, unmet) = (game.goodwill(:tuya), game.tie(:tuya).unmet())
+  set_out(edit game, :cliffs)
+  (goodwill, unmet, game.goodwill(:tuya))
+}
+
+test "a plea lasts until it's met, and setting out costs the part that isn't" {
+  game = with_plea(40, 20)
+  expect outcome_of(game, []) == (30, 20, 15)
+  expect outcome_of(game, [Stock { sheep: 8 }]) == (46, 12, 37)
+  expect outcome_of(game, [Stock { sheep: 8 }, Stock { sheep: 12 }]) == (70, 0, 70)
+  expect outcome_of(game, [Stock { goats: 1 }]) == (32, 19, 17)
+}
+
+test "only what's asked for counts double, and a plea ends when the herd reaches 70" {
+  expect outcome_of(with_plea(64, 6), [Stock { sheep: 48 }]) == (84, 0, 84)
+  expect outcome_of(with_plea(68, 6), [Stock { sheep: 2 }]) == (34, 0, 34)
+  expect outcome_of(with_plea(68, 6), [Stock { sheep: 1 }]) == (32, 5, 19)
+}
+
+test "a gift earns the same and leaves the same plea, however it's split" {
+  (own, total) = (each(40, 55, 64), each(3..=24))
+  first = each(1..total)
+  game = with_plea(Count(own), min(70 - own, 20))
+  pieces = [first, total - first].map(sheep => Stock { sheep })
+  expect outcome_of(game, pieces) == outcome_of(game, [Stock { sheep: total }])
 }

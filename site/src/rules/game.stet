@@ -1,7 +1,7 @@
 // The state of one game, and the questions that can be asked of it.
 import ./care { Care, fat_from, head_a_pen }
 import ./flocks { Birth, Toll }
-import ./goodwill { Dealing, Deed, Standing, goodwill_from, goodwill_of, standing_at }
+import ./goodwill { Dealing, Deed, Plea, Standing, goodwill_from, goodwill_of, standing_at }
 import ./land { Household, Neighbor, Valley, households, usual_stock }
 import ./register { Herd, Register, boarded_for, home, own_herd }
 import ./stock { Count, Percent, Stock, percent_of, worth_of }
@@ -40,8 +40,11 @@ pub table Refusal | reason: Str {
 }
 
 // What stands between the family and one neighbor. `share` is their part of the young of the
-// family's animals, and `plea` is the worth that they're asking for this spring.
-pub data Tie { dealings: List<Dealing> = [], share: Share = :half, plea: Count = 0 }
+// family's animals, and `plea` is what they're asking for this spring.
+pub data Tie { dealings: List<Dealing> = [], share: Share = :half, plea: Plea? = none }
+
+// The worth that they still ask for.
+pub fn Tie.unmet(self) -> Count { @plea?.unmet else 0 }
 
 // A neighbor's animals that the family keeps, or is asked to keep, until the spring of that year.
 pub data Boarding { neighbor: Neighbor, animals: Stock, until: Int }
@@ -104,12 +107,11 @@ pub fn Game.fortune(self) -> Count {
 
 pub fn Game.tie(self, neighbor: Neighbor) -> Tie { @ties.get(neighbor) else Tie {} }
 
-// Whoever is asking for help has less than 70 of their own, and asks for 6 to 20. No plea outlasts
-// its spring.
+// Whoever is asking for help has less than 70 of their own. No plea outlasts its spring.
 pub spec fn pleas_are_true(game: Game) -> Bool {
   every neighbor: Neighbor {
     (plea, own) = (game.tie(neighbor).plea, game.register.stock(own_herd(neighbor)))
-    plea == 0 or (worth_of(own) < 70 and 6 <= plea <= 20 and game.season is :spring | :ruined)
+    plea is none or (worth_of(own) < 70 and game.season is :spring | :ruined)
   }
 }
 

@@ -11,11 +11,26 @@ const wedding_goodwill = 20
 pub const boarding_goodwill = 5
 pub const snub_cost = 15
 
-// `relief` is a gift to a neighbor who has asked for help.
+pub const smallest_plea = 6
+pub const largest_plea = 20
+
+// A neighbor has asked for that worth this spring, and `unmet` of it is still to be given.
+pub data Plea { asked: Count, unmet: Count }
+  where smallest_plea <= asked <= largest_plea and 1 <= unmet <= asked
+
+// The goodwill that's lost by setting out with the plea as it stands.
+pub fn Plea.cost(self) -> Count {
+  claim (result - 1) * @asked < 15 * @unmet <= result * @asked
+
+  (snub_cost * @unmet).ceil_div(@asked)
+}
+
+// `relief` is a gift to a neighbor who was still asking for `unmet`, and `snub` is setting out with
+// a plea open.
 pub type Deed =
   | gift(Stock)
-  | relief(Stock)
-  | snub
+  | relief(animals: Stock, unmet: Count)
+  | snub(Plea)
   | young_shared(Stock)
   | boarding
   | help_taken(Stock)
@@ -24,15 +39,19 @@ pub type Deed =
 
 pub data Dealing { year: Int, deed: Deed }
 
+pub fn deed_of_giving(animals: Stock, plea: Plea?) -> Deed {
+  if plea is some(it) { :relief(animals, it.unmet) } else { :gift(animals) }
+}
+
 pub fn goodwill_after(goodwill: Percent, deed: Deed) -> Percent {
   // Being generous never costs goodwill, and leaning on a neighbor never earns any.
-  claim if deed is :gift(_) | :relief(_) | :young_shared(_) | :boarding { result >= goodwill }
-  claim if deed is :snub | :help_taken(_) { result <= goodwill }
+  claim if deed is :gift(_) | :relief(_, _) | :young_shared(_) | :boarding { result >= goodwill }
+  claim if deed is :snub(_) | :help_taken(_) { result <= goodwill }
 
   change = match deed {
     :gift(animals) | :young_shared(animals) => animals.worth()
-    :relief(animals) => 2 * animals.worth()
-    :snub => -snub_cost
+    :relief(animals, unmet) => animals.worth() + min(animals.worth(), unmet)
+    :snub(plea) => -plea.cost()
     :boarding => boarding_goodwill
     :help_taken(animals) => -animals.worth()
     :wedding => wedding_goodwill
@@ -50,11 +69,11 @@ pub spec fn goodwill_of(dealings: [Dealing]) -> Int {
   before = goodwill_of(dealings[..dealings.size - 1])
   match last.deed {
     :gift(animals) | :young_shared(animals) => min(before + worth_of(animals), 100)
-    :relief(animals) => min(before + 2 * worth_of(animals), 100)
+    :relief(animals, unmet) => min(before + worth_of(animals) + min(worth_of(animals), unmet), 100)
     :boarding => min(before + 5, 100)
     :wedding => min(before + 20, 100)
     :help_taken(animals) => max(before - worth_of(animals), 0)
-    :snub => max(before - 15, 0)
+    :snub(plea) => max(before - (15 * plea.unmet + plea.asked - 1) / plea.asked, 0)
     :succession => before - before / 4
   }
 }

@@ -5,9 +5,10 @@ const ten_sheep = Stock { sheep: 10 }
 test "goodwill follows the dealings, in their order" {
   expect after([]) == 5
   expect after([:gift(Stock { horses: 1, goats: 2 })]) == 12
-  expect after([:relief(ten_sheep), :young_shared(ten_sheep), :boarding]) == 40
-  expect after([:relief(ten_sheep), :help_taken(ten_sheep)]) == 15
-  expect after([:snub, :gift(ten_sheep)]) == 10
+  expect after([:relief(ten_sheep, 10), :young_shared(ten_sheep), :boarding]) == 40
+  expect after([:relief(ten_sheep, 10), :help_taken(ten_sheep)]) == 15
+  expect after([:relief(ten_sheep, 6)]) == 21
+  expect after([:snub(Plea { asked: 6, unmet: 6 }), :gift(ten_sheep)]) == 10
   expect after([:gift(Stock { sheep: 500 }), :succession]) == 75
   expect after([:wedding]) == 25
 }

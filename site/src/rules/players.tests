@@ -51,7 +51,7 @@ pub fn after_plain_years(saga: Saga, years: Int) -> Saga {
 fn Sitting.visit_neighbors(edit self) {
   for neighbor in Neighbor.all {
     if @game.fortune() < 100 { @attempt(:ask(neighbor)) }
-    @attempt(:give(neighbor, @game.register.stock(home).portion(@game.tie(neighbor).plea)))
+    @attempt(:give(neighbor, @game.register.stock(home).portion(@game.tie(neighbor).unmet())))
   }
 
   @attempt(:board)

@@ -139,6 +139,16 @@ pub fn play(edit game: Game, move: Move) {
       or goodwill_with(game, neighbor) <= goodwill_with(old game, neighbor)
   }
 
+  // However gifts are split, they earn no more than their worth and what was asked. Every point
+  // beyond their worth comes off the plea, which only a thaw renews.
+  claim every neighbor: Neighbor {
+    given = if move is :give(to, animals) and to == neighbor { worth_of(animals) } else { 0 }
+    asked_less = old game.tie(neighbor).unmet() - game.tie(neighbor).unmet()
+    move is :thaw
+      or (asked_less >= 0
+        and goodwill_with(game, neighbor) - goodwill_with(old game, neighbor) <= given + asked_less)
+  }
+
   // The weather follows from these two, so no move can change a year's.
   claim game.seed == old game.seed and (move is :thaw or game.year == old game.year)
 

@@ -81,8 +81,8 @@ fn pass_neighbors_summer(edit game: Game) {
       }
     }
 
-    if game.tie(neighbor).plea > 0 { game.record(neighbor, :snub) }
-    game.ties.get_or_insert(neighbor, Tie {}).plea = 0
+    if game.tie(neighbor).plea is some(plea) { game.record(neighbor, :snub(plea)) }
+    game.ties.get_or_insert(neighbor, Tie {}).plea = none
     own = own_herd(neighbor)
     remove(edit game, own, surplus_of(neighbor, game.register.stock(own)))
   }
@@ -97,15 +97,15 @@ spec fn only_changes_neighbors(before: Game, after: Game) -> Bool {
     }
 }
 
-// A neighbor has sold their surplus, and remembers a plea that went unanswered. The terms stand.
+// A neighbor has sold their surplus, and remembers a plea that wasn't met. The terms stand.
 spec fn has_summered(before: Game, after: Game, neighbor: Neighbor) -> Bool {
   (was, now) = (before.tie(neighbor), after.tie(neighbor))
   own = own_herd(neighbor)
   has_sold_surplus(neighbor, before.register.stock(own), after.register.stock(own))
     and now.share == was.share
-    and now.plea == 0
-    and if was.plea > 0 {
-      has_recorded(before, after, neighbor, :snub)
+    and now.plea is none
+    and if was.plea is some(plea) {
+      has_recorded(before, after, neighbor, :snub(plea))
     } else {
       now.dealings == was.dealings
     }
@@ -167,7 +167,7 @@ pub fn give_up(edit game: Game) {
   claim if succeeds and old game.boarding is some(it) {
     has_gone_home(old game, game, it.neighbor) and every neighbor: Neighbor {
       tie = old game.tie(neighbor)
-      game.tie(neighbor) == if neighbor == it.neighbor { Tie { ..tie, plea: 0 } } else { tie }
+      game.tie(neighbor) == if neighbor == it.neighbor { Tie { ..tie, plea: none } } else { tie }
     }
   } else {
     identical(game.register, old game.register) and identical(game.ties, old game.ties)
@@ -189,7 +189,7 @@ pub fn give_up(edit game: Game) {
   game.season = :ruined
   if game.boarding.take() is some(boarding) {
     send_home(edit game, boarding.neighbor)
-    game.ties.get_or_insert(boarding.neighbor, Tie {}).plea = 0
+    game.ties.get_or_insert(boarding.neighbor, Tie {}).plea = none
   }
 }
 

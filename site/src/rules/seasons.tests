@@ -1,6 +1,7 @@
 import ./dealings { agree, board }
 import ./forecast { winter_flock }
 import ./game { Boarding }
+import ./goodwill { Plea }
 import ./register { boarded_for }
 
 test "the family eats eight sheep's worth, and horses last" {
@@ -20,10 +21,11 @@ test "the gers only move to a valley within reach" {
 
 test "a plea that's ignored is remembered once" {
   var game = Game(1)
-  game.ties[:bold] = Tie { plea: 10 }
+  plea = Plea { asked: 10, unmet: 10 }
+  game.ties[:bold] = Tie { plea }
   set_out(edit game, :cliffs)
-  expect game.tie(:bold).dealings.map(dealing => dealing.deed) == [:snub]
-  expect game.tie(:bold).plea == 0 and game.tie(:dorj).dealings == []
+  expect game.tie(:bold).dealings.map(dealing => dealing.deed) == [:snub(plea)]
+  expect game.tie(:bold).plea is none and game.tie(:dorj).dealings == []
 }
 
 test "a trade buys hay, and builds pens at the winter camp" {

@@ -7,7 +7,7 @@ import ./game {
   Boarding, Game, Refusal, Tie, Year, boarding_is_true, can_go_on, generation_in, is_sound,
   most_help, no_neighbor_keeps_for_another, pleas_are_true, subsistence,
 }
-import ./goodwill { Dealing, help_from, livelihood, spare_worth }
+import ./goodwill { Dealing, Plea, help_from, largest_plea, livelihood, smallest_plea, spare_worth }
 import ./land { Neighbor }
 import ./register { Herd, boarded_for, own_herd, placed_with }
 import ./stock { Count, Kind, Stock, worth_of }
@@ -18,8 +18,6 @@ pub const modest_fortune = 100
 
 pub const boarding_years = 3
 const boarding_worth = 30
-const smallest_plea = 6
-const largest_plea = 20
 
 pub fn thaw(edit game: Game) {
   claim succeeds == (old game.season == :winter)
@@ -214,9 +212,10 @@ fn remember_all(edit game: Game, births: [Birth]) {
   }
 }
 
-spec fn plea_due(game: Game, neighbor: Neighbor) -> Int {
+spec fn plea_due(game: Game, neighbor: Neighbor) -> Plea? {
   own = worth_of(game.register.stock(own_herd(neighbor)))
-  if own < 70 and game.fortune() > 70 { min(max(70 - own, 6), 20) } else { 0 }
+  asked = min(max(70 - own, 6), 20)
+  if own < 70 and game.fortune() > 70 { Plea { asked, unmet: asked } } else { none }
 }
 
 fn remember(edit game: Game, birth: Birth) {
@@ -276,7 +275,7 @@ fn hear_pleas(edit game: Game) {
   }
 
   claim every neighbor: Neighbor {
-    old game.tie(neighbor).plea > 0 or game.tie(neighbor).plea == plea_due(game, neighbor)
+    old game.tie(neighbor).plea is not none or game.tie(neighbor).plea == plea_due(game, neighbor)
   }
 
   if game.fortune() <= livelihood { return }
@@ -286,13 +285,14 @@ fn hear_pleas(edit game: Game) {
     }
 
     invariant every other: Neighbor {
-      old game.tie(other).plea > 0
-        or game.tie(other).plea == if Int(other) < at { plea_due(old game, other) } else { 0 }
+      old game.tie(other).plea is not none
+        or game.tie(other).plea == if Int(other) < at { plea_due(old game, other) } else { none }
     }
 
     shortfall = livelihood - game.register.stock(own_herd(neighbor)).worth()
     if shortfall > 0 {
-      game.ties.get_or_insert(neighbor, Tie {}).plea = shortfall.clamp(smallest_plea, largest_plea)
+      asked = shortfall.clamp(smallest_plea, largest_plea)
+      game.ties.get_or_insert(neighbor, Tie {}).plea = Plea { asked, unmet: asked }
     }
   }
 }

@@ -84,8 +84,8 @@ test "a ruined neighbor asks for help, unless the family is as poor" {
   poor.register.remove(home, Stock { sheep: 50 })
   thaw(edit game)
   thaw(edit poor)
-  expect Neighbor.all.map(it => game.tie(it).plea) == [0, 12, 0, 0, 0, 0]
-  expect poor.tie(:tuya).plea == 0
+  expect Neighbor.all.map(it => game.tie(it).unmet()) == [0, 12, 0, 0, 0, 0]
+  expect poor.tie(:tuya).plea is none
 }
 
 test "the heir marries the best friend's child, and has to earn the rest" {
@@ -196,7 +196,7 @@ test "the end of the game can make a friend, but brings no heir, wedding, plea o
   thaw(edit game)
   expect Neighbor.all.map(it => game.goodwill(it)) == [15, 5, 27, 5, 5, 5]
   expect game.standing(:bold) == :friend
-  expect Neighbor.all.all(it => game.tie(it).plea == 0) and game.offer is none
+  expect Neighbor.all.all(it => game.tie(it).plea is none) and game.offer is none
 }
 
 // The last winter has left the family 7 sheep, which bear 3 lambs. Only Dorj and Tuya have any
