@@ -1,6 +1,6 @@
 // How the page puts the game into words.
 import ./rules/game { generation_in }
-import ./rules/goodwill { Deed }
+import ./rules/goodwill { Deed, Plea }
 import ./rules/stock { Kind, Stock }
 import ./rules/weather { Winter }
 
@@ -57,6 +57,11 @@ pub fn deed_text(deed: Deed) -> Text {
     :wedding => "Your heir married one of their children"
     :succession => "Your heir has yet to prove a friend"
   }
+}
+
+// What a gift "would" do, given what it would leave of a plea.
+pub fn effect_on_plea(left: Plea?) -> Text {
+  if left is some(plea) { "leave {plea.unmet} still asked for" } else { "end the plea" }
 }
 
 pub fn signed(number: Int) -> Text {

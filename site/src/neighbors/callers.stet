@@ -1,21 +1,21 @@
 // Who comes to the family's door in the spring, and whose doors the family can go to.
 import ../rules/births { boarding_share }
-import ../rules/dealings { gift_for_plea, help_offered, standing_offer }
+import ../rules/dealings { gift_for_plea, help_offered, plea_after, standing_offer }
 import ../rules/game { subsistence }
-import ../rules/goodwill { snub_cost, spare_worth }
+import ../rules/goodwill { Plea, spare_worth }
 import ../rules/land { Neighbor }
 import ../rules/register { home, own_herd }
 import ../rules/saga { refusal_of }
 import ../rules/thaw { boarding_years }
 import ../session
-import ../words { described }
+import ../words { described, effect_on_plea }
 
 pub view Callers() {
   live game = session.game
 
   if @game.need > 0 { <Help/> }
-  for neighbor in Neighbor.all if @game.tie(neighbor).plea is not none {
-    <Plea neighbor={neighbor}/>
+  for neighbor in Neighbor.all {
+    if @game.tie(neighbor).plea is some(plea) { <PleaCard neighbor={neighbor} plea={plea}/> }
   }
   if standing_offer(@game) is some(offer) {
     <div class="caller offer">
@@ -62,19 +62,27 @@ view Help() {
   </div>
 }
 
-view Plea(neighbor: Neighbor) {
+view PleaCard(neighbor: Neighbor, plea: Plea) {
   live game = session.game
-  live gift = gift_for_plea(@game.register.stock(home), @game.tie(neighbor).unmet())
+  live gift = gift_for_plea(@game.register.stock(home), plea.unmet)
+  live goodwill = @game.goodwill(neighbor)
 
   <div class="caller plea">
     <p>
-      <strong>"{neighbor.title} has too little to live on. "</strong>
+      <strong>"{neighbor.title} has too little to live on, "</strong>
+      "and {if plea.unmet < plea.asked { "still asks" } else { "asks" }} for {plea.unmet} sheep's worth, which counts double. "
       if refusal_of(@game, :give(neighbor, @gift)) is none {
-        "A gift of {described(@gift)} would count double. "
+        "A gift of {described(@gift)} would {effect_on_plea(plea_after(@game, neighbor, @gift))}. "
       } else {
         "You can't give any animal and still have {subsistence} sheep's worth at home. "
       }
-      "Giving nothing costs {snub_cost} goodwill."
+      "Setting out now would cost {plea.cost()} goodwill"
+      if @goodwill == 0 {
+        ", though you have none to lose"
+      } else if @goodwill < plea.cost() {
+        ", though you have only {@goodwill} to lose"
+      }
+      "."
     </p>
     <button
       class="small"

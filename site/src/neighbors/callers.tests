@@ -172,7 +172,7 @@ test "a family that can't afford the whole plea is offered what it can give" {
   saga = Saga { seed: icy_start, moves: [:agree(:oyuna, first_herd.portion(40), :half)] }
   tab = open_saga(after_plain_years(saga, 1))
   expect text_of(tab, ".plea p")
-    == "Tuya has too little to live on. A gift of 1 horse, 8 sheep and 3 goats would count double. Giving nothing costs 15 goodwill."
+    == "Tuya has too little to live on, and asks for 20 sheep's worth, which counts double. A gift of 1 horse, 8 sheep and 3 goats would leave 4 still asked for. Setting out now would cost 15 goodwill, though you have only 5 to lose."
   tab.click("Help Tuya")
   expect tab.is_disabled("Help Tuya")
   tab.click("Herd book")
@@ -182,14 +182,14 @@ test "a family that can't afford the whole plea is offered what it can give" {
 }
 
 test "a plea can be answered with whatever animals are over the 20 that the family needs" {
-  (at_home, gift) = each(
-    (Stock { sheep: 21 }, "1 sheep"),
-    (Stock { horses: 4, goats: 3 }, "3 goats"),
-    (Stock { horses: 5 }, "1 horse"),
+  (at_home, gift, left) = each(
+    (Stock { sheep: 21 }, "1 sheep", 19),
+    (Stock { horses: 4, goats: 3 }, "3 goats", 17),
+    (Stock { horses: 5 }, "1 horse", 15),
   )
 
   tab = open_saga(asked_with(at_home))
-  expect tab.has_text(css(".plea"), "A gift of {gift} would count double.")
+  expect tab.has_text(css(".plea"), "A gift of {gift} would leave {left} still asked for.")
   tab.click("Help Tuya")
   expect tab.is_disabled("Help Tuya") and text_of(tab, ".tag text").starts_with("20 | ")
 }
@@ -198,7 +198,7 @@ test "a plea that no animal can be spared for says why" {
   tab = open_saga(asked_with(Stock { sheep: 20 }))
   expect tab.is_disabled("Help Tuya")
   expect text_of(tab, ".plea p")
-    == "Tuya has too little to live on. You can't give any animal and still have 20 sheep's worth at home. Giving nothing costs 15 goodwill."
+    == "Tuya has too little to live on, and asks for 20 sheep's worth, which counts double. You can't give any animal and still have 20 sheep's worth at home. Setting out now would cost 15 goodwill, though you have only 5 to lose."
 }
 
 test "a neighbor can't spare the same animals twice, once as help and once to be kept" {
@@ -248,4 +248,32 @@ test "past dealings show that a gift counted double only as far as it was asked 
   summer_at(tab, "Crane Lake")
   tab.click("Visit Tuya")
   expect text_of(tab, ".dealings strong") == "+42 | +16"
+}
+
+test "a plea's card follows each gift, and each gift that's undone" {
+  tab = open_game(out_of_the_ice + [:give(:tuya, Stock { sheep: 8 })])
+  card = text_of(tab, ".plea p")
+  expect card
+    == "Tuya has too little to live on, and still asks for 12 sheep's worth, which counts double. A gift of 7 sheep and 5 goats would end the plea. Setting out now would cost 9 goodwill."
+  tab.click("Help Tuya")
+  expect tab.count(css(".plea")) == 0
+
+  tab.click("Undo")
+  expect text_of(tab, ".plea p") == card
+  tab.click("Undo")
+  expect tab.has_text(css(".plea"), "and asks for 20 sheep's worth,")
+}
+
+test "the button gives a whole horse to meet the rest of a plea" {
+  var saga = asked_with(Stock { horses: 10, sheep: 14 })
+  saga.add(:give(:tuya, Stock { sheep: 14 }))
+  tab = open_saga(saga)
+  expect tab.has_text(
+    css(".plea"),
+    "for 6 sheep's worth, which counts double. A gift of 2 horses would end the plea.",
+  )
+  tab.click("Help Tuya")
+  expect tab.count(css(".plea")) == 0
+  tab.click("Visit Tuya")
+  expect tab.is_visible("49, friend")
 }

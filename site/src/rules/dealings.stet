@@ -173,21 +173,29 @@ pub fn plea_after(game: Game, neighbor: Neighbor, gift: Stock) -> Plea? {
   Plea { ..plea, unmet: plea.unmet - gift.worth() }
 }
 
-// The gift that the page offers in answer to a plea for that worth.
-pub fn gift_for_plea(at_home: Stock, plea: Count) -> Stock {
-  // It's what was asked for, or else all that the family has over 20.
-  claim if at_home.worth() - plea >= 20 {
-    result == at_home.portion(plea)
-  } else {
-    result.worth() == max(at_home.worth() - 20, 0)
-  }
-
-  // If any gift at all would be allowed, this one is. No plea is for less than 6.
+// The gift that the page offers to a neighbor who still asks for that worth.
+pub fn gift_for_plea(at_home: Stock, unmet: Count) -> Stock {
+  // It meets the plea if any gift that's allowed would, and none of those is smaller.
   claim every gift: Stock {
-    if plea >= 6 and can_give(at_home, gift) { can_give(at_home, result) }
+    if can_give(at_home, gift) and worth_of(gift) >= unmet {
+      unmet <= worth_of(result) <= worth_of(gift)
+    }
   }
 
-  at_home.portion(min(plea, max(at_home.worth() - subsistence, 0)))
+  // Otherwise it's all that the family has over 20.
+  claim if worth_of(at_home) - unmet < 20 { worth_of(result) == max(worth_of(at_home) - 20, 0) }
+
+  // If any gift at all would be allowed, this one is.
+  claim every gift: Stock {
+    if unmet > 0 and can_give(at_home, gift) { can_give(at_home, result) }
+  }
+
+  spare = max(at_home.worth() - subsistence, 0)
+  if spare < unmet { return at_home.portion(spare) }
+  nearest = at_home.fullest_portion(unmet)
+
+  // It only falls short if there are too few sheep and goats to stand for part of a horse.
+  if nearest.worth() == unmet { nearest } else { Stock { horses: nearest.horses + 1 } }
 }
 
 // What a neighbor would give, if the family asked now.

@@ -156,3 +156,23 @@ test "a gift earns the same and leaves the same plea, however it's split" {
   pieces = [first, total - first].map(sheep => Stock { sheep })
   expect outcome_of(game, pieces) == outcome_of(game, [Stock { sheep: total }])
 }
+
+test "the gift for a plea goes over only when a horse can't be split" {
+  expect gift_for_plea(Stock { horses: 8, sheep: 50, goats: 30 }, 20)
+    == Stock { horses: 1, sheep: 10, goats: 5 }
+  expect gift_for_plea(Stock { horses: 10, sheep: 4 }, 12) == Stock { horses: 2, sheep: 2 }
+  expect gift_for_plea(Stock { horses: 10, sheep: 2 }, 8) == Stock { horses: 2 }
+  expect gift_for_plea(Stock { horses: 5 }, 1) == Stock { horses: 1 }
+}
+
+test "a plea for 6 gets 2 horses from a family with 10, and 3 sheep from one with 23 at home" {
+  (at_home, gift, outcome) = each(
+    (Stock { horses: 10 }, Stock { horses: 2 }, (46, 0, 46)),
+    (Stock { horses: 4, sheep: 3 }, Stock { sheep: 3 }, (36, 3, 28)),
+  )
+
+  var game = with_plea(64, 6)
+  game.register.remove(home, game.register.stock(home))
+  game.register.add(home, at_home)
+  expect gift_for_plea(at_home, 6) == gift and outcome_of(game, [gift]) == outcome
+}
