@@ -119,6 +119,8 @@ test "the guide gives the terms that the neighbors really ask" {
     "Friend, from 25 goodwill: keeps 60, for a quarter of the young, or a third if far.",
     "Sworn, from 60 goodwill: keeps 80, for a sixth of the young, or a quarter if far.",
   ]
+  expect text_of(tab, ".pleas")
+    == "A neighbor who has less than 70 may plead for 6 to 20 sheep's worth. Each gift lowers the plea, and counts double as far as it's still asked for. The plea ends when it's met, or when their own herd reaches 70. Setting out before that costs 15 goodwill, times the part that's unmet, rounded up."
   tab.click("Back to the herds")
   expect tab.count(css(".standings")) == 0
 }

@@ -4,7 +4,9 @@ import ./map/figures { AnimalIcon }
 import ./map/scene { worth_a_figure }
 import ./rules/care { followers_a_horse }
 import ./rules/game { manageable_flock, subsistence }
-import ./rules/goodwill { Standing, least_share, livelihood, long_drive, room_for }
+import ./rules/goodwill {
+  Standing, largest_plea, least_share, livelihood, long_drive, room_for, smallest_plea, snub_cost,
+}
 import ./rules/stock { Kind }
 import ./rules/thaw { modest_fortune }
 
@@ -55,6 +57,9 @@ pub view Guide(on.close) {
       </ul>
       <p>
         "You may ask for help when a spring finds you with less than {modest_fortune}, or less than three quarters of what you took into the winter. Each neighbor gives up to a sheep's worth for each point of goodwill, but keeps {livelihood} to live on."
+      </p>
+      <p class="pleas">
+        "A neighbor who has less than {livelihood} may plead for {smallest_plea} to {largest_plea} sheep's worth. Each gift lowers the plea, and counts double as far as it's still asked for. The plea ends when it's met, or when their own herd reaches {livelihood}. Setting out before that costs {snub_cost} goodwill, times the part that's unmet, rounded up."
       </p>
       <button class="primary" on.click={on.close()}>"Back to the herds"</button>
     </article>

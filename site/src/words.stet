@@ -64,6 +64,12 @@ pub fn effect_on_plea(left: Plea?) -> Text {
   if left is some(plea) { "leave {plea.unmet} still asked for" } else { "end the plea" }
 }
 
+pub fn setting_out_cost(plea: Plea, goodwill: Int) -> Text {
+  cost = "{plea.cost()} goodwill"
+  if goodwill >= plea.cost() { return cost }
+  "{cost}, though you have {if goodwill == 0 { "none" } else { "only {goodwill}" }} to lose"
+}
+
 pub fn signed(number: Int) -> Text {
   if number < 0 { "−{-number}" } else { "+{number}" }
 }

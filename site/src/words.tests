@@ -3,3 +3,9 @@ expect described(Stock { horses: 1, goats: 2 }) == "1 horse and 2 goats"
 expect described(Stock { sheep: 1 }) == "1 sheep" and described(Stock {}) == "nothing"
 expect (year_name(1), year_name(17)) == ("Year of the Dragon", "Year of the Monkey")
 expect (head_in(6), head_in(7), head_in(18)) == ("Naran", "Batu", "Altan")
+
+expect [0, 8, 9].map(goodwill => setting_out_cost(Plea { asked: 20, unmet: 12 }, goodwill)) == [
+  "9 goodwill, though you have none to lose",
+  "9 goodwill, though you have only 8 to lose",
+  "9 goodwill",
+]

@@ -8,7 +8,7 @@ import ../rules/register { home, own_herd }
 import ../rules/saga { refusal_of }
 import ../rules/thaw { boarding_years }
 import ../session
-import ../words { described, effect_on_plea }
+import ../words { described, effect_on_plea, setting_out_cost }
 
 pub view Callers() {
   live game = session.game
@@ -65,7 +65,6 @@ view Help() {
 view PleaCard(neighbor: Neighbor, plea: Plea) {
   live game = session.game
   live gift = gift_for_plea(@game.register.stock(home), plea.unmet)
-  live goodwill = @game.goodwill(neighbor)
 
   <div class="caller plea">
     <p>
@@ -76,13 +75,7 @@ view PleaCard(neighbor: Neighbor, plea: Plea) {
       } else {
         "You can't give any animal and still have {subsistence} sheep's worth at home. "
       }
-      "Setting out now would cost {plea.cost()} goodwill"
-      if @goodwill == 0 {
-        ", though you have none to lose"
-      } else if @goodwill < plea.cost() {
-        ", though you have only {@goodwill} to lose"
-      }
-      "."
+      "Setting out now would cost {setting_out_cost(plea, @game.goodwill(neighbor))}."
     </p>
     <button
       class="small"

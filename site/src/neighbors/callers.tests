@@ -100,12 +100,25 @@ test "boarded animals are no part of the fortune, and are fetched after three wi
   expect text_of(tab, ".returned") == "Temur has come for the animals that you kept."
 }
 
-test "a gift that's chosen by hand counts double too" {
+test "a gift that's chosen by hand counts double too, as its preview says" {
   tab = open_game(out_of_the_ice)
   tab.click("Visit Tuya")
   tab.click("Give")
+  expect text_of(tab, ".outcome").ends_with("or two for the 20 that they still ask for.")
   tab.type("For Tuya: goats", "6")
-  expect text_of(tab, ".outcome") == "A gift of 6 goats would take their goodwill from 5 to 17."
+  expect text_of(tab, ".outcome")
+    == "A gift of 6 goats would take their goodwill from 5 to 17. It would leave 14 still asked for. Setting out would then cost 11 goodwill."
+  tab.click("Make the gift")
+  expect tab.has_text(css(".plea"), "still asks for 14")
+
+  tab.click("Visit Tuya")
+  tab.click("Give")
+  tab.type("For Tuya: sheep", "20")
+  expect text_of(tab, ".outcome")
+    == "A gift of 20 sheep would take their goodwill from 17 to 51. It would end the plea."
+  tab.click("Make the gift")
+  tab.click("Visit Tuya")
+  expect tab.is_visible("51, friend") and tab.count(css(".plea")) == 0
 }
 
 // The spring of year 5, when the animals that the family took in during year 2 are fetched.

@@ -1,7 +1,7 @@
 // The two things that the family can propose on a visit.
 import ../map/figures { AnimalIcon }
 import ../rules/care { led_in }
-import ../rules/dealings { room_with, share_wanted }
+import ../rules/dealings { plea_after, room_with, share_wanted }
 import ../rules/forecast { winter_flock }
 import ../rules/game { subsistence }
 import ../rules/goodwill { deed_of_giving, goodwill_after }
@@ -11,7 +11,7 @@ import ../rules/saga { Move, refusal_of }
 import ../rules/stock { Count, Kind, Stock }
 import ../rules/young { Share }
 import ../session
-import ../words { described }
+import ../words { described, effect_on_plea, setting_out_cost }
 
 pub view Placing(neighbor: Neighbor) {
   live placed = session.game.register.stock(placed_with(neighbor))
@@ -75,6 +75,7 @@ pub view Giving(neighbor: Neighbor) {
   live goodwill = session.game.goodwill(neighbor)
   live plea = session.game.tie(neighbor).plea
   live after = goodwill_after(@goodwill, deed_of_giving(@gift, @plea))
+  live left = plea_after(session.game, neighbor, @gift)
 
   <form on.submit={session.conclude(:give(neighbor, @gift))}>
     <Sliders
@@ -84,9 +85,17 @@ pub view Giving(neighbor: Neighbor) {
     />
     <p class="hint outcome">
       if @gift.is_empty() {
-        "A gift is theirs for good. Each sheep's worth earns a point of goodwill, or two if they've asked for help."
+        "A gift is theirs for good. Each sheep's worth earns a point of goodwill"
+        if @plea is some(plea) { ", or two for the {plea.unmet} that they still ask for" }
+        "."
       } else {
         "A gift of {described(@gift)} would take their goodwill from {@goodwill} to {@after}."
+        if @plea is not none {
+          " It would {effect_on_plea(@left)}."
+          if @left is some(left) {
+            " Setting out would then cost {setting_out_cost(left, @after)}."
+          }
+        }
       }
     </p>
     <Proposal move={:give(neighbor, @gift)} label="Make the gift"/>
