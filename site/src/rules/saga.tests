@@ -114,6 +114,28 @@ test "a saved family that has too little at home fetches herds until it can set 
   expect Neighbor.all.filter(it => not game.register.stock(placed_with(it)).is_empty()) == [:oyuna]
 }
 
+test "a saved family that now has less than 20 asks for just the help that lets it set out" {
+  // The ice leaves 15. The save's own request comes a year later, and mustn't pay for this spring.
+  game = Saga {
+    seed: 14,
+    moves: [
+      :give(:tuya, Stock { horses: 2, sheep: 10 }),
+      :set_out(:larch),
+      :face_winter(:cliffs, Trade { sell: Stock { sheep: 35, goats: 27 } }),
+      :thaw,
+      :set_out(:lake),
+      :face_winter(:eagle, Trade {}),
+      :thaw,
+      :ask(:saran),
+      :set_out(:rivers),
+    ],
+  }.game()
+
+  expect game.past.map(year => (year.pasture, year.camp)) == [(:larch, :cliffs), (:lake, :eagle)]
+  expect game.tie(:dorj).dealings.first()?.year == 2
+  expect game.tie(:bold).dealings.all(dealing => dealing.year > 2)
+}
+
 // Leaving dealings out stands for any change of the rules that would refuse them.
 test "whichever dealings a save loses, it keeps its years and camps, unless the family is ruined" (
   seed: Seed,
