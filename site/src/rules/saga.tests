@@ -155,6 +155,24 @@ test "whichever dealings a save loses, it keeps its years and camps, unless the 
   }
 }
 
+test "a save only stops short if nobody can make up 20, and no camp falls in another year" (
+  seed: Seed,
+  asked: List<Neighbor>,
+) {
+  // These three are within reach of each other. With no hay, the family is often close to ruin.
+  camps = List.filled_by(18, i => [Valley.larch, :cliffs, :lake][i % 3])
+  var saga = Saga { seed }
+  for i, camp in camps {
+    if asked.get(17 - i) is some(neighbor) { saga.moves.push(:ask(neighbor)) }
+    saga.moves.extend([:set_out(camp), :face_winter(camp, Trade {}), :thaw])
+  }
+
+  game = saga.game()
+  expect game.past.map(year => year.camp) == camps[..game.past.size]
+  help = Neighbor.all.sum(it => help_offered(game, it).worth())
+  expect game.past.size == 18 or game.fortune() + help < 20
+}
+
 test "no move that can be written into a save stops the game from opening" (moves: List<Move>) {
   expect Saga { seed: 1, moves }.game().year >= 1
 }
