@@ -226,12 +226,15 @@ fn replay(edit game: Game, move: Move) {
 
   if attempt(edit game, move) { return }
   match move {
-    :set_out(_) => for keeper in Neighbor.all {
-      invariant pleas_are_true(game) and is_sound(game)
+    :set_out(_) => {
+      fetches = Neighbor.all.map(it => Move.agree(it, Stock {}, game.tie(it).share))
+      for remedy in fetches + Neighbor.all.map(it => Move.ask(it)) {
+        invariant pleas_are_true(game) and is_sound(game)
 
-      if game.register.stock(home).worth() >= subsistence { return }
-      _ = attempt(edit game, :agree(keeper, Stock {}, game.tie(keeper).share))
-      if attempt(edit game, move) { return }
+        if game.register.stock(home).worth() >= subsistence { return }
+        _ = attempt(edit game, remedy)
+        if attempt(edit game, move) { return }
+      }
     }
     :face_winter(camp, trade) => {
       sell = trade.sell.within(game.register.stock(home))
