@@ -293,6 +293,13 @@ pub fn face_winter(edit game: Game, camp: Valley, trade: Trade) {
     })
   }
 
+  // A winter brings no animals into anyone else's keeping.
+  claim every herd: Herd {
+    herd == home
+      or old game.register.stock(herd) != Stock {}
+      or game.register.stock(herd) == Stock {}
+  }
+
   // What's reported lost is what the register has lost.
   claim if succeeds {
     every toll in game.tolls {
