@@ -54,13 +54,15 @@ and one keeper.
 - Proved: animals in another's keeping are never eaten, sold or given away, by any move. They leave
   only by dying in winter, by being fetched, or by going home when their boarding ends.
 - Proved: the family eats and sells only its own animals at home. It eats 8 to 12 sheep's worth, and
-  horses last. Neighbors sell just two thirds of what they own beyond their usual herd.
+  horses last. Neighbors sell two thirds of what they own beyond their usual herd. If that would take
+  them below 70, they sell as much of it as whole animals allow without doing so.
 - Proved: boarded animals all go home at the thaw of the agreed year, within three winters, or when
   the family leaves the steppe. However the game ends, none are left.
 - Proved: in spring, placed animals can always be fetched. More animals or new terms are accepted
   just when the family has the animals, the share is enough, and a larger herd has room and leaves 20
   sheep's worth at home. A gift is accepted just when it's spring and it leaves 20 too.
-- Only tested: what share and room each neighbor allows, and who asks to have which animals kept.
+- Only tested: what share and room each neighbor allows, who asks to have which animals kept, and the
+  mix of a sale that stops at 70.
 
 **Offspring are divided in whole animals, as agreed.**
 - Proved: a whole thaw changes each herd by just its agreed share of each kind's young, apart from
@@ -77,16 +79,15 @@ and one keeper.
 - Proved: help comes from the neighbor's own herd. It's worth no more than their goodwill or the
   family's need, and leaves them at least 70 sheep's worth. It falls short of the least of those
   limits by less than a horse's worth, and in spring it's given whenever it comes to anything.
-- Proved: no spring dealing takes a neighbor's own herd below 70, or further below. So their offer
-  of animals to keep lapses if they've since given too much help. That doesn't cover their summer
-  sales, which are the first open question.
+- Proved: only a winter takes a neighbor's own herd below 70, or further below. So their offer of
+  animals to keep lapses if they've since given too much help.
 - Proved: each sheep's worth of help uses up a point of need, and one of that neighbor's goodwill.
   Until the next thaw, no move renews need, and only a gift to that neighbor wins back goodwill.
 - Proved: a gift is remembered by the neighbor who got it, and by nobody else. So are help that was
-  taken and a plea that was ignored. No move erases or rewrites a dealing.
+  taken and a plea that was left unmet. No move erases or rewrites a dealing.
 - Proved: goodwill is the points of those dealings, in their order, kept from 0 to 100. A gift, a
-  share of young or keeping their animals never lowers it, and taking help or ignoring a plea never
-  raises it.
+  share of young or keeping their animals never lowers it, and taking help or leaving a plea unmet
+  never raises it.
 - Only tested: how a thaw works out the family's need, whom an heir marries, and whose goodwill an
   heir has to earn again.
 
@@ -97,18 +98,30 @@ less.
 - Proved: each spring opens with just those pleas, and no series of moves leaves a neighbor asking
   while their own herd is worth 70 or more.
 
-**A plea can be answered whenever the family can give anything.** It offers the gift that was asked
-for, in the mix of the herd at home, or else as much as leaves 20 there.
-- Proved: that gift is allowed whenever any gift would be. If the family can afford the plea, the
-  gift is worth no more than the plea, and falls short by less than a horse's worth. If it can't,
-  the gift is all that it has over 20.
+**A plea lasts until it's met.**
+- Proved: a gift lowers it by its worth, and ends it just when nothing is left or the neighbor has 70.
+  A gift earns its worth, and as much again as was still asked for, up to a goodwill of 100.
+- Proved: however gifts are split, they never earn double for more than was asked.
+- Proved: setting out costs 15 goodwill times the part that's unmet, rounded up, as far as there's
+  any to lose.
+
+**A plea can be answered whenever the family can give anything.** It offers a gift that meets the
+plea, in the mix of the herd at home, or else as much as leaves 20 there.
+- Proved: that gift is allowed whenever any gift would be. If any gift that's allowed would meet the
+  plea, this one does, and is worth no more than any other that would. Otherwise it's all that the
+  family has over 20.
 - Only tested: the gift's mix, and that the plea names it and its button gives it.
 
 **Every thaw counts, including the last.** Its shares of young, and a winter of keeping a neighbor's
 animals, go into goodwill, past dealings and the ending. The last thaw's stand under year 18. The end
 brings no heir, wedding, plea or offer.
 - Proved: each thaw, including the last, adds just those dealings, and an heir's in years 7 and 13.
-- Only tested: that the end brings no offer, and that each of its sums is the total of the whole game.
+- Proved: the last thaw ruins the family just when its fortune and the help that's counted come to
+  less than 20. A neighbor counts for no more than their goodwill, or what they have over 70. They
+  count for less only if they're short of sheep and goats, and by less than a horse's worth. No
+  animal moves for it.
+- Only tested: just how such a neighbor's horses round, that the end brings no offer, and that each of
+  its sums is the total of the whole game.
 
 **Herds in the same valley always face the same weather.**
 - Proved: after the fair, every herd in the register loses just what the winter of its keeper's
@@ -122,10 +135,10 @@ brings no heir, wedding, plea or offer.
 
 **Horses break the crust for smaller stock.**
 - Proved: more horses, hay, pens or fat never raises the share of any kind that dies. With a horse
-  for every seven, a smaller share of sheep and of goats dies than with none, in a hard winter or a
-  white dzud. That holds in an iron dzud too, unless 92% die even with the horses. Hay for all rules
-  that out for sheep. For goats it takes hay for all, and either pens for all or 42% fat.
-  In a hard winter or a white dzud, a horse for every 21 is enough to lower both shares.
+  for every 21, a smaller share of sheep and of goats dies than with none, in every winter but a mild
+  one.
+- Proved: no winter takes more than 92% of sheep or goats, less a point for each whole sixth that's
+  led. Ice takes just that from a flock with no hay or pens.
 - Proved: each kind loses its own share, to the nearest whole animal. So in a small herd, a smaller
   share may be the same number.
 - Only tested: the sizes of those shares, that the autumn's forecast matches them, and that a visit
@@ -134,7 +147,8 @@ brings no heir, wedding, plea or offer.
 **A saved game isn't lost.**
 - Proved: the page only calls `abandon`, which erases it, after the player has confirmed.
 - Only tested: that beginning a game doesn't replace one, and that a save keeps its years and camps
-  when the rules refuse some of its moves, unless that ruins the family.
+  when the rules refuse some of its moves, unless that leaves the family with less than 20, even
+  with all the help that it can get.
 
 All that the page shows is only tested, by page tests that read its figures back. So is the balance:
 over a hundred steppes, a simple player who deals with neighbors typically ends at least half as
@@ -150,7 +164,11 @@ rich again as one who goes it alone. On any one steppe, the cousin may still win
   numbers changes the games that people have saved, and a test of forty whole games is there to
   notice one. A saved dealing that the rules now refuse is skipped. A saved sale is cut to the
   animals that there are, and buys only hay if it no longer pays for the rest. A family that now has
-  too little at home fetches herds until it can set out.
+  too little at home fetches herds, and then asks for help, until it can set out. If it had left the
+  steppe and now has 20, its game opens in that spring and can go on.
+- A plea's button offers what's still asked for, even if less would bring that neighbor to 70, since
+  all of it counts double. Its card gives the whole cost of setting out, and says so if there's less
+  goodwill than that to lose.
 - "Sell enough for hay" changes nothing if no sale of sheep and goats would be enough.
 
 ## The code
