@@ -182,7 +182,12 @@ pub fn gift_for_plea(at_home: Stock, unmet: Count) -> Stock {
     }
   }
 
-  // Otherwise it's all that the family has over 20.
+  // It has the usual mix of the herd at home, wherever that comes to just what's asked.
+  claim if worth_of(at_home) - unmet >= 20 and at_home.portion(unmet).worth() == unmet {
+    result == at_home.portion(unmet)
+  }
+
+  // If no gift would meet the plea, it's all that the family has over 20.
   claim if worth_of(at_home) - unmet < 20 { worth_of(result) == max(worth_of(at_home) - 20, 0) }
 
   // If any gift at all would be allowed, this one is.
