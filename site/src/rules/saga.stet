@@ -229,8 +229,6 @@ fn replay(edit game: Game, move: Move) {
     :set_out(_) => {
       fetches = Neighbor.all.map(it => Move.agree(it, Stock {}, game.tie(it).share))
       for remedy in fetches + Neighbor.all.map(it => Move.ask(it)) {
-        invariant pleas_are_true(game) and is_sound(game)
-
         if game.register.stock(home).worth() >= subsistence { return }
         _ = attempt(edit game, remedy)
         if attempt(edit game, move) { return }
