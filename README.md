@@ -20,6 +20,34 @@ It's written in Stet, whose pages are experimental. It has only been tried in Ch
     stet prove          # proves the claims
     stet release        # writes the site to site/dist
 
+## The family's name
+
+Word travels. The name is a number from −60 to 60, which starts at 0.
+
+- A gift raises it at once, by the part that counts double toward a plea.
+- Setting out lowers it by all that open pleas still ask for, but by no more than the family's fortune
+  is over 70. That's before the year's meat, and placed animals count.
+- Each heir starts with half of it, rounded toward 0.
+
+It acts on all six neighbors, on top of their own goodwill.
+
+| | Tight-fisted, −20 or less | Fair | Open-handed, 20 or more |
+|-|-|-|-|
+| The room of a stranger, a friend and a sworn neighbor | 20, 30, 40 | 40, 60, 80 | 60, 90, 120 |
+| The least share that they take | a step larger, up to half | by their goodwill and distance | a step smaller, down to a sixth |
+| Help may restore this much of what went into the winter | half | three quarters | all |
+
+Room and the least share follow the name at once, but terms that were agreed stand until they're made
+anew. Need is set at the thaw, and can always bring the fortune up to 100.
+
+**Keepers send home what they have no room for.** At each thaw but the last, a keeper keeps as much of
+the family's herd as fits, in the same mix, as near as whole animals allow. The rest comes home, which
+earns and costs no goodwill. This and need are worked out after the young are divided and remembered,
+and after any heir and wedding. If room shrinks at another time, the herd stays until the thaw, and
+can't be enlarged. Animals that the family keeps for others aren't affected.
+
+A tight-fisted family that endures with 300 or more ends as "Rich, and alone".
+
 ## What the owner has settled
 
 - **The last thaw can ruin a family.** It counts what each neighbor would give by the usual rule. If
