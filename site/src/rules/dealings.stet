@@ -6,6 +6,7 @@ import ./goodwill {
 }
 import ./land { Neighbor }
 import ./register { Herd, boarded_for, home, own_herd, placed_with }
+import ./repute { Name, best_name }
 import ./stock { Count, Kind, Stock, worth_of }
 import ./young { Share }
 
@@ -143,13 +144,24 @@ pub fn give(edit game: Game, neighbor: Neighbor, animals: Stock) {
     game.tie(neighbor).unmet() == if is_poor { max(unmet - worth_of(animals), 0) } else { 0 }
   }
 
+  // The part that counts double raises the family's name.
+  claim if succeeds {
+    game.name == min(old game.name + min(worth_of(animals), unmet), 60)
+  }
+
   claim if game.tie(neighbor).plea is some(now) {
     old game.tie(neighbor).plea is some(was) and now.asked == was.asked
   }
 
   claim only_concerns(old game, game, neighbor)
   claim game.tie(neighbor).share == old game.tie(neighbor).share
-  claim identical(game, Game { ..old game, register: game.register, ties: game.ties })
+  claim identical(game, Game {
+    ..old game,
+    register: game.register,
+    ties: game.ties,
+    name: game.name,
+    name_changes: game.name_changes,
+  })
 
   if game.season != :spring { fail Refusal.out_of_season }
   if animals.is_empty() { fail Refusal.no_change }
@@ -160,9 +172,14 @@ pub fn give(edit game: Game, neighbor: Neighbor, animals: Stock) {
 
   (deed, plea) =
     (deed_of_giving(animals, game.tie(neighbor).plea), plea_after(game, neighbor, animals))
+  game.rename(:gift, name_after_gift(game, neighbor, animals))
   move(edit game, animals, home, own_herd(neighbor))
   game.record(neighbor, deed)
   game.ties.get_or_insert(neighbor, Tie {}).plea = plea
+}
+
+pub fn name_after_gift(game: Game, neighbor: Neighbor, gift: Stock) -> Name {
+  min(game.name + min(gift.worth(), game.tie(neighbor).unmet()), best_name)
 }
 
 // What a neighbor would still be asking for, after this gift.

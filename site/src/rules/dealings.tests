@@ -176,3 +176,13 @@ test "a plea for 6 gets 2 horses from a family with 10, and 3 sheep from one wit
   game.register.add(home, at_home)
   expect gift_for_plea(at_home, 6) == gift and outcome_of(game, [gift]) == outcome
 }
+
+test "a gift earns the same name however it's split" {
+  (own, total) = (each(40, 55, 64), each(3..=24))
+  first = each(1..total)
+  var whole = with_plea(Count(own), min(70 - own, 20))
+  var split = copy whole
+  give(edit whole, :tuya, Stock { sheep: total })
+  for sheep in [first, total - first] { give(edit split, :tuya, Stock { sheep }) }
+  expect split.name == whole.name and whole.name == min(total, min(70 - own, 20))
+}

@@ -4,6 +4,7 @@ import ./flocks { Birth, Toll }
 import ./goodwill { Dealing, Deed, Plea, Standing, goodwill_from, goodwill_of, standing_at }
 import ./land { Household, Neighbor, Valley, households, usual_stock }
 import ./register { Herd, Register, boarded_for, home, own_herd }
+import ./repute { Cause, Name, NameChange, Repute, repute_at }
 import ./stock { Count, Percent, Stock, percent_of, worth_of }
 import ./weather { Seed, Sky, Winter, sky_of, years_a_generation }
 import ./young { Share }
@@ -73,6 +74,8 @@ pub data Game {
   hay: Count = 0,
   pens: Map<Valley, Count>,
   ties: Map<Neighbor, Tie>,
+  name: Name = 0,
+  name_changes: List<NameChange> = [],
   // The worth that the family may ask its neighbors for this spring.
   need: Count = 0,
   offer: Boarding? = none,
@@ -179,6 +182,14 @@ pub fn Game.record(edit self, neighbor: Neighbor, deed: Deed) {
 pub spec fn has_recorded(before: Game, after: Game, neighbor: Neighbor, deed: Deed) -> Bool {
   after.tie(neighbor).dealings
     == before.tie(neighbor).dealings + [Dealing { year: after.year, deed }]
+}
+
+pub fn Game.repute(self) -> Repute { repute_at(@name) }
+
+pub fn Game.rename(edit self, cause: Cause, name: Name) {
+  if name == @name { return }
+  @name_changes.push(NameChange { year: @year, cause, from: @name, to: name })
+  @name = name
 }
 
 pub fn Game.pens_in(self, valley: Valley) -> Count { @pens.get(valley) else 0 }

@@ -7,7 +7,7 @@ import ./goodwill { Dealing }
 import ./land { Neighbor, Valley }
 import ./market { Trade }
 import ./register { Herd, boarded_for, home, own_herd, placed_with }
-import ./seasons { can_prepare, has_wintered, prepared }
+import ./seasons { blame_for_leaving, can_prepare, has_wintered, prepared }
 import ./stock { Kind, Stock, worth_of }
 import ./thaw { has_thawed, thaw }
 import ./weather { Seed }
@@ -147,6 +147,18 @@ pub fn play(edit game: Game, move: Move) {
     move is :thaw
       or (asked_less >= 0
         and goodwill_with(game, neighbor) - goodwill_with(old game, neighbor) <= given + asked_less)
+  }
+
+  // The name rises only by what's given toward a plea, falls only by what's left unmet, and
+  // otherwise changes only with an heir.
+  claim if succeeds and is_sound(old game) {
+    game.name == match move {
+      :give(to, animals) =>
+        min(old game.name + min(worth_of(animals), old game.tie(to).unmet()), 60)
+      :set_out(_) => max(old game.name - blame_for_leaving(old game), -60)
+      :thaw if game.year is 7 | 13 => old game.name / 2
+      else => old game.name
+    }
   }
 
   // The weather follows from these two, so no move can change a year's.

@@ -8,6 +8,7 @@ import ./goodwill { spare_worth }
 import ./land { Household, Neighbor, Valley, households, usual_stock }
 import ./market { Trade }
 import ./register { Herd, home, own_herd }
+import ./repute { Name, worst_name }
 import ./stock { Count, Kind, Stock, worth_of }
 import ./weather { Sign }
 
@@ -41,6 +42,10 @@ pub fn set_out(edit game: Game, pasture: Valley) {
   }
 
   claim if succeeds {
+    game.name == max(old game.name - blame_for_leaving(old game), -60)
+  }
+
+  claim if succeeds {
     identical(game, Game {
       ..old game,
       season: :autumn,
@@ -51,6 +56,8 @@ pub fn set_out(edit game: Game, pasture: Valley) {
       fat: game.fat,
       register: game.register,
       ties: game.ties,
+      name: game.name,
+      name_changes: game.name_changes,
     })
   }
 
@@ -59,11 +66,25 @@ pub fn set_out(edit game: Game, pasture: Valley) {
   if game.register.stock(home).worth() < subsistence { fail Refusal.too_few_at_home }
 
   game.fat = Map.of(households, keeper => (keeper, game.fat_to_come(keeper, pasture)))
+  game.rename(:snub, name_on_setting_out(game))
   (game.season, game.camp, game.pasture) = (:autumn, pasture, pasture)
   (game.need, game.offer) = (0, none)
 
   remove(edit game, home, meat_from(game.register.stock(home)))
   pass_neighbors_summer(edit game)
+}
+
+// All that open pleas still ask for, as far as the family's fortune is over 70.
+pub spec fn blame_for_leaving(game: Game) -> Int {
+  min(Neighbor.all.sum(it => game.tie(it).unmet()), max(game.fortune() - 70, 0))
+}
+
+// Nobody blames a family for keeping what it needs to live on.
+pub fn name_on_setting_out(game: Game) -> Name {
+  claim result == max(game.name - blame_for_leaving(game), -60)
+
+  unmet = Neighbor.all.sum(it => game.tie(it).unmet())
+  max(game.name - min(unmet, spare_worth(game.register.owned_by(:family))), worst_name)
 }
 
 fn pass_neighbors_summer(edit game: Game) {

@@ -51,6 +51,11 @@ pub fn thaw(edit game: Game) {
     }
   }
 
+  // An heir starts with half of the name, and no other thaw changes it.
+  claim if succeeds and 1 <= old game.year <= 18 {
+    game.name == if game.year is 7 | 13 { old game.name / 2 } else { old game.name }
+  }
+
   // The year turns, until the eighteenth winter is over. Then the family endures if it can go on.
   claim game.seed == old game.seed
   claim if succeeds {
@@ -91,7 +96,11 @@ pub fn thaw(edit game: Game) {
   (game.year, game.season) = (game.year + 1, :spring)
   remember_all(edit game, births)
 
-  if generation_in(game.year) > generation_in(game.year - 1) { pass_to_heir(edit game) }
+  if generation_in(game.year) > generation_in(game.year - 1) {
+    pass_to_heir(edit game)
+    game.rename(:heir, game.name / 2)
+  }
+
   game.need = need_of(game)
   settle_boarding(edit game)
   prove every it: Neighbor {

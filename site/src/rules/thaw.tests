@@ -4,6 +4,7 @@ import ./game { Season }
 import ./goodwill { Deed }
 import ./market { Trade }
 import ./register { Register, home }
+import ./repute { Repute }
 import ./seasons { face_winter, set_out }
 import ./stock { Percent }
 import ./weather { Seed }
@@ -256,4 +257,18 @@ test "the last thaw's own share of the young counts toward the help that saves a
   game.tolls = [Toll { ..game.tolls[0], herd: placed_with(:bold), left: Stock { sheep: 9 } }]
   thaw(edit game)
   expect (game.season, game.fortune(), game.goodwill(:bold)) == (:endured, 18, 2)
+}
+
+test "an heir starts with half of the name, rounded toward 0" {
+  (name, halved, repute) =
+    each((39, 19, Repute.fair), (-39, -19, Repute.fair), (-41, -20, Repute.tight_fisted))
+
+  year = each(1..=18)
+  var game = Game { ..after_winter(home, Stock { sheep: 50 }, year: year), name }
+  thaw(edit game)
+  if year is 6 | 12 {
+    expect (game.name, game.repute()) == (halved, repute)
+  } else {
+    expect game.name == name
+  }
 }
