@@ -71,6 +71,7 @@ test "the winters are retold in turn, until that's stopped or a new game begins"
 }
 
 test "the last thaw's share of the young counts like any other" {
+  // This family has ignored every plea, so Oyuna has room for 20.
   tab = open_saga(after_plain_years(Saga { seed: 12 }, 17))
   tab.click("Visit Oyuna")
   tab.click("Fill with a mix")
@@ -81,12 +82,12 @@ test "the last thaw's share of the young counts like any other" {
   winter_at(tab, "Red Cliffs")
   tab.click("Wait for the thaw")
 
-  expect text_of(tab, ".rivals .ours") == "189"
-  expect text_of(tab, ".sums > div:nth-child(3) > *") == "Young shared with keepers | 9"
+  expect text_of(tab, ".rivals .ours") == "188"
+  expect text_of(tab, ".sums > div:nth-child(3) > *") == "Young shared with keepers | 8"
   tab.click("Visit Oyuna")
-  expect tab.is_visible("9, stranger")
+  expect tab.is_visible("8, stranger")
   expect tab.texts(css(".dealings li > *"))[..3]
-    == ["Year 18", "Their share of your young was 1 horse, 1 sheep and 3 goats", "+9"]
+    == ["Year 18", "Their share of your young was 1 horse, 1 sheep and 2 goats", "+8"]
 }
 
 test "a family that leaves the steppe gives back the animals that it was keeping" {

@@ -6,7 +6,7 @@ import ./goodwill {
 }
 import ./land { Neighbor }
 import ./register { Herd, boarded_for, home, own_herd, placed_with }
-import ./repute { Name, best_name }
+import ./repute { Name, best_name, share_from }
 import ./stock { Count, Kind, Stock, worth_of }
 import ./young { Share }
 
@@ -29,13 +29,30 @@ spec fn only_concerns(before: Game, after: Game, neighbor: Neighbor) -> Bool {
   every other: Neighbor { other == neighbor or after.tie(other) == before.tie(other) }
 }
 
-pub fn share_wanted(game: Game, neighbor: Neighbor) -> Share {
+// The least share that a neighbor would take if the family's name were fair.
+pub fn usual_share(game: Game, neighbor: Neighbor) -> Share {
   least_share(game.standing(neighbor), game.camp.days_to(neighbor.valley) >= long_drive)
 }
 
-// A herd may grow past a neighbor's room, and they don't send it back for that.
+pub fn share_wanted(game: Game, neighbor: Neighbor) -> Share {
+  // The name moves it by one step, from a sixth up to half.
+  spec step = if game.name <= -20 { 1 } else if game.name >= 20 { -1 } else { 0 }
+  claim Int(result) == (Int(usual_share(game, neighbor)) + step).clamp(0, 3)
+
+  share_from(game.repute(), usual_share(game, neighbor))
+}
+
+pub spec fn room_due(game: Game, neighbor: Neighbor) -> Int {
+  goodwill = goodwill_with(game, neighbor)
+  usual = if goodwill >= 60 { 80 } else if goodwill >= 25 { 60 } else { 40 }
+  if game.name <= -20 { usual / 2 } else if game.name >= 20 { usual + usual / 2 } else { usual }
+}
+
+// The worth of the family's animals that a neighbor has room for, whatever they're keeping now.
 pub fn room_with(game: Game, neighbor: Neighbor) -> Count {
-  max(room_for(game.standing(neighbor)), game.register.stock(placed_with(neighbor)).worth())
+  claim result == room_due(game, neighbor)
+
+  game.repute().room_from(room_for(game.standing(neighbor)))
 }
 
 // Fetching needs nobody's consent. More animals or new terms need a share that the neighbor will
@@ -51,7 +68,7 @@ pub spec fn can_agree(game: Game, neighbor: Neighbor, wanted: Stock, share: Shar
     wanted.count(kind) <= at_home.count(kind) + placed.count(kind)
   })
     and share.twelfths >= share_wanted(game, neighbor).twelfths
-    and (growth <= 0 or worth_of(wanted) <= room_for(game.standing(neighbor)))
+    and (growth <= 0 or worth_of(wanted) <= room_due(game, neighbor))
     and (growth <= 0 or worth_of(at_home) - growth >= 20)
 }
 
@@ -100,10 +117,10 @@ fn check_agreement(game: Game, neighbor: Neighbor, wanted: Stock, share: Share) 
     if share.twelfths < share_wanted(game, neighbor).twelfths { fail Refusal.share_too_small }
   }
 
+  // If their room has shrunk, the herd may stay, so long as it gets no larger.
+  if wanted.worth() <= placed.worth() { return }
   if wanted.worth() > room_with(game, neighbor) { fail Refusal.no_room }
-  if wanted.worth() > placed.worth() and both.minus(wanted).worth() < subsistence {
-    fail Refusal.too_few_at_home
-  }
+  if both.minus(wanted).worth() < subsistence { fail Refusal.too_few_at_home }
 }
 
 pub spec fn can_give(at_home: Stock, gift: Stock) -> Bool {

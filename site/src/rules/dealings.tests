@@ -186,3 +186,35 @@ test "a gift earns the same name however it's split" {
   for sheep in [first, total - first] { give(edit split, :tuya, Stock { sheep }) }
   expect split.name == whole.name and whole.name == min(total, min(70 - own, 20))
 }
+
+// From Red Cliffs, Dorj is 5 days away and Temur is 9.
+test "room and the least share follow the name, on top of goodwill" {
+  (neighbor, gift, name, room, share) = each(
+    (Neighbor.dorj, 20, -20, 30, Share.third),
+    (Neighbor.dorj, 20, -19, 60, Share.quarter),
+    (Neighbor.dorj, 20, 19, 60, Share.quarter),
+    (Neighbor.dorj, 20, 20, 90, Share.sixth),
+    (Neighbor.temur, 0, -20, 20, Share.half),
+    (Neighbor.temur, 0, 20, 60, Share.third),
+    (Neighbor.dorj, 55, 20, 120, Share.sixth),
+  )
+
+  var game = Game { ..Game(1), name }
+  game.register.add(home, Stock { sheep: 100 })
+  game.record(neighbor, :gift(Stock { sheep: gift }))
+  expect game.camp.days_to(neighbor.valley) == if neighbor == :dorj { 5 } else { 9 }
+  expect (room_with(game, neighbor), share_wanted(game, neighbor)) == (room, share)
+  expect agree(edit game, neighbor, Stock { sheep: room + 1 }, share) fails Refusal.no_room
+  agree(edit game, neighbor, Stock { sheep: room }, share)
+}
+
+test "a herd whose room has shrunk stays, and can't be enlarged" {
+  var game = Game(1)
+  agree(edit game, :dorj, Stock { sheep: 35 }, :half)
+  game.name = -20
+  expect room_with(game, :dorj) == 20
+  expect agree(edit game, :dorj, Stock { sheep: 36 }, :half) fails Refusal.no_room
+  agree(edit game, :dorj, Stock { sheep: 30, goats: 5 }, :half)
+  agree(edit game, :dorj, Stock { sheep: 30 }, :half)
+  expect agree(edit game, :dorj, Stock { sheep: 31 }, :half) fails Refusal.no_room
+}

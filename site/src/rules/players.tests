@@ -61,8 +61,8 @@ fn Sitting.visit_neighbors(edit self) {
     if at_home.worth() < 2 * subsistence {
       @attempt(:agree(neighbor, Stock {}, :half))
     } else if at_home.worth() > 140 {
-      more =
-        at_home.portion(min(at_home.worth() - 130, room_with(@game, neighbor) - placed.worth()))
+      free = max(room_with(@game, neighbor) - placed.worth(), 0)
+      more = at_home.portion(min(at_home.worth() - 130, free))
       @attempt(:agree(neighbor, placed.plus(more), share_wanted(@game, neighbor)))
     }
   }

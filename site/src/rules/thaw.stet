@@ -267,12 +267,12 @@ pub fn is_kin(game: Game, neighbor: Neighbor) -> Bool {
   game.tie(neighbor).dealings.any(dealing => dealing.deed == :wedding)
 }
 
-// Neighbors will bring the family back to a modest fortune, or to three quarters of what it took
-// into the winter if that's more.
+// Neighbors will bring the family back to a modest fortune, or if it's more, to as much of what it
+// took into the winter as its name deserves.
 fn need_of(game: Game) -> Count {
   own = game.tolls.filter(toll => toll.herd.owner == :family)
   before = own.sum(toll => toll.left.worth() + toll.lost.worth())
-  max(max(modest_fortune, before * 3 / 4) - game.fortune(), 0)
+  max(max(modest_fortune, before * game.repute().restored / 100) - game.fortune(), 0)
 }
 
 // This comes once the neighbors' herds are as a visit will show them. Nobody begs from a family

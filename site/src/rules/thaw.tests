@@ -1,10 +1,10 @@
-import ./dealings { board }
+import ./dealings { agree, board }
 import ./flocks { Toll }
 import ./game { Season }
 import ./goodwill { Deed }
 import ./market { Trade }
 import ./register { Register, home }
-import ./repute { Repute }
+import ./repute { Name, Repute }
 import ./seasons { face_winter, set_out }
 import ./stock { Percent }
 import ./weather { Seed }
@@ -271,4 +271,38 @@ test "an heir starts with half of the name, rounded toward 0" {
   } else {
     expect game.name == name
   }
+}
+
+// What the family may ask for, if it took `before` into that year's winter and has `after` now.
+fn need_after(before: Count, after: Count, name: Name, year: Int = 1) -> Int {
+  lost = Stock { sheep: before }
+  var game = Game { ..after_winter(home, Stock {}, lost: lost, year: year), name }
+  game.register.add(home, Stock { sheep: after })
+  thaw(edit game)
+  game.need
+}
+
+test "help may restore half, three quarters or all, and always up to 100" {
+  names: List<Name> = [-20, 0, 20]
+  expect names.map(name => need_after(400, 260, name)) == [0, 40, 140]
+  expect names.map(name => need_after(120, 50, name)) == [50, 50, 70]
+}
+
+test "an heir's first spring has the need that goes with the halved name" {
+  names: List<Name> = [39, -39, -41]
+  expect names.map(name => need_after(400, 260, name, year: 6)) == [40, 40, 0]
+}
+
+test "terms stand when the name falls, until the herd is enlarged" {
+  var game = after_winter(placed_with(:dorj), Stock { sheep: 20 })
+  game.ties[:dorj] = Tie { share: :quarter }
+  game.record(:dorj, :gift(Stock { sheep: 20 }))
+  game.name = -20
+  thaw(edit game)
+
+  // Twenty sheep bear 9 lambs. A quarter of those is 2, and a third would be 3.
+  expect game.register.stock(placed_with(:dorj)) == Stock { sheep: 27 }
+  expect agree(edit game, :dorj, Stock { sheep: 28 }, :quarter) fails Refusal.share_too_small
+  agree(edit game, :dorj, Stock { sheep: 25 }, :quarter)
+  agree(edit game, :dorj, Stock { sheep: 28 }, :third)
 }
