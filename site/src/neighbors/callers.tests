@@ -12,7 +12,7 @@ with test_tabs
 const into_the_ice: List<Move> = [:set_out(:larch), :face_winter(:cliffs, Trade {}), :thaw]
 const out_of_the_ice: List<Move> = [:set_out(:larch), :face_winter(:lake, Trade {}), :thaw]
 
-// This leaves the family with 64, of which 18 is at home.
+// This leaves the family with 64, of which 24 is at home.
 const generous_spring: List<Move> = [
   :give(:saran, Stock { goats: 20 }),
   :agree(:oyuna, Stock { horses: 2, sheep: 30 }, :half),
@@ -28,13 +28,21 @@ test "after the ice, each neighbor offers what past dealings and their own luck 
     "Temur offers 4 sheep and 1 goat",
     "Oyuna offers 1 horse, 7 sheep and 5 goats",
   ]
-  expect fortune(tab) == "64" and tab.is_disabled("Bring some animals home")
+  expect fortune(tab) == "64"
 
   tab.click("Ask Saran")
   expect fortune(tab) == "89" and tab.is_visible("Saran owes you nothing")
   expect tab.has_text(css(".help p"), "up to 11 sheep's worth")
   tab.click("Ask Oyuna")
   expect fortune(tab) == "100" and tab.count(css(".help")) == 0
+  expect tab.is_disabled("Choose a summer pasture")
+}
+
+test "a family with under 20 at home can't set out until it has fetched or been given more" {
+  more_away: List<Move> = [:agree(:temur, Stock { horses: 4 }, :half)]
+  tab = open_game(generous_spring + more_away + into_the_ice)
+  expect tab.is_disabled("Bring some animals home")
+  tab.click("Ask Saran")
   expect tab.is_disabled("Choose a summer pasture")
 }
 
@@ -182,8 +190,10 @@ fn asked_with(at_home: Stock) -> Saga {
 }
 
 test "a family that can't afford the whole plea is offered what it can give" {
-  saga = Saga { seed: icy_start, moves: [:agree(:oyuna, first_herd.portion(40), :half)] }
-  tab = open_saga(after_plain_years(saga, 1))
+  placed = Saga { seed: icy_start, moves: [:agree(:oyuna, first_herd.portion(40), :half)] }
+  var saga = after_plain_years(placed, 1)
+  saga.add(:agree(:dorj, saga.game().past[0].sent_home_by(:oyuna), :half))
+  tab = open_saga(saga)
   expect text_of(tab, ".plea p")
     == "Tuya has too little to live on, and asks for 20 sheep's worth, which counts double. A gift of 1 horse, 8 sheep and 3 goats would leave 4 still asked for. Setting out now would cost 15 goodwill, though you have only 5 to lose."
   tab.click("Help Tuya")

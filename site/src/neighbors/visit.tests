@@ -24,9 +24,10 @@ test "animals placed far away come through the ice, and their young are shared" 
   expect text_of(tab, ".tolls.ours .weather") == "Iron dzud | Mild"
   expect tab.texts(css(".tolls.ours small"))[1] == "Lost nothing"
 
-  // Thirty sheep bear 13 lambs and two horses a foal, and the odd ones go to the keeper.
+  // Thirty sheep bear 13 lambs and two horses a foal, and the odd ones go to the keeper. She has no
+  // room for the family's 6.
   tab.click("Wait for the thaw")
-  expect text_of(tab, "[data-neighbor=oyuna] .placed") == "keeps 46"
+  expect text_of(tab, "[data-neighbor=oyuna] .placed") == "keeps 40" and fortune(tab) == "68"
   call_on(tab, :oyuna)
   tab.click("Past dealings")
   expect text_of(tab, ".dealings li > *")

@@ -33,7 +33,7 @@ pub fn annals_of(game: Game) -> List<Annal> {
     winter: sky_of(game.seed, year.number).over(year.camp).winter,
     lost: year.tolls.filter(toll => toll.herd.owner == :family).sum(toll => toll.lost.worth()),
     born: year.births.sum(birth => our_part(birth).worth()),
-    at_home: year.register.stock(home).worth(),
+    at_home: year.register.stock(home).worth() + year.sent_home.values().sum(it => it.worth()),
     fortune: year.register.owned_by(:family).worth(),
     cousin: alone[year.number - 1],
   })

@@ -26,8 +26,9 @@ test "each sum is the total of what happened in the whole game" (player: Player,
       :thaw => {
         thaws.push(game.fortune())
         for toll in before.tolls {
-          if toll.herd.owner != :family or toll.herd.keeper == :family { continue }
-          kept = game.register.stock(toll.herd).worth() - toll.left.worth()
+          (:family, :neighbor(keeper)) = (toll.herd.owner, toll.herd.keeper) else continue
+          sent_home = game.past[before.year - 1].sent_home_by(keeper)
+          kept = game.register.stock(toll.herd).plus(sent_home).worth() - toll.left.worth()
           young_shared += born_to(toll.left, toll.winter, toll.fat).worth() - kept
         }
       }

@@ -6,7 +6,8 @@ import ../rules/stock { Stock }
 
 with test_tabs
 
-// The family takes 52 into the ice and keeps 18. Its 40 with Oyuna lose nothing, and gain 6.
+// The family takes 52 into the ice and keeps 18. Its 40 with Oyuna lose nothing, and gain 6,
+// which she sends home.
 const first_year: List<Move> = [
   :give(:saran, Stock { goats: 20 }),
   :agree(:oyuna, Stock { horses: 2, sheep: 30 }, :half),
@@ -17,13 +18,13 @@ const first_year: List<Move> = [
 
 // The cousin sells 7 sheep and 4 goats for hay, and the ice leaves him 4 horses, 16 sheep and 7
 // goats. With their young, those are worth 46.
-const first_column = "Year 1: 18 at home, 46 away, 34 lost. Your cousin had 46."
+const first_column = "Year 1: 24 at home, 40 away, 34 lost. Your cousin had 46."
 
 test "the chart draws each year to scale" {
   tab = open_game(first_year)
   expect tab.attribute(css(".column"), "aria-label") == first_column
   expect text_of(tab, ".axis span") == "200 | 100 | 0"
-  for (part, height) in [("at-home", "9%"), ("away", "23%"), ("lost", "17%")] {
+  for (part, height) in [("at-home", "12%"), ("away", "20%"), ("lost", "17%")] {
     expect (tab.attribute(css(".column .{part}"), "style") else "").contains("height: {height}")
   }
 
@@ -39,7 +40,7 @@ test "a past winter can be seen on the map, where nothing can then be chosen" {
   expect not tab.is_visible("Camp at Crane Lake") and not tab.is_visible("Visit Bold")
 
   tab.click("Back to the present")
-  expect text_of(tab, ".tag text") == "18 | 46"
+  expect text_of(tab, ".tag text") == "24 | 40"
   expect tab.is_visible("Camp at Crane Lake") and tab.is_visible("Visit Bold")
 }
 

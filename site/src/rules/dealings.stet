@@ -340,6 +340,19 @@ pub fn send_home(edit game: Game, neighbor: Neighbor) {
   move(edit game, game.register.stock(herd), herd, own_herd(neighbor))
 }
 
+// The family's animals that a keeper has no room for.
+pub fn overflow_with(game: Game, keeper: Neighbor) -> Stock {
+  placed = game.register.stock(placed_with(keeper))
+  placed.minus(placed.nearest_portion(room_with(game, keeper)))
+}
+
+// Every keeper sends home what they have no room for. Returns what each of them sent.
+pub fn send_overflow_home(edit game: Game) -> Map<Neighbor, Stock> {
+  sent = Map.of(Neighbor.all, keeper => (keeper, overflow_with(game, keeper)))
+  for keeper, animals in sent { move(edit game, animals, placed_with(keeper), home) }
+  sent
+}
+
 fn move(edit game: Game, animals: Stock, from: Herd, to: Herd) {
   proved require from != to and game.register.stock(from).covers(animals)
 

@@ -50,7 +50,8 @@ pub fn Tie.unmet(self) -> Count { @plea?.unmet else 0 }
 // A neighbor's animals that the family keeps, or is asked to keep, until the spring of that year.
 pub data Boarding { neighbor: Neighbor, animals: Stock, until: Int }
 
-// A year that's over. `register` is as it stood once the next spring's young had been born.
+// A year that's over. `register` is as it stood once the next spring's young had been born, and
+// `sent_home` has the animals that keepers then had no room for.
 pub data Year {
   number: Int,
   pasture: Valley,
@@ -59,7 +60,10 @@ pub data Year {
   tolls: List<Toll>,
   births: List<Birth>,
   register: Register,
+  sent_home: Map<Neighbor, Stock> = Map(),
 }
+
+pub fn Year.sent_home_by(self, keeper: Neighbor) -> Stock { @sent_home.get(keeper) else Stock {} }
 
 pub data Game {
   seed: Seed,

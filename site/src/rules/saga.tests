@@ -191,5 +191,5 @@ test "a forged move with more animals than can be counted is refused" {
 test "the same steppes, played the same way, still end with the same herds" {
   games = List.filled_by(40, i => played(:neighborly, i + 1).game())
   owned = households.map(it => games.sum(game => game.register.owned_by(it).worth()))
-  expect owned == [15454, 6003, 5600, 5892, 5495, 7122, 5476]
+  expect owned == [18422, 6032, 5518, 5937, 5648, 7324, 5835]
 }

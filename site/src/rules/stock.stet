@@ -106,6 +106,29 @@ pub fn Stock.fullest_portion(self, limit: Count) -> Stock {
   Stock { ..Stock { ..self, horses: 0 }.portion(rest), horses }
 }
 
+// Worth as much as `fullest_portion`, but it rounds each kind to the nearest animal. So trimming a
+// herd year after year doesn't strip it of its horses.
+pub fn Stock.nearest_portion(self, limit: Count) -> Stock {
+  claim @covers(result) and worth_of(result) <= limit
+  claim every part: Stock {
+    if @covers(part) and worth_of(part) <= limit { worth_of(part) <= worth_of(result) }
+  }
+
+  if limit >= @worth() { return self }
+  worth = @fullest_portion(limit).worth()
+  fewest_horses = max(worth - @small(), 0).ceil_div(Kind.horse.worth)
+  most_horses = min(@horses, worth / Kind.horse.worth)
+  horses = nearest_part(worth, @horses, @worth()).clamp(fewest_horses, most_horses)
+  small = worth - horses * Kind.horse.worth
+  goats = if small == 0 { 0 } else { nearest_part(small, @goats, @small()) }
+  Stock { horses, sheep: small - goats, goats }
+}
+
+// `part` in every `whole` of that count, to the nearest whole number.
+fn nearest_part(count: Count, part: Count, whole: Count) -> Count {
+  (2 * count * part + whole) / (2 * whole)
+}
+
 pub fn total(stocks: [Stock]) -> Stock {
   Stock {
     horses: stocks.sum(stock => stock.horses),

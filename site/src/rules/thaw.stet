@@ -1,7 +1,7 @@
 // The turn of the year: the young are born, and the neighbors come to call.
 import random
 import ./births { are_as_agreed, bear_young, grown }
-import ./dealings { has_gone_home, send_home }
+import ./dealings { has_gone_home, send_home, send_overflow_home }
 import ./flocks { Birth }
 import ./game {
   Boarding, Game, Refusal, Tie, Year, boarding_is_true, can_go_on, generation_in, is_sound,
@@ -77,7 +77,7 @@ pub fn thaw(edit game: Game) {
   if game.season != :winter { fail Refusal.out_of_season }
 
   births = bear_young(edit game)
-  game.past.push(Year {
+  ended = Year {
     number: game.year,
     pasture: game.pasture else game.camp,
     camp: game.camp,
@@ -85,9 +85,10 @@ pub fn thaw(edit game: Game) {
     tolls: game.tolls,
     births,
     register: game.register,
-  })
+  }
 
   if game.year == last_year {
+    game.past.push(ended)
     remember_all(edit game, births)
     end_game(edit game)
     return
@@ -101,6 +102,8 @@ pub fn thaw(edit game: Game) {
     game.rename(:heir, game.name / 2)
   }
 
+  sent_home = send_overflow_home(edit game)
+  game.past.push(Year { ..ended, sent_home })
   game.need = need_of(game)
   settle_boarding(edit game)
   prove every it: Neighbor {

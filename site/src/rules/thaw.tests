@@ -27,8 +27,9 @@ test "a keeper takes the agreed share of the young, and thinks the better of the
   game.ties[:bold] = Tie { share: :third }
   thaw(edit game)
 
-  // Fifty sheep bear 22 lambs, and a third of those is 7.
-  expect game.register.stock(placed_with(:bold)) == Stock { sheep: 65 }
+  // Fifty sheep bear 22 lambs, and a third of those is 7. He has room for 40 of the family's 65.
+  expect game.register.stock(placed_with(:bold)) == Stock { sheep: 40 }
+  expect game.past[0].sent_home_by(:bold) == Stock { sheep: 25 }
   expect game.register.stock(own_herd(:bold)).sheep == 47
   expect (game.goodwill(:bold), game.year, game.season) == (12, 2, :spring)
 }
@@ -146,8 +147,11 @@ test "one spring, worked by hand, with two keepers on different terms and a boar
   thaw(edit game)
 
   // The lambs are 44, 33, 22, 11 and 88. Dorj's sixth of 33, Bold's quarter of 22 and the family's
-  // half of 11 each come to five and a half, and so to 6.
-  expect herds.map(herd => game.register.stock(herd).sheep) == [150, 102, 66, 0, 288 + 6 + 30]
+  // half of 11 each come to five and a half, and so to 6. That leaves 102 with Dorj and 66 with
+  // Bold, who each have room for 40.
+  expect [Neighbor.dorj, :bold].map(it => game.past[0].sent_home_by(it).sheep) == [62, 26]
+  expect herds.map(herd => game.register.stock(herd).sheep)
+    == [150 + 62 + 26, 40, 40, 0, 288 + 6 + 30]
   expect game.register.stock(own_herd(:dorj)) == Stock { sheep: 6 }
   expect deeds_with(game, :bold) == [:young_shared(Stock { sheep: 6 }), :boarding]
 }
@@ -305,4 +309,66 @@ test "terms stand when the name falls, until the herd is enlarged" {
   expect agree(edit game, :dorj, Stock { sheep: 28 }, :quarter) fails Refusal.share_too_small
   agree(edit game, :dorj, Stock { sheep: 25 }, :quarter)
   agree(edit game, :dorj, Stock { sheep: 28 }, :third)
+}
+
+// A winter's end at which Dorj has these animals of the family's, which bear no young.
+fn kept_by_dorj(placed: Stock, goodwill: Percent, name: Name, year: Int = 1) -> Game {
+  var game = Game { ..Game(1), season: :winter, year, name }
+  game.register.add(placed_with(:dorj), placed)
+  game.record(:dorj, :gift(Stock { sheep: goodwill - 5 }))
+  game
+}
+
+const large_herd = Stock { sheep: 60, goats: 30 }
+
+test "a keeper keeps what fits, in the same mix, and sends the rest home" {
+  (placed, name, kept) = each(
+    (large_herd, 0, Stock { sheep: 40, goats: 20 }),
+    (large_herd, -20, Stock { sheep: 20, goats: 10 }),
+    (large_herd, 20, large_herd),
+    (Stock { horses: 9 }, -20, Stock { horses: 6 }),
+  )
+
+  var game = kept_by_dorj(placed, 30, name)
+  before = copy game
+  thaw(edit game)
+  expect game.register.stock(placed_with(:dorj)) == kept
+  expect game.past[0].sent_home_by(:dorj) == placed.minus(kept)
+  expect game.register.stock(home) == before.register.stock(home).plus(placed.minus(kept))
+  expect game.fortune() == before.fortune() and game.tie(:dorj) == before.tie(:dorj)
+}
+
+test "a keeper whom this thaw's share has made sworn has a sworn neighbor's room" {
+  var game = after_winter(placed_with(:dorj), Stock { sheep: 74 })
+  game.record(:dorj, :gift(Stock { sheep: 45 }))
+  thaw(edit game)
+
+  // His half of 33 lambs is 17, which leaves 90 of the family's with him.
+  expect game.goodwill(:dorj) == 67 and game.fortune() == 120 + 90
+  expect game.register.stock(placed_with(:dorj)) == Stock { sheep: 80 }
+}
+
+test "room is worked out after the heir has halved the name, and after the wedding" {
+  var game = kept_by_dorj(large_herd, 45, 39, year: 6)
+  game.register.add(placed_with(:bold), large_herd)
+  game.record(:bold, :gift(Stock { sheep: 25 }))
+  thaw(edit game)
+
+  // The wedding makes Dorj sworn, and Bold's goodwill falls from 30 to 23.
+  expect [Neighbor.dorj, :bold].map(it => game.register.stock(placed_with(it)).worth()) == [80, 40]
+}
+
+test "the last thaw sends nothing home" {
+  var game = kept_by_dorj(large_herd, 30, -20, year: 18)
+  thaw(edit game)
+  expect game.register.stock(placed_with(:dorj)) == large_herd and game.fortune() == 210
+  expect game.past[0].sent_home_by(:dorj).is_empty()
+}
+
+test "the family keeps all of a neighbor's animals, whatever its name" {
+  var game = kept_by_dorj(Stock {}, 5, -60)
+  game.register.add(boarded_for(:dorj), large_herd)
+  game.boarding = Boarding { neighbor: :dorj, animals: large_herd, until: 4 }
+  thaw(edit game)
+  expect game.register.stock(boarded_for(:dorj)) == large_herd
 }
