@@ -16,6 +16,11 @@ test "care beats carelessness, and good neighbors beat care" {
   expect alone[10] < 100 and neighborly[10] > 120 and neighborly[0] > 0
 }
 
+test "answering pleas typically ends a quarter richer than ignoring them" {
+  set_time_limit(2m)
+  expect outcomes(:generous)[50] * 4 >= outcomes(:mean)[50] * 5
+}
+
 test "the cousin fares just as a careful family that deals with nobody does" (seed: Seed) {
   past = played(:alone, seed).game().past
   expect fortunes_alone(seed, past) == past.map(year => year.register.owned_by(:family).worth())

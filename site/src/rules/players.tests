@@ -10,7 +10,9 @@ import ./stock { Stock }
 import ./weather { Seed }
 
 // A careless player buys nothing. The others are careful, and differ in how they treat neighbors.
-pub type Player = careless | alone | neighborly
+// A neighborly one answers pleas, and only asks for help when it has less than 100. A generous one
+// also takes whatever help is offered, and a mean one is the same but ignores pleas.
+pub type Player = careless | alone | neighborly | generous | mean
 
 type Sitting { game: Game, saga: Saga }
 
@@ -23,7 +25,7 @@ fn Sitting.attempt(edit self, move: Move) {
 pub fn played(player: Player, seed: Seed, until: Int = 99) -> Saga {
   var sitting = Sitting { game: Game(seed), saga: Saga { seed } }
   while not sitting.game.is_over() and sitting.game.year < until {
-    if player == :neighborly { sitting.visit_neighbors() }
+    if player is not :careless | :alone { sitting.visit_neighbors(player) }
     sitting.attempt(:give_up)
     sitting.attempt(:set_out(best_pasture(sitting.game)))
 
@@ -48,9 +50,10 @@ pub fn after_plain_years(saga: Saga, years: Int) -> Saga {
   sitting.saga
 }
 
-fn Sitting.visit_neighbors(edit self) {
+fn Sitting.visit_neighbors(edit self, player: Player) {
   for neighbor in Neighbor.all {
-    if @game.fortune() < 100 { @attempt(:ask(neighbor)) }
+    if player != :neighborly or @game.fortune() < 100 { @attempt(:ask(neighbor)) }
+    if player == :mean { continue }
     @attempt(:give(neighbor, @game.register.stock(home).portion(@game.tie(neighbor).unmet())))
   }
 

@@ -1,7 +1,7 @@
 import json
 import ./game { subsistence }
 import ./land { households }
-import ./players { played }
+import ./players { Player, played }
 import ./stock { total }
 
 type Small = Int where 0 <= it <= 30
@@ -136,6 +136,22 @@ test "a saved family that now has less than 20 asks for just the help that lets 
   expect game.tie(:bold).dealings.all(dealing => dealing.year > 2)
 }
 
+test "a save that placed more than its name now has room for keeps its years and camps" {
+  // In year 2 the family rides past Tuya's plea for 20, so Dorj has room for 20 and not 40.
+  var saga = Saga { seed: 14 }
+  for year in 1..=4 {
+    if year == 3 { saga.moves.push(:agree(:dorj, Stock { sheep: 40 }, :half)) }
+    saga.moves.extend([:set_out(:larch), :face_winter(:lake, Trade {}), :thaw])
+  }
+
+  expect refusal_of(Saga { ..saga, moves: saga.moves[..6].list() }.game(), saga.moves[6])
+    == Refusal.no_room
+  game = saga.game()
+  expect game.past.map(year => (year.pasture, year.camp))
+    == List.filled(4, (Valley.larch, Valley.lake))
+  expect game.register.stock(placed_with(:dorj)).is_empty()
+}
+
 // Leaving dealings out stands for any change of the rules that would refuse them.
 test "whichever dealings a save loses, it keeps its years and camps, unless the family is ruined" (
   seed: Seed,
@@ -192,4 +208,27 @@ test "the same steppes, played the same way, still end with the same herds" {
   games = List.filled_by(40, i => played(:neighborly, i + 1).game())
   owned = households.map(it => games.sum(game => game.register.owned_by(it).worth()))
   expect owned == [18422, 6032, 5518, 5937, 5648, 7324, 5835]
+}
+
+// This watches the herds from outside, and takes each room from the README's table.
+test "no spring opens with a keeper over their room, and the family owns all that came home" (
+  player: Player,
+  seed: Seed,
+) {
+  var game = Game(seed)
+  for move in played(player, seed).moves {
+    play(edit game, move)
+    if move != :thaw { continue }
+    year = game.past.last() else panic("a year has passed")
+    expect game.register.owned_by(:family) == year.register.owned_by(:family)
+    if game.is_over() { break }
+
+    rooms = [[20, 30, 40], [40, 60, 80], [60, 90, 120]][Int(game.repute())]
+    for keeper in Neighbor.all {
+      (room, herd) = (rooms[Int(game.standing(keeper))], placed_with(keeper))
+      (before, kept) = (year.register.stock(herd), game.register.stock(herd))
+      expect kept.plus(year.sent_home_by(keeper)) == before
+      expect if before.worth() <= room { kept == before } else { room - 5 < kept.worth() <= room }
+    }
+  }
 }
