@@ -1,6 +1,7 @@
 // How the page puts the game into words.
 import ./rules/game { generation_in }
 import ./rules/goodwill { Deed, Plea }
+import ./rules/repute { Name, notable_name, repute_at }
 import ./rules/stock { Kind, Stock }
 import ./rules/weather { Winter }
 
@@ -68,6 +69,22 @@ pub fn setting_out_cost(plea: Plea, goodwill: Int) -> Text {
   cost = "{plea.cost()} goodwill"
   if goodwill >= plea.cost() { return cost }
   "{cost}, though you have {if goodwill == 0 { "none" } else { "only {goodwill}" }} to lose"
+}
+
+// Like `signed`, but with no plus.
+pub fn figure(number: Int) -> Text {
+  if number < 0 { signed(number) } else { "{number}" }
+}
+
+// Such as "−20, tight-fisted".
+pub fn titled(name: Name) -> Text { "{figure(name)}, {repute_at(name).title.lower_ascii()}" }
+
+pub fn distance_to_change(name: Name) -> Text {
+  match repute_at(name) {
+    :tight_fisted => "A rise of {1 - notable_name - name} makes it fair."
+    :fair => "A rise of {notable_name - name} makes it open-handed, and a fall of {name + notable_name} tight-fisted."
+    :open_handed => "A fall of {name - notable_name + 1} makes it fair."
+  }
 }
 
 pub fn signed(number: Int) -> Text {

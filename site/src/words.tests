@@ -9,3 +9,12 @@ expect [0, 8, 9].map(goodwill => setting_out_cost(Plea { asked: 20, unmet: 12 },
   "9 goodwill, though you have only 8 to lose",
   "9 goodwill",
 ]
+
+test distance_to_change {
+  -60 => "A rise of 41 makes it fair."
+  -20 => "A rise of 1 makes it fair."
+  -19 => "A rise of 39 makes it open-handed, and a fall of 1 tight-fisted."
+  19  => "A rise of 1 makes it open-handed, and a fall of 39 tight-fisted."
+  20  => "A fall of 1 makes it fair."
+  60  => "A fall of 41 makes it fair."
+}

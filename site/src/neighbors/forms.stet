@@ -1,7 +1,7 @@
 // The two things that the family can propose on a visit.
 import ../map/figures { AnimalIcon }
 import ../rules/care { led_in }
-import ../rules/dealings { plea_after, room_with, share_wanted }
+import ../rules/dealings { name_after_gift, plea_after, room_with, share_wanted }
 import ../rules/forecast { winter_flock }
 import ../rules/game { subsistence }
 import ../rules/goodwill { deed_of_giving, goodwill_after }
@@ -11,7 +11,7 @@ import ../rules/saga { Move, refusal_of }
 import ../rules/stock { Count, Kind, Stock }
 import ../rules/young { Share }
 import ../session
-import ../words { described, effect_on_plea, setting_out_cost }
+import ../words { described, effect_on_plea, figure, setting_out_cost, titled }
 
 pub view Placing(neighbor: Neighbor) {
   live placed = session.game.register.stock(placed_with(neighbor))
@@ -76,6 +76,7 @@ pub view Giving(neighbor: Neighbor) {
   live plea = session.game.tie(neighbor).plea
   live after = goodwill_after(@goodwill, deed_of_giving(@gift, @plea))
   live left = plea_after(session.game, neighbor, @gift)
+  live name = name_after_gift(session.game, neighbor, @gift)
 
   <form on.submit={session.conclude(:give(neighbor, @gift))}>
     <Sliders
@@ -96,6 +97,13 @@ pub view Giving(neighbor: Neighbor) {
             " Setting out would then cost {setting_out_cost(left, @after)}."
           }
         }
+      }
+    </p>
+    <p class="hint name-after">
+      if @name == session.game.name {
+        "Your name would stay at {titled(@name)}."
+      } else {
+        "Your name would go from {figure(session.game.name)} to {titled(@name)}."
       }
     </p>
     <Proposal move={:give(neighbor, @gift)} label="Make the gift"/>

@@ -8,12 +8,14 @@ import ../session
 import ../words { fatness, year_name }
 import ./news { News }
 import ./panel { Camps, Onward, Panel }
+import ./reputation { NameAtStake, Reputation }
 
 pub view Spring() {
   live game = session.game
 
   <Panel kicker="Spring" title={year_name(@game.year)}>
     <News/>
+    <Reputation/>
     <Callers/>
     <section>
       <div class="heading">
@@ -43,7 +45,10 @@ pub view Spring() {
         }
       </Camps>
     </section>
-    view footer() { <SetOut/> }
+    view footer() {
+      <NameAtStake/>
+      <SetOut/>
+    }
   </Panel>
 }
 

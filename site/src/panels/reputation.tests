@@ -1,0 +1,65 @@
+import test_tabs { BrowserTab, css }
+import ../playing { open_game, open_saga, text_of }
+import ../rules/players { played }
+import ../rules/register { home }
+
+with test_tabs
+
+// The name is 0 and the fortune 201. Saran and Oyuna each ask for 20.
+fn open_two_pleas() -> BrowserTab { open_saga(played(:alone, 45, until: 5)) }
+
+fn offer_sheep(tab: BrowserTab, neighbor: Str, sheep: Int) {
+  tab.click("Visit {neighbor}")
+  tab.click("Give")
+  tab.type("For {neighbor}: sheep", "{sheep}")
+}
+
+test "a spring with no plea shows the name, and nothing at stake" {
+  tab = open_game()
+  expect text_of(tab, ".reputation > *")
+    == "0, fair | A rise of 20 makes it open-handed, and a fall of 20 tight-fisted."
+  expect tab.count(css(".at-stake")) == 0
+}
+
+test "a gift's change to the name is previewed, made at once, and undone" {
+  tab = open_two_pleas()
+  offer_sheep(tab, "Saran", 25)
+  expect text_of(tab, ".name-after") == "Your name would go from 0 to 20, open-handed."
+  tab.click("Make the gift")
+  expect text_of(tab, ".reputation > *") == "20, open-handed | A fall of 1 makes it fair."
+  expect text_of(tab, ".falling")
+    == "Your title would fall. Setting out now would make your name 0, fair."
+
+  tab.click("Undo")
+  expect text_of(tab, ".reputation strong") == "0, fair"
+  expect text_of(tab, ".falling")
+    == "Your title would fall. Setting out now would make your name −40, tight-fisted."
+}
+
+test "a gift to a neighbor with no plea is said to leave the name as it is" {
+  tab = open_two_pleas()
+  offer_sheep(tab, "Dorj", 25)
+  expect text_of(tab, ".name-after") == "Your name would stay at 0, fair."
+  tab.click("Make the gift")
+  expect text_of(tab, ".reputation strong") == "0, fair"
+}
+
+test "there's no warning if the title would stand, and nothing at stake once the pleas are met" {
+  tab = open_two_pleas()
+  offer_sheep(tab, "Saran", 11)
+  tab.click("Make the gift")
+  expect text_of(tab, ".at-stake") == "Setting out now would make your name −18, fair."
+  expect tab.count(css(".falling")) == 0
+
+  tab.click("Help Saran")
+  tab.click("Help Oyuna")
+  expect text_of(tab, ".reputation strong") == "40, open-handed"
+    and tab.count(css(".at-stake")) == 0
+}
+
+test "a family that has given itself down to 70 is told that its name is safe" {
+  var saga = played(:alone, 45, until: 5)
+  saga.add(:give(:dorj, saga.game().register.stock(home).portion(131)))
+  expect text_of(open_saga(saga), ".at-stake")
+    == "Setting out now would leave your name at 0, fair."
+}
