@@ -3,9 +3,11 @@ import icons { Icon }
 import widgets/dialog
 import widgets/tabs
 import ../panels/panel { Tally }
-import ../rules/goodwill { goodwill_from, spare_worth }
+import ../rules/dealings { room_with, share_wanted, usual_share }
+import ../rules/goodwill { goodwill_from, room_for, spare_worth }
 import ../rules/land { Neighbor }
 import ../rules/register { own_herd, placed_with }
+import ../rules/weather { last_year }
 import ../session
 import ../words { deed_text, described, signed }
 import ./forms { Giving, Placing }
@@ -35,6 +37,7 @@ pub view Visit(neighbor: Neighbor) {
       </header>
       <p class="about">{neighbor.about}</p>
       <Facts neighbor={neighbor}/>
+      if not @game.is_over() { <Keeping neighbor={neighbor}/> }
       if @game.season == :spring {
         <tabs.Tabs
           id="errands"
@@ -75,6 +78,29 @@ view Facts(neighbor: Neighbor) {
     </div>
     <div><dt>"Ride"</dt><dd>{distance_text(@game.camp.days_to(neighbor.valley))}</dd></div>
   </dl>
+}
+
+// The terms on which a neighbor would keep animals today, and the name's part in them.
+view Keeping(neighbor: Neighbor) {
+  live game = session.game
+  live share = share_wanted(@game, neighbor)
+  live usual = usual_share(@game, neighbor)
+
+  <p class="hint keeping">
+    "{neighbor.title} has room for {room_with(@game, neighbor)} sheep's worth, for at least {@share.title} of the young. "
+    if @game.repute() != :fair {
+      <strong>
+        "Your {@game.repute().title.lower_ascii()} name has changed the room from {room_for(@game.standing(neighbor))}"
+        if @share != @usual { ", and the share from {@usual.title}" }
+        ". "
+      </strong>
+    }
+    if @game.year < last_year {
+      "What outgrows the room will come home at the thaw."
+    } else {
+      "What outgrows the room won't come home, since the next thaw is the last."
+    }
+  </p>
 }
 
 view PastDealings(neighbor: Neighbor) {

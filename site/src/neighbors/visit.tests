@@ -1,5 +1,8 @@
 import test_tabs { BrowserTab, css }
-import ../playing { fortune, open_game, summer_at, text_of, winter_at }
+import ../playing { fortune, open_game, open_saga, summer_at, text_of, winter_at }
+import ../rules/market { Trade }
+import ../rules/players { after_plain_years }
+import ../rules/saga { Move, Saga }
 import ../rules/stock { Stock }
 
 with test_tabs
@@ -101,4 +104,57 @@ test "a visit counts the horses and the flock that the neighbor will still have 
   call_on(tab, :tuya)
   tab.type("With Tuya: sheep", "6")
   expect text_of(tab, ".led").contains("could lead 56 of 91 sheep and goats")
+}
+
+// Dorj keeps 40 of the family's as the second spring opens, and Tuya asks for 20.
+const plea_spring: List<Move> = [
+  :agree(:dorj, Stock { sheep: 40 }, :third),
+  :set_out(:larch),
+  :face_winter(:lake, Trade {}),
+  :thaw,
+]
+
+test "a visit gives the room and the share, and says when the name has changed them" {
+  tab = open_game(plea_spring)
+  tab.click("Visit Dorj")
+  expect text_of(tab, ".keeping")
+    == "Dorj has room for 40 sheep's worth, for at least a third of the young. What outgrows the room will come home at the thaw."
+  tab.click("Close")
+
+  tab.click("Help Tuya")
+  tab.click("Visit Dorj")
+  expect text_of(tab, ".keeping")
+    == "Dorj has room for 60 sheep's worth, for at least a quarter of the young. Your open-handed name has changed the room from 40, and the share from a third. What outgrows the room will come home at the thaw."
+  tab.click("Fill with a mix")
+  expect text_of(tab, ".room") == "Worth 60, with room for 60"
+}
+
+test "room shrinks as soon as the family sets out, and a share of half can't grow" {
+  tab = open_game(plea_spring + [:set_out(:larch)])
+  tab.click("Visit Oyuna")
+  expect text_of(tab, ".keeping").starts_with(
+    "Oyuna has room for 20 sheep's worth, for at least half of the young. Your tight-fisted name has changed the room from 40. What"
+  )
+}
+
+test "a herd that's over its keeper's room is shown against the true room" {
+  // Saran's help uses up the goodwill that made her a friend.
+  tab = open_game([
+    :give(:saran, Stock { goats: 20 }),
+    :agree(:saran, Stock { horses: 8, sheep: 20 }, :half),
+    :set_out(:larch),
+    :face_winter(:cliffs, Trade {}),
+    :thaw,
+    :ask(:saran),
+  ])
+
+  call_on(tab, :saran)
+  expect text_of(tab, ".room.over") == "Worth 60, with room for 40"
+  expect tab.is_disabled("Fill with a mix")
+}
+
+test "a visit in the last year doesn't promise that animals will come home" {
+  tab = open_saga(after_plain_years(Saga { seed: 12 }, 17))
+  tab.click("Visit Dorj")
+  expect text_of(tab, ".keeping").ends_with("won't come home, since the next thaw is the last.")
 }
