@@ -1,7 +1,7 @@
 // How the page puts the game into words.
 import ./rules/game { generation_in }
 import ./rules/goodwill { Deed, Plea }
-import ./rules/repute { Name, notable_name, repute_at }
+import ./rules/repute { Name, NameChange, notable_name, repute_at }
 import ./rules/stock { Kind, Stock }
 import ./rules/weather { Winter }
 
@@ -78,6 +78,16 @@ pub fn figure(number: Int) -> Text {
 
 // Such as "−20, tight-fisted".
 pub fn titled(name: Name) -> Text { "{figure(name)}, {repute_at(name).title.lower_ascii()}" }
+
+pub fn change_text(change: NameChange) -> Text {
+  cause = match change.cause {
+    :gift => "A gift toward a plea"
+    :snub => "Leaving a plea unmet"
+    :heir => "{head_in(change.year)}'s succession"
+  }
+
+  "{cause} took the name from {titled(change.from)}, to {titled(change.to)}."
+}
 
 pub fn distance_to_change(name: Name) -> Text {
   match repute_at(name) {

@@ -54,6 +54,19 @@ test "the spring tells how the young were divided" {
   expect text_of(tab, ".valley[data-valley=larch] .outlook") == "Grazed · grass for 273"
 }
 
+test "the spring tells who sent what home, and names no keeper who had room" {
+  placings: List<Move> = [
+    :agree(:dorj, Stock { goats: 5 }, :half),
+    :agree(:temur, Stock { horses: 3, goats: 25 }, :half),
+    :agree(:oyuna, Stock { sheep: 40 }, :half),
+  ]
+
+  // Both herds fill their room, and the family's half of 14 kids and 18 lambs is too much.
+  expect text_of(open_game(placings + into_the_ice), ".sent-home")
+    == "For want of room, Temur sent home 7 goats. Oyuna sent home 9 sheep."
+  expect open_game(placings[..1].list() + into_the_ice).count(css(".sent-home")) == 0
+}
+
 test "helping a ruined neighbor makes a friend" {
   tab = open_game(out_of_the_ice)
   before = fortune(tab).to_int() else 0

@@ -1,11 +1,11 @@
 // What the thaw has brought.
 import ../records/annals { our_part }
 import ../rules/flocks { Birth }
-import ../rules/game { Game, generation_in }
+import ../rules/game { Game, Year, generation_in }
 import ../rules/land { Neighbor }
 import ../rules/stock { total }
 import ../session
-import ../words { described, head_in }
+import ../words { described, figure, head_in, titled }
 
 pub view News() {
   live game = session.game
@@ -13,6 +13,7 @@ pub view News() {
   if @game.past.last() is some(year) {
     if generation_in(@game.year) > generation_in(year.number) { <Succession/> }
     <Births births={year.births}/>
+    <SentHome year={year}/>
   }
   if @game.boarding is some(boarding) and boarding.until == @game.year {
     <p class="returned">"{boarding.neighbor.title} has come for the animals that you kept."</p>
@@ -28,6 +29,7 @@ fn just_married_into(game: Game) -> Neighbor? {
 
 view Succession() {
   live year = session.game.year
+  live halving = session.game.name_changes.first_where(it => it.cause == :heir and it.year == @year)
 
   <p class="note succession">
     <strong>
@@ -36,7 +38,12 @@ view Succession() {
     if just_married_into(session.game) is some(in_laws) {
       "There's a wedding at {in_laws.title}'s ger, and kin don't forget. "
     }
-    "A quarter of the goodwill of those who aren't kin has to be earned again."
+    "A quarter of the goodwill of those who aren't kin has to be earned again. "
+    if @halving is some(it) {
+      "An heir starts with half of the family's name, so {figure(it.from)} has become {titled(it.to)}."
+    } else {
+      "The family's name was 0, so the heir starts with 0 too."
+    }
   </p>
 }
 
@@ -67,4 +74,16 @@ view Births(births: List<Birth>) {
       </ul>
     </details>
   }
+}
+
+view SentHome(year: Year) {
+  live keepers = Neighbor.all.filter(it => not year.sent_home_by(it).is_empty())
+
+  if @keepers.is_empty() { return }
+  <p class="sent-home">
+    "For want of room,"
+    for keeper in @keepers {
+      " {keeper.title} sent home {described(year.sent_home_by(keeper))}."
+    }
+  </p>
 }

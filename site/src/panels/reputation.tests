@@ -1,7 +1,9 @@
 import test_tabs { BrowserTab, css }
-import ../playing { open_game, open_saga, text_of }
+import ../playing { open_game, open_saga, summer_at, text_of }
+import ../rules/land { Neighbor }
 import ../rules/players { played }
 import ../rules/register { home }
+import ../rules/stock { Stock }
 
 with test_tabs
 
@@ -62,4 +64,48 @@ test "a family that has given itself down to 70 is told that its name is safe" {
   saga.add(:give(:dorj, saga.game().register.stock(home).portion(131)))
   expect text_of(open_saga(saga), ".at-stake")
     == "Setting out now would leave your name at 0, fair."
+}
+
+test "the chronicle records each change of title as it happens, and forgets one that's undone" {
+  tab = open_two_pleas()
+  tab.click("Chronicle")
+  tab.click("Help Oyuna")
+  expect tab.count(css(".titles li")) == 1
+  tab.click("Undo")
+  expect tab.count(css(".titles")) == 0
+
+  tab.click("Help Saran")
+  summer_at(tab, "Larch Vale")
+  expect tab.texts(css(".titles li")) == [
+    "Year 5: Leaving a plea unmet took the name from 20, open-handed, to 0, fair.",
+    "Year 5: A gift toward a plea took the name from 0, fair, to 20, open-handed.",
+  ]
+}
+
+test "the chronicle records an heir's change of title, and no change that leaves the title" {
+  // The name also falls to −28 in year 5.
+  tab = open_saga(played(:mean, 4, until: 7))
+  tab.click("Chronicle")
+  expect tab.texts(css(".titles li")) == [
+    "Year 7: Batu's succession took the name from −28, tight-fisted, to −14, fair.",
+    "Year 4: Leaving a plea unmet took the name from 0, fair, to −20, tight-fisted.",
+  ]
+}
+
+test "the news says what the heir did to the name, whatever has been given since" {
+  // In year 7 of this game the name is halved from −46, and a neighbor is pleading.
+  var saga = played(:mean, 2, until: 7)
+  for it in Neighbor.all {
+    if saga.game().tie(it).plea is not none { saga.add(:give(it, Stock { sheep: 4 })) }
+  }
+
+  tab = open_saga(saga)
+  expect text_of(tab, ".succession")
+    .ends_with("half of the family's name, so −46 has become −23, tight-fisted.")
+  expect text_of(tab, ".reputation strong").ends_with(", fair")
+}
+
+test "the news says so if the heir had no name to halve" {
+  expect text_of(open_saga(played(:mean, 36, until: 7)), ".succession")
+    .ends_with("The family's name was 0, so the heir starts with 0 too.")
 }

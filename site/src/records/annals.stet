@@ -6,6 +6,7 @@ import ../rules/game { Game }
 import ../rules/land { Household }
 import ../rules/loner { fortunes_alone }
 import ../rules/register { Herd, home }
+import ../rules/repute { NameChange, repute_at }
 import ../rules/stock { Stock }
 import ../rules/weather { Winter, sky_of }
 
@@ -43,6 +44,11 @@ pub fn annals_of(game: Game) -> List<Annal> {
 pub fn our_part(birth: Birth) -> Stock {
   if birth.herd.owner == :family { return birth.young.to_owner }
   if birth.herd.keeper == :family { birth.young.to_keeper } else { Stock {} }
+}
+
+// The latest comes first. These include this year's, which isn't yet among the annals.
+pub fn title_changes(game: Game) -> List<NameChange> {
+  game.name_changes.filter(it => repute_at(it.from) != repute_at(it.to)).reversed()
 }
 
 // The top of the chart's scale, which is a round number that everything fits under.

@@ -2,7 +2,8 @@
 import extra/data_table { column }
 import widgets/tabs
 import ../session
-import ./annals { Annal, annals_of, herd_book }
+import ../words { change_text }
+import ./annals { Annal, annals_of, herd_book, title_changes }
 import ./chart { Chart, Legend }
 
 table Record | title: Str {
@@ -31,7 +32,10 @@ pub view Records() {
         <Legend/>
       }
       :herd_book => <HerdBook/>
-      :chronicle => <Chronicle annals={@annals}/>
+      :chronicle => {
+        <TitleChanges/>
+        <Chronicle annals={@annals}/>
+      }
     }
   </tabs.Panel>
 }
@@ -49,6 +53,17 @@ view HerdBook() {
   live table = data_table.table(herd_book(session.game), it => "{it.owner} {it.keeper}", @columns)
 
   <data_table.Table table={@table} label="Every herd on the steppe" cards={false}/>
+}
+
+view TitleChanges() {
+  live changes = title_changes(session.game)
+
+  if @changes.is_empty() { return }
+  <ul class="titles" aria-label="Changes of title">
+    for i, change in @changes key i {
+      <li><strong>"Year {change.year}: "</strong> {change_text(change)}</li>
+    }
+  </ul>
 }
 
 view Chronicle(annals: List<Annal>) {
