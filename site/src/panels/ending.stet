@@ -2,13 +2,13 @@ import ../records/legacy { legacy_of, renown_for }
 import ../rules/game { subsistence }
 import ../rules/land { Neighbor }
 import ../session
-import ../words { head_in }
+import ../words { head_in, titled }
 import ./panel { Onward, Panel }
 
 pub view Ending() {
   live game = session.game
   live legacy = legacy_of(@game)
-  live renown = renown_for(@legacy.fortune)
+  live renown = renown_for(@legacy.fortune, @game.repute())
   live is_ruined = @game.season == :ruined
   live friends = Neighbor.all.filter(it => @game.standing(it) != :stranger).map(it => it.title[..])
 
@@ -40,6 +40,7 @@ pub view Ending() {
           if @friends.is_empty() { "None" } else { {@friends.join(", ")} }
         </dd>
       </div>
+      <div><dt>"The family's name"</dt><dd>"{titled(@game.name)}"</dd></div>
     </dl>
     <button on.click={if session.retell.running { session.recall(none) } else { session.retell() }}>
       if session.retell.running { "Stop" } else { "Watch the winters again" }

@@ -32,7 +32,7 @@ test "leaving the steppe asks first, and then sums up the game" {
   tab.click("Leave")
   expect text_of(tab, ".panel hgroup > *") == "After 1 winter on steppe 14 | The road to town"
   expect text_of(tab, ".rivals dd") == "15 | 46"
-  expect text_of(tab, ".sums dd") == "15 | 20 | 0 | 0 | Tuya"
+  expect text_of(tab, ".sums dd") == "15 | 20 | 0 | 0 | Tuya | 0, fair"
 
   tab.click("Face the same weather again")
   tab.click("Start over")
@@ -134,7 +134,7 @@ test "a family that needs help at the last thaw is told so, and the help is in n
   expect text_of(tab, ".story")
     == "The herd is too small to live on, but the family's neighbors will see it through."
   expect text_of(tab, ".rivals .ours") == "15" and fortune(tab) == "15"
-  expect text_of(tab, ".sums dd") == "15 | 0 | 0 | 0 | None"
+  expect text_of(tab, ".sums dd") == "15 | 0 | 0 | 0 | None | −60, tight-fisted"
 }
 
 test "a family with 20 at the last thaw needs nobody" {
@@ -142,4 +142,11 @@ test "a family with 20 at the last thaw needs nobody" {
   tab.click("Wait for the thaw")
   expect text_of(tab, ".rivals .ours") == "20"
   expect text_of(tab, ".story").ends_with("but the family is still here.")
+}
+
+test "a rich family ends alone if it's tight-fisted, and the ending gives its name" {
+  tab = open_saga(played(:mean, 1))
+  expect text_of(tab, "#season-title") == "Rich, and alone"
+  expect text_of(tab, ".story").ends_with("travelers take their tea elsewhere.")
+  expect text_of(tab, ".sums > div:last-child > *") == "The family's name | −60, tight-fisted"
 }

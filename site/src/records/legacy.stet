@@ -2,6 +2,7 @@
 import ../rules/game { Game, first_herd }
 import ../rules/goodwill { Deed }
 import ../rules/land { Neighbor }
+import ../rules/repute { Repute }
 import ./annals { annals_of }
 
 // The amounts are worths in sheep.
@@ -46,8 +47,12 @@ pub table Renown | least_fortune: Int | title: Str                 | story: Str 
   respected      | 120                | "A family that endured"    | "Three great dzuds have come and gone, and the grandchildren still ride their own horses."
   rich           | 300                | "A name in every valley"   | "Wherever a traveler stops for tea, somebody has a good word for the family."
   sung           | 550                | "The stuff of songs"       | "They say that no storm was ever wide enough to cover all of this family's herds."
+  alone          | 300                | "Rich, and alone"          | "The herds darken the hillside, but every valley has heard who rode past the hungry, and travelers take their tea elsewhere."
 }
 
-pub fn renown_for(fortune: Int) -> Renown {
-  Renown.all.last_where(it => fortune >= it.least_fortune) else :poor
+pub fn renown_for(fortune: Int, repute: Repute) -> Renown {
+  claim (result == :alone) == (fortune >= 300 and repute == :tight_fisted)
+
+  if repute == :tight_fisted and fortune >= Renown.alone.least_fortune { return :alone }
+  Renown.all.last_where(it => it != :alone and fortune >= it.least_fortune) else :poor
 }

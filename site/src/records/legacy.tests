@@ -1,4 +1,5 @@
 import ../rules/players { Player, played }
+import ../rules/repute { repute_at }
 import ../rules/saga { play }
 import ../rules/stock { Stock }
 import ../rules/weather { Seed }
@@ -41,5 +42,17 @@ test "each sum is the total of what happened in the whole game" (player: Player,
   expect legacy.lowest == thaws.min()
 }
 
-expect [0, 119, 120, 300, 549, 550].map(renown_for)
+expect [0, 119, 120, 300, 549, 550].map(it => renown_for(it, :fair))
   == [:poor, :poor, :respected, :rich, :rich, :sung]
+
+test "only a tight-fisted family with 300 or more is rich, and alone" {
+  (fortune, name, title) = each(
+    (683, -20, "Rich, and alone"),
+    (683, -19, "The stuff of songs"),
+    (683, 60, "The stuff of songs"),
+    (300, -20, "Rich, and alone"),
+    (299, -60, "A family that endured"),
+  )
+
+  expect renown_for(fortune, repute_at(name)).title == title
+}
