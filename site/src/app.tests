@@ -125,6 +125,16 @@ test "the guide gives the terms that the neighbors really ask" {
   expect tab.count(css(".standings")) == 0
 }
 
+test "the guide explains the name, and what keepers send home" {
+  tab = open_tab("/")
+  tab.click("How to play")
+  expect text_of(tab, ".naming")
+    .starts_with("Word travels. Your name starts at 0, and stays from −60 to 60.")
+  expect text_of(tab, ".reputes strong")
+    == "Tight-fisted, at −20 or less: | Fair, in between: | Open-handed, at 20 or more:"
+  expect text_of(tab, ".overflow").contains("sends the rest home")
+}
+
 test "every season fits a phone" {
   tab = open_saga(played(:neighborly, 4, until: 10))
   tab.resize(360, 740)

@@ -7,8 +7,11 @@ import ./rules/game { manageable_flock, subsistence }
 import ./rules/goodwill {
   Standing, largest_plea, least_share, livelihood, long_drive, room_for, smallest_plea, snub_cost,
 }
+import ./rules/repute { Repute, best_name, notable_name, worst_name }
 import ./rules/stock { Kind }
 import ./rules/thaw { modest_fortune }
+import ./records/legacy { Renown }
+import ./words { figure }
 
 pub view Guide(on.close) {
   <dialog.Dialog class="guide light" aria-label="How to play" on.close={on.close()}>
@@ -45,7 +48,7 @@ pub view Guide(on.close) {
       </p>
       <h3>"The neighbors"</h3>
       <p>
-        "Animals that you place stay yours, and their keeper takes a share of each spring's young, to the nearest whole animal. Goodwill grows with gifts, with those shares, and when you keep a neighbor's animals. A neighbor {long_drive} or more days away counts as far."
+        "Animals that you place stay yours, and their keeper takes a share of each spring's young, to the nearest whole animal. Goodwill grows with gifts, with those shares, and when you keep a neighbor's animals. A neighbor {long_drive} or more days away counts as far. These are their terms for a family whose name is fair."
       </p>
       <ul class="standings">
         for standing in Standing.all {
@@ -55,11 +58,35 @@ pub view Guide(on.close) {
           </li>
         }
       </ul>
+      <p class="overflow">
+        "At each thaw but the last, a keeper keeps as much of your herd as fits their room, in the same mix, and sends the rest home. That earns and costs no goodwill. If their room shrinks at another time, the herd stays until the thaw, and can't be enlarged."
+      </p>
       <p>
-        "You may ask for help when a spring finds you with less than {modest_fortune}, or less than three quarters of what you took into the winter. Each neighbor gives up to a sheep's worth for each point of goodwill, but keeps {livelihood} to live on."
+        "You may ask for help when a spring finds you with less than {modest_fortune}, or less than three quarters of what you took into the winter if your name is fair. Each neighbor gives up to a sheep's worth for each point of goodwill, but keeps {livelihood} to live on."
       </p>
       <p class="pleas">
         "A neighbor who has less than {livelihood} may plead for {smallest_plea} to {largest_plea} sheep's worth. Each gift lowers the plea, and counts double as far as it's still asked for. The plea ends when it's met, or when their own herd reaches {livelihood}. Setting out before that costs {snub_cost} goodwill, times the part that's unmet, rounded up."
+      </p>
+      <h3>"The family's name"</h3>
+      <p class="naming">
+        "Word travels. Your name starts at 0, and stays from {figure(worst_name)} to {best_name}. A gift raises it by the part that counts double. Setting out lowers it by all that open pleas still ask for, but by no more than your fortune is over {livelihood}, counting placed animals. Each heir starts with half of it, rounded toward 0. It acts on all six neighbors, on top of their goodwill."
+      </p>
+      <ul class="reputes">
+        <li>
+          <strong>"{Repute.tight_fisted.title}, at {figure(-notable_name)} or less: "</strong>
+          "keepers have half the room, and want a share that's one step larger, up to half. Help restores half of what you took into the winter."
+        </li>
+        <li>
+          <strong>"{Repute.fair.title}, in between: "</strong>
+          "all is as it's told above."
+        </li>
+        <li>
+          <strong>"{Repute.open_handed.title}, at {notable_name} or more: "</strong>
+          "keepers have half as much room again, and take a share that's one step smaller, down to a sixth. Help restores all that you took into the winter."
+        </li>
+      </ul>
+      <p>
+        "Room and the least share follow your name at once, but terms that you've agreed stand until they're made anew. What you may ask for is set at the thaw, and can always bring you up to {modest_fortune}. A tight-fisted family that endures with {Renown.alone.least_fortune} or more ends rich, and alone."
       </p>
       <button class="primary" on.click={on.close()}>"Back to the herds"</button>
     </article>
