@@ -62,7 +62,7 @@ pub view Guide(on.close) {
         "At each thaw but the last, a keeper keeps as much of your herd as fits their room, in the same mix, and sends the rest home. That earns and costs no goodwill. If their room shrinks at another time, the herd stays until the thaw, and can't be enlarged."
       </p>
       <p>
-        "You may ask for help when a spring finds you with less than {modest_fortune}, or less than three quarters of what you took into the winter if your name is fair. Each neighbor gives up to a sheep's worth for each point of goodwill, but keeps {livelihood} to live on."
+        "You may ask for help when a spring finds you with less than {modest_fortune}, or, with a fair name, less than three quarters of what you took into the winter. Each neighbor gives up to a sheep's worth for each point of goodwill, but keeps {livelihood} to live on."
       </p>
       <p class="pleas">
         "A neighbor who has less than {livelihood} may plead for {smallest_plea} to {largest_plea} sheep's worth. Each gift lowers the plea, and counts double as far as it's still asked for. The plea ends when it's met, or when their own herd reaches {livelihood}. Setting out before that costs {snub_cost} goodwill, times the part that's unmet, rounded up."
@@ -74,7 +74,7 @@ pub view Guide(on.close) {
       <ul class="reputes">
         <li>
           <strong>"{Repute.tight_fisted.title}, at {figure(-notable_name)} or less: "</strong>
-          "keepers have half the room, and want a share that's one step larger, up to half. Help restores half of what you took into the winter."
+          "keepers have half the room, and want a share that's one step larger, up to half. Help may restore half of what you took into the winter."
         </li>
         <li>
           <strong>"{Repute.fair.title}, in between: "</strong>
@@ -82,7 +82,7 @@ pub view Guide(on.close) {
         </li>
         <li>
           <strong>"{Repute.open_handed.title}, at {notable_name} or more: "</strong>
-          "keepers have half as much room again, and take a share that's one step smaller, down to a sixth. Help restores all that you took into the winter."
+          "keepers have half as much room again, and take a share that's one step smaller, down to a sixth. Help may restore all that you took into the winter."
         </li>
       </ul>
       <p>
