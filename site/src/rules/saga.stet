@@ -1,7 +1,7 @@
 // A game is saved as its seed and its moves, and everything else is worked out by playing those
 // again. So a saved game can't hold a state that the rules couldn't reach.
 import json { Json }
-import ./dealings { can_agree, can_give, has_moved, help_offered, standing_offer }
+import ./dealings { can_agree, can_give, has_moved, help_offered, room_due, standing_offer }
 import ./game { Game, Refusal, goodwill_with, is_sound, pleas_are_true, subsistence }
 import ./goodwill { Dealing }
 import ./land { Neighbor, Valley }
@@ -57,8 +57,10 @@ spec fn may_leave(game: Game, move: Move, herd: Herd) -> Bool {
   match move {
     :face_winter(_, _) => true
     :agree(neighbor, _, _) => herd == placed_with(neighbor)
-    :thaw =>
-      game.boarding is some(it) and it.until == game.year + 1 and herd == boarded_for(it.neighbor)
+    :thaw => (herd.owner == :family and game.year < 18)
+      or (game.boarding is some(it)
+        and it.until == game.year + 1
+        and herd == boarded_for(it.neighbor))
     :give_up => herd.keeper == :family
     else => false
   }
@@ -105,6 +107,13 @@ pub fn play(edit game: Game, move: Move) {
   claim every herd: Herd {
     if is_sound(old game) and herd.owner != herd.keeper and not may_leave(old game, move, herd) {
       game.register.stock(herd).covers(old game.register.stock(herd))
+    }
+  }
+
+  // No spring opens with a keeper over their room.
+  claim if succeeds and move is :thaw and game.season == :spring {
+    every it: Neighbor {
+      worth_of(game.register.stock(placed_with(it))) <= room_due(game, it)
     }
   }
 
@@ -187,6 +196,17 @@ pub proof fn moves_are_made_as_named(before: Game, move: Move) {
         has_moved(before, after, help_offered(before, neighbor), own_herd(neighbor), home)
       :set_out(valley) | :face_winter(valley, _) => after.camp == valley
       else => true
+    }
+  }
+}
+
+// Two gifts never earn a better name than one gift of the same animals.
+pub proof fn splitting_earns_no_name(game: Game, to: Neighbor, first: Stock, second: Stock) {
+  claim if after_move(game, :give(to, first)) returns some(between) {
+    if after_move(between, :give(to, second)) returns some(split) {
+      if after_move(game, :give(to, first.plus(second))) returns some(whole) {
+        split.name <= whole.name
+      }
     }
   }
 }

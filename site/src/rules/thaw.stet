@@ -1,7 +1,7 @@
 // The turn of the year: the young are born, and the neighbors come to call.
 import random
 import ./births { are_as_agreed, bear_young, grown }
-import ./dealings { has_gone_home, send_home, send_overflow_home }
+import ./dealings { gain_from, has_gone_home, keeps_what_fits, send_home, send_overflow_home }
 import ./flocks { Birth }
 import ./game {
   Boarding, Game, Refusal, Tie, Year, boarding_is_true, can_go_on, generation_in, is_sound,
@@ -51,6 +51,19 @@ pub fn thaw(edit game: Game) {
     }
   }
 
+  // Keepers go by their room as the spring opens, and send nothing home at the last thaw.
+  claim if succeeds {
+    game.past.last() is some(year) and every keeper: Neighbor {
+      sent = year.sent_home_by(keeper)
+      if game.season == :spring { keeps_what_fits(game, keeper, sent) } else { sent == Stock {} }
+    }
+  }
+
+  // Need goes by the name as the spring opens, and can always bring the fortune up to 100.
+  claim if succeeds and game.season == :spring {
+    game.need == need_due(game) and game.fortune() + game.need >= 100
+  }
+
   // An heir starts with half of the name, and no other thaw changes it.
   claim if succeeds and 1 <= old game.year <= 18 {
     game.name == if game.year is 7 | 13 { old game.name / 2 } else { old game.name }
@@ -98,6 +111,7 @@ pub fn thaw(edit game: Game) {
   remember_all(edit game, births)
 
   if generation_in(game.year) > generation_in(game.year - 1) {
+    prove if 1 <= old game.year <= 18 { game.year is 7 | 13 }
     pass_to_heir(edit game)
     game.rename(:heir, game.name / 2)
   }
@@ -163,11 +177,13 @@ spec fn least_help(game: Game, neighbor: Neighbor) -> Int {
 }
 
 // Every herd has grown by just its agreed share of the young. Boarded animals whose time is up have
-// all gone home, with their owner's share, and no others have moved.
+// all gone home, with their owner's share. So have those that the year says keepers sent home, and
+// no others have moved.
 pub spec fn has_thawed(before: Game, after: Game) -> Bool {
-  every herd: Herd {
+  after.past.last() is some(year) and every herd: Herd {
     every kind: Kind {
-      after.register.stock(herd).count(kind) == count_in_spring(before, herd, kind)
+      after.register.stock(herd).count(kind)
+        == count_in_spring(before, herd, kind) + gain_from(year.sent_home, herd, kind)
     }
   }
 }
@@ -270,9 +286,18 @@ pub fn is_kin(game: Game, neighbor: Neighbor) -> Bool {
   game.tie(neighbor).dealings.any(dealing => dealing.deed == :wedding)
 }
 
+spec fn need_due(game: Game) -> Int {
+  own = game.tolls.filter(toll => toll.herd.owner == :family)
+  before = own.sum(toll => worth_of(toll.left) + worth_of(toll.lost))
+  quarters = if game.name <= -20 { 2 } else if game.name < 20 { 3 } else { 4 }
+  max(max(before * quarters / 4, 100) - game.fortune(), 0)
+}
+
 // Neighbors will bring the family back to a modest fortune, or if it's more, to as much of what it
 // took into the winter as its name deserves.
 fn need_of(game: Game) -> Count {
+  claim result == need_due(game)
+
   own = game.tolls.filter(toll => toll.herd.owner == :family)
   before = own.sum(toll => toll.left.worth() + toll.lost.worth())
   max(max(modest_fortune, before * game.repute().restored / 100) - game.fortune(), 0)
