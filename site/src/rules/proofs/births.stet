@@ -79,12 +79,10 @@ proof fn reported_is_due(game: Game, births: [Birth], herd: Herd, kind: Kind) {
 
   // A keeper earns from each herd that they keep, and a neighbor keeps only the family's.
   prove households.sum(owner => keepers_young(births, Herd { owner, keeper: herd.keeper }, kind))
-      == match herd.keeper {
-        :family => Neighbor.all.sum(it => keepers_due(game, boarded_for(it), kind))
-        :neighbor(keeper) => keepers_due(game, placed_with(keeper), kind)
-      } by {
-    cases herd.keeper
-  }
+    == match herd.keeper {
+      :family => Neighbor.all.sum(it => keepers_due(game, boarded_for(it), kind))
+      :neighbor(keeper) => keepers_due(game, placed_with(keeper), kind)
+    }
 }
 
 proof fn reports_add_up(game: Game, births: [Birth]) {
