@@ -126,6 +126,9 @@ pub fn thaw(edit game: Game) {
 
   prove if is_sound(old game) { boarding_is_true(game) }
   prove if is_sound(old game) { has_thawed(old game, game) }
+
+  // Neither a boarding nor a plea changes the fortune that need was worked out from.
+  prove game.need == need_due(game)
   hear_pleas(edit game)
 }
 
