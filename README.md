@@ -80,7 +80,8 @@ and one keeper.
 - Proved: placing or fetching animals leaves the family owning just what it did. A gift, help or
   taking in a neighbor's animals moves just those animals, between just those two herds.
 - Proved: animals in another's keeping are never eaten, sold or given away, by any move. They leave
-  only by dying in winter, by being fetched, or by going home when their boarding ends.
+  only by dying in winter, by being fetched, by being sent home at a thaw for want of room, or by
+  going home when their boarding ends.
 - Proved: the family eats and sells only its own animals at home. It eats 8 to 12 sheep's worth, and
   horses last. Neighbors sell two thirds of what they own beyond their usual herd. If that would take
   them below 70, they sell as much of it as whole animals allow without doing so.
@@ -89,14 +90,29 @@ and one keeper.
 - Proved: in spring, placed animals can always be fetched. More animals or new terms are accepted
   just when the family has the animals, the share is enough, and a larger herd has room and leaves 20
   sheep's worth at home. A gift is accepted just when it's spring and it leaves 20 too.
-- Only tested: what share and room each neighbor allows, who asks to have which animals kept, and the
-  mix of a sale that stops at 70.
+- Only tested: the least share that each neighbor takes from a fair family, who asks to have which
+  animals kept, and the mix of a sale that stops at 70.
+
+**The name follows what the family does about pleas.**
+- Proved: it rises only by what's given toward a plea, falls only by what's left unmet, and otherwise
+  changes only with an heir, each by just the amount above. Two gifts never earn a better name than
+  one gift of the same animals.
+- Proved: a keeper's room is the one in the table, and the name moves their least share by just one
+  step. Each spring opens with the need that the table gives, which can bring the fortune up to 100.
+- Only tested: the record of its changes, which the news and the chronicle are drawn from.
+
+**No spring opens with a keeper over their room.**
+- Proved: after each thaw but the last, every keeper is within the room that they have as the spring
+  opens, and no part of the herd that's worth more would have fitted. The last thaw sends nothing home.
+- Proved: the animals that are filed as sent home are just those that moved. That changes neither what
+  anyone owns nor anyone's goodwill.
+- Only tested: the mix of what's kept.
 
 **Offspring are divided in whole animals, as agreed.**
 - Proved: a whole thaw changes each herd by just its agreed share of each kind's young, apart from
-  boarded animals that go home. The keeper's part is the whole number nearest to a sixth, a quarter,
-  a third or half, and joins the keeper's own herd. A tie goes to the keeper, and the rest stay with
-  their mothers.
+  boarded animals that go home and those that keepers send home. The keeper's part is the whole number
+  nearest to a sixth, a quarter, a third or half, and joins the keeper's own herd. A tie goes to the
+  keeper, and the rest join their mothers' herd.
 - Proved: the share is the one last agreed with that neighbor, since no other move changes it, or
   half for animals that the family keeps.
 - Proved: every herd bears, once, by the animals that it has left, its keeper's winter and its
@@ -116,8 +132,7 @@ and one keeper.
 - Proved: goodwill is the points of those dealings, in their order, kept from 0 to 100. A gift, a
   share of young or keeping their animals never lowers it, and taking help or leaving a plea unmet
   never raises it.
-- Only tested: how a thaw works out the family's need, whom an heir marries, and whose goodwill an
-  heir has to earn again.
+- Only tested: whom an heir marries, and whose goodwill an heir has to earn again.
 
 **Only a neighbor who is short asks for help.** They ask for what their own herd falls short of 70
 by when the spring opens, from 6 to 20. Animals that they fetched from the family that spring count
@@ -182,6 +197,10 @@ All that the page shows is only tested, by page tests that read its figures back
 over a hundred steppes, a simple player who deals with neighbors typically ends at least half as
 rich again as one who goes it alone. On any one steppe, the cousin may still win.
 
+A simple player who takes the help that's offered typically ends at least a quarter richer by
+answering pleas than by ignoring them. Much of a good name's worth is in that help, so one who only
+asks when the family has less than 100 gains about a tenth.
+
 ## Choices where the brief is silent
 
 - Animals are only placed or fetched in spring, before the signs can be read. So placing is
@@ -197,6 +216,10 @@ rich again as one who goes it alone. On any one steppe, the cousin may still win
 - A plea's button offers what's still asked for, even if less would bring that neighbor to 70, since
   all of it counts double. Its card gives the whole cost of setting out, and says so if there's less
   goodwill than that to lose.
+- A keeper who's short of room keeps as much worth as fits. Of the ways to do that, they take the one
+  with the nearest part of horses, and then of goats. The chart counts what they send as at home.
+- A plea's cost to the name is shown beside the button that sets out, and not on its card. The
+  chronicle lists changes of title above its years, as soon as they happen.
 - "Sell enough for hay" changes nothing if no sale of sheep and goats would be enough.
 
 ## The code
