@@ -48,6 +48,21 @@ can't be enlarged. Animals that the family keeps for others aren't affected.
 
 A tight-fisted family that endures with 300 or more ends as "Rich, and alone".
 
+## Thinning a crowded flock
+
+The spring's note that the flock is too large has a button, "Send the extra to your keepers". It places
+what the flock is worth over 150, or as much of that as it can, and the note says first who would get what.
+
+- The animals go to neighbors who already keep some of the family's. The most days' ride from the camp
+  comes first, and ties go in the order in which the neighbors are listed.
+- Each in turn gets as much as they can take of what's still over, in the mix of the herd then at home,
+  rounded as "Fill with a mix" rounds it.
+- No share changes, and nor do goodwill, pleas or the name. So a keeper who now wants a larger share than
+  was agreed gets none, just as they'd refuse more on a visit.
+- Animals that the family keeps for others count toward the flock, but only its own are sent, and 20 of
+  its own always stay.
+- If it would place nothing, there's no button. One Undo takes the whole press back.
+
 ## What the owner has settled
 
 - **The last thaw can ruin a family.** It counts what each neighbor would give by the usual rule. If
@@ -61,6 +76,8 @@ A tight-fisted family that endures with 300 or more ends as "Rich, and alone".
   as far as it's still asked for. Setting out costs 15 goodwill times the part that's unmet, rounded
   up.
 - **Every valley on the map shows the keyboard's focus,** and the chosen one still looks chosen.
+- **Answering pleas pays** is a promise for a player who takes the help that's offered.
+- **"Rich, and alone"** may stand above a list of friends.
 
 ## The rules, and how they're kept
 
