@@ -419,7 +419,7 @@ spec fn has_sent(before: Game, after: Game, sent: Map<Neighbor, Stock>) -> Bool 
   }
 }
 
-fn move(edit game: Game, animals: Stock, from: Herd, to: Herd) {
+pub fn move(edit game: Game, animals: Stock, from: Herd, to: Herd) {
   proved require from != to and game.register.stock(from).covers(animals)
 
   game.register.move(animals, from, to) catch _ { panic("the animals aren't there") }

@@ -36,6 +36,7 @@ pub table Refusal | reason: Str {
   no_change       | "That would change nothing."
   no_help         | "They have nothing to give."
   no_offer        | "Nobody has asked you to keep any animals."
+  out_of_date     | "The herds have changed since that was worked out."
   too_dear        | "The sale doesn't cover what you're buying."
   not_ruined      | "The family still has enough to go on."
 }

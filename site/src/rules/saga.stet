@@ -10,11 +10,13 @@ import ./register { Herd, boarded_for, home, own_herd, placed_with }
 import ./seasons { blame_for_leaving, can_prepare, has_wintered, prepared }
 import ./stock { Kind, Stock, worth_of }
 import ./thaw { has_thawed, thaw }
+import ./thinning { top_ups_for }
 import ./weather { Seed }
 import ./young { Share }
 
 pub type Move =
   | agree(Neighbor, Stock, Share)
+  | top_up(Map<Neighbor, Stock>)
   | give(Neighbor, Stock)
   | ask(Neighbor)
   | board
@@ -42,6 +44,7 @@ fn Move.is_countable(self) -> Bool {
 spec fn may_change(game: Game, move: Move, herd: Herd) -> Bool {
   match move {
     :agree(neighbor, _, _) => herd == home or herd == placed_with(neighbor)
+    :top_up(shown) => herd == home or any keeper, _ in shown { herd == placed_with(keeper) }
     :give(neighbor, _) | :ask(neighbor) => herd == home or herd == own_herd(neighbor)
     :board =>
       game.offer is some(it) and (herd == own_herd(it.neighbor) or herd == boarded_for(it.neighbor))
@@ -70,6 +73,7 @@ spec fn is_allowed(game: Game, move: Move) -> Bool {
   (is_spring, at_home) = (game.season == :spring, game.register.stock(home))
   match move {
     :agree(neighbor, wanted, share) => is_spring and can_agree(game, neighbor, wanted, share)
+    :top_up(shown) => is_spring and shown == top_ups_for(game) and not shown.is_empty()
     :give(_, animals) => is_spring and can_give(at_home, animals)
     :ask(neighbor) => is_spring and not help_offered(game, neighbor).is_empty()
     :board => is_spring and standing_offer(game) is not none
@@ -176,6 +180,7 @@ pub fn play(edit game: Game, move: Move) {
   if not move.is_countable() { fail Refusal.too_few }
   match move {
     :agree(neighbor, wanted, share) => dealings.agree(edit game, neighbor, wanted, share)
+    :top_up(shown) => thinning.top_up(edit game, shown)
     :give(neighbor, animals) => dealings.give(edit game, neighbor, animals)
     :ask(neighbor) => dealings.ask(edit game, neighbor)
     :board => dealings.board(edit game)
@@ -291,7 +296,7 @@ pub fn Saga.add(edit self, move: Move) {
 
 // Only a spring's dealings can be taken back, since the other moves show what the weather does.
 pub fn Saga.can_undo(self) -> Bool {
-  @moves.last() is some(:agree(_, _, _) | :give(_, _) | :ask(_) | :board)
+  @moves.last() is some(:agree(_, _, _) | :top_up(_) | :give(_, _) | :ask(_) | :board)
 }
 
 pub fn Saga.undo(edit self) {

@@ -10,6 +10,7 @@ data Some { horses: Small, sheep: Small, goats: Small }
 // Moves with small numbers, so that many of them are allowed.
 type Whim =
   | place(Neighbor, Some, Share)
+  | thin
   | gift(Neighbor, Some)
   | beg(Neighbor)
   | host
@@ -22,6 +23,7 @@ fn Some.stock(self) -> Stock {
 fn move_for(whim: Whim, game: Game) -> Move {
   match whim {
     :place(neighbor, animals, share) => :agree(neighbor, animals.stock(), share)
+    :thin => :top_up(top_ups_for(game))
     :gift(neighbor, animals) => :give(neighbor, animals.stock())
     :beg(neighbor) => :ask(neighbor)
     :host => :board

@@ -1,10 +1,21 @@
 // A flock that's too large to herd well is thinned by topping up the neighbors who already keep
 // some of the family's animals.
-import ./dealings { room_with, share_wanted }
-import ./game { Game, manageable_flock, subsistence }
+import ./dealings { move, room_with, share_wanted }
+import ./game { Game, Refusal, manageable_flock, subsistence }
 import ./land { Neighbor }
 import ./register { home, placed_with }
 import ./stock { Count, Stock }
+
+// The move names what the player was shown, and is refused if that's no longer what would be sent.
+pub fn top_up(edit game: Game, shown: Map<Neighbor, Stock>) {
+  if game.season != :spring { fail Refusal.out_of_season }
+  if shown != top_ups_for(game) { fail Refusal.out_of_date }
+  if shown.is_empty() { fail Refusal.no_change }
+
+  for keeper in Neighbor.all {
+    if shown.get(keeper) is some(animals) { move(edit game, animals, home, placed_with(keeper)) }
+  }
+}
 
 // What each keeper would get, farthest first. It leaves out those who would get nothing.
 pub fn top_ups_for(game: Game) -> Map<Neighbor, Stock> {

@@ -1,5 +1,10 @@
+import json
+import ./dealings { agree }
 import ./game { Tie }
+import ./players { Player, played }
 import ./register { boarded_for }
+import ./saga { Saga, play }
+import ./weather { Seed }
 import ./young { Share }
 
 fn sheep(count: Count) -> Stock { Stock { sheep: count } }
@@ -109,4 +114,66 @@ test "boarded animals count toward the flock, but only the family's own are sent
   game = with_two_keepers(sheep(25))
   game.register.add(boarded_for(:bold), Stock { goats: 160 })
   expect listed(game) == [(:oyuna, sheep(5))]
+}
+
+test "the press moves just those animals, and changes nothing else" {
+  (at_home, to_temur, left) = each((200, 20, 150), (260, 40, 190))
+  before = with_two_keepers(sheep(Count(at_home)))
+  var game = copy before
+  top_up(edit game, top_ups_for(game))
+  expect [home, placed_with(:oyuna), placed_with(:temur)].map(it => game.register.stock(it).sheep)
+    == [left, 40, 20 + to_temur]
+  expect game == Game { ..before, register: game.register }
+  expect top_up(edit game, top_ups_for(game)) fails Refusal.no_change
+}
+
+test "the press is refused out of season, or if it names anything but what would be sent" {
+  var game = with_two_keepers(sheep(200))
+  shown = top_ups_for(game)
+  game.register.remove(home, sheep(1))
+  expect top_up(edit game, shown) fails Refusal.out_of_date
+
+  game.season = :autumn
+  expect top_up(edit game, top_ups_for(game)) fails Refusal.out_of_season
+}
+
+// The ticket's rule, as a player would carry it out by visits. It leaves each keeper's terms and
+// room to `agree`.
+fn top_up_by_visits(edit game: Game) {
+  for days in reverse 0..20 {
+    for keeper in Neighbor.all.filter(it => game.camp.days_to(it.valley) == days) {
+      placed = game.register.stock(placed_with(keeper))
+      limit =
+        min(game.register.kept_by(:family).worth() - 150, room_with(game, keeper) - placed.worth())
+      if placed.is_empty() or limit <= 0 { continue }
+      wanted = placed.plus(game.register.stock(home).portion(limit))
+      agree(edit game, keeper, wanted, game.tie(keeper).share) catch refusal {
+        expect refusal is :share_too_small | :no_change
+      }
+    }
+  }
+}
+
+test "in any spring, the press does what the visits would, is saved, and is undone at once" (
+  player: Player,
+  seed: Seed,
+) {
+  var game = Game(seed), saga = Saga { seed }
+  for made in played(player, seed).moves {
+    play(edit game, made)
+    saga.moves.push(made)
+    if made != :thaw or game.is_over() { continue }
+
+    var visited = copy game
+    top_up_by_visits(edit visited)
+    shown = top_ups_for(game)
+    expect shown.is_empty() == (visited == game)
+    if shown.is_empty() { continue }
+
+    saga.add(:top_up(shown))
+    saga = json.decode<Saga>(json.encode(saga))
+    expect saga.game() == visited
+    saga.undo()
+    expect saga.game() == game
+  }
 }
