@@ -1,6 +1,7 @@
 // How the page puts the game into words.
 import ./rules/game { generation_in }
 import ./rules/goodwill { Deed, Plea }
+import ./rules/land { Neighbor }
 import ./rules/repute { Name, NameChange, notable_name, repute_at }
 import ./rules/stock { Kind, Stock }
 import ./rules/weather { Winter }
@@ -25,6 +26,20 @@ pub fn described(animals: Stock) -> Text {
   parts = kinds.map(kind => counted(animals.count(kind), kind))
   last = parts.last() else return "nothing"
   if parts.size == 1 { last } else { "{parts[..parts.size - 1].join(", ")} and {last}" }
+}
+
+// Such as "Oyuna would get 30 sheep, and Temur 1 horse and 15 sheep." For more than two keepers it
+// only gives each one's worth, so that it still fits in two lines.
+pub fn top_ups_text(top_ups: Map<Neighbor, Stock>) -> Text {
+  var parts = List<Text>()
+  for keeper, animals in top_ups {
+    (verb, unit) = if parts.is_empty() { (" would get", " sheep's worth") } else { ("", "") }
+    amount = if top_ups.size <= 2 { described(animals) } else { "{animals.worth()}{unit}" }
+    parts.push("{keeper.title}{verb} {amount}")
+  }
+
+  last = parts.pop() else return ""
+  if parts.is_empty() { "{last}." } else { "{parts.join(", ")}, and {last}." }
 }
 
 pub fn fatness(fat: Int) -> Str {

@@ -10,6 +10,19 @@ expect [0, 8, 9].map(goodwill => setting_out_cost(Plea { asked: 20, unmet: 12 },
   "9 goodwill",
 ]
 
+test "the note names each keeper in turn, with their animals, or their worth if there are many" {
+  var top_ups = Map<Neighbor, Stock>()
+  top_ups[:oyuna] = Stock { horses: 2, sheep: 18, goats: 12 }
+  expect top_ups_text(top_ups) == "Oyuna would get 2 horses, 18 sheep and 12 goats."
+
+  top_ups[:temur] = Stock { sheep: 4, goats: 1 }
+  expect top_ups_text(top_ups)
+    == "Oyuna would get 2 horses, 18 sheep and 12 goats, and Temur 4 sheep and 1 goat."
+
+  top_ups[:dorj] = Stock { sheep: 3 }
+  expect top_ups_text(top_ups) == "Oyuna would get 40 sheep's worth, Temur 5, and Dorj 3."
+}
+
 test distance_to_change {
   -60 => "A rise of 41 makes it fair."
   -20 => "A rise of 1 makes it fair."

@@ -4,8 +4,9 @@ import ../neighbors/tiles { NeighborTiles }
 import ../rules/game { manageable_flock, subsistence }
 import ../rules/register { home }
 import ../rules/seasons { year_of_meat }
+import ../rules/thinning { top_ups_for }
 import ../session
-import ../words { fatness, year_name }
+import ../words { fatness, top_ups_text, year_name }
 import ./news { News }
 import ./panel { Camps, Onward, Panel }
 import ./reputation { NameAtStake, Reputation }
@@ -32,11 +33,7 @@ pub view Spring() {
       <p class="hint">
         "Fat animals outlast the cold and bear more young. The family will eat {year_of_meat} sheep's worth."
       </p>
-      if @game.neglect() > 0 {
-        <p class="note crowded">
-          "A flock worth {@game.register.kept_by(:family).worth()} is more than the {manageable_flock} that you can herd well, and costs {@game.neglect()} points of fat. Place some with neighbors."
-        </p>
-      }
+      if @game.neglect() > 0 { <Crowded/> }
       <Camps label="Summer pasture">
         view detail(valley) {
           fat = @game.fat_to_come(:family, valley)
@@ -50,6 +47,23 @@ pub view Spring() {
       <SetOut/>
     }
   </Panel>
+}
+
+view Crowded() {
+  live game = session.game
+  live top_ups = top_ups_for(@game)
+
+  <div class="note crowded">
+    <p>
+      "A flock worth {@game.register.kept_by(:family).worth()} is more than the {manageable_flock} that you can herd well, and costs {@game.neglect()} points of fat. Place some with neighbors."
+    </p>
+    if not @top_ups.is_empty() {
+      <p id="top-ups">{top_ups_text(@top_ups)}</p>
+      <button class="small" aria-describedby="top-ups" on.click={session.play(:top_up(@top_ups))}>
+        "Send the extra to your keepers"
+      </button>
+    }
+  </div>
 }
 
 view SetOut() {

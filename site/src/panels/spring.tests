@@ -1,0 +1,127 @@
+import json
+import test_tabs { BrowserTab, css }
+import ../playing { open_saga, text_of }
+import ../rules/land { Neighbor }
+import ../rules/market { Trade }
+import ../rules/players { played }
+import ../rules/saga { Saga }
+import ../rules/stock { Count, Stock }
+
+with test_tabs
+
+const button = "Send the extra to your keepers"
+
+// A spring at Red Cliffs, with a name of 0, just that many sheep at home and none placed. Temur is
+// a friend and Oyuna a stranger. It takes eight lucky years to breed so many.
+fn with_sheep(sheep: Count) -> Saga {
+  var saga = Saga { seed: 18907 }
+  for year in 1..=8 {
+    if year is 3..=6 {
+      saga.add(:agree(Neighbor.all[year - 3], Stock { sheep: 40 }, :half))
+    }
+
+    trade = match year {
+      1 => Trade { sell: Stock { goats: 27 }, buy: Stock { sheep: 15 } }
+      8 => Trade { sell: Stock { horses: 24 }, buy: Stock { sheep: 80 } }
+      else => Trade {}
+    }
+
+    saga.add(:set_out(if year % 2 == 0 { :lake } else { :larch }))
+    saga.moves.extend([:face_winter(:cliffs, trade), :thaw])
+  }
+
+  for keeper in Neighbor.all[..4] { saga.add(:agree(keeper, Stock {}, :half)) }
+  saga.add(:give(:temur, Stock { horses: 4 }))
+  saga.add(:give(:tuya, saga.game().register.stock(home).minus(Stock { sheep })))
+  saga
+}
+
+fn with_two_keepers(at_home: Count) -> Saga {
+  var saga = with_sheep(at_home + 30)
+  saga.add(:agree(:oyuna, Stock { sheep: 10 }, :half))
+  saga.add(:agree(:temur, Stock { sheep: 20 }, :third))
+  saga
+}
+
+// The family's herds, as the herd book has them.
+fn herds(tab: BrowserTab) -> List<Text> {
+  tab.click("Herd book")
+  tab.texts(css(".records tbody tr")).filter(row => row.starts_with("You "))
+}
+
+fn note_for(worth: Int, fat: Int) -> Text {
+  "A flock worth {worth} is more than the 150 that you can herd well, and costs {fat} points of fat. Place some with neighbors."
+}
+
+test "one press sends what the note says, and one Undo takes it all back after a reload" {
+  tab = open_saga(with_two_keepers(200))
+  expect tab.texts(css(".crowded > *"))
+    == [note_for(200, 33), "Oyuna would get 30 sheep, and Temur 20 sheep.", button]
+
+  tab.click(button)
+  for _ in 0..2 {
+    expect herds(tab) == [
+      "You You Red Cliffs 0 150 0 all",
+      "You Temur Eagle Pass 0 40 0 a third",
+      "You Oyuna Salt Wells 0 40 0 half",
+    ]
+    expect tab.count(css(".crowded")) == 0
+    tab.reload()
+  }
+
+  tab.click("Undo")
+  expect herds(tab) == [
+    "You You Red Cliffs 0 200 0 all",
+    "You Temur Eagle Pass 0 20 0 a third",
+    "You Oyuna Salt Wells 0 10 0 half",
+  ]
+  expect tab.is_visible(button)
+}
+
+test "the note stays, with no button, once the keepers are full" {
+  tab = open_saga(with_two_keepers(260))
+  expect text_of(tab, "#top-ups") == "Oyuna would get 30 sheep, and Temur 40 sheep."
+  tab.click(button)
+  expect herds(tab) == [
+    "You You Red Cliffs 0 190 0 all",
+    "You Temur Eagle Pass 0 60 0 a third",
+    "You Oyuna Salt Wells 0 40 0 half",
+  ]
+  expect text_of(tab, ".crowded") == note_for(190, 26)
+}
+
+test "there's a button from 152, where the flock begins to lose fat" {
+  expect text_of(open_saga(with_two_keepers(152)), "#top-ups") == "Oyuna would get 2 sheep."
+  tab = open_saga(with_two_keepers(each(150, 151)))
+  expect tab.count(css(".crowded")) == 0 and not tab.is_visible(button)
+}
+
+test "a family with no keepers has the note, and no button" {
+  expect text_of(open_saga(with_sheep(200)), ".crowded") == note_for(200, 33)
+}
+
+test "a tab that's behind places nothing that its note didn't say" {
+  var saga = with_two_keepers(200)
+  tab = open_saga(saga)
+  saga.add(:give(:tuya, Stock { sheep: 10 }))
+  saved = "\{\"saga\":{json.encode(saga)}}"
+  tab.store(:local, "wealth-on-the-hoof", saved, is_heard: false)
+
+  tab.click(button)
+  expect tab.is_visible("The herds have changed since that was worked out.")
+  expect tab.stored(:local, "wealth-on-the-hoof") == saved
+  expect text_of(tab, "#top-ups") == "Oyuna would get 30 sheep, and Temur 10 sheep."
+}
+
+test "a note that names all six keepers fits a phone" {
+  tab = open_saga(played(:generous, 12, until: 18))
+  tab.resize(360, 740)
+  expect text_of(tab, "#top-ups")
+    == "Oyuna would get 20 sheep's worth, Temur 56, Dorj 15, Bold 28, Saran 41, and Tuya 14."
+  expect not tab.overflows_horizontally(css("html"))
+    and not tab.overflows_horizontally(css(".panel-body"))
+
+  // They kept 45, 46, 12, 19, 24 and 60, and each is now full.
+  tab.click(button)
+  expect tab.texts(css(".neighbors .placed")) == [60, 60, 40, 60, 80, 80].map(it => "keeps {it}")
+}
