@@ -135,6 +135,13 @@ test "the guide explains the name, and what keepers send home" {
   expect text_of(tab, ".overflow").contains("sends the rest home")
 }
 
+test "the guide tells of the button that thins a crowded flock" {
+  tab = open_tab("/")
+  tab.click("How to play")
+  expect text_of(tab, ".thinning")
+    .contains("“Send the extra to your keepers” places what it's worth over 150")
+}
+
 test "every season fits a phone" {
   tab = open_saga(played(:neighborly, 4, until: 10))
   tab.resize(360, 740)

@@ -58,6 +58,9 @@ pub view Guide(on.close) {
           </li>
         }
       </ul>
+      <p class="thinning">
+        "When your flock is too large to herd well, “Send the extra to your keepers” places what it's worth over {manageable_flock} with those who already keep some of yours, as far as they have room. The farthest comes first, and each gets the mix of the herd at home. No share changes, so a keeper who now wants a larger one gets none until you visit and agree to it. One Undo takes it all back."
+      </p>
       <p class="overflow">
         "At each thaw but the last, a keeper keeps as much of your herd as fits their room, in the same mix, and sends the rest home. That earns and costs no goodwill. If their room shrinks at another time, the herd stays until the thaw, and can't be enlarged."
       </p>
