@@ -10,7 +10,7 @@ import ./register { Herd, boarded_for, home, own_herd, placed_with }
 import ./seasons { blame_for_leaving, can_prepare, has_wintered, prepared }
 import ./stock { Kind, Stock, worth_of }
 import ./thaw { has_thawed, thaw }
-import ./thinning { top_ups_for }
+import ./thinning { flock_worth, has_topped_up, top_ups_for }
 import ./weather { Seed }
 import ./young { Share }
 
@@ -196,6 +196,7 @@ pub proof fn moves_are_made_as_named(before: Game, move: Move) {
   claim if after_move(before, move) returns some(after) {
     match move {
       :agree(neighbor, wanted, _) => after.register.stock(placed_with(neighbor)) == wanted
+      :top_up(shown) => has_topped_up(before, after, shown) and flock_worth(after) >= 150
       :give(neighbor, animals) => has_moved(before, after, animals, home, own_herd(neighbor))
       :ask(neighbor) =>
         has_moved(before, after, help_offered(before, neighbor), own_herd(neighbor), home)
