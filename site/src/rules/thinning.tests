@@ -48,8 +48,11 @@ test "what the keepers have no room for goes to nobody else" {
   expect listed(with_two_keepers(sheep(260))) == [(:oyuna, sheep(30)), (:temur, sheep(40))]
 }
 
-test "a good name's room is used" {
-  expect listed(Game { ..with_two_keepers(sheep(200)), name: 20 }) == [(:oyuna, sheep(50))]
+test "a good name's room is used, but not its smaller share" {
+  var game = Game { ..with_two_keepers(sheep(200)), name: 20 }
+  expect listed(game) == [(:oyuna, sheep(50))]
+  top_up(edit game, top_ups_for(game))
+  expect game.register.stock(placed_with(:oyuna)) == sheep(60) and game.tie(:oyuna).share == :half
 }
 
 test "keepers who are as many days away go in their listed order" {
@@ -69,6 +72,8 @@ test "a keeper gets the mix of the herd at home" {
   var game = with_at_home(Stock { horses: 10, sheep: 90, goats: 60 })
   friend_keeps(edit game, :oyuna, sheep(20), :third)
   expect listed(game) == [(:oyuna, Stock { horses: 2, sheep: 18, goats: 12 })]
+  top_up(edit game, top_ups_for(game))
+  expect game.register.stock(home) == Stock { horses: 8, sheep: 72, goats: 48 }
 }
 
 test "the next keeper gets the mix of what's then left at home" {
