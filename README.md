@@ -125,6 +125,17 @@ and one keeper.
   anyone owns nor anyone's goodwill.
 - Only tested: the mix of what's kept.
 
+**The press places just what the note said, and never takes the flock below 150.**
+- Proved: the move is accepted just when it's spring, it names what would now be sent, and that's
+  something. Just those animals go from home to those keepers, and nothing else in the game changes.
+- Proved: it leaves a flock of at least 150, with 20 of the family's own. Animals only go to neighbors
+  who keep some already, and who would have taken them on a visit for the agreed share.
+- Proved: it leaves no animal at home that could have gone too. Nobody gets any while a keeper who
+  comes before them, and would take more, still has room for a horse.
+- Proved: Undo drops just the last saved move, if that's a press.
+- Only tested: the mix, that the note's words give the animals that its button names, and that a
+  press is saved as one move, which Undo takes back after a reload too.
+
 **Offspring are divided in whole animals, as agreed.**
 - Proved: a whole thaw changes each herd by just its agreed share of each kind's young, apart from
   boarded animals that go home and those that keepers send home. The keeper's part is the whole number
@@ -237,6 +248,9 @@ asks when the family has less than 100 gains about a tenth.
   with the nearest part of horses, and then of goats. The chart counts what they send as at home.
 - A plea's cost to the name is shown beside the button that sets out, and not on its card. The
   chronicle lists changes of title above its years, as soon as they happen.
+- The crowded flock's note names the animals for one or two keepers, and for more it gives each one's
+  worth, to stay within two lines. A flock of 151 loses no fat, so it has no note and no button. If
+  another tab has changed what would be sent, the press is refused and the note is brought up to date.
 - "Sell enough for hay" changes nothing if no sale of sheep and goats would be enough.
 
 ## The code
