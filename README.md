@@ -85,10 +85,13 @@ The proofs are about the functions in site/src/rules, for calls that return. The
 panic, and say nothing about herds so large that their sums overflow. A move of over a million of a
 kind is refused.
 
-The page's game is whatever its saved moves lead to, and every move goes through `play`. It's proved
-that a refused move changes nothing, and that any list of moves gives a game that meets `is_sound`,
-which the claims about a thaw rest on. It's also proved that `play` passes on the neighbor, the
-animals and the valley that a move names, and refuses a move only by its own rule.
+It's proved that a move is refused only by its own rule, and then changes nothing. Otherwise it's made
+with the neighbor, the animals and the valley that it names. Whatever moves a save holds, it opens as
+a game in which the rules below apply.
+
+Three things that many of those rules rest on are only tested: that each button makes the move that
+it describes, that a game's moves are saved and played again just as they were made, and how many
+days' ride apart the valleys are.
 
 **Every animal has one owner and one keeper.** An animal exists only in a herd, which is one owner
 and one keeper.
@@ -112,8 +115,8 @@ and one keeper.
 
 **The name follows what the family does about pleas.**
 - Proved: it rises only by what's given toward a plea, falls only by what's left unmet, and otherwise
-  changes only with an heir, each by just the amount above. Two gifts never earn a better name than
-  one gift of the same animals.
+  changes only with an heir, each by just the amount above. Splitting a gift to one neighbor in two
+  never earns a better name.
 - Proved: a keeper's room is the one in the table, and the name moves their least share by just one
   step. Each spring opens with the need that the table gives, which can bring the fortune up to 100.
 - Only tested: the record of its changes, which the news and the chronicle are drawn from.
@@ -126,15 +129,15 @@ and one keeper.
 - Only tested: the mix of what's kept.
 
 **The press places just what the note said, and never takes the flock below 150.**
-- Proved: the move is accepted just when it's spring, it names what would now be sent, and that's
-  something. Just those animals go from home to those keepers, and nothing else in the game changes.
+- Proved: a press lists who gets which animals. It's accepted just when it's spring, and that list is
+  up to date and not empty. Just those animals leave home for those keepers, and nothing else changes.
 - Proved: it leaves a flock of at least 150, with 20 of the family's own. Animals only go to neighbors
   who keep some already, and who would have taken them on a visit for the agreed share.
-- Proved: it leaves no animal at home that could have gone too. Nobody gets any while a keeper who
-  comes before them, and would take more, still has room for a horse.
-- Proved: Undo drops just the last saved move, if that's a press.
-- Only tested: the mix, that the note's words give the animals that its button names, and that a
-  press is saved as one move, which Undo takes back after a reload too.
+- Proved: within those limits, no animal that's left at home could have gone too. A keeper only gets
+  any once each earlier one who would take more has no room left for a horse.
+- Proved: after a press, Undo drops the last saved move and no other.
+- Only tested: the mix, when the note and its button appear, that the note's words match the press's
+  list, and that one Undo takes the whole press back, after a reload too.
 
 **Offspring are divided in whole animals, as agreed.**
 - Proved: a whole thaw changes each herd by just its agreed share of each kind's young, apart from
@@ -186,7 +189,8 @@ plea, in the mix of the herd at home, or else as much as leaves 20 there.
 **Every thaw counts, including the last.** Its shares of young, and a winter of keeping a neighbor's
 animals, go into goodwill, past dealings and the ending. The last thaw's stand under year 18. The end
 brings no heir, wedding, plea or offer.
-- Proved: each thaw, including the last, adds just those dealings, and an heir's in years 7 and 13.
+- Proved: each thaw, including the last, adds those dealings. The only others that it can add are an
+  heir's, as years 7 and 13 open.
 - Proved: the last thaw ruins the family just when its fortune and the help that's counted come to
   less than 20. A neighbor counts for no more than their goodwill, or what they have over 70. They
   count for less only if they're short of sheep and goats, and by less than a horse's worth. No
@@ -201,25 +205,28 @@ brings no heir, wedding, plea or offer.
   of all the herds that they keep.
 - Proved: no move changes a year's weather, and a season can't be undone. The family's flock gets as
   fat as that of the neighbor whose valley it summers in, less what it loses by being too large.
-- Only tested: how fat a valley's grass makes them, that far valleys seldom share a storm, and that
-  no storm ices all six.
+- Only tested: how fat a valley's grass makes them, how much fat a flock loses by being over 150, that
+  far valleys seldom share a storm, and that no storm ices all six.
 
 **Horses break the crust for smaller stock.**
 - Proved: more horses, hay, pens or fat never raises the share of any kind that dies. With a horse
-  for every 21, a smaller share of sheep and of goats dies than with none, in every winter but a mild
-  one.
-- Proved: no winter takes more than 92% of sheep or goats, less a point for each whole sixth that's
-  led. Ice takes just that from a flock with no hay or pens.
+  for every 21 sheep and goats, a smaller share of each dies than with none, in every winter but a
+  mild one.
+- Proved: the share of sheep or goats that dies is at most 92%, less a point for each whole sixth of
+  them that horses lead. Ice takes just that share from a flock with no hay or pens.
 - Proved: each kind loses its own share, to the nearest whole animal. So in a small herd, a smaller
-  share may be the same number.
+  share may be the same number, and ice can kill all of a few sheep or goats, even with horses.
 - Only tested: the sizes of those shares, that the autumn's forecast matches them, and that a visit
   counts the flock that a neighbor will have after their summer's sales.
 
 **A saved game isn't lost.**
-- Proved: the page only calls `abandon`, which erases it, after the player has confirmed.
+- Proved: starting over only erases it after the player has confirmed. The proof doesn't cover the
+  page's other ways of writing the save.
 - Only tested: that beginning a game doesn't replace one, and that a save keeps its years and camps
-  when the rules refuse some of its moves, unless that leaves the family with less than 20, even
-  with all the help that it can get.
+  when the rules refuse some of its moves. It stops early if that leaves the family with less than 20,
+  even with all the help that it can get.
+- A save that can't be read, such as one from a later release, is the exception. The page opens with no
+  warning, as if there were none, and a new game replaces it.
 
 All that the page shows is only tested, by page tests that read its figures back. So is the balance:
 over a hundred steppes, a simple player who deals with neighbors typically ends at least half as
