@@ -19,6 +19,8 @@ pub fn open_game(moves: List<Move> = [], seed: Seed = icy_start) -> BrowserTab {
   open_saga(Saga { seed, moves })
 }
 
+pub fn saved_text(tab: BrowserTab) -> Text? { tab.stored(:local, "wealth-on-the-hoof") }
+
 pub fn text_of(tab: BrowserTab, selector: Str) -> Text { tab.texts(css(selector)).join(" | ") }
 
 pub fn fortune(tab: BrowserTab) -> Text { text_of(tab, ".fortune strong") }
