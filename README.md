@@ -63,6 +63,14 @@ what the flock is worth over 150, or as much of that as it can, and the note say
   its own always stay.
 - If it would place nothing, there's no button. One Undo takes the whole press back.
 
+## Typing at the fair
+
+The silver and the forecast follow a number as it's typed, and an empty field counts as 0. The family
+can sell as many as it has at home, and buy or build 99 of anything. While a field holds anything else
+but a whole number within those limits, the page names that field and its limits, there's no forecast,
+and the winter can't be started. A typed number is never cut to fit, so that field's − and +, and "Sell
+enough for hay", wait until it's corrected.
+
 ## What the owner has settled
 
 - **The last thaw can ruin a family.** It counts what each neighbor would give by the usual rule. If
@@ -218,6 +226,12 @@ brings no heir, wedding, plea or offer.
   share may be the same number, and ice can kill all of a few sheep or goats, even with horses.
 - Only tested: the sizes of those shares, that the autumn's forecast matches them, and that a visit
   counts the flock that a neighbor will have after their summer's sales.
+
+**A winter starts only with the trade that the fair's fields, silver and forecast all showed.**
+- Proved: the fields make a trade just when each reads as a number within its limits, and the trade has
+  just those numbers. The fields that are listed as slips are just the others.
+- Only tested: how a field's text is read as a number, and that the silver, the forecast and the winter's
+  button all use that trade.
 
 **A saved game isn't lost.**
 - Proved: starting over only erases it after the player has confirmed. The proof doesn't cover the

@@ -6,6 +6,8 @@ import widgets/toasts
 import ./rules/game { Game }
 import ./rules/land { Neighbor, Valley }
 import ./rules/market { Trade }
+import ./rules/order { Field, Order, order_for }
+import ./rules/register { home }
 import ./rules/saga { Move, Saga }
 import ./rules/weather { Seed }
 
@@ -17,11 +19,15 @@ pub live has_begun = @save.value.saga is not none
 
 // Until a game begins, the map shows how every game starts.
 pub live game = @save.value.saga?.game() else Game(1)
+pub live at_home = @game.register.stock(home)
 
 // The valley that's been picked for the coming summer or winter.
 pub var destination: Valley? = none
 
-pub var trade = Trade {}
+pub var order = Order {}
+
+// It's none while any of the fair's fields holds a slip.
+pub live trade = @order.trade(@at_home)
 
 pub var visiting: Neighbor? = none
 
@@ -36,7 +42,9 @@ pub fn choose(valley: Valley) {
   @recalled = none
 }
 
-pub fn plan(take planned: Trade) { @trade = planned }
+pub fn enter(field: Field, entry: Str) { @order.entries[field] = entry }
+
+pub fn plan(planned: Trade) { @order = order_for(planned) }
 
 pub fn visit(neighbor: Neighbor) { @visiting = neighbor }
 
@@ -64,7 +72,7 @@ fn forget_plans() {
   recall(none)
   @visiting = none
   @destination = none
-  @trade = Trade {}
+  @order = Order {}
 }
 
 // If another tab has just begun a game, this one joins it.

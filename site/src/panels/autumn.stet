@@ -10,7 +10,11 @@ import ./panel { Camps, Onward, Panel }
 pub view Autumn() {
   live game = session.game
   live camp = session.destination else @game.camp
-  live forecast = forecast_for(@game, @camp, session.trade)
+  live forecast = if session.trade is some(trade) {
+    forecast_for(@game, @camp, trade)
+  } else {
+    none
+  }
 
   <Panel kicker="Autumn" title={year_name(@game.year)}>
     <WinterCamps/>
@@ -18,14 +22,16 @@ pub view Autumn() {
     if @forecast is some(forecast) { <Readiness care={forecast.care}/> }
     view footer() {
       if @forecast is some(forecast) { <Losses forecast={forecast} place={@camp.title}/> }
-      if @forecast is none {
+      if session.order.slips(session.at_home).first() is some(field) {
+        <Onward label="Correct “{field.label()}”" is_ready={false} on.press={}/>
+      } else if @forecast is none {
         <Onward label="Balance your trade" is_ready={false} on.press={}/>
       } else if session.destination is none {
         <Onward label="Choose a winter camp" is_ready={false} on.press={}/>
-      } else {
+      } else if session.trade is some(trade) {
         <Onward
           label="Winter at {@camp.title}"
-          on.press={session.end_season(:face_winter(@camp, session.trade))}
+          on.press={session.end_season(:face_winter(@camp, trade))}
         />
       }
     }

@@ -49,15 +49,6 @@ test "a trade that doesn't pay for itself holds up the winter" {
   expect text_of(tab, ".readiness dd:not(.bar)").starts_with("56 of 56 | 56 for 56")
 }
 
-test "a number that can't be sold is brought into range, and anything else is ignored" {
-  tab = open_game([:set_out(:larch)])
-
-  for (entry, taken) in [("500", "45"), ("-4", "0"), ("7", "7"), ("", "7"), ("lots", "7")] {
-    sell_sheep(tab, entry)
-    expect tab.value("Sell sheep") == taken
-  }
-}
-
 test "one autumn's trade isn't carried into the next" {
   tab = open_game([:set_out(:larch)])
   sell_sheep(tab, "5")

@@ -4,3 +4,4 @@
 .price { text-align: right }
 .pens { grid-column: span 3 }
 .short { font-weight: 700; color: var(--ours) }
+.limits { display: block }

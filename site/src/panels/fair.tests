@@ -42,7 +42,8 @@ test "a slip is named, and holds up the winter until it's corrected or emptied" 
   tab.type("Sell sheep", slip)
   for key in ["enter", "tab"] {
     expect text_of(tab, ".balance") == "“Sell sheep” takes a whole number from 0 to 45."
-    expect tab.is_disabled(css(".onward"))
+    expect tab.is_disabled("Correct “Sell sheep”")
+    expect tab.attribute("Sell sheep", "aria-invalid") == "true"
     tab.press(key)
     expect tab.value("Sell sheep") == slip and saved_text(tab) == before
   }

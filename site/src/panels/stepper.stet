@@ -1,21 +1,30 @@
-import ../rules/stock { Count }
+import ../rules/order { Field }
+import ../session
 
-// A whole number from 0 to `most`. One that's typed outside that range is brought into it.
-pub view Stepper(label: Str, count: Count, most: Count, on.set: Count) {
-  <span class="stepper">
-    <button aria-label="{label}: fewer" disabled={count == 0} on.click={on.set(max(count - 1, 0))}>
+// One of the fair's fields. While it holds a slip, its buttons have no number to count on from.
+pub view Stepper(field: Field) {
+  live label = field.label()
+  live count = session.order.count(field, session.at_home)
+
+  fn step(by: Int) {
+    if @count is some(count) { session.enter(field, "{count + by}") }
+  }
+
+  <span class="stepper" class.slip={@count is none}>
+    <button aria-label="{@label}: fewer" disabled={@count is none | some(0)} on.click={step(-1)}>
       "−"
     </button>
     <input
-      aria-label={label}
+      aria-label={@label}
+      aria-invalid={@count is none}
       inputmode="numeric"
-      value={Int(count)}
-      on.change={on.set(value.clamp(0, most))}
+      value={session.order.entry(field)}
+      on.input={session.enter(field, value)}
     />
     <button
-      aria-label="{label}: more"
-      disabled={count >= most}
-      on.click={on.set(min(count + 1, most))}
+      aria-label="{@label}: more"
+      disabled={@count is none or @count == field.most(session.at_home)}
+      on.click={step(1)}
     >
       "+"
     </button>
