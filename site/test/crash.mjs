@@ -123,12 +123,27 @@ async function playYear(browser) {
   await browser.press("Camp at Crane Lake", "Winter at Crane Lake", "Wait for the thaw");
 }
 
+const welcome = "Three generations, eighteen winters";
+
 const scenarios = {
   async "three quick years outlast a crash"(browser) {
     await browser.start();
     await begin(browser);
     for (let year = 1; year <= 3; year++) await playYear(browser);
     await browser.crashAt("Year 4, Spring, 12 horses, 52 sheep, 35 goats");
+  },
+
+  async "a dealing, its Undo and starting over each outlast a crash"(browser) {
+    await browser.start();
+    await begin(browser);
+    await browser.press("Visit Dorj", "Give");
+    await browser.expect(true, enter, "[aria-label='For Dorj: sheep']", "3");
+    await browser.press("Make the gift");
+    await browser.crashAt("Year 1, Spring, 8 horses, 47 sheep, 30 goats");
+    await browser.press("Undo");
+    await browser.crashAt("Year 1, Spring, 8 horses, 50 sheep, 30 goats");
+    await browser.press("New game", "Start over");
+    await browser.crashAt(welcome);
   },
 };
 
