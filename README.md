@@ -16,7 +16,7 @@ number always brings the same weather.
 It's written in Stet, whose pages are experimental. It has only been tried in Chromium.
 
     stet run --watch    # serves it at http://127.0.0.1:8080, and needs Node 22.15 or later
-    stet test           # runs the tests
+    stet test           # runs the tests, and with --scripts also crashes a browser
     stet prove          # proves the claims
     stet release        # writes the site to site/dist
 
@@ -70,6 +70,19 @@ can sell as many as it has at home, and buy or build 99 of anything. While a fie
 but a whole number within those limits, the page names that field and its limits, there's no forecast,
 and the winter can't be started. A typed number is never cut to fit, so that field's − and +, and "Sell
 enough for hay", wait until it's corrected.
+
+## Saving
+
+Each move, Undo and fresh start is saved at once, and outlasts a crash of the browser once it's two
+seconds old. These limits are left:
+
+- A crash can take what was done in its last moment, or more if the disk is full or has stalled.
+- After a crash the page may open on an older state, usually for under a tenth of a second, before the
+  latest comes back. Anything that's done in that moment is dropped.
+- A browser that blocks or clears the site's storage, or a private window that's closed, keeps nothing.
+- A game from a release that didn't yet outlast a crash opens where it was, and is saved in a new place
+  from its next change. Its old copy is left alone and is never opened here again. So such a release, even
+  in a tab that was left open, still has the game as it was, and what's played there doesn't carry over.
 
 ## What the owner has settled
 
@@ -239,6 +252,8 @@ brings no heir, wedding, plea or offer.
 - Only tested: that beginning a game doesn't replace one, and that a save keeps its years and camps
   when the rules refuse some of its moves. It stops early if that leaves the family with less than 20,
   even with all the help that it can get.
+- Only tested: that a game outlasts a crash, for which site/test/crash.mjs kills a real Chromium, and
+  that one from an earlier release opens, goes on being saved, and stays gone after starting over.
 - A save that can't be read, such as one from a later release, is the exception. The page opens with no
   warning, as if there were none, and a new game replaces it.
 

@@ -88,7 +88,7 @@ test "a game outlasts a reload, and a second tab follows it" {
 test "a tab that hasn't heard of a saved game doesn't begin another in its place" {
   tab = open_tab("/")
   saved = `{"saga":{"seed":3,"moves":[{"set_out":"larch"}]}}`
-  tab.store(:local, "wealth-on-the-hoof", saved, is_heard: false)
+  tab.store(each(:local, :unsent), "wealth-on-the-hoof", saved, is_heard: false)
   tab.click("Begin")
   expect tab.is_disabled("Choose a winter camp")
 }
@@ -106,7 +106,7 @@ test "starting over asks first" {
 
 test "a save that can't be read gives a fresh start" {
   tab = open_game()
-  tab.store(:local, "wealth-on-the-hoof", `{"saga":{"seed":-3}}`)
+  tab.store(:unsent, "wealth-on-the-hoof", `{"saga":{"seed":-3}}`)
   tab.reload()
   expect tab.is_visible("Begin")
 }

@@ -1,6 +1,6 @@
 // What the page tests share.
 import json
-import test_tabs { BrowserTab, css, open_blank_tab }
+import test_tabs { BrowserTab, TabStorageArea, css, open_tab }
 import ./rules/saga { Move, Saga }
 import ./rules/weather { Seed }
 
@@ -8,18 +8,25 @@ import ./rules/weather { Seed }
 // The first winter is an iron dzud at Red Cliffs, and is mild at Eagle Pass and Salt Wells.
 pub const icy_start = 14
 
-pub fn open_saga(saga: Saga) -> BrowserTab {
-  tab = open_blank_tab()
-  tab.store(:local, "wealth-on-the-hoof", "\{\"saga\":{json.encode(saga)}}")
-  tab.visit("/")
+pub const save_key = "wealth-on-the-hoof"
+
+pub fn save_of(saga: Saga) -> Text { "\{\"saga\":{json.encode(saga)}}" }
+
+// Earlier releases saved in `:local`.
+pub fn open_save(text: Str, area: TabStorageArea = :unsent) -> BrowserTab {
+  tab = open_tab("/")
+  tab.store(area, save_key, text, is_heard: false)
+  tab.reload()
   tab
 }
+
+pub fn open_saga(saga: Saga) -> BrowserTab { open_save(save_of(saga)) }
 
 pub fn open_game(moves: List<Move> = [], seed: Seed = icy_start) -> BrowserTab {
   open_saga(Saga { seed, moves })
 }
 
-pub fn saved_text(tab: BrowserTab) -> Text? { tab.stored(:local, "wealth-on-the-hoof") }
+pub fn saved_text(tab: BrowserTab) -> Text? { tab.stored(:unsent, save_key) }
 
 pub fn text_of(tab: BrowserTab, selector: Str) -> Text { tab.texts(css(selector)).join(" | ") }
 

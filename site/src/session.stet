@@ -13,12 +13,23 @@ import ./rules/weather { Seed }
 
 data Save is Json { saga: Saga? = none }
 
-live save = storage.slot("wealth-on-the-hoof", Save {}, on.outside_change: forget_plans())
+const key = "wealth-on-the-hoof"
 
-pub live has_begun = @save.value.saga is not none
+// Only this area outlasts a crash.
+live save = storage.slot(key, Save {}, area: :unsent, on.outside_change: forget_plans())
+
+// Earlier releases saved here. It's never written, and only counts until `save` holds anything,
+// even a Save with no game. It isn't copied over as the page opens, since `save` may then be about
+// to get back what a crash took.
+live old_save = storage.slot(key, Save {}, on.outside_change: forget_plans())
+live uses_old_save = @save.found is none and not @save.is_unreadable
+
+live saved = if @uses_old_save { @old_save.value } else { @save.value }
+
+pub live has_begun = @saved.saga is not none
 
 // Until a game begins, the map shows how every game starts.
-pub live game = @save.value.saga?.game() else Game(1)
+pub live game = @saved.saga?.game() else Game(1)
 pub live at_home = @game.register.stock(home)
 
 // The valley that's been picked for the coming summer or winter.
@@ -34,7 +45,7 @@ pub var visiting: Neighbor? = none
 // The year whose winter is on the map, in place of the present.
 pub var recalled: Int? = none
 
-pub live can_undo = @save.value.saga?.can_undo() else false
+pub live can_undo = @saved.saga?.can_undo() else false
 pub live is_choosing_camp = @has_begun and @game.season is :spring | :autumn
 
 pub fn choose(valley: Valley) {
@@ -75,9 +86,20 @@ fn forget_plans() {
   @order = Order {}
 }
 
+// Changes the newest save, even if this tab hasn't heard of it yet.
+fn change_save<E>(change: pure fn(edit Save) fails E) fails E {
+  @save.read_again()
+  @old_save.read_again()
+  carried = if @uses_old_save { @old_save.value.saga } else { none }
+  @save.change(it => {
+    if it.saga is none { it.saga = copy carried }
+    change(edit it)
+  })
+}
+
 // If another tab has just begun a game, this one joins it.
 pub fn begin(seed: Seed) {
-  @save.change(it => if it.saga is none { it.saga = Saga { seed } })
+  change_save(it => if it.saga is none { it.saga = Saga { seed } })
   forget_plans()
 }
 
@@ -97,14 +119,14 @@ pub fn abandon() {
 
 // The page only offers moves that are allowed, but another tab may have just moved on.
 pub fn play(move: Move) {
-  @save.change(it => if edit it.saga is some(saga) { saga.add(move) }) catch refusal {
+  change_save(it => if edit it.saga is some(saga) { saga.add(move) }) catch refusal {
     toasts.show(refusal.reason, kind: :error)
     return
   }
 }
 
 pub fn undo() {
-  @save.change(it => if edit it.saga is some(saga) { saga.undo() })
+  change_save(it => if edit it.saga is some(saga) { saga.undo() })
 }
 
 // Plays a move that ends a visit.

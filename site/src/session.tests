@@ -1,13 +1,18 @@
 import json
 import test_tabs { BrowserTab, css, open_tab }
-import ./playing { fortune, icy_start, summer_at, winter_at }
+import ./playing {
+  fortune, icy_start, open_save, save_of, saved_text, summer_at, text_of, winter_at,
+}
 import ./rules/stock { Stock }
 
 with test_tabs
 
-const key = "wealth-on-the-hoof"
-
 type Step = go_on | give | undo | start_over | reload | change_tabs
+
+// Clicks in quick succession would move these tests to Chromium, where they take many minutes.
+fn press(tab: BrowserTab, labels: [Str]) {
+  for label in labels { tab.press_in(label, "enter") }
+}
 
 // Takes a step on the page if it's offered, and gives the game that there should then be.
 fn take_step(tab: BrowserTab, step: Step, before: Saga?) -> Saga? {
@@ -15,37 +20,35 @@ fn take_step(tab: BrowserTab, step: Step, before: Saga?) -> Saga? {
   var saga = before else {
     if step != :go_on { return none }
     tab.type(css("input"), "{icy_start}")
-    tab.click("Begin")
+    press(tab, ["Begin"])
     return Saga { seed: icy_start }
   }
 
   match (step, saga.game().season) {
     (:go_on, :spring) => {
-      summer_at(tab, "Larch Vale")
+      press(tab, ["Camp at Larch Vale", "Summer at Larch Vale"])
       saga.add(:set_out(:larch))
     }
     (:go_on, :autumn) => {
-      winter_at(tab, "Crane Lake")
+      press(tab, ["Camp at Crane Lake", "Winter at Crane Lake"])
       saga.add(:face_winter(:lake, Trade {}))
     }
     (:go_on, :winter) => {
-      tab.click("Wait for the thaw")
+      press(tab, ["Wait for the thaw"])
       saga.add(:thaw)
     }
     (:give, :spring) => {
-      tab.click("Visit Dorj")
-      tab.click("Give")
+      press(tab, ["Visit Dorj", "Give"])
       tab.type("For Dorj: sheep", "1")
-      tab.click("Make the gift")
+      press(tab, ["Make the gift"])
       saga.add(:give(:dorj, Stock { sheep: 1 }))
     }
     (:undo, _) if saga.can_undo() => {
-      tab.click("Undo")
+      press(tab, ["Undo"])
       saga.undo()
     }
     (:start_over, _) => {
-      tab.click("New game")
-      tab.click("Start over")
+      press(tab, ["New game", "Start over"])
       return none
     }
     else => {}
@@ -69,4 +72,44 @@ test "whatever either tab does is saved at once, where a crash can't take it" (s
     expect shows(tab, saga) and shows(other, saga)
     expect tab.stored(:unsent, key) == json.encode(Save { saga })
   }
+}
+
+const old_game = Saga { seed: icy_start, moves: [:give(:dorj, Stock { sheep: 3 })] }
+
+test "a game from an earlier release opens where it was, and goes on being saved" {
+  tab = open_save(save_of(old_game), area: :local)
+  expect fortune(tab) == "117" and saved_text(tab) is none
+
+  saga = take_step(tab, each(:go_on, :give, :undo), old_game)
+  expect saga != old_game and saved_text(tab) == json.encode(Save { saga })
+  tab.reload()
+  expect shows(tab, saga) and tab.stored(:local, key) == save_of(old_game)
+}
+
+test "a game from an earlier release doesn't come back after starting over" {
+  tab = open_save(save_of(old_game), area: :local)
+  if each(false, true) { summer_at(tab, "Larch Vale") }
+  tab.click("New game")
+  tab.click("Start over")
+  tab.reload()
+  tab.click("Begin")
+  expect fortune(tab) == "120"
+}
+
+test "a tab that's behind doesn't bring back a game that another has ended" {
+  tab = open_save(save_of(old_game), area: :local)
+  tab.store(:unsent, key, "\{}", is_heard: false)
+  tab.click("Undo")
+  expect tab.is_visible("Begin") and saved_text(tab) == "\{}"
+}
+
+test "while storage is full the game goes on, and it's all saved once there's room" {
+  tab = open_save(save_of(old_game), area: each(:local, :unsent))
+  tab.set_storage_full(true)
+  summer_at(tab, "Larch Vale")
+  winter_at(tab, "Crane Lake")
+  tab.set_storage_full(false)
+  tab.click("Wait for the thaw")
+  tab.reload()
+  expect text_of(tab, ".year").starts_with("Year 2 ")
 }

@@ -76,6 +76,11 @@ class Browser {
     for (const label of labels) await this.expect(true, press, label);
   }
 
+  async close() {
+    this.send("Browser.close").catch(() => {});
+    await this.exit;
+  }
+
   async kill() {
     if (this.process.exitCode === null && this.process.signalCode === null) {
       process.kill(-this.process.pid, "SIGKILL");
@@ -89,6 +94,10 @@ class Browser {
     await sleep(2000);
     await this.kill();
     await this.start();
+
+    // What the crash took comes back just after the page opens, so its first look proves nothing.
+    await this.expect(wanted, standing);
+    await sleep(500);
     await this.expect(wanted, standing);
   }
 }
@@ -104,6 +113,11 @@ function enter(selector, text) {
   const field = document.querySelector(selector);
   field.value = text;
   return field.dispatchEvent(new Event("input", { bubbles: true }));
+}
+
+function saveAsBefore(origin, save) {
+  localStorage.setItem("wealth-on-the-hoof", JSON.stringify(save));
+  return location.origin === origin;
 }
 
 function standing() {
@@ -123,6 +137,7 @@ async function playYear(browser) {
   await browser.press("Camp at Crane Lake", "Winter at Crane Lake", "Wait for the thaw");
 }
 
+const fourthSpring = "Year 4, Spring, 12 horses, 52 sheep, 35 goats";
 const welcome = "Three generations, eighteen winters";
 
 const scenarios = {
@@ -130,7 +145,7 @@ const scenarios = {
     await browser.start();
     await begin(browser);
     for (let year = 1; year <= 3; year++) await playYear(browser);
-    await browser.crashAt("Year 4, Spring, 12 horses, 52 sheep, 35 goats");
+    await browser.crashAt(fourthSpring);
   },
 
   async "a dealing, its Undo and starting over each outlast a crash"(browser) {
@@ -142,6 +157,18 @@ const scenarios = {
     await browser.crashAt("Year 1, Spring, 8 horses, 47 sheep, 30 goats");
     await browser.press("Undo");
     await browser.crashAt("Year 1, Spring, 8 horses, 50 sheep, 30 goats");
+    await browser.press("New game", "Start over");
+    await browser.crashAt(welcome);
+  },
+
+  async "a game from an earlier release keeps its new moves, and stays erased"(browser) {
+    await browser.start("/empty");
+    await browser.expect(true, saveAsBefore, address, { saga: { seed: 14, moves: [] } });
+    await browser.close();
+
+    await browser.start();
+    for (let year = 1; year <= 3; year++) await playYear(browser);
+    await browser.crashAt(fourthSpring);
     await browser.press("New game", "Start over");
     await browser.crashAt(welcome);
   },

@@ -1,6 +1,5 @@
-import json
 import test_tabs { BrowserTab, css }
-import ../playing { icy_start, open_game, saved_text, text_of }
+import ../playing { icy_start, open_game, save_of, saved_text, text_of }
 import ../rules/forecast { forecast_for }
 import ../rules/market { Trade }
 import ../rules/saga { Saga }
@@ -18,7 +17,7 @@ fn open_fair() -> BrowserTab {
 
 fn has_wintered_with(tab: BrowserTab, trade: Trade) -> Bool {
   saga = Saga { seed: icy_start, moves: [:set_out(:larch), :face_winter(:cliffs, trade)] }
-  tab.is_visible("Wait for the thaw") and saved_text(tab) == "\{\"saga\":{json.encode(saga)}}"
+  tab.is_visible("Wait for the thaw") and saved_text(tab) == save_of(saga)
 }
 
 test "the silver and the forecast follow a number as it's typed, and one press sells it" {

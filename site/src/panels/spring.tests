@@ -105,11 +105,11 @@ test "a tab that's behind places nothing that its note didn't say" {
   tab = open_saga(saga)
   saga.add(:give(:tuya, Stock { sheep: 10 }))
   saved = "\{\"saga\":{json.encode(saga)}}"
-  tab.store(:local, "wealth-on-the-hoof", saved, is_heard: false)
+  tab.store(:unsent, "wealth-on-the-hoof", saved, is_heard: false)
 
   tab.click(button)
   expect tab.is_visible("The herds have changed since that was worked out.")
-  expect tab.stored(:local, "wealth-on-the-hoof") == saved
+  expect tab.stored(:unsent, "wealth-on-the-hoof") == saved
   expect text_of(tab, "#top-ups") == "Oyuna would get 30 sheep, and Temur 10 sheep."
 }
 
