@@ -1,5 +1,5 @@
 import json
-import test_tabs { BrowserTab, css, open_tab }
+import test_tabs { BrowserTab, TabStorageArea, css, open_tab }
 import ./playing {
   fortune, icy_start, open_save, save_of, saved_text, summer_at, text_of, winter_at,
 }
@@ -112,4 +112,36 @@ test "while storage is full the game goes on, and it's all saved once there's ro
   tab.click("Wait for the thaw")
   tab.reload()
   expect text_of(tab, ".year").starts_with("Year 2 ")
+}
+
+const warning = "There's a saved game that this version can't read. It's kept as it is, unless you agree to replace it."
+
+// A game in year 3, with a move from some later release.
+fn later_save() -> Text {
+  year: List<Move> = [:set_out(:larch), :face_winter(:lake, Trade {}), :thaw]
+  save_of(Saga { seed: icy_start, moves: year + year }).replace("]}}", `,{"race":"dorj"}]}}`)
+}
+
+test "a save that can't be read is warned of, and is only replaced once the player agrees" {
+  area = each(TabStorageArea.local, :unsent)
+  tab = open_save(later_save(), area: area)
+  expect tab.is_visible(warning)
+
+  press(tab, ["Begin", "Cancel"])
+  tab.reload()
+  expect tab.is_visible(warning) and tab.stored(area, key) == later_save()
+
+  tab.type(css("input"), "7")
+  press(tab, ["Begin", "Start over"])
+  expect fortune(tab) == "120" and saved_text(tab) == save_of(Saga { seed: 7 })
+  press(tab, ["New game", "Start over"])
+  tab.reload()
+  expect tab.is_visible("Begin") and not tab.is_visible(warning)
+}
+
+test "with no save there's no warning, and Begin doesn't ask" {
+  tab = open_tab("/")
+  expect not tab.is_visible(warning)
+  tab.click("Begin")
+  expect fortune(tab) == "120" and not tab.is_visible("Start over")
 }
