@@ -145,3 +145,53 @@ test "with no save there's no warning, and Begin doesn't ask" {
   tab.click("Begin")
   expect fortune(tab) == "120" and not tab.is_visible("Start over")
 }
+
+type Damage = later_move | later_shape | bad_seed | cut_short(u8)
+
+fn Damage.text(self) -> Text {
+  match self {
+    :later_move => later_save()
+    :later_shape => `{"version":2,"games":[{"seed":14}]}`
+    :bad_seed => `{"saga":{"seed":-3}}`
+    :cut_short(size) => later_save().first_bytes(size % 100)
+  }
+}
+
+// All that changes a save, apart from agreeing to lose it.
+type Press = begin | new_game | undo | set_out | reload
+
+// The page may have been opened before the save was damaged, with a game or without, and may not
+// have heard of it. An earlier release's game may still lie in its own place too.
+test "nothing replaces a save that can't be read, until the player agrees" (
+  damage: Damage,
+  is_in_old_place: Bool,
+  had_game: Bool,
+  is_heard: Bool,
+  presses: List<Press>,
+) {
+  set_time_limit(2m)
+  area: TabStorageArea = if is_in_old_place { :local } else { :unsent }
+  tab = if had_game { open_save(save_of(old_game), area: :local) } else { open_tab("/") }
+  tab.store(area, key, damage.text(), is_heard: is_heard)
+
+  for step in presses[..min(presses.size, 3)] {
+    match step {
+      :begin if tab.is_visible("Begin") => press(tab, ["Begin"])
+      :new_game if tab.is_visible("New game") => press(tab, ["New game"])
+      :undo if tab.is_visible("Undo") => press(tab, ["Undo"])
+      :set_out if tab.is_visible("Undo") =>
+        press(tab, ["Camp at Larch Vale", "Summer at Larch Vale"])
+      :reload => tab.reload()
+      else => {}
+    }
+
+    if tab.is_visible("Cancel") { tab.press("escape") }
+    expect tab.stored(area, key) == damage.text()
+  }
+
+  tab.reload()
+  expect tab.is_visible(warning)
+  press(tab, ["Begin", "Start over"])
+  tab.reload()
+  expect fortune(tab) == "120"
+}
