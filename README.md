@@ -84,6 +84,9 @@ seconds old. These limits are left:
   from its next change. Its old copy is left alone and is never opened here again. So such a release, even
   in a tab that was left open, still has the game as it was, and what's played there doesn't carry over.
 
+If a save can't be read, such as one from a later release, the welcome screen says so, and Begin asks
+first. Until the player agrees, that save stays just as it is, so a version that can read it still opens it.
+
 ## What the owner has settled
 
 - **The last thaw can ruin a family.** It counts what each neighbor would give by the usual rule. If
@@ -246,16 +249,17 @@ brings no heir, wedding, plea or offer.
 - Only tested: how a field's text is read as a number, and that the silver, the forecast and the winter's
   button all use that trade.
 
+**A saved game, readable or not, is only replaced or erased once the player has agreed.**
+- Proved: starting over, or beginning in place of a save that can't be read, only happens after the player
+  has confirmed. The page has just one other way to write a save, which is `change_save`.
+- Only tested: that `change_save` leaves an unreadable save as it is, and that beginning a game doesn't
+  replace one that can be read.
+
 **A saved game isn't lost.**
-- Proved: starting over only erases it after the player has confirmed. The proof doesn't cover the
-  page's other ways of writing the save.
-- Only tested: that beginning a game doesn't replace one, and that a save keeps its years and camps
-  when the rules refuse some of its moves. It stops early if that leaves the family with less than 20,
-  even with all the help that it can get.
 - Only tested: that a game outlasts a crash, for which site/test/crash.mjs kills a real Chromium, and
   that one from an earlier release opens, goes on being saved, and stays gone after starting over.
-- A save that can't be read, such as one from a later release, is the exception. The page opens with no
-  warning, as if there were none, and a new game replaces it.
+- Only tested: that a save keeps its years and camps when the rules refuse some of its moves. It stops
+  early if that leaves the family with less than 20, even with all the help that it can get.
 
 All that the page shows is only tested, by page tests that read its figures back. So is the balance:
 over a hundred steppes, a simple player who deals with neighbors typically ends at least half as

@@ -16,7 +16,10 @@ import ./session
 import ./words { head_in }
 
 // A saved game is only erased once the player has agreed to lose it.
-claim before session.abandon() { dialog.confirm returned true }
+claim before session.abandon(_) { dialog.confirm returned true }
+
+// The only other way to write a save leaves one alone if it can't be read.
+claim never uses Storage.set except [session.abandon, session.change_save]
 
 view Page() {
   <div class="page light">

@@ -104,13 +104,6 @@ test "starting over asks first" {
   expect fortune(tab) == "120"
 }
 
-test "a save that can't be read gives a fresh start" {
-  tab = open_game()
-  tab.store(:unsent, "wealth-on-the-hoof", `{"saga":{"seed":-3}}`)
-  tab.reload()
-  expect tab.is_visible("Begin")
-}
-
 test "the guide gives the terms that the neighbors really ask" {
   tab = open_tab("/")
   tab.click("How to play")

@@ -13,18 +13,34 @@ import ./rules/weather { Seed }
 
 data Save is Json { saga: Saga? = none }
 
+// Text that has no game, but has something else, may be a later release's game in another shape.
+fn read_save(text: Str) -> Save? {
+  found = try json.try_decode<Save>(text)
+  if found.saga is none and text != json.encode(found) { none } else { found }
+}
+
 const key = "wealth-on-the-hoof"
 
 // Only this area outlasts a crash.
-live save = storage.slot(key, Save {}, area: :unsent, on.outside_change: forget_plans())
+live save =
+  storage.slot(key, Save {}, from_text: read_save, area: :unsent, on.outside_change: forget_plans())
 
 // Earlier releases saved here. It's never written, and only counts until `save` holds anything,
 // even a Save with no game. It isn't copied over as the page opens, since `save` may then be about
 // to get back what a crash took.
-live old_save = storage.slot(key, Save {}, on.outside_change: forget_plans())
+live old_save = storage.slot(key, Save {}, from_text: read_save, on.outside_change: forget_plans())
 live uses_old_save = @save.found is none and not @save.is_unreadable
 
-live saved = if @uses_old_save { @old_save.value } else { @save.value }
+pub live is_unreadable = if @uses_old_save { @old_save.is_unreadable } else { @save.is_unreadable }
+
+// A slot whose text has become unreadable still has its last value, which mustn't be played on.
+live saved = if @is_unreadable {
+  Save {}
+} else if @uses_old_save {
+  @old_save.value
+} else {
+  @save.value
+}
 
 pub live has_begun = @saved.saga is not none
 
@@ -86,10 +102,24 @@ fn forget_plans() {
   @order = Order {}
 }
 
-// Changes the newest save, even if this tab hasn't heard of it yet.
-fn change_save<E>(change: pure fn(edit Save) fails E) fails E {
+// A slot doesn't count text that it can't read as an outside change.
+task stop_when_unreadable {
+  run while @is_unreadable
+
+  forget_plans()
+}
+
+// A tab that was frozen may not have heard of another's save.
+fn read_saves_again() {
   @save.read_again()
   @old_save.read_again()
+}
+
+// Changes the newest save, unless it can't be read.
+pub fn change_save<E>(change: pure fn(edit Save) fails E) fails E {
+  read_saves_again()
+  if @is_unreadable { return }
+
   carried = if @uses_old_save { @old_save.value.saga } else { none }
   @save.change(it => {
     if it.saga is none { it.saga = copy carried }
@@ -97,23 +127,34 @@ fn change_save<E>(change: pure fn(edit Save) fails E) fails E {
   })
 }
 
-// If another tab has just begun a game, this one joins it.
+fn agrees_to_start_over(loss: Str) -> Bool {
+  await dialog.confirm("Start a new game?", loss, accept: "Start over", is_destructive: true)
+}
+
+// If another tab has just begun a game, even while this one was asking, this one joins it.
 pub fn begin(seed: Seed) {
+  read_saves_again()
+  if @is_unreadable {
+    loss = "The saved game that this version can't read will be lost."
+    if not await agrees_to_start_over(loss) { return }
+    read_saves_again()
+    if @is_unreadable { return abandon(seed) }
+  }
+
   change_save(it => if it.saga is none { it.saga = Saga { seed } })
   forget_plans()
 }
 
 // Without a seed, the player is left to choose one.
 pub fn start_over(seed: Seed? = none) {
-  detail = "This family's story will be lost."
-  if await dialog.confirm("Start a new game?", detail, accept: "Start over", is_destructive: true) {
-    abandon()
-    if seed is some(same) { begin(same) }
-  }
+  if await agrees_to_start_over("This family's story will be lost.") { abandon(seed) }
 }
 
-pub fn abandon() {
+// With a seed, a new game takes the old one's place.
+pub fn abandon(seed: Seed?) {
+  // This takes two steps, since a slot skips a write that repeats the last value that it could read.
   @save.set(Save {})
+  if seed is some(chosen) { @save.set(Save { saga: Saga { seed: chosen } }) }
   forget_plans()
 }
 

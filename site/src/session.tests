@@ -195,3 +195,43 @@ test "nothing replaces a save that can't be read, until the player agrees" (
   tab.reload()
   expect fortune(tab) == "120"
 }
+
+test "agreeing to replace a save that can't be read doesn't erase a game that's been begun since" {
+  tab = open_save(later_save())
+  press(tab, ["Begin"])
+  tab.store(:unsent, key, save_of(old_game), is_heard: each(false, true))
+  press(tab, ["Start over"])
+  expect fortune(tab) == "117" and saved_text(tab) == save_of(old_game)
+}
+
+test "while storage is full, a save that can't be read stays, and so does its warning" {
+  tab = open_save(later_save())
+  tab.set_storage_full(true)
+  press(tab, ["Begin", "Start over"])
+  expect tab.is_visible(warning) and saved_text(tab) == later_save()
+
+  tab.set_storage_full(false)
+  press(tab, ["Begin", "Start over"])
+  tab.reload()
+  expect fortune(tab) == "120"
+}
+
+test "a game stops, with the warning, once a later release has played on in another tab" {
+  area = each(TabStorageArea.local, :unsent)
+  is_heard = each(false, true)
+  tab = open_save(save_of(old_game), area: area)
+  press(tab, ["Visit Dorj", "Give"])
+  tab.type("For Dorj: sheep", "1")
+  tab.store(area, key, later_save(), is_heard: is_heard)
+  if not is_heard { press(tab, ["Make the gift"]) }
+  expect tab.is_visible(warning) and tab.count(css(".visit")) == 0
+  expect tab.stored(area, key) == later_save()
+}
+
+test "the game that the page last read can be begun again in place of a save that can't be read" {
+  tab = open_save(save_of(Saga { seed: icy_start }))
+  tab.store(:unsent, key, later_save())
+  tab.type(css("input"), "{icy_start}")
+  press(tab, ["Begin", "Start over"])
+  expect fortune(tab) == "120" and saved_text(tab) == save_of(Saga { seed: icy_start })
+}

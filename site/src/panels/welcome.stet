@@ -29,10 +29,15 @@ pub view Welcome() {
       <small>"The same number brings the same weather, so a friend can face your winters."</small>
     </label>
     view footer() {
+      if session.is_unreadable {
+        <p class="note" role="alert">
+          "There's a saved game that this version can't read. It's kept as it is, unless you agree to replace it."
+        </p>
+      }
       <Onward
         label={if @seed is none { "Choose a number from 1 to 99999" } else { "Begin" }}
         is_ready={@seed is not none}
-        on.press={if @seed is some(seed) { session.begin(seed) }}
+        on.press={if @seed is some(seed) { await session.begin(seed) }}
       />
     }
   </Panel>
