@@ -152,7 +152,8 @@ pub fn start_over(seed: Seed? = none) {
 
 // With a seed, a new game takes the old one's place.
 pub fn abandon(seed: Seed?) {
-  // This takes two steps, since a slot skips a write that repeats the last value that it could read.
+  // This takes two steps, since a slot skips a write that repeats the last value that it could
+  // read.
   @save.set(Save {})
   if seed is some(chosen) { @save.set(Save { saga: Saga { seed: chosen } }) }
   forget_plans()

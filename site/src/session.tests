@@ -1,4 +1,5 @@
 import json
+import random
 import test_tabs { BrowserTab, TabStorageArea, css, open_tab }
 import ./playing {
   fortune, icy_start, open_save, save_of, saved_text, summer_at, text_of, winter_at,
@@ -62,11 +63,13 @@ fn shows(tab: BrowserTab, saga: Saga?) -> Bool {
 }
 
 // `:unsent` is the one area that outlasts a crash, and test/crash.mjs checks that it does.
-test "whatever either tab does is saved at once, where a crash can't take it" (steps: List<Step>) {
+test "whatever either tab does is saved at once, where a crash can't take it" {
   set_time_limit(2m)
+  var dice = random.new(each(0..20))
   var tab = open_tab("/"), other = open_tab("/")
   var saga: Saga? = none
-  for step in [Step.go_on].list() + steps[..min(steps.size, 8)].list() {
+  for _ in 0..16 {
+    step = if saga is none { Step.go_on } else { Step.all[dice.below(Step.all.size)] }
     if step == :change_tabs { (tab, other) = (other, tab) }
     saga = take_step(tab, step, saga)
     expect shows(tab, saga) and shows(other, saga)
@@ -124,12 +127,20 @@ fn later_save() -> Text {
 
 test "a save that can't be read is warned of, and is only replaced once the player agrees" {
   area = each(TabStorageArea.local, :unsent)
-  tab = open_save(later_save(), area: area)
+  text = each(
+    later_save(),
+    later_save().first_bytes(60),
+    `{"version":2,"games":[{"seed":14}]}`,
+    `{"saga":{"seed":-3}}`,
+    "",
+  )
+
+  tab = open_save(text, area: area)
   expect tab.is_visible(warning)
 
   press(tab, ["Begin", "Cancel"])
   tab.reload()
-  expect tab.is_visible(warning) and tab.stored(area, key) == later_save()
+  expect tab.is_visible(warning) and tab.stored(area, key) == text
 
   tab.type(css("input"), "7")
   press(tab, ["Begin", "Start over"])
@@ -146,35 +157,26 @@ test "with no save there's no warning, and Begin doesn't ask" {
   expect fortune(tab) == "120" and not tab.is_visible("Start over")
 }
 
-type Damage = later_move | later_shape | bad_seed | cut_short(u8)
-
-fn Damage.text(self) -> Text {
-  match self {
-    :later_move => later_save()
-    :later_shape => `{"version":2,"games":[{"seed":14}]}`
-    :bad_seed => `{"saga":{"seed":-3}}`
-    :cut_short(size) => later_save().first_bytes(size % 100)
-  }
-}
-
 // All that changes a save, apart from agreeing to lose it.
 type Press = begin | new_game | undo | set_out | reload
 
 // The page may have been opened before the save was damaged, with a game or without, and may not
 // have heard of it. An earlier release's game may still lie in its own place too.
-test "nothing replaces a save that can't be read, until the player agrees" (
-  damage: Damage,
-  is_in_old_place: Bool,
-  had_game: Bool,
-  is_heard: Bool,
-  presses: List<Press>,
-) {
+test "nothing replaces a save that can't be read, until the player agrees" {
   set_time_limit(2m)
-  area: TabStorageArea = if is_in_old_place { :local } else { :unsent }
+  area = each(TabStorageArea.local, :unsent)
+  is_heard = each(false, true)
+  (had_game, first) = each(
+    (false, Press.begin),
+    (true, Press.begin),
+    (true, Press.new_game),
+    (true, Press.undo),
+    (true, Press.set_out),
+  )
   tab = if had_game { open_save(save_of(old_game), area: :local) } else { open_tab("/") }
-  tab.store(area, key, damage.text(), is_heard: is_heard)
+  tab.store(area, key, later_save(), is_heard: is_heard)
 
-  for step in presses[..min(presses.size, 3)] {
+  for step in [first].list() + Press.all {
     match step {
       :begin if tab.is_visible("Begin") => press(tab, ["Begin"])
       :new_game if tab.is_visible("New game") => press(tab, ["New game"])
@@ -186,7 +188,7 @@ test "nothing replaces a save that can't be read, until the player agrees" (
     }
 
     if tab.is_visible("Cancel") { tab.press("escape") }
-    expect tab.stored(area, key) == damage.text()
+    expect tab.stored(area, key) == later_save()
   }
 
   tab.reload()
