@@ -1,5 +1,7 @@
+import random
 import test_tabs { BoundingBox, BrowserTab, css, wait }
 import ../playing { open_game }
+import ../rules/land { Neighbor, Valley }
 
 with test_tabs
 
@@ -36,4 +38,74 @@ test "each ger and valley of a zoomed map can be seen while it has the focus" {
   }
 
   expect stops.size == 10 and tab.is_visible("Summer at Larch Vale")
+}
+
+type Step = next | previous | zoom_in | pan | wheel | drag
+
+fn take_step(tab: BrowserTab, step: Step) {
+  frame = css(".zoomable-frame")
+  match step {
+    :next => tab.press("tab")
+    :previous => tab.press("shift+tab")
+    :zoom_in => tab.press_in(frame, "+")
+    :pan => for key in ["left", "up", "left"] { tab.press_in(frame, key) }
+    :wheel => {
+      tab.key_down("ctrl")
+      tab.scroll_by(frame, 0.0, -300.0)
+      tab.key_up("ctrl")
+    }
+    :drag => {
+      box = tab.bounding_box(frame)
+      tab.point_at(frame, box.width * 0.9, box.height / 2.0)
+      tab.pointer_down()
+      for part in [0.5, 0.1] { tab.point_at(frame, box.width * part, box.height / 2.0) }
+      tab.pointer_up()
+    }
+  }
+}
+
+test "whatever has the keyboard's focus on the map can be seen, however the map was moved" {
+  set_time_limit(2m)
+  (width, height) = each((1366, 768), (1920, 600), (390, 800))
+  var dice = random.new(width)
+
+  tab = open_game([:set_out(:lake)])
+  tab.resize(width, height)
+  stops = Valley.all.map(it => "Camp at {it.title}") + Neighbor.all.map(it => "Visit {it.title}")
+
+  for stop in stops.filter(it => tab.count(css("[aria-label='{it}']")) == 1) {
+    tab.press_in(stop, "shift")
+    expect shows_focus(tab, width, height)
+    for _ in 0..2 {
+      take_step(tab, Step.all[dice.below(Step.all.size)])
+      if tab.count(mark) > 0 { expect shows_focus(tab, width, height) }
+    }
+  }
+}
+
+test "a valley that has the keyboard's focus isn't left behind by the wheel or a drag" {
+  tab = open_game()
+  tab.click("Zoom in")
+  tab.press_in("Camp at Larch Vale", "shift")
+  wait(1s)
+  take_step(tab, each(:wheel, :drag))
+  expect tab.count(mark) == 0 or shows_focus(tab, 1280, 800)
+}
+
+test "a click on a valley or a ger doesn't move a zoomed map, and a drag does" {
+  tab = open_game()
+  tab.click("Zoom in")
+  wait(1s)
+  before = tab.bounding_box(css(".steppe"))
+
+  for label in ["Camp at Crane Lake", "Visit Saran", "Close"] {
+    tab.click(label)
+    wait(1s)
+    expect tab.bounding_box(css(".steppe")) == before
+  }
+
+  take_step(tab, :drag)
+  wait(1s)
+  after = tab.bounding_box(css(".steppe"))
+  expect after.x == before.x - before.width / 4.0 and after.width == before.width
 }
