@@ -87,6 +87,12 @@ seconds old. These limits are left:
 If a save can't be read, such as one from a later release, the welcome screen says so, and Begin asks
 first. Until the player agrees, that save stays just as it is, so a version that can read it still opens it.
 
+## The keyboard on a zoomed map
+
+When the keyboard reaches a valley or a ger, the map moves just far enough to show it with its mark, and
+zooms out if it wouldn't fit. A click doesn't move the map. If the wheel or a finger moves the map while
+the keyboard is on a valley or a ger, the focus goes to the map's frame, where the arrow keys work.
+
 ## What the owner has settled
 
 - **The last thaw can ruin a family.** It counts what each neighbor would give by the usual rule. If
@@ -260,6 +266,10 @@ brings no heir, wedding, plea or offer.
   that one from an earlier release opens, goes on being saved, and stays gone after starting over.
 - Only tested: that a save keeps its years and camps when the rules refuse some of its moves. It stops
   early if that leaves the family with less than 20, even with all the help that it can get.
+
+**Whatever has the keyboard's focus on the map can be seen, at any zoom.**
+- Only tested, in Chromium, in a laptop's window, a short one and a phone's. The outline that the map's
+  frame gets, and zooming by the wheel, were only tried by hand.
 
 All that the page shows is only tested, by page tests that read its figures back. So is the balance:
 over a hundred steppes, a simple player who deals with neighbors typically ends at least half as

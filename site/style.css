@@ -63,3 +63,6 @@ meter::-moz-meter-bar { background: var(--meter, #6f9a46) }
 .weather.hard { background: #dbe2e8 }
 .weather.white { background: #a9cdea }
 .weather.iron { color: #fff; background: #1f4479 }
+
+/* The map's box cuts off the outline of the frame inside it, so it shows that focus itself. */
+#map:has(.zoomable-frame:focus-visible) { outline: 3px solid var(--ink); outline-offset: 1px }

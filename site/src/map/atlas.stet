@@ -1,16 +1,62 @@
 // The map in its frame, showing either the present or a winter that's being recalled.
+import page
 import extra/zoomable { Zoomable }
+import extra/zoomable/zoom { Zoom }
 import ../session
 import ../words { head_in, year_name }
+import ./framing { showing }
 import ./scene { scene_of, winter_of }
 import ./steppe_map { SteppeMap }
 
+// A click gives the focus too, but the browser doesn't mark it, and the map then stays where it is.
+const keyboard_focus = ".steppe :focus-visible"
+
+// A little longer than the map takes to move.
+const glide = 300ms
+
 pub view Atlas() {
+  var shown = Zoom.new()
+  var shown_for_focus = Zoom.new()
   live game = session.game
   live past = @game.past.first_where(year => session.recalled == year.number)
   live scene = if @past is some(year) { winter_of(@game.seed, year) } else { scene_of(@game) }
 
-  <Zoomable label="Map" most={4.0}><SteppeMap scene={@scene} is_live={@past is none}/></Zoomable>
+  fn frame_focus() {
+    part = page.rect(keyboard_focus) else return
+    map = page.rect(".steppe") else return
+    @shown = showing(@shown, part, map)
+    @shown_for_focus = @shown
+  }
+
+  // The browser has scrolled the window to where the focus was before the map moved.
+  action follow_focus() {
+    restart if running
+
+    if not page.exists(keyboard_focus) { return }
+    frame_focus()
+    Window.scroll_into_view("map")
+    await sleep(glide)
+    for (id, _) in Window.find(keyboard_focus, "id") { Window.scroll_into_view(id) }
+  }
+
+  // The wheel or a finger may take the map anywhere, so the focus goes to its frame.
+  task release_focus {
+    restart on @shown
+
+    if @shown != @shown_for_focus and page.exists(keyboard_focus) {
+      Window.focus_match("#map [role=group][aria-label=Map]", 0)
+    }
+  }
+
+  <Zoomable
+    label="Map"
+    most={4.0}
+    zoom={edit @shown}
+    on.focusin={follow_focus()}
+    on.keydown={frame_focus()}
+  >
+    <SteppeMap scene={@scene} is_live={@past is none}/>
+  </Zoomable>
   if @past is some(year) {
     <div class="recalling">
       <span>

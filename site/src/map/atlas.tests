@@ -40,7 +40,7 @@ test "each ger and valley of a zoomed map can be seen while it has the focus" {
   expect stops.size == 10 and tab.is_visible("Summer at Larch Vale")
 }
 
-type Step = next | previous | zoom_in | pan | wheel | drag
+type Step = next | previous | zoom_in | pan | pinch | drag
 
 fn take_step(tab: BrowserTab, step: Step) {
   frame = css(".zoomable-frame")
@@ -49,10 +49,15 @@ fn take_step(tab: BrowserTab, step: Step) {
     :previous => tab.press("shift+tab")
     :zoom_in => tab.press_in(frame, "+")
     :pan => for key in ["left", "up", "left"] { tab.press_in(frame, key) }
-    :wheel => {
-      tab.key_down("ctrl")
-      tab.scroll_by(frame, 0.0, -300.0)
-      tab.key_up("ctrl")
+    :pinch => {
+      box = tab.bounding_box(frame)
+      (x, y) = (box.width * 0.8, box.height / 2.0)
+      for finger in 1..=2 {
+        tab.finger_down(frame, x - 20.0 * F64(finger), y, finger: finger)
+      }
+
+      tab.finger_move(frame, x - 100.0, y, finger: 2)
+      for finger in 1..=2 { tab.finger_up(finger: finger) }
     }
     :drag => {
       box = tab.bounding_box(frame)
@@ -83,12 +88,12 @@ test "whatever has the keyboard's focus on the map can be seen, however the map 
   }
 }
 
-test "a valley that has the keyboard's focus isn't left behind by the wheel or a drag" {
+test "a valley that has the keyboard's focus isn't left behind by a pinch or a drag" {
   tab = open_game()
   tab.click("Zoom in")
   tab.press_in("Camp at Larch Vale", "shift")
   wait(1s)
-  take_step(tab, each(:wheel, :drag))
+  take_step(tab, each(:pinch, :drag))
   expect tab.count(mark) == 0 or shows_focus(tab, 1280, 800)
 }
 
@@ -108,4 +113,26 @@ test "a click on a valley or a ger doesn't move a zoomed map, and a drag does" {
   wait(1s)
   after = tab.bounding_box(css(".steppe"))
   expect after.x == before.x - before.width / 4.0 and after.width == before.width
+}
+
+test "a valley that was clicked and then left behind comes back when a key is pressed on it" {
+  tab = open_game()
+  tab.click("Camp at Larch Vale")
+  take_step(tab, :pinch)
+  wait(1s)
+  expect not is_inside(tab.bounding_box(focused), tab.bounding_box(css("#map")))
+  tab.press("enter")
+  expect shows_focus(tab, 1280, 800)
+}
+
+test "the map zooms out only as far as a valley needs, and its frame still takes the keys" {
+  tab = open_game()
+  whole = tab.bounding_box(css(".steppe")).width
+  for _ in 0..8 { take_step(tab, :zoom_in) }
+
+  for (stop, scale) in [("Visit Dorj", 4.0), ("Camp at Larch Vale", 2.0)] {
+    tab.press_in(stop, "shift")
+    wait(1s)
+    expect (tab.bounding_box(css(".steppe")).width / whole - scale).abs() < 0.01
+  }
 }

@@ -3,7 +3,7 @@ text { font-weight: 700; text-anchor: middle }
 .name { font-size: 14px; fill: var(--theirs) }
 .name.ours { fill: var(--ours-dark) }
 
-.door { fill: transparent; pointer-events: all; cursor: pointer; outline: none }
+.door { fill: transparent; pointer-events: all; cursor: pointer; outline: none; scroll-margin: 8px }
 .door:hover, .door:focus-visible { fill: #fff9; stroke: var(--theirs); stroke-width: 2 }
 
 .tag rect { fill: var(--ours); stroke: #fff; stroke-width: 1.5 }

@@ -47,6 +47,7 @@ pub view Homestead(scene: Scene, keeper: Household, is_live: Bool) {
 
 view Door(neighbor: Neighbor) {
   <circle
+    id="door-{neighbor.name}"
     class="door"
     cy="-6"
     r="33"

@@ -44,7 +44,7 @@ text { text-anchor: middle; fill: var(--ink); pointer-events: none }
 .valley.iron { --pasture: #a5d0f0 }
 .valley.iron .pasture { stroke: #3f7fb8; stroke-width: 3 }
 
-.target { fill: transparent; stroke: #fffdf6; stroke-width: 3; stroke-dasharray: 9 7; cursor: pointer; outline: none }
+.target { fill: transparent; stroke: #fffdf6; stroke-width: 3; stroke-dasharray: 9 7; cursor: pointer; outline: none; scroll-margin: 32px }
 .target:hover { stroke: var(--ours) }
 .target[aria-pressed="true"] { stroke: var(--ours); stroke-width: 4; stroke-dasharray: none }
 

@@ -66,6 +66,7 @@ view InValley(scene: Scene, valley: Valley, children: view()) {
 
 view Target(valley: Valley) {
   <path
+    id="valley-{valley.name}"
     class="target"
     d={valley_outline}
     role="button"
