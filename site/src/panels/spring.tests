@@ -1,6 +1,6 @@
 import json
 import test_tabs { BrowserTab, css }
-import ../playing { open_saga, text_of }
+import ../playing { fortune, open_game, open_saga, summer_at, text_of }
 import ../rules/land { Neighbor }
 import ../rules/market { Trade }
 import ../rules/players { played }
@@ -124,4 +124,27 @@ test "a note that names all six keepers fits a phone" {
   // They kept 45, 46, 12, 19, 24 and 60, and each is now full.
   tab.click(button)
   expect tab.texts(css(".neighbors .placed")) == [60, 60, 40, 60, 80, 80].map(it => "keeps {it}")
+}
+
+fn meat_text(tab: BrowserTab) -> Text {
+  tab.texts(css(".hint", showing: "will eat")).join("").cut_text("The family will eat ").1 else ""
+}
+
+test "the spring gives the meat that setting out takes from the herd that's at home" {
+  (sheep, meat, left) = each(
+    (3, "12 sheep's worth, including a horse.", "108"),
+    (5, "10 sheep's worth, including a horse.", "110"),
+    (2, "8 sheep's worth.", "112"),
+  )
+
+  tab = open_game([:agree(:dorj, Stock { sheep: 40 }, :half)])
+  expect meat_text(tab) == "8 sheep's worth."
+  tab.click("Visit Oyuna")
+  tab.type("With Oyuna: goats", "30")
+  tab.type("With Oyuna: sheep", "{sheep}")
+  tab.click("Shake on it")
+  expect meat_text(tab) == meat
+
+  summer_at(tab, "Larch Vale")
+  expect fortune(tab) == left
 }
