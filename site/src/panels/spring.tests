@@ -1,10 +1,10 @@
 import json
 import test_tabs { BrowserTab, css }
-import ../playing { fortune, open_game, open_saga, summer_at, text_of }
+import ../playing { fortune, icy_start, open_game, open_saga, summer_at, text_of }
 import ../rules/land { Neighbor }
 import ../rules/market { Trade }
 import ../rules/players { played }
-import ../rules/saga { Saga }
+import ../rules/saga { Move, Saga }
 import ../rules/stock { Count, Stock }
 
 with test_tabs
@@ -147,4 +147,41 @@ test "the spring gives the meat that setting out takes from the herd that's at h
 
   summer_at(tab, "Larch Vale")
   expect fortune(tab) == left
+}
+
+// The first spring, with the rest of the herd placed.
+fn with_at_home(herd: Stock) -> Saga {
+  var saga = Saga { seed: icy_start }
+  saga.add(:agree(:dorj, Stock { sheep: 40 }, :half))
+  saga.add(:agree(:oyuna, Stock { sheep: 10 - herd.sheep, goats: 30 - herd.goats }, :half))
+  saga.add(:agree(:temur, Stock { horses: 8 - herd.horses }, :half))
+  saga
+}
+
+test "whatever is at home, the spring's meat is what the family then loses by setting out" {
+  set_time_limit(2m)
+  (horses, goats) = each((4, 0), (8, 3))
+  tab = open_saga(with_at_home(Stock { horses, sheep: each(0..=9), goats }))
+  said = meat_text(tab)
+  tab.press_in("Camp at Larch Vale", "enter")
+  tab.press_in("Summer at Larch Vale", "enter")
+
+  eaten = 120 - (fortune(tab).to_int() else panic("it's a number"))
+  horses_left = tab.texts(css(".goods"))[0].to_int() else panic("it's a number")
+  ending = ["", ", including a horse", ", including 2 horses"][horses - horses_left]
+  expect said == "{eaten} sheep's worth{ending}."
+}
+
+test "with too little at home to set out, the spring gives the usual meat" {
+  var saga = Saga { seed: icy_start }
+  for keeper in [Neighbor.dorj, :bold] { saga.add(:agree(keeper, Stock { sheep: 25 }, :half)) }
+  saga.add(:agree(:oyuna, Stock { goats: 30 }, :half))
+  saga.add(:agree(:temur, Stock { horses: 3 }, :half))
+  for move in [Move.set_out(:larch), :face_winter(:cliffs, Trade {}), :thaw] { saga.add(move) }
+
+  herd = saga.game().register.stock(home)
+  expect herd.worth() < 20 and herd.small() < 8 and herd.horses > 0
+
+  tab = open_saga(saga)
+  expect tab.is_disabled("Bring some animals home") and meat_text(tab) == "8 sheep's worth."
 }
