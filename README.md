@@ -141,7 +141,7 @@ and one keeper.
   just when the family has the animals, the share is enough, and a larger herd has room and leaves 20
   sheep's worth at home. A gift is accepted just when it's spring and it leaves 20 too.
 - Only tested: the least share that each neighbor takes from a fair family, who asks to have which
-  animals kept, and the mix of a sale that stops at 70.
+  animals kept, the mix of a sale that stops at 70, and that the spring's figure for meat is what's eaten.
 
 **The name follows what the family does about pleas.**
 - Proved: it rises only by what's given toward a plea, falls only by what's left unmet, and otherwise
@@ -301,6 +301,8 @@ asks when the family has less than 100 gains about a tenth.
 - The crowded flock's note names the animals for one or two keepers, and for more it gives each one's
   worth, to stay within two lines. A flock of 151 loses no fat, so it has no note and no button. If
   another tab has changed what would be sent, the press is refused and the note is brought up to date.
+- The spring gives the meat that would be eaten from the herd that's at home now, and names any horses
+  in it. With too little at home to set out, it says 8.
 - "Sell enough for hay" changes nothing if no sale of sheep and goats would be enough.
 
 ## The code

@@ -42,6 +42,16 @@ pub fn top_ups_text(top_ups: Map<Neighbor, Stock>) -> Text {
   if parts.is_empty() { "{last}." } else { "{parts.join(", ")}, and {last}." }
 }
 
+// Such as "12 sheep's worth, including a horse".
+pub fn meat_text(meat: Stock) -> Text {
+  worth = "{meat.worth()} sheep's worth"
+  match meat.horses {
+    0 => worth
+    1 => "{worth}, including a horse"
+    else => "{worth}, including {meat.horses} horses"
+  }
+}
+
 pub fn fatness(fat: Int) -> Str {
   if fat >= 75 {
     "Fat"

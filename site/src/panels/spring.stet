@@ -3,16 +3,24 @@ import ../neighbors/callers { Callers }
 import ../neighbors/tiles { NeighborTiles }
 import ../rules/game { manageable_flock, subsistence }
 import ../rules/register { home }
-import ../rules/seasons { year_of_meat }
+import ../rules/seasons { meat_from, year_of_meat }
+import ../rules/stock { Stock }
 import ../rules/thinning { top_ups_for }
 import ../session
-import ../words { fatness, top_ups_text, year_name }
+import ../words { fatness, meat_text, top_ups_text, year_name }
 import ./news { News }
 import ./panel { Camps, Onward, Panel }
 import ./reputation { NameAtStake, Reputation }
 
 pub view Spring() {
   live game = session.game
+
+  // A family that can't set out yet is told what it usually eats.
+  live meat = if session.at_home.worth() < subsistence {
+    Stock { sheep: year_of_meat }
+  } else {
+    meat_from(session.at_home)
+  }
 
   <Panel kicker="Spring" title={year_name(@game.year)}>
     <News/>
@@ -31,7 +39,7 @@ pub view Spring() {
     <section>
       <h3>"Summer pasture"</h3>
       <p class="hint">
-        "Fat animals outlast the cold and bear more young. The family will eat {year_of_meat} sheep's worth."
+        "Fat animals outlast the cold and bear more young. The family will eat {meat_text(@meat)}."
       </p>
       if @game.neglect() > 0 { <Crowded/> }
       <Camps label="Summer pasture">

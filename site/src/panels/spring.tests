@@ -126,7 +126,7 @@ test "a note that names all six keepers fits a phone" {
   expect tab.texts(css(".neighbors .placed")) == [60, 60, 40, 60, 80, 80].map(it => "keeps {it}")
 }
 
-fn meat_text(tab: BrowserTab) -> Text {
+fn meat_shown(tab: BrowserTab) -> Text {
   tab.texts(css(".hint", showing: "will eat")).join("").cut_text("The family will eat ").1 else ""
 }
 
@@ -138,12 +138,12 @@ test "the spring gives the meat that setting out takes from the herd that's at h
   )
 
   tab = open_game([:agree(:dorj, Stock { sheep: 40 }, :half)])
-  expect meat_text(tab) == "8 sheep's worth."
+  expect meat_shown(tab) == "8 sheep's worth."
   tab.click("Visit Oyuna")
   tab.type("With Oyuna: goats", "30")
   tab.type("With Oyuna: sheep", "{sheep}")
   tab.click("Shake on it")
-  expect meat_text(tab) == meat
+  expect meat_shown(tab) == meat
 
   summer_at(tab, "Larch Vale")
   expect fortune(tab) == left
@@ -160,9 +160,9 @@ fn with_at_home(herd: Stock) -> Saga {
 
 test "whatever is at home, the spring's meat is what the family then loses by setting out" {
   set_time_limit(2m)
-  (horses, goats) = each((4, 0), (8, 3))
+  (horses, goats) = each((4, 0), (7, 3))
   tab = open_saga(with_at_home(Stock { horses, sheep: each(0..=9), goats }))
-  said = meat_text(tab)
+  said = meat_shown(tab)
   tab.press_in("Camp at Larch Vale", "enter")
   tab.press_in("Summer at Larch Vale", "enter")
 
@@ -183,5 +183,5 @@ test "with too little at home to set out, the spring gives the usual meat" {
   expect herd.worth() < 20 and herd.small() < 8 and herd.horses > 0
 
   tab = open_saga(saga)
-  expect tab.is_disabled("Bring some animals home") and meat_text(tab) == "8 sheep's worth."
+  expect tab.is_disabled("Bring some animals home") and meat_shown(tab) == "8 sheep's worth."
 }
