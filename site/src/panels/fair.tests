@@ -1,8 +1,8 @@
 import test_tabs { BrowserTab, css }
-import ../playing { icy_start, open_game, save_of, saved_text, text_of }
+import ../playing { icy_start, open_game, save_key, save_of, saved_text, text_of }
 import ../rules/forecast { forecast_for }
 import ../rules/market { Trade }
-import ../rules/saga { Saga }
+import ../rules/saga { Move, Saga }
 import ../rules/stock { Count, Stock }
 import ../rules/weather { Winter }
 
@@ -173,4 +173,16 @@ test "a winter starts only with the trade that the fields, silver and forecast a
     tab.click("Winter at Red Cliffs")
     expect has_wintered_with(tab, trade)
   }
+}
+
+test "a tab that's behind doesn't start a winter whose forecast it never showed" {
+  tab = open_fair()
+  tab.type("Sell sheep", "20")
+  moves: List<Move> = [:set_out(:larch), :face_winter(:lake, Trade {}), :thaw, :set_out(:larch)]
+  next_autumn = save_of(Saga { seed: icy_start, moves })
+  tab.store(:unsent, save_key, next_autumn, is_heard: false)
+
+  tab.click("Winter at Red Cliffs")
+  expect saved_text(tab) == next_autumn
+  expect tab.is_visible("The game has moved on in another tab.") and tab.value("Sell sheep") == "0"
 }
