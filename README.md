@@ -69,7 +69,8 @@ The silver and the forecast follow a number as it's typed, and an empty field co
 can sell as many as it has at home, and buy or build 99 of anything. While a field holds anything else
 but a whole number within those limits, the page names that field and its limits, there's no forecast,
 and the winter can't be started. A typed number is never cut to fit, so that field's − and +, and "Sell
-enough for hay", wait until it's corrected.
+enough for hay", wait until it's corrected. If another tab has played on meanwhile, the winter's button
+is refused, and the page is brought up to date.
 
 ## Saving
 

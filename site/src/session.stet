@@ -183,3 +183,14 @@ pub fn end_season(move: Move) {
   forget_plans()
   Window.focus("season-title")
 }
+
+// The silver and the forecast were for the game as this tab knew it.
+pub fn start_winter(camp: Valley, shown: Trade) {
+  known = copy @saved
+  read_saves_again()
+  if @saved == known {
+    end_season(:face_winter(camp, shown))
+  } else {
+    toasts.show("The game has moved on in another tab.", kind: :error)
+  }
+}

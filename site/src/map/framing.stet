@@ -1,9 +1,9 @@
 // How far the map has to move to show a part of it.
-import extra/zoomable/zoom { Zoom }
 import page { Rect }
+import extra/zoomable/zoom { Zoom }
 
-// The part is kept within this much of the frame each way, which leaves room for its mark and keeps it
-// clear of the zoom buttons.
+// The part is kept within this much of the frame each way, which leaves room for its mark and keeps
+// it clear of the zoom buttons.
 const room = 0.7
 
 // `part` and `map` are as they're drawn, at any zoom. It only zooms out if the part is too large.

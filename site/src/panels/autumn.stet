@@ -29,10 +29,7 @@ pub view Autumn() {
       } else if session.destination is none {
         <Onward label="Choose a winter camp" is_ready={false} on.press={}/>
       } else if session.trade is some(trade) {
-        <Onward
-          label="Winter at {@camp.title}"
-          on.press={session.end_season(:face_winter(@camp, trade))}
-        />
+        <Onward label="Winter at {@camp.title}" on.press={session.start_winter(@camp, trade)}/>
       }
     }
   </Panel>
