@@ -1,5 +1,6 @@
 import test_tabs { BrowserTab, css, open_tab, wait }
 import ./playing { fortune, icy_start, open_game, open_saga, summer_at, text_of, winter_at }
+import ./rules/market { Trade }
 import ./rules/players { after_plain_years, played }
 import ./rules/saga { Saga }
 import ./rules/stock { Stock }
@@ -41,6 +42,15 @@ test "the pastures within reach are offered, each with the fat that it would giv
   expect text_of(tab, ".prospect") == "The herd will reach 33% of its best fat."
 }
 
+test "a later spring's pastures run from starved to fat" {
+  tab = open_game([:set_out(:larch), :face_winter(:lake, Trade {}), :thaw], seed: 1)
+  expect tab.texts(css(".camps strong"))
+    == ["Larch Vale", "Red Cliffs", "Crane Lake", "Two Rivers", "Eagle Pass"]
+  expect tab.texts(css(".camps small")) == [
+    "Starved herd, 0%", "Lean herd, 30%", "Fat herd, 100%", "Sturdy herd, 67%", "Sturdy herd, 71%",
+  ]
+}
+
 test "an unprepared family loses most of its herd to the ice" {
   tab = open_game()
   summer_at(tab, "Larch Vale")
@@ -66,6 +76,24 @@ test "an unprepared family loses most of its herd to the ice" {
   tab.click("Wait for the thaw")
   expect text_of(tab, "#season-title") == "Year of the Snake"
     and tab.is_focused(css("#season-title"))
+}
+
+test "a first year on steppe 14 goes as README.md shows" {
+  tab = open_game()
+  summer_at(tab, "Larch Vale")
+  tab.click("Camp at Crane Lake")
+  tab.type("Sell sheep", "20")
+  tab.type("Buy horses", "1")
+  tab.type("Buy goats", "2")
+  tab.type("Build pens", "1")
+  expect text_of(tab, ".balance") == "The 120 silver that's left buys hay for 40, at 3 each."
+  expect text_of(tab, ".stake") == "Of your 99 sheep's worth at Crane Lake, you'd lose:"
+  expect text_of(tab, ".losses dd") == "0 | 3 | 18 | 57"
+
+  tab.click("Winter at Crane Lake")
+  expect text_of(tab, ".tolls.ours small") == "Lost 1 sheep and 2 goats"
+  expect text_of(tab, ".reckoning") == "Your fortune goes from 99 to 96."
+  expect text_of(tab, "[data-valley=lake] .pens text") == "1 pen"
 }
 
 test "a double click doesn't skip the winter" {

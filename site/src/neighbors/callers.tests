@@ -101,6 +101,30 @@ test "a new generation is announced, with its wedding" {
   expect tab.texts(css(".neighbors small")).count(it => it.starts_with("Kin")) == 1
 }
 
+test "of two equal friends, the heir marries into the one who is listed first" {
+  var moves: List<Move> = [:give(:bold, Stock { sheep: 20 }), :give(:oyuna, Stock { goats: 20 })]
+  for _ in 0..6 { moves.extend(out_of_the_ice) }
+  tab = open_game(moves)
+  expect text_of(tab, ".succession").contains("There's a wedding at Bold's ger")
+  expect ["bold", "oyuna"].map(
+    it => tab.attribute(css("[data-neighbor={it}] meter"), "value") else ""
+  ) == ["45", "19"]
+}
+
+test "taking in a neighbor's animals can be undone after a reload, and the offer comes back" {
+  tab = open_game(into_the_ice, seed: 6)
+  tab.click("Take them in")
+  expect text_of(tab, ".crowded").starts_with("A flock worth 185 is more")
+    and text_of(tab, ".crowded").contains("costs 23 points of fat")
+
+  tab.reload()
+  tab.click("Undo")
+  expect text_of(tab, ".offer p")
+    .starts_with("Temur asks you to keep 2 horses, 15 sheep and 5 goats")
+  expect text_of(tab, ".crowded").starts_with("A flock worth 155 is more")
+    and text_of(tab, ".crowded").contains("costs 3 points of fat")
+}
+
 test "boarded animals are no part of the fortune, and are fetched after three winters" {
   set_time_limit(1m)
   tab = open_saga(played(:alone, 6, until: 2))

@@ -75,6 +75,19 @@ test "asking for enough hay keeps the sale that was entered, if no sale would be
   expect text_of(tab, ".balance") == "You're 520 silver short. Sell more, or buy less."
 }
 
+test "hay that's left from last winter counts, so asking for enough can take a sale back" {
+  tab = open_game([:set_out(:larch)])
+  sell_sheep(tab, "20")
+  winter_at(tab, "Crane Lake")
+  tab.click("Wait for the thaw")
+  summer_at(tab, "Two Rivers")
+  expect text_of(tab, ".readiness dd:not(.bar)").contains("| 102 for 62 |")
+
+  sell_sheep(tab, "5")
+  tab.click("Sell enough for hay")
+  expect tab.value("Sell sheep") == "0"
+}
+
 test "the forecast counts what horses save from ice, even with no hay" {
   tab = open_game([:set_out(:larch)])
   tab.click("Camp at Red Cliffs")

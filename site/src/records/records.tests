@@ -1,4 +1,4 @@
-import test_tabs { css }
+import test_tabs { BrowserTab, css }
 import ../playing { open_game, text_of }
 import ../rules/market { Trade }
 import ../rules/saga { Move }
@@ -44,6 +44,24 @@ test "a past winter can be seen on the map, where nothing can then be chosen" {
   expect tab.is_visible("Camp at Crane Lake") and tab.is_visible("Visit Bold")
 }
 
+fn open_fourth_spring() -> BrowserTab {
+  year: List<Move> = [:set_out(:larch), :face_winter(:lake, Trade {}), :thaw]
+  open_game(year + year + year)
+}
+
+test "pressing a year again, or choosing a pasture, brings the map back to the present" {
+  tab = open_fourth_spring()
+  tab.click(css(".column:nth-child(2)"))
+  expect text_of(tab, ".recalling span").starts_with("Winter 2,")
+  tab.click(css(".column:nth-child(2)"))
+  expect tab.count(css(".recalling")) == 0
+
+  tab.click(css(".column:nth-child(1)"))
+  expect text_of(tab, ".recalling span").starts_with("Winter 1,")
+  tab.click(css(".camps [data-valley=larch]"))
+  expect tab.count(css(".recalling")) == 0 and tab.is_enabled("Summer at Larch Vale")
+}
+
 test "the herd book gives every herd's owner and keeper" {
   tab = open_game(first_year[..2].list())
   tab.click("Herd book")
@@ -62,4 +80,16 @@ test "the chronicle lists the years, or says that there are none" {
   fresh = open_game()
   fresh.click("Chronicle")
   expect fresh.is_visible("No year has passed yet.")
+}
+
+test "the chronicle has the latest year first, and can be sorted by what was lost" {
+  tab = open_fourth_spring()
+  tab.click("Chronicle")
+  expect text_of(tab, "tbody td:nth-child(1)") == "3 | 2 | 1"
+  expect text_of(tab, "tbody td:nth-child(5)") == "2 | 10 | 8"
+
+  for years in ["3 | 1 | 2", "2 | 1 | 3"] {
+    tab.click("Lost")
+    expect text_of(tab, "tbody td:nth-child(1)") == years
+  }
 }
