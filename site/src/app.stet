@@ -1,6 +1,7 @@
 import widgets/dialog
 import widgets/toasts
 import widgets/tooltips
+import ./choices
 import ./guide { Guide }
 import ./map/atlas { Atlas }
 import ./neighbors/visit { Visit }
@@ -40,7 +41,7 @@ view Page() {
       </div>
       <div class="records"><Records/></div>
     </main>
-    if session.visiting is some(neighbor) { <Visit key={neighbor.name} neighbor={neighbor}/> }
+    if choices.visiting is some(neighbor) { <Visit key={neighbor.name} neighbor={neighbor}/> }
     <dialog.ConfirmDialog/>
     <toasts.ToastList/>
     <tooltips.Tooltips/>

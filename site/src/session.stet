@@ -1,12 +1,12 @@
-// The game that's being played, and the choices that haven't yet become a move.
+// The game that's being played, how it's stored, and the moves that the page makes in it.
 import json { Json }
 import storage
 import widgets/dialog
 import widgets/toasts
+import ./choices
 import ./rules/game { Game }
-import ./rules/land { Neighbor, Valley }
+import ./rules/land { Valley }
 import ./rules/market { Trade }
-import ./rules/order { Field, Order, order_for }
 import ./rules/register { home }
 import ./rules/saga { Move, Saga }
 import ./rules/weather { Seed }
@@ -22,13 +22,20 @@ fn read_save(text: Str) -> Save? {
 const key = "wealth-on-the-hoof"
 
 // Only this area outlasts a crash.
-live save =
-  storage.slot(key, Save {}, from_text: read_save, area: :unsent, on.outside_change: forget_plans())
+live save = storage.slot(
+  key,
+  Save {},
+  from_text: read_save,
+  area: :unsent,
+  on.outside_change: choices.forget(),
+)
 
 // Earlier releases saved here. It's never written, and only counts until `save` holds anything,
 // even a Save with no game. It isn't copied over as the page opens, since `save` may then be about
 // to get back what a crash took.
-live old_save = storage.slot(key, Save {}, from_text: read_save, on.outside_change: forget_plans())
+live old_save =
+  storage.slot(key, Save {}, from_text: read_save, on.outside_change: choices.forget())
+
 live uses_old_save = @save.found is none and not @save.is_unreadable
 
 pub live is_unreadable = if @uses_old_save { @old_save.is_unreadable } else { @save.is_unreadable }
@@ -48,65 +55,17 @@ pub live has_begun = @saved.saga is not none
 pub live game = @saved.saga?.game() else Game(1)
 pub live at_home = @game.register.stock(home)
 
-// The valley that's been picked for the coming summer or winter.
-pub var destination: Valley? = none
-
-pub var order = Order {}
-
 // It's none while any of the fair's fields holds a slip.
-pub live trade = @order.trade(@at_home)
-
-pub var visiting: Neighbor? = none
-
-// The year whose winter is on the map, in place of the present.
-pub var recalled: Int? = none
+pub live trade = choices.order.trade(@at_home)
 
 pub live can_undo = @saved.saga?.can_undo() else false
 pub live is_choosing_camp = @has_begun and @game.season is :spring | :autumn
-
-pub fn choose(valley: Valley) {
-  @destination = valley
-  @recalled = none
-}
-
-pub fn enter(field: Field, entry: Str) { @order.entries[field] = entry }
-
-pub fn plan(planned: Trade) { @order = order_for(planned) }
-
-pub fn visit(neighbor: Neighbor) { @visiting = neighbor }
-
-pub fn leave() { @visiting = none }
-
-pub fn recall(year: Int?) {
-  retell.stop()
-  @recalled = year
-}
-
-// Shows each of the past winters in turn.
-pub action retell() {
-  restart if running
-
-  Window.scroll_into_view("map")
-  for year in 1..=@game.past.size {
-    @recalled = year
-    await sleep(1.8s)
-  }
-
-  @recalled = none
-}
-
-fn forget_plans() {
-  recall(none)
-  @visiting = none
-  @destination = none
-  @order = Order {}
-}
 
 // A slot doesn't count text that it can't read as an outside change.
 task stop_when_unreadable {
   run while @is_unreadable
 
-  forget_plans()
+  choices.forget()
 }
 
 // A tab that was frozen may not have heard of another's save.
@@ -142,7 +101,7 @@ pub fn begin(seed: Seed) {
   }
 
   change_save(it => if it.saga is none { it.saga = Saga { seed } })
-  forget_plans()
+  choices.forget()
 }
 
 // Without a seed, the player is left to choose one.
@@ -156,7 +115,7 @@ pub fn abandon(seed: Seed?) {
   // read.
   @save.set(Save {})
   if seed is some(chosen) { @save.set(Save { saga: Saga { seed: chosen } }) }
-  forget_plans()
+  choices.forget()
 }
 
 // The page only offers moves that are allowed, but another tab may have just moved on.
@@ -174,13 +133,13 @@ pub fn undo() {
 // Plays a move that ends a visit.
 pub fn conclude(move: Move) {
   play(move)
-  leave()
+  choices.leave()
 }
 
 // Plays a move that ends the season, and starts the reader at the top of the next one.
 pub fn end_season(move: Move) {
   play(move)
-  forget_plans()
+  choices.forget()
   Window.focus("season-title")
 }
 

@@ -2,6 +2,7 @@
 import page
 import extra/zoomable { Zoomable }
 import extra/zoomable/zoom { Zoom }
+import ../choices
 import ../session
 import ../words { head_in, year_name }
 import ./framing { showing }
@@ -18,7 +19,7 @@ pub view Atlas() {
   var shown = Zoom.new()
   var shown_for_focus = Zoom.new()
   live game = session.game
-  live past = @game.past.first_where(year => session.recalled == year.number)
+  live past = @game.past.first_where(year => choices.recalled == year.number)
   live scene = if @past is some(year) { winter_of(@game.seed, year) } else { scene_of(@game) }
 
   fn frame_focus() {
@@ -62,7 +63,7 @@ pub view Atlas() {
       <span>
         "Winter {year.number}, the {year_name(year.number)}, in {head_in(year.number)}'s time"
       </span>
-      <button class="small" on.click={session.recall(none)}>"Back to the present"</button>
+      <button class="small" on.click={choices.recall(none)}>"Back to the present"</button>
     </div>
   }
 }

@@ -1,6 +1,6 @@
 // The households' gers, and the threads that tie the family to its scattered herds.
+import ../choices
 import ../rules/land { Household, Neighbor }
-import ../session
 import ./figures { Ger }
 import ./scene { Point, Scene, arc }
 
@@ -54,8 +54,8 @@ view Door(neighbor: Neighbor) {
     role="button"
     tabindex="0"
     aria-label="Visit {neighbor.title}"
-    on.click={session.visit(neighbor)}
-    on.keydown.enter.prevent={session.visit(neighbor)}
-    on.keydown.space.prevent={session.visit(neighbor)}
+    on.click={choices.visit(neighbor)}
+    on.keydown.enter.prevent={choices.visit(neighbor)}
+    on.keydown.space.prevent={choices.visit(neighbor)}
   />
 }

@@ -1,4 +1,5 @@
 // The map: the valleys, and every herd where it stands.
+import ../choices
 import ../rules/land { Valley, households }
 import ./figures { Animal }
 import ./homestead { Homestead, Threads }
@@ -72,10 +73,10 @@ view Target(valley: Valley) {
     role="button"
     tabindex="0"
     aria-label="Camp at {valley.title}"
-    aria-pressed={session.destination == valley}
-    on.click={session.choose(valley)}
-    on.keydown.enter={session.choose(valley)}
-    on.keydown.space.prevent={session.choose(valley)}
+    aria-pressed={choices.destination == valley}
+    on.click={choices.choose(valley)}
+    on.keydown.enter={choices.choose(valley)}
+    on.keydown.space.prevent={choices.choose(valley)}
   />
   <path class="focus-ring" d={valley_outline}/>
 }

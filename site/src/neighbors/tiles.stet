@@ -1,3 +1,4 @@
+import ../choices
 import ../rules/land { Neighbor }
 import ../rules/register { placed_with }
 import ../rules/thaw { is_kin }
@@ -9,7 +10,7 @@ pub view NeighborTiles() {
   <div class="tiles neighbors">
     for neighbor in Neighbor.all {
       placed = @game.register.stock(placed_with(neighbor)).worth()
-      <button class="tile" data-neighbor={neighbor.name} on.click={session.visit(neighbor)}>
+      <button class="tile" data-neighbor={neighbor.name} on.click={choices.visit(neighbor)}>
         <span class="name">
           <strong>{neighbor.title}</strong>
           if placed > 0 {

@@ -2,6 +2,7 @@
 import icons { Icon }
 import widgets/dialog
 import widgets/tabs
+import ../choices
 import ../panels/panel { Tally }
 import ../rules/dealings { room_with, share_wanted, usual_share }
 import ../rules/goodwill { goodwill_from, room_for, spare_worth }
@@ -26,12 +27,12 @@ pub view Visit(neighbor: Neighbor) {
   <dialog.Dialog
     class="visit light"
     aria-label="Visit to {neighbor.title}"
-    on.close={session.leave()}
+    on.close={choices.leave()}
   >
     <div class="visit-body">
       <header>
         <h2>"{neighbor.title} of {neighbor.valley.title}"</h2>
-        <button class="icon ghost" aria-label="Close" on.click={session.leave()}>
+        <button class="icon ghost" aria-label="Close" on.click={choices.leave()}>
           <Icon name={icons.x}/>
         </button>
       </header>

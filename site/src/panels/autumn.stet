@@ -1,3 +1,4 @@
+import ../choices
 import ../rules/care { Care, followers_a_horse }
 import ../rules/forecast { Forecast, forecast_for }
 import ../rules/game { bare_camp_cost }
@@ -9,7 +10,7 @@ import ./panel { Camps, Onward, Panel }
 
 pub view Autumn() {
   live game = session.game
-  live camp = session.destination else @game.camp
+  live camp = choices.destination else @game.camp
   live forecast = if session.trade is some(trade) {
     forecast_for(@game, @camp, trade)
   } else {
@@ -22,11 +23,11 @@ pub view Autumn() {
     if @forecast is some(forecast) { <Readiness care={forecast.care}/> }
     view footer() {
       if @forecast is some(forecast) { <Losses forecast={forecast} place={@camp.title}/> }
-      if session.order.slips(session.at_home).first() is some(field) {
+      if choices.order.slips(session.at_home).first() is some(field) {
         <Onward label="Correct “{field.label()}”" is_ready={false} on.press={}/>
       } else if @forecast is none {
         <Onward label="Balance your trade" is_ready={false} on.press={}/>
-      } else if session.destination is none {
+      } else if choices.destination is none {
         <Onward label="Choose a winter camp" is_ready={false} on.press={}/>
       } else if session.trade is some(trade) {
         <Onward label="Winter at {@camp.title}" on.press={session.start_winter(@camp, trade)}/>

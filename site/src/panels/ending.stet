@@ -1,3 +1,4 @@
+import ../choices
 import ../records/legacy { legacy_of, renown_for }
 import ../rules/game { subsistence }
 import ../rules/land { Neighbor }
@@ -42,8 +43,12 @@ pub view Ending() {
       </div>
       <div><dt>"The family's name"</dt><dd>"{titled(@game.name)}"</dd></div>
     </dl>
-    <button on.click={if session.retell.running { session.recall(none) } else { session.retell() }}>
-      if session.retell.running { "Stop" } else { "Watch the winters again" }
+    <button
+      on.click={
+        if choices.retell.running { choices.recall(none) } else { choices.retell(@game.past.size) }
+      }
+    >
+      if choices.retell.running { "Stop" } else { "Watch the winters again" }
     </button>
     view footer() {
       <button on.click={await session.start_over(seed: @game.seed)}>

@@ -1,4 +1,5 @@
 // The autumn's trade. Nothing is sold until the family leaves for its winter camp.
+import ../choices
 import ../map/figures { AnimalIcon }
 import ../rules/care { head_a_pen }
 import ../rules/loner { with_enough_hay }
@@ -16,7 +17,7 @@ pub view Fair() {
         class="small"
         disabled={session.trade is none}
         on.click={
-          if session.trade is some(trade) { session.plan(with_enough_hay(session.game, trade)) }
+          if session.trade is some(trade) { choices.fill_in(with_enough_hay(session.game, trade)) }
         }
       >
         "Sell enough for hay"
@@ -52,7 +53,7 @@ view Balance() {
         some(hay) => "The {left} silver that's left buys hay for {hay}, at {hay_price(@sign)} each."
       }
     } else {
-      for field in session.order.slips(session.at_home) key field {
+      for field in choices.order.slips(session.at_home) key field {
         most = field.most(session.at_home)
         <span class="limits">"“{field.label()}” takes a whole number from 0 to {most}."</span>
       }

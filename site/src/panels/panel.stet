@@ -1,4 +1,5 @@
 // The frame that each season's panel is drawn in, and the parts that they share.
+import ../choices
 import ../map/figures { AnimalIcon }
 import ../rules/land { Valley }
 import ../rules/stock { Kind, Stock }
@@ -30,8 +31,8 @@ pub view Camps(label: Str, detail: view(Valley)) {
       <button
         class="tile"
         data-valley={valley.name}
-        aria-pressed={session.destination == valley}
-        on.click={session.choose(valley)}
+        aria-pressed={choices.destination == valley}
+        on.click={choices.choose(valley)}
       >
         <strong>{valley.title}</strong>
         <small>detail(valley)</small>

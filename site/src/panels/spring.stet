@@ -1,4 +1,5 @@
 import widgets/dialog
+import ../choices
 import ../neighbors/callers { Callers }
 import ../neighbors/tiles { NeighborTiles }
 import ../rules/game { manageable_flock, subsistence }
@@ -87,7 +88,7 @@ view SetOut() {
       "You need {subsistence} sheep's worth at home to live on. Visit a neighbor who keeps some of yours."
     </p>
     <Onward label="Bring some animals home" is_ready={false} on.press={}/>
-  } else if session.destination is some(pasture) {
+  } else if choices.destination is some(pasture) {
     <p class="hint prospect">
       "The herd will reach {@game.fat_to_come(:family, pasture)}% of its best fat."
     </p>

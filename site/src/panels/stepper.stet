@@ -1,13 +1,14 @@
+import ../choices
 import ../rules/order { Field }
 import ../session
 
 // One of the fair's fields. While it holds a slip, its buttons have no number to count on from.
 pub view Stepper(field: Field) {
   live label = field.label()
-  live count = session.order.count(field, session.at_home)
+  live count = choices.order.count(field, session.at_home)
 
   fn step(by: Int) {
-    if @count is some(count) { session.enter(field, "{count + by}") }
+    if @count is some(count) { choices.enter(field, "{count + by}") }
   }
 
   <span class="stepper" class.slip={@count is none}>
@@ -18,8 +19,8 @@ pub view Stepper(field: Field) {
       aria-label={@label}
       aria-invalid={@count is none}
       inputmode="numeric"
-      value={session.order.entry(field)}
-      on.input={session.enter(field, value)}
+      value={choices.order.entry(field)}
+      on.input={choices.enter(field, value)}
     />
     <button
       aria-label="{@label}: more"

@@ -1,6 +1,6 @@
 // The family's fortune, year by year. Pressing a year shows its winter on the map.
+import ../choices
 import ../rules/weather { last_year, years_a_generation }
-import ../session
 import ../words { head_in }
 import ./annals { Annal, scale_for }
 
@@ -49,8 +49,8 @@ view Column(annal: Annal, scale: Int) {
     class="plain column"
     aria-label={@summary}
     data-tip={@summary}
-    aria-pressed={session.recalled == annal.year}
-    on.click={session.recall(if session.recalled == annal.year { none } else { annal.year })}
+    aria-pressed={choices.recalled == annal.year}
+    on.click={choices.recall(if choices.recalled == annal.year { none } else { annal.year })}
   >
     <span class="lost" style.height="{percent(annal.lost, scale)}%"></span>
     <span class="away" style.height="{percent(@away, scale)}%"></span>
