@@ -13,14 +13,16 @@ import ./panels/welcome { Welcome }
 import ./panels/winter { Winter }
 import ./records/records { Records }
 import ./rules/weather { last_year }
+import ./saving
 import ./session
 import ./words { head_in }
 
-// A saved game is only erased once the player has agreed to lose it.
-claim before session.abandon(_) { dialog.confirm returned true }
+// A saved game is only erased or replaced once the player has agreed to lose it.
+claim before saving.erase() { dialog.confirm returned true }
+claim before saving.replace(_) { dialog.confirm returned true }
 
 // The only other way to write a save leaves one alone if it can't be read.
-claim never uses Storage.set except [session.abandon, session.change_save]
+claim never uses Storage.set except [saving.erase, saving.replace, saving.change]
 
 view Page() {
   <div class="page light">

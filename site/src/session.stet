@@ -1,6 +1,4 @@
-// The game that's being played, how it's stored, and the moves that the page makes in it.
-import json { Json }
-import storage
+// The game that's being played, and the moves that the page makes in it.
 import widgets/dialog
 import widgets/toasts
 import ./choices
@@ -10,124 +8,59 @@ import ./rules/market { Trade }
 import ./rules/register { home }
 import ./rules/saga { Move, Saga }
 import ./rules/weather { Seed }
+import ./saving
 
-data Save is Json { saga: Saga? = none }
-
-// Text that has no game, but has something else, may be a later release's game in another shape.
-fn read_save(text: Str) -> Save? {
-  found = try json.try_decode<Save>(text)
-  if found.saga is none and text != json.encode(found) { none } else { found }
-}
-
-const key = "wealth-on-the-hoof"
-
-// Only this area outlasts a crash.
-live save = storage.slot(
-  key,
-  Save {},
-  from_text: read_save,
-  area: :unsent,
-  on.outside_change: choices.forget(),
-)
-
-// Earlier releases saved here. It's never written, and only counts until `save` holds anything,
-// even a Save with no game. It isn't copied over as the page opens, since `save` may then be about
-// to get back what a crash took.
-live old_save =
-  storage.slot(key, Save {}, from_text: read_save, on.outside_change: choices.forget())
-
-live uses_old_save = @save.found is none and not @save.is_unreadable
-
-pub live is_unreadable = if @uses_old_save { @old_save.is_unreadable } else { @save.is_unreadable }
-
-// A slot whose text has become unreadable still has its last value, which mustn't be played on.
-live saved = if @is_unreadable {
-  Save {}
-} else if @uses_old_save {
-  @old_save.value
-} else {
-  @save.value
-}
-
-pub live has_begun = @saved.saga is not none
+pub live has_begun = saving.current is not none
 
 // Until a game begins, the map shows how every game starts.
-pub live game = @saved.saga?.game() else Game(1)
+pub live game = saving.current?.game() else Game(1)
 pub live at_home = @game.register.stock(home)
 
 // It's none while any of the fair's fields holds a slip.
 pub live trade = choices.order.trade(@at_home)
 
-pub live can_undo = @saved.saga?.can_undo() else false
+pub live can_undo = saving.current?.can_undo() else false
 pub live is_choosing_camp = @has_begun and @game.season is :spring | :autumn
 
-// A slot doesn't count text that it can't read as an outside change.
-task stop_when_unreadable {
-  run while @is_unreadable
+// If another tab has just begun a game, even while this one was asking, this one joins it.
+pub fn begin(seed: Seed) {
+  saving.catch_up()
+  if saving.is_unreadable {
+    loss = "The saved game that this version can't read will be lost."
+    if not await agrees_to_start_over(loss) { return }
+    saving.catch_up()
+    if saving.is_unreadable {
+      saving.replace(Saga { seed })
+      choices.forget()
+      return
+    }
+  }
 
+  saving.change(saved => if saved is none { saved = Saga { seed } })
   choices.forget()
 }
 
-// A tab that was frozen may not have heard of another's save.
-fn read_saves_again() {
-  @save.read_again()
-  @old_save.read_again()
-}
-
-// Changes the newest save, unless it can't be read.
-pub fn change_save<E>(change: pure fn(edit Save) fails E) fails E {
-  read_saves_again()
-  if @is_unreadable { return }
-
-  carried = if @uses_old_save { @old_save.value.saga } else { none }
-  @save.change(it => {
-    if it.saga is none { it.saga = copy carried }
-    change(edit it)
-  })
+// Without a seed, the player is left to choose one.
+pub fn start_over(seed: Seed? = none) {
+  if not await agrees_to_start_over("This family's story will be lost.") { return }
+  if seed is some(chosen) { saving.replace(Saga { seed: chosen }) } else { saving.erase() }
+  choices.forget()
 }
 
 fn agrees_to_start_over(loss: Str) -> Bool {
   await dialog.confirm("Start a new game?", loss, accept: "Start over", is_destructive: true)
 }
 
-// If another tab has just begun a game, even while this one was asking, this one joins it.
-pub fn begin(seed: Seed) {
-  read_saves_again()
-  if @is_unreadable {
-    loss = "The saved game that this version can't read will be lost."
-    if not await agrees_to_start_over(loss) { return }
-    read_saves_again()
-    if @is_unreadable { return abandon(seed) }
-  }
-
-  change_save(it => if it.saga is none { it.saga = Saga { seed } })
-  choices.forget()
-}
-
-// Without a seed, the player is left to choose one.
-pub fn start_over(seed: Seed? = none) {
-  if await agrees_to_start_over("This family's story will be lost.") { abandon(seed) }
-}
-
-// With a seed, a new game takes the old one's place.
-pub fn abandon(seed: Seed?) {
-  // This takes two steps, since a slot skips a write that repeats the last value that it could
-  // read.
-  @save.set(Save {})
-  if seed is some(chosen) { @save.set(Save { saga: Saga { seed: chosen } }) }
-  choices.forget()
-}
-
 // The page only offers moves that are allowed, but another tab may have just moved on.
 pub fn play(move: Move) {
-  change_save(it => if edit it.saga is some(saga) { saga.add(move) }) catch refusal {
+  saving.change(saved => if edit saved is some(saga) { saga.add(move) }) catch refusal {
     toasts.show(refusal.reason, kind: :error)
     return
   }
 }
 
 pub fn undo() {
-  change_save(it => if edit it.saga is some(saga) { saga.undo() })
+  saving.change(saved => if edit saved is some(saga) { saga.undo() })
 }
 
 // Plays a move that ends a visit.
@@ -143,13 +76,12 @@ pub fn end_season(move: Move) {
   Window.focus("season-title")
 }
 
-// The silver and the forecast were for the game as this tab knew it.
+// The rules would take this trade in a later autumn too, but its silver and its forecast were for
+// the game that this tab showed.
 pub fn start_winter(camp: Valley, shown: Trade) {
-  known = copy @saved
-  read_saves_again()
-  if @saved == known {
-    end_season(:face_winter(camp, shown))
-  } else {
+  if saving.was_behind() {
     toasts.show("The game has moved on in another tab.", kind: :error)
+  } else {
+    end_season(:face_winter(camp, shown))
   }
 }

@@ -1,4 +1,5 @@
 import ../rules/weather { Seed }
+import ../saving
 import ../session
 import ./panel { Onward, Panel }
 
@@ -29,7 +30,7 @@ pub view Welcome() {
       <small>"The same number brings the same weather, so a friend can face your winters."</small>
     </label>
     view footer() {
-      if session.is_unreadable {
+      if saving.is_unreadable {
         <p class="note" role="alert">
           "There's a saved game that this version can't read. It's kept as it is, unless you agree to replace it."
         </p>

@@ -4,6 +4,8 @@ import test_tabs { BrowserTab, TabStorageArea, css, open_tab }
 import ./playing {
   fortune, icy_start, open_save, save_of, saved_text, summer_at, text_of, winter_at,
 }
+import ./rules/market { Trade }
+import ./rules/saga { Move }
 import ./rules/stock { Stock }
 
 with test_tabs
@@ -232,6 +234,14 @@ test "a game stops, with the warning, once a later release has played on in anot
 
 test "the game that the page last read can be begun again in place of a save that can't be read" {
   tab = open_save(save_of(Saga { seed: icy_start }))
+  tab.store(:unsent, key, later_save())
+  tab.type(css("input"), "{icy_start}")
+  press(tab, ["Begin", "Start over"])
+  expect fortune(tab) == "120" and saved_text(tab) == save_of(Saga { seed: icy_start })
+}
+
+test "a game can be begun in place of a save that can't be read, if the page last read no game" {
+  tab = open_save("\{}")
   tab.store(:unsent, key, later_save())
   tab.type(css("input"), "{icy_start}")
   press(tab, ["Begin", "Start over"])
