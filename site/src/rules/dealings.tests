@@ -1,5 +1,6 @@
-import ./land { Valley, usual_stock }
+import ./land { Valley }
 import ./seasons { set_out }
+import ./setups { plead, set_herd }
 
 const ten_sheep = Stock { sheep: 10 }
 
@@ -120,9 +121,7 @@ test "boarded animals join the family's flock, but not its fortune" {
 // Tuya has goodwill 30 and a herd of that worth, and asks for `asked`.
 fn with_plea(own: Count, asked: Count) -> Game {
   var game = Game(1)
-  game.register.remove(own_herd(:tuya), usual_stock(:tuya))
-  game.register.add(own_herd(:tuya), Stock { goats: own })
-  game.ties[:tuya] = Tie { plea: Plea { asked, unmet: asked } }
+  plead(edit game, :tuya, own, asked)
   game.record(:tuya, :gift(Stock { sheep: 25 }))
   game
 }
@@ -172,8 +171,7 @@ test "a plea for 6 gets 2 horses from a family with 10, and 3 sheep from one wit
   )
 
   var game = with_plea(64, 6)
-  game.register.remove(home, game.register.stock(home))
-  game.register.add(home, at_home)
+  set_herd(edit game, home, at_home)
   expect gift_for_plea(at_home, 6) == gift and outcome_of(game, [gift]) == outcome
 }
 

@@ -1,9 +1,9 @@
 import ./dealings { give }
-import ./game { Game, Tie }
-import ./goodwill { Plea }
+import ./game { Game }
 import ./land { Neighbor }
-import ./register { Register, home, own_herd, placed_with }
+import ./register { Register, home, placed_with }
 import ./seasons { set_out }
+import ./setups { plead }
 import ./stock { Count, Stock }
 
 expect [-60, -20, -19, 0, 19, 20, 60].map(it => repute_at(it))
@@ -14,11 +14,6 @@ fn spring_with(sheep: Count, name: Name = 0) -> Game {
   var game = Game { ..Game(1), register: Register(), name }
   game.register.add(home, Stock { sheep })
   game
-}
-
-fn plead(edit game: Game, neighbor: Neighbor, own: Count, asked: Count) {
-  game.register.add(own_herd(neighbor), Stock { goats: own })
-  game.ties[neighbor] = Tie { plea: Plea { asked, unmet: asked } }
 }
 
 // Tuya and Saran each have 40, and ask for 20.

@@ -3,6 +3,7 @@ import ./forecast { winter_flock }
 import ./game { Boarding }
 import ./goodwill { Plea }
 import ./register { boarded_for }
+import ./setups { with_herd }
 
 test "the family eats eight sheep's worth, and horses last" {
   expect meat_from(Stock { horses: 8, sheep: 50, goats: 30 }) == Stock { sheep: 5, goats: 3 }
@@ -91,9 +92,7 @@ test "a summer's sale stops at 70" {
     (Stock { horses: 9, sheep: 32, goats: 3 }, Stock { horses: 2 }),
   )
 
-  var game = Game(1)
-  game.register.remove(own_herd(:tuya), usual_stock(:tuya))
-  game.register.add(own_herd(:tuya), own)
+  var game = with_herd(own_herd(:tuya), own)
   flock = winter_flock(game, :tuya, Stock {})
   set_out(edit game, :cliffs)
   expect game.register.stock(own_herd(:tuya)) == own.minus(sold)

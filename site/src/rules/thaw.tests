@@ -6,17 +6,9 @@ import ./market { Trade }
 import ./register { Register, home }
 import ./repute { Name, Repute }
 import ./seasons { face_winter, set_out }
+import ./setups { after_winter, set_herd }
 import ./stock { Percent }
 import ./weather { Seed }
-
-// A game whose winter has just left one herd like this, and done nothing else.
-fn after_winter(herd: Herd, left: Stock, lost: Stock = Stock {}, year: Int = 1) -> Game {
-  var game = Game { ..Game(1), season: :winter, year }
-  game.register.remove(herd, game.register.stock(herd)) catch _ { panic("it has its own stock") }
-  game.register.add(herd, left)
-  game.tolls = [Toll { herd, valley: :cliffs, winter: :mild, fat: 100, left, lost }]
-  game
-}
 
 fn deeds_with(game: Game, neighbor: Neighbor) -> List<Deed> {
   game.tie(neighbor).dealings.map(dealing => dealing.deed)
@@ -214,11 +206,6 @@ fn last_winter(dorj: Count, tuya: Count) -> Game {
   game
 }
 
-fn leave_with(edit game: Game, neighbor: Neighbor, own: Stock) {
-  game.register.remove(own_herd(neighbor), game.register.stock(own_herd(neighbor)))
-  game.register.add(own_herd(neighbor), own)
-}
-
 test "a family with 10 at the last thaw endures only if its neighbors would make that 20" {
   (tuya, ending) = each((4, Season.ruined), (5, Season.endured))
   var game = last_winter(5, Count(tuya))
@@ -240,14 +227,14 @@ test "the last thaw counts only what a neighbor has over 70, in whole animals" {
   )
 
   var game = last_winter(5, Count(goodwill))
-  leave_with(edit game, :tuya, own)
+  set_herd(edit game, own_herd(:tuya), own)
   thaw(edit game)
   expect game.season == ending
 }
 
 test "neighbors who can't split a horse don't pool their goodwill" {
   var game = last_winter(9, 4)
-  for it in [Neighbor.dorj, :tuya] { leave_with(edit game, it, Stock { horses: 30 }) }
+  for it in [Neighbor.dorj, :tuya] { set_herd(edit game, own_herd(it), Stock { horses: 30 }) }
   thaw(edit game)
   expect game.season == :ruined
 }
@@ -255,8 +242,7 @@ test "neighbors who can't split a horse don't pool their goodwill" {
 test "the last thaw's own share of the young counts toward the help that saves a family" {
   // Nine sheep bear 4 lambs. Bold's two make his goodwill 2, and the family is left with 18.
   var game = last_winter(0, 0)
-  game.register.remove(home, Stock { sheep: 7 })
-  game.register.add(home, Stock { goats: 7 })
+  set_herd(edit game, home, Stock { goats: 7 })
   game.register.add(placed_with(:bold), Stock { sheep: 9 })
   game.tolls = [Toll { ..game.tolls[0], herd: placed_with(:bold), left: Stock { sheep: 9 } }]
   thaw(edit game)

@@ -4,18 +4,11 @@ import ./game { Tie }
 import ./players { Player, played }
 import ./register { boarded_for }
 import ./saga { Saga, play }
+import ./setups { with_herd }
 import ./weather { Seed }
 import ./young { Share }
 
 fn sheep(count: Count) -> Stock { Stock { sheep: count } }
-
-// A spring at Red Cliffs, with just these animals at home.
-fn with_at_home(animals: Stock) -> Game {
-  var game = Game(1)
-  game.register.remove(home, game.register.stock(home))
-  game.register.add(home, animals)
-  game
-}
 
 fn stranger_keeps(edit game: Game, keeper: Neighbor, animals: Stock, share: Share) {
   game.register.add(placed_with(keeper), animals)
@@ -29,7 +22,7 @@ fn friend_keeps(edit game: Game, keeper: Neighbor, animals: Stock, share: Share)
 
 // Oyuna is 10 days away and has room for 30 more, and Temur is 9 days away and has room for 40.
 fn with_two_keepers(at_home: Stock) -> Game {
-  var game = with_at_home(at_home)
+  var game = with_herd(home, at_home)
   stranger_keeps(edit game, :oyuna, sheep(10), :half)
   friend_keeps(edit game, :temur, sheep(20), :third)
   game
@@ -57,7 +50,7 @@ test "a good name's room is used, but not its smaller share" {
 
 test "keepers who are as many days away go in their listed order" {
   // On the map, Saran is a little farther than Dorj.
-  var game = with_at_home(sheep(165))
+  var game = with_herd(home, sheep(165))
   friend_keeps(edit game, :saran, sheep(50), :quarter)
   friend_keeps(edit game, :dorj, sheep(50), :quarter)
   expect listed(game) == [(:dorj, sheep(10)), (:saran, sheep(5))]
@@ -69,7 +62,7 @@ test "the days are counted from where the camp is now" {
 }
 
 test "a keeper gets the mix of the herd at home" {
-  var game = with_at_home(Stock { horses: 10, sheep: 90, goats: 60 })
+  var game = with_herd(home, Stock { horses: 10, sheep: 90, goats: 60 })
   friend_keeps(edit game, :oyuna, sheep(20), :third)
   expect listed(game) == [(:oyuna, Stock { horses: 2, sheep: 18, goats: 12 })]
   top_up(edit game, top_ups_for(game))
@@ -94,7 +87,7 @@ test "a horse isn't split, and never takes the flock below 150" {
 
 test "nothing is sent from a flock of 150 or less, or if there are no keepers" {
   expect listed(with_two_keepers(sheep(each(0, 149, 150)))) == []
-  expect listed(with_at_home(sheep(200))) == []
+  expect listed(with_herd(home, sheep(200))) == []
 }
 
 test "a keeper who wants a larger share than was agreed is passed over" {
@@ -105,7 +98,7 @@ test "a keeper who wants a larger share than was agreed is passed over" {
 }
 
 test "a keeper whose room has shrunk below their herd is passed over" {
-  var game = Game { ..with_at_home(sheep(200)), name: -20 }
+  var game = Game { ..with_herd(home, sheep(200)), name: -20 }
   stranger_keeps(edit game, :oyuna, sheep(30), :half)
   stranger_keeps(edit game, :tuya, sheep(5), :half)
   expect listed(game) == [(:tuya, sheep(15))]
@@ -142,8 +135,8 @@ test "the press is refused out of season, or if it names anything but what would
   expect top_up(edit game, top_ups_for(game)) fails Refusal.out_of_season
 }
 
-// The ticket's rule, as a player would carry it out by visits. It leaves each keeper's terms and
-// room to `agree`.
+// A slow model: a player tops up each keeper by a visit, the farthest first. It leaves each
+// keeper's terms and room to `agree`.
 fn top_up_by_visits(edit game: Game) {
   for days in reverse 0..20 {
     for keeper in Neighbor.all.filter(it => game.camp.days_to(it.valley) == days) {
