@@ -1,6 +1,6 @@
 import test_tabs { BrowserTab, css, open_tab, wait }
-import ./playing { fortune, icy_start, open_game, open_saga, summer_at, text_of, winter_at }
-import ./rules/market { Trade }
+import ./playing { fortune, open_game, open_saga, save_key, save_of, summer_at, text_of, winter_at }
+import ./rules/openings { icy_start, idle_years }
 import ./rules/players { after_plain_years, played }
 import ./rules/saga { Saga }
 import ./rules/stock { Stock }
@@ -43,7 +43,7 @@ test "the pastures within reach are offered, each with the fat that it would giv
 }
 
 test "a later spring's pastures run from starved to fat" {
-  tab = open_game([:set_out(:larch), :face_winter(:lake, Trade {}), :thaw], seed: 1)
+  tab = open_game(idle_years(1, :lake), seed: 1)
   expect tab.texts(css(".camps strong"))
     == ["Larch Vale", "Red Cliffs", "Crane Lake", "Two Rivers", "Eagle Pass"]
   expect tab.texts(css(".camps small")) == [
@@ -115,8 +115,8 @@ test "a game outlasts a reload, and a second tab follows it" {
 
 test "a tab that hasn't heard of a saved game doesn't begin another in its place" {
   tab = open_tab("/")
-  saved = `{"saga":{"seed":3,"moves":[{"set_out":"larch"}]}}`
-  tab.store(each(:local, :unsent), "wealth-on-the-hoof", saved, is_heard: false)
+  saved = save_of(Saga { seed: 3, moves: [:set_out(:larch)] })
+  tab.store(each(:local, :unsent), save_key, saved, is_heard: false)
   tab.click("Begin")
   expect tab.is_disabled("Choose a winter camp")
 }

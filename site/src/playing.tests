@@ -1,12 +1,9 @@
 // What the page tests share.
 import json
 import test_tabs { BrowserTab, TabStorageArea, css, open_tab }
+import ./rules/openings { icy_start }
 import ./rules/saga { Move, Saga }
 import ./rules/weather { Seed }
-
-// On this steppe the first summer is rainy at Larch Vale, dry at Red Cliffs and ordinary elsewhere.
-// The first winter is an iron dzud at Red Cliffs, and is mild at Eagle Pass and Salt Wells.
-pub const icy_start = 14
 
 pub const save_key = "wealth-on-the-hoof"
 
@@ -24,6 +21,11 @@ pub fn open_saga(saga: Saga) -> BrowserTab { open_save(save_of(saga)) }
 
 pub fn open_game(moves: List<Move> = [], seed: Seed = icy_start) -> BrowserTab {
   open_saga(Saga { seed, moves })
+}
+
+// Saves a game as another tab would, without this one hearing of it.
+pub fn save_unheard(tab: BrowserTab, saga: Saga) {
+  tab.store(:unsent, save_key, save_of(saga), is_heard: false)
 }
 
 pub fn saved_text(tab: BrowserTab) -> Text? { tab.stored(:unsent, save_key) }

@@ -1,11 +1,9 @@
 import json
 import random
 import test_tabs { BrowserTab, TabStorageArea, css, open_tab }
-import ./playing {
-  fortune, icy_start, open_save, save_of, saved_text, summer_at, text_of, winter_at,
-}
+import ./playing { fortune, open_save, save_of, saved_text, summer_at, text_of, winter_at }
 import ./rules/market { Trade }
-import ./rules/saga { Move }
+import ./rules/openings { icy_start, idle_years }
 import ./rules/stock { Stock }
 
 with test_tabs
@@ -119,12 +117,20 @@ test "while storage is full the game goes on, and it's all saved once there's ro
   expect text_of(tab, ".year").starts_with("Year 2 ")
 }
 
+// The other tests write their saves with today's types, so this one is written out as text.
+test "a save that was written by an earlier build opens, with every kind of move" {
+  text = `{"saga":{"seed":14,"moves":[{"give":["saran",{"horses":0,"sheep":0,"goats":20}]},{"agree":["oyuna",{"horses":2,"sheep":30,"goats":0},"half"]},{"set_out":"larch"},{"face_winter":["cliffs",{"sell":{"horses":0,"sheep":0,"goats":0},"buy":{"horses":0,"sheep":0,"goats":0},"pens":0}]},"thaw",{"ask":"saran"},{"top_up":[["oyuna",{"horses":0,"sheep":1,"goats":0}]]},"board","give_up"]}}`
+  tab = open_save(text, area: each(:local, :unsent))
+  expect json.encode(read_save(text)) == text
+  expect text_of(tab, ".year").starts_with("Year 2 ") and fortune(tab) == "89"
+}
+
 const warning = "There's a saved game that this version can't read. It's kept as it is, unless you agree to replace it."
 
 // A game in year 3, with a move from some later release.
 fn later_save() -> Text {
-  year: List<Move> = [:set_out(:larch), :face_winter(:lake, Trade {}), :thaw]
-  save_of(Saga { seed: icy_start, moves: year + year }).replace("]}}", `,{"race":"dorj"}]}}`)
+  save_of(Saga { seed: icy_start, moves: idle_years(2, :lake) })
+    .replace("]}}", `,{"race":"dorj"}]}}`)
 }
 
 test "a save that can't be read is warned of, and is only replaced once the player agrees" {

@@ -1,22 +1,14 @@
 import test_tabs { css }
-import ../playing { fortune, icy_start, open_game, open_saga, summer_at, text_of, winter_at }
+import ../playing { fortune, open_game, open_saga, summer_at, text_of, winter_at }
 import ../rules/game { first_herd }
 import ../rules/market { Trade }
+import ../rules/openings { generous_spring, icy_start, idle_years, into_the_ice, out_of_the_ice }
 import ../rules/players { after_plain_years, played }
 import ../rules/saga { Move, Saga }
 import ../rules/stock { Stock }
 import ../rules/weather { Seed }
 
 with test_tabs
-
-const into_the_ice: List<Move> = [:set_out(:larch), :face_winter(:cliffs, Trade {}), :thaw]
-const out_of_the_ice: List<Move> = [:set_out(:larch), :face_winter(:lake, Trade {}), :thaw]
-
-// This leaves the family with 64, of which 24 is at home.
-const generous_spring: List<Move> = [
-  :give(:saran, Stock { goats: 20 }),
-  :agree(:oyuna, Stock { horses: 2, sheep: 30 }, :half),
-]
 
 test "after the ice, each neighbor offers what past dealings and their own luck allow" {
   tab = open_game(generous_spring + into_the_ice)
@@ -102,9 +94,8 @@ test "a new generation is announced, with its wedding" {
 }
 
 test "of two equal friends, the heir marries into the one who is listed first" {
-  var moves: List<Move> = [:give(:bold, Stock { sheep: 20 }), :give(:oyuna, Stock { goats: 20 })]
-  for _ in 0..6 { moves.extend(out_of_the_ice) }
-  tab = open_game(moves)
+  gifts: List<Move> = [:give(:bold, Stock { sheep: 20 }), :give(:oyuna, Stock { goats: 20 })]
+  tab = open_game(gifts + idle_years(6, :lake))
   expect text_of(tab, ".succession").contains("There's a wedding at Bold's ger")
   expect ["bold", "oyuna"].map(
     it => tab.attribute(css("[data-neighbor={it}] meter"), "value") else ""
@@ -112,7 +103,7 @@ test "of two equal friends, the heir marries into the one who is listed first" {
 }
 
 test "taking in a neighbor's animals can be undone after a reload, and the offer comes back" {
-  tab = open_game(into_the_ice, seed: 6)
+  tab = open_game(idle_years(1, :cliffs), seed: 6)
   tab.click("Take them in")
   expect text_of(tab, ".crowded").starts_with("A flock worth 185 is more")
     and text_of(tab, ".crowded").contains("costs 23 points of fat")

@@ -1,6 +1,6 @@
 import test_tabs { BrowserTab, css }
 import ../playing { fortune, open_game, open_saga, summer_at, text_of, winter_at }
-import ../rules/market { Trade }
+import ../rules/openings { into_the_ice, out_of_the_ice }
 import ../rules/players { after_plain_years }
 import ../rules/saga { Move, Saga }
 import ../rules/stock { Stock }
@@ -107,12 +107,7 @@ test "a visit counts the horses and the flock that the neighbor will still have 
 }
 
 // Dorj keeps 40 of the family's as the second spring opens, and Tuya asks for 20.
-const plea_spring: List<Move> = [
-  :agree(:dorj, Stock { sheep: 40 }, :third),
-  :set_out(:larch),
-  :face_winter(:lake, Trade {}),
-  :thaw,
-]
+const plea_spring: List<Move> = [Move.agree(:dorj, Stock { sheep: 40 }, :third)] + out_of_the_ice
 
 test "a visit gives the room and the share, and says when the name has changed them" {
   tab = open_game(plea_spring)
@@ -139,15 +134,12 @@ test "room shrinks as soon as the family sets out, and a share of half can't gro
 
 test "a herd that's over its keeper's room is shown against the true room" {
   // Saran's help uses up the goodwill that made her a friend.
-  tab = open_game([
+  dealings: List<Move> = [
     :give(:saran, Stock { goats: 20 }),
     :agree(:saran, Stock { horses: 8, sheep: 20 }, :half),
-    :set_out(:larch),
-    :face_winter(:cliffs, Trade {}),
-    :thaw,
-    :ask(:saran),
-  ])
+  ]
 
+  tab = open_game(dealings + into_the_ice + [:ask(:saran)])
   call_on(tab, :saran)
   expect text_of(tab, ".room.over") == "Worth 60, with room for 40"
   expect tab.is_disabled("Fill with a mix")

@@ -1,12 +1,7 @@
-import test_tabs { BrowserTab }
+import test_tabs
 import ../playing { fortune, open_game, summer_at, text_of, winter_at }
 
 with test_tabs
-
-fn sell_sheep(tab: BrowserTab, entry: Str) {
-  tab.type("Sell sheep", entry)
-  tab.press("tab")
-}
 
 // After a summer at Larch Vale the family has 8 horses, 45 sheep and 27 goats, as fat as can be.
 // The signs there are uneasy, so hay costs 3.
@@ -16,7 +11,7 @@ test "a sale buys hay and a pen, and the winter takes what was forecast" {
   tab.click("Camp at Red Cliffs")
   expect text_of(tab, ".readiness dd:not(.bar)") == "56 of 72 | 0 for 72 | 40 of 72 | 100%"
 
-  sell_sheep(tab, "12")
+  tab.type("Sell sheep", "12")
   tab.click("Sell goats: more")
   tab.click("Build pens: more")
   expect text_of(tab, ".balance") == "The 135 silver that's left buys hay for 45, at 3 each."
@@ -51,7 +46,7 @@ test "a trade that doesn't pay for itself holds up the winter" {
 
 test "one autumn's trade isn't carried into the next" {
   tab = open_game([:set_out(:larch)])
-  sell_sheep(tab, "5")
+  tab.type("Sell sheep", "5")
   winter_at(tab, "Crane Lake")
   tab.click("Wait for the thaw")
   summer_at(tab, "Two Rivers")
@@ -68,7 +63,7 @@ test "a number that's still being typed counts when the family leaves" {
 
 test "asking for enough hay keeps the sale that was entered, if no sale would be enough" {
   tab = open_game([:set_out(:larch)])
-  sell_sheep(tab, "40")
+  tab.type("Sell sheep", "40")
   tab.type("Buy horses", "11")
   tab.click("Sell enough for hay")
   expect tab.value("Sell sheep") == "40"
@@ -77,13 +72,13 @@ test "asking for enough hay keeps the sale that was entered, if no sale would be
 
 test "hay that's left from last winter counts, so asking for enough can take a sale back" {
   tab = open_game([:set_out(:larch)])
-  sell_sheep(tab, "20")
+  tab.type("Sell sheep", "20")
   winter_at(tab, "Crane Lake")
   tab.click("Wait for the thaw")
   summer_at(tab, "Two Rivers")
   expect text_of(tab, ".readiness dd:not(.bar)").contains("| 102 for 62 |")
 
-  sell_sheep(tab, "5")
+  tab.type("Sell sheep", "5")
   tab.click("Sell enough for hay")
   expect tab.value("Sell sheep") == "0"
 }

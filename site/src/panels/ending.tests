@@ -1,21 +1,13 @@
 import test_tabs { css, wait }
 import ../playing { fortune, open_game, open_saga, summer_at, text_of, winter_at }
 import ../rules/market { Trade }
+import ../rules/openings { folly }
 import ../rules/players { after_plain_years, played }
 import ../rules/register { home }
-import ../rules/saga { Move, Saga }
+import ../rules/saga { Saga }
 import ../rules/stock { Stock }
 
 with test_tabs
-
-// Everything but the horses is given away or sold, and the ice takes three of the six that are
-// left.
-const folly: List<Move> = [
-  :give(:tuya, Stock { horses: 2, sheep: 10 }),
-  :set_out(:larch),
-  :face_winter(:cliffs, Trade { sell: Stock { sheep: 35, goats: 27 } }),
-  :thaw,
-]
 
 test "a ruined family can still be saved by its neighbors" {
   tab = open_game(folly)

@@ -1,8 +1,9 @@
 import test_tabs { BrowserTab, css }
-import ../playing { icy_start, open_game, save_key, save_of, saved_text, text_of }
+import ../playing { open_game, save_of, save_unheard, saved_text, text_of }
 import ../rules/forecast { forecast_for }
 import ../rules/market { Trade }
-import ../rules/saga { Move, Saga }
+import ../rules/openings { icy_start, out_of_the_ice }
+import ../rules/saga { Saga }
 import ../rules/stock { Count, Stock }
 import ../rules/weather { Winter }
 
@@ -178,11 +179,10 @@ test "a winter starts only with the trade that the fields, silver and forecast a
 test "a tab that's behind doesn't start a winter whose forecast it never showed" {
   tab = open_fair()
   tab.type("Sell sheep", "20")
-  moves: List<Move> = [:set_out(:larch), :face_winter(:lake, Trade {}), :thaw, :set_out(:larch)]
-  next_autumn = save_of(Saga { seed: icy_start, moves })
-  tab.store(:unsent, save_key, next_autumn, is_heard: false)
+  next_autumn = Saga { seed: icy_start, moves: out_of_the_ice + [:set_out(:larch)] }
+  save_unheard(tab, next_autumn)
 
   tab.click("Winter at Red Cliffs")
-  expect saved_text(tab) == next_autumn
+  expect saved_text(tab) == save_of(next_autumn)
   expect tab.is_visible("The game has moved on in another tab.") and tab.value("Sell sheep") == "0"
 }

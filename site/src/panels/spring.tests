@@ -1,10 +1,12 @@
-import json
 import test_tabs { BrowserTab, css }
-import ../playing { fortune, icy_start, open_game, open_saga, summer_at, text_of }
+import ../playing {
+  fortune, open_game, open_saga, save_of, save_unheard, saved_text, summer_at, text_of,
+}
 import ../rules/land { Neighbor }
 import ../rules/market { Trade }
+import ../rules/openings { icy_start, into_the_ice }
 import ../rules/players { played }
-import ../rules/saga { Move, Saga }
+import ../rules/saga { Saga }
 import ../rules/stock { Count, Stock }
 
 with test_tabs
@@ -13,7 +15,7 @@ const button = "Send the extra to your keepers"
 
 // A spring at Red Cliffs, with a name of 0, just that many sheep at home and none placed. Temur is
 // a friend and Oyuna a stranger. It takes eight lucky years to breed so many.
-fn with_sheep(sheep: Count) -> Saga {
+fn ninth_spring(sheep: Count) -> Saga {
   var saga = Saga { seed: 18907 }
   for year in 1..=8 {
     if year is 3..=6 {
@@ -36,8 +38,9 @@ fn with_sheep(sheep: Count) -> Saga {
   saga
 }
 
-fn with_two_keepers(at_home: Count) -> Saga {
-  var saga = with_sheep(at_home + 30)
+// The same spring, once Oyuna keeps 10 and Temur keeps 20.
+fn ninth_spring_with_keepers(at_home: Count) -> Saga {
+  var saga = ninth_spring(at_home + 30)
   saga.add(:agree(:oyuna, Stock { sheep: 10 }, :half))
   saga.add(:agree(:temur, Stock { sheep: 20 }, :third))
   saga
@@ -54,7 +57,7 @@ fn note_for(worth: Int, fat: Int) -> Text {
 }
 
 test "one press sends what the note says, and one Undo takes it all back after a reload" {
-  tab = open_saga(with_two_keepers(200))
+  tab = open_saga(ninth_spring_with_keepers(200))
   expect tab.texts(css(".crowded > *"))
     == [note_for(200, 33), "Oyuna would get 30 sheep, and Temur 20 sheep.", button]
 
@@ -79,7 +82,7 @@ test "one press sends what the note says, and one Undo takes it all back after a
 }
 
 test "the note stays, with no button, once the keepers are full" {
-  tab = open_saga(with_two_keepers(260))
+  tab = open_saga(ninth_spring_with_keepers(260))
   expect text_of(tab, "#top-ups") == "Oyuna would get 30 sheep, and Temur 40 sheep."
   tab.click(button)
   expect herds(tab) == [
@@ -91,25 +94,25 @@ test "the note stays, with no button, once the keepers are full" {
 }
 
 test "there's a button from 152, where the flock begins to lose fat" {
-  expect text_of(open_saga(with_two_keepers(152)), "#top-ups") == "Oyuna would get 2 sheep."
-  tab = open_saga(with_two_keepers(each(150, 151)))
+  expect text_of(open_saga(ninth_spring_with_keepers(152)), "#top-ups")
+    == "Oyuna would get 2 sheep."
+  tab = open_saga(ninth_spring_with_keepers(each(150, 151)))
   expect tab.count(css(".crowded")) == 0 and not tab.is_visible(button)
 }
 
 test "a family with no keepers has the note, and no button" {
-  expect text_of(open_saga(with_sheep(200)), ".crowded") == note_for(200, 33)
+  expect text_of(open_saga(ninth_spring(200)), ".crowded") == note_for(200, 33)
 }
 
 test "a tab that's behind places nothing that its note didn't say" {
-  var saga = with_two_keepers(200)
+  var saga = ninth_spring_with_keepers(200)
   tab = open_saga(saga)
   saga.add(:give(:tuya, Stock { sheep: 10 }))
-  saved = "\{\"saga\":{json.encode(saga)}}"
-  tab.store(:unsent, "wealth-on-the-hoof", saved, is_heard: false)
+  save_unheard(tab, saga)
 
   tab.click(button)
   expect tab.is_visible("The herds have changed since that was worked out.")
-  expect tab.stored(:unsent, "wealth-on-the-hoof") == saved
+  expect saved_text(tab) == save_of(saga)
   expect text_of(tab, "#top-ups") == "Oyuna would get 30 sheep, and Temur 10 sheep."
 }
 
@@ -149,8 +152,8 @@ test "the spring gives the meat that setting out takes from the herd that's at h
   expect fortune(tab) == left
 }
 
-// The first spring, with the rest of the herd placed.
-fn with_at_home(herd: Stock) -> Saga {
+// Just this herd is at home, and the rest is placed.
+fn first_spring(herd: Stock) -> Saga {
   var saga = Saga { seed: icy_start }
   saga.add(:agree(:dorj, Stock { sheep: 40 }, :half))
   saga.add(:agree(:oyuna, Stock { sheep: 10 - herd.sheep, goats: 30 - herd.goats }, :half))
@@ -161,7 +164,7 @@ fn with_at_home(herd: Stock) -> Saga {
 test "whatever is at home, the spring's meat is what the family then loses by setting out" {
   set_time_limit(2m)
   (horses, goats) = each((4, 0), (7, 3))
-  tab = open_saga(with_at_home(Stock { horses, sheep: each(0..=9), goats }))
+  tab = open_saga(first_spring(Stock { horses, sheep: each(0..=9), goats }))
   said = meat_shown(tab)
   tab.press_in("Camp at Larch Vale", "enter")
   tab.press_in("Summer at Larch Vale", "enter")
@@ -177,7 +180,7 @@ test "with too little at home to set out, the spring gives the usual meat" {
   for keeper in [Neighbor.dorj, :bold] { saga.add(:agree(keeper, Stock { sheep: 25 }, :half)) }
   saga.add(:agree(:oyuna, Stock { goats: 30 }, :half))
   saga.add(:agree(:temur, Stock { horses: 3 }, :half))
-  for move in [Move.set_out(:larch), :face_winter(:cliffs, Trade {}), :thaw] { saga.add(move) }
+  for move in into_the_ice { saga.add(move) }
 
   herd = saga.game().register.stock(home)
   expect herd.worth() < 20 and herd.small() < 8 and herd.horses > 0

@@ -1,20 +1,12 @@
-import test_tabs { BrowserTab, css }
+import test_tabs { css }
 import ../playing { open_game, text_of }
-import ../rules/market { Trade }
-import ../rules/saga { Move }
-import ../rules/stock { Stock }
+import ../rules/openings { generous_spring, idle_years, into_the_ice }
 
 with test_tabs
 
 // The family takes 52 into the ice and keeps 18. Its 40 with Oyuna lose nothing, and gain 6,
 // which she sends home.
-const first_year: List<Move> = [
-  :give(:saran, Stock { goats: 20 }),
-  :agree(:oyuna, Stock { horses: 2, sheep: 30 }, :half),
-  :set_out(:larch),
-  :face_winter(:cliffs, Trade {}),
-  :thaw,
-]
+const first_year = generous_spring + into_the_ice
 
 // The cousin sells 7 sheep and 4 goats for hay, and the ice leaves him 4 horses, 16 sheep and 7
 // goats. With their young, those are worth 46.
@@ -44,13 +36,8 @@ test "a past winter can be seen on the map, where nothing can then be chosen" {
   expect tab.is_visible("Camp at Crane Lake") and tab.is_visible("Visit Bold")
 }
 
-fn open_fourth_spring() -> BrowserTab {
-  year: List<Move> = [:set_out(:larch), :face_winter(:lake, Trade {}), :thaw]
-  open_game(year + year + year)
-}
-
 test "pressing a year again, or choosing a pasture, brings the map back to the present" {
-  tab = open_fourth_spring()
+  tab = open_game(idle_years(3, :lake))
   tab.click(css(".column:nth-child(2)"))
   expect text_of(tab, ".recalling span").starts_with("Winter 2,")
   tab.click(css(".column:nth-child(2)"))
@@ -63,7 +50,7 @@ test "pressing a year again, or choosing a pasture, brings the map back to the p
 }
 
 test "the herd book gives every herd's owner and keeper" {
-  tab = open_game(first_year[..2].list())
+  tab = open_game(generous_spring)
   tab.click("Herd book")
   cells = tab.texts(css("tbody td"))
   expect cells.size == 8 * 7
@@ -83,7 +70,7 @@ test "the chronicle lists the years, or says that there are none" {
 }
 
 test "the chronicle has the latest year first, and can be sorted by what was lost" {
-  tab = open_fourth_spring()
+  tab = open_game(idle_years(3, :lake))
   tab.click("Chronicle")
   expect text_of(tab, "tbody td:nth-child(1)") == "3 | 2 | 1"
   expect text_of(tab, "tbody td:nth-child(5)") == "2 | 10 | 8"

@@ -1,6 +1,7 @@
 import json
 import ./game { subsistence }
 import ./land { households }
+import ./openings { folly, icy_start, idle_years }
 import ./players { Player, played }
 import ./stock { total }
 
@@ -118,21 +119,11 @@ test "a saved family that has too little at home fetches herds until it can set 
 
 test "a saved family that now has less than 20 asks for just the help that lets it set out" {
   // The ice leaves 15. The save's own request comes a year later, and mustn't pay for this spring.
-  game = Saga {
-    seed: 14,
-    moves: [
-      :give(:tuya, Stock { horses: 2, sheep: 10 }),
-      :set_out(:larch),
-      :face_winter(:cliffs, Trade { sell: Stock { sheep: 35, goats: 27 } }),
-      :thaw,
-      :set_out(:lake),
-      :face_winter(:eagle, Trade {}),
-      :thaw,
-      :ask(:saran),
-      :set_out(:rivers),
-    ],
-  }.game()
+  var saga = Saga { seed: icy_start, moves: folly }
+  saga.moves.extend([:set_out(:lake), :face_winter(:eagle, Trade {}), :thaw])
+  saga.moves.extend([:ask(:saran), :set_out(:rivers)])
 
+  game = saga.game()
   expect game.past.map(year => (year.pasture, year.camp)) == [(:larch, :cliffs), (:lake, :eagle)]
   expect game.tie(:dorj).dealings.first()?.year == 2
   expect game.tie(:bold).dealings.all(dealing => dealing.year > 2)
@@ -140,15 +131,10 @@ test "a saved family that now has less than 20 asks for just the help that lets 
 
 test "a save that placed more than its name now has room for keeps its years and camps" {
   // In year 2 the family rides past Tuya's plea for 20, so Dorj has room for 20 and not 40.
-  var saga = Saga { seed: 14 }
-  for year in 1..=4 {
-    if year == 3 { saga.moves.push(:agree(:dorj, Stock { sheep: 40 }, :half)) }
-    saga.moves.extend([:set_out(:larch), :face_winter(:lake, Trade {}), :thaw])
-  }
+  (two_years, placing) = (idle_years(2, :lake), Move.agree(:dorj, Stock { sheep: 40 }, :half))
+  expect refusal_of(Saga { seed: icy_start, moves: two_years }.game(), placing) == Refusal.no_room
 
-  expect refusal_of(Saga { ..saga, moves: saga.moves[..6].list() }.game(), saga.moves[6])
-    == Refusal.no_room
-  game = saga.game()
+  game = Saga { seed: icy_start, moves: two_years + [placing] + two_years }.game()
   expect game.past.map(year => (year.pasture, year.camp))
     == List.filled(4, (Valley.larch, Valley.lake))
   expect game.register.stock(placed_with(:dorj)).is_empty()
