@@ -1,9 +1,12 @@
 import json
 import random
 import test_tabs { BrowserTab, TabStorageArea, css, open_tab }
-import ./playing { fortune, open_save, save_of, saved_text, summer_at, text_of, winter_at }
+import ./playing {
+  fortune, open_saga, open_save, save_of, saved_text, summer_at, text_of, winter_at,
+}
 import ./rules/market { Trade }
 import ./rules/openings { icy_start, idle_years }
+import ./rules/players { after_boarding, played }
 import ./rules/stock { Stock }
 
 with test_tabs
@@ -252,4 +255,35 @@ test "a game can be begun in place of a save that can't be read, if the page las
   tab.type(css("input"), "{icy_start}")
   press(tab, ["Begin", "Start over"])
   expect fortune(tab) == "120" and saved_text(tab) == save_of(Saga { seed: icy_start })
+}
+
+test "a save that answered a plea which is no longer made opens, and plays by today's rules" {
+  // Counted double, this gift would have made a friend, who takes animals for a quarter.
+  var saga = after_boarding(88)
+  saga.moves.extend([
+    :give(:dorj, Stock { sheep: 12 }),
+    :agree(:dorj, Stock { sheep: 10 }, :quarter),
+    :set_out(:larch),
+  ])
+
+  tab = open_saga(saga)
+  expect tab.is_disabled("Choose a winter camp")
+  tab.click("Visit Dorj")
+  expect tab.has_text(css(".visit .note"), "Dorj keeps nothing of yours.")
+  expect tab.texts(css(".dealings li > *"))[..3] == ["Year 5", "You gave them 12 sheep", "+12"]
+}
+
+test "a save whose sale is now too large still opens in the year that it had reached" {
+  // With half of the young of Bold's animals, the family had 24 sheep to sell. Now it has 22.
+  var saga = played(:neighborly, 159, until: 8)
+  saga.moves.extend([:ask(:bold), :board, :set_out(:lake), :face_winter(:cliffs, Trade {}), :thaw])
+  saga.moves.extend([
+    :set_out(:larch),
+    :face_winter(:cliffs, Trade { sell: Stock { sheep: 24 } }),
+    :thaw,
+  ])
+
+  tab = open_saga(saga)
+  expect text_of(tab, ".year") == "Year 10 of 18 · Batu's time"
+  expect tab.is_disabled("Choose a summer pasture")
 }

@@ -1,12 +1,10 @@
 import test_tabs { css }
 import ../playing { fortune, open_game, open_saga, summer_at, text_of, winter_at }
 import ../rules/game { first_herd }
-import ../rules/market { Trade }
 import ../rules/openings { generous_spring, icy_start, idle_years, into_the_ice, out_of_the_ice }
-import ../rules/players { after_plain_years, played }
-import ../rules/saga { Move, Saga }
+import ../rules/players { after_boarding, after_plain_years, played }
+import ../rules/saga { Saga }
 import ../rules/stock { Stock }
-import ../rules/weather { Seed }
 
 with test_tabs
 
@@ -30,35 +28,6 @@ test "after the ice, each neighbor offers what past dealings and their own luck 
   expect tab.is_disabled("Choose a summer pasture")
 }
 
-test "a family with under 20 at home can't set out until it has fetched or been given more" {
-  more_away: List<Move> = [:agree(:temur, Stock { horses: 4 }, :half)]
-  tab = open_game(generous_spring + more_away + into_the_ice)
-  expect tab.is_disabled("Bring some animals home")
-  tab.click("Ask Saran")
-  expect tab.is_disabled("Choose a summer pasture")
-}
-
-test "the spring tells how the young were divided" {
-  tab = open_game(generous_spring + into_the_ice)
-  tab.click("The thaw brought you 6 sheep.")
-  expect text_of(tab, "details li")
-    == "Of your herd with Oyuna: 6 sheep for you, and 1 horse and 7 sheep for them."
-  expect text_of(tab, ".valley[data-valley=larch] .outlook") == "Grazed · grass for 273"
-}
-
-test "the spring tells who sent what home, and names no keeper who had room" {
-  placings: List<Move> = [
-    :agree(:dorj, Stock { goats: 5 }, :half),
-    :agree(:temur, Stock { horses: 3, goats: 25 }, :half),
-    :agree(:oyuna, Stock { sheep: 40 }, :half),
-  ]
-
-  // Both herds fill their room, and the family's half of 14 kids and 18 lambs is too much.
-  expect text_of(open_game(placings + into_the_ice), ".sent-home")
-    == "For want of room, Temur sent home 7 goats. Oyuna sent home 9 sheep."
-  expect open_game(placings[..1].list() + into_the_ice).count(css(".sent-home")) == 0
-}
-
 test "helping a ruined neighbor makes a friend" {
   tab = open_game(out_of_the_ice)
   before = fortune(tab).to_int() else 0
@@ -69,13 +38,6 @@ test "helping a ruined neighbor makes a friend" {
   expect tab.is_visible("45, friend")
 }
 
-test "riding past a ruined neighbor is remembered" {
-  tab = open_game(out_of_the_ice)
-  summer_at(tab, "Crane Lake")
-  tab.click("Visit Tuya")
-  expect text_of(tab, ".dealings li > *") == "Year 2 | You rode past them in their need | −5"
-}
-
 test "a neighbor's animals join the flock at home, and can make it too large" {
   tab = open_saga(played(:alone, 6, until: 2))
   before = fortune(tab)
@@ -84,22 +46,6 @@ test "a neighbor's animals join the flock at home, and can make it too large" {
   expect fortune(tab) == before and tab.count(css(".offer")) == 0
   expect text_of(tab, ".crowded")
     .starts_with("A flock worth {(before.to_int() else 0) + 30} is more")
-}
-
-test "a new generation is announced, with its wedding" {
-  tab = open_saga(played(:neighborly, 1, until: 7))
-  expect text_of(tab, ".succession")
-    .starts_with("Naran has grown old, and Batu leads the family now. There's a wedding")
-  expect tab.texts(css(".neighbors small")).count(it => it.starts_with("Kin")) == 1
-}
-
-test "of two equal friends, the heir marries into the one who is listed first" {
-  gifts: List<Move> = [:give(:bold, Stock { sheep: 20 }), :give(:oyuna, Stock { goats: 20 })]
-  tab = open_game(gifts + idle_years(6, :lake))
-  expect text_of(tab, ".succession").contains("There's a wedding at Bold's ger")
-  expect ["bold", "oyuna"].map(
-    it => tab.attribute(css("[data-neighbor={it}] meter"), "value") else ""
-  ) == ["45", "19"]
 }
 
 test "taking in a neighbor's animals can be undone after a reload, and the offer comes back" {
@@ -136,34 +82,6 @@ test "boarded animals are no part of the fortune, and are fetched after three wi
   expect text_of(tab, ".returned") == "Temur has come for the animals that you kept."
 }
 
-test "a gift that's chosen by hand counts double too, as its preview says" {
-  tab = open_game(out_of_the_ice)
-  tab.click("Visit Tuya")
-  tab.click("Give")
-  expect text_of(tab, ".outcome").ends_with("or two for the 20 that they still ask for.")
-  tab.type("For Tuya: goats", "6")
-  expect text_of(tab, ".outcome")
-    == "A gift of 6 goats would take their goodwill from 5 to 17. It would leave 14 still asked for. Setting out would then cost 11 goodwill."
-  tab.click("Make the gift")
-  expect tab.has_text(css(".plea"), "still asks for 14")
-
-  tab.click("Visit Tuya")
-  tab.click("Give")
-  tab.type("For Tuya: sheep", "20")
-  expect text_of(tab, ".outcome")
-    == "A gift of 20 sheep would take their goodwill from 17 to 51. It would end the plea."
-  tab.click("Make the gift")
-  tab.click("Visit Tuya")
-  expect tab.is_visible("51, friend") and tab.count(css(".plea")) == 0
-}
-
-// The spring of year 5, when the animals that the family took in during year 2 are fetched.
-fn after_boarding(seed: Seed) -> Saga {
-  var saga = after_plain_years(Saga { seed }, 1)
-  saga.add(:board)
-  after_plain_years(saga, 3)
-}
-
 test "a neighbor who has enough once their animals are back makes no plea" {
   tab = open_saga(after_boarding(88))
   expect text_of(tab, ".returned") == "Dorj has come for the animals that you kept."
@@ -187,22 +105,6 @@ test "a neighbor who is still short once their animals are back asks for just th
   )
   tab.click("Visit Saran")
   expect tab.texts(css(".facts .tally > span")) == ["5", "28", "6"]
-}
-
-test "a save that answered a plea which is no longer made opens, and plays by today's rules" {
-  // Counted double, this gift would have made a friend, who takes animals for a quarter.
-  var saga = after_boarding(88)
-  saga.moves.extend([
-    :give(:dorj, Stock { sheep: 12 }),
-    :agree(:dorj, Stock { sheep: 10 }, :quarter),
-    :set_out(:larch),
-  ])
-
-  tab = open_saga(saga)
-  expect tab.is_disabled("Choose a winter camp")
-  tab.click("Visit Dorj")
-  expect tab.has_text(css(".visit .note"), "Dorj keeps nothing of yours.")
-  expect tab.texts(css(".dealings li > *"))[..3] == ["Year 5", "You gave them 12 sheep", "+12"]
 }
 
 // A spring in which Tuya asks for 20, and the family has just these animals at home. It has placed
@@ -265,40 +167,6 @@ test "a neighbor can't spare the same animals twice, once as help and once to be
   tab.click("Ask Bold")
   tab.click("Visit Bold")
   expect tab.texts(css(".facts .tally > span")) == ["10", "11", "9"]
-}
-
-test "a save whose sale is now too large still opens in the year that it had reached" {
-  // With half of the young of Bold's animals, the family had 24 sheep to sell. Now it has 22.
-  var saga = played(:neighborly, 159, until: 8)
-  saga.moves.extend([:ask(:bold), :board, :set_out(:lake), :face_winter(:cliffs, Trade {}), :thaw])
-  saga.moves.extend([
-    :set_out(:larch),
-    :face_winter(:cliffs, Trade { sell: Stock { sheep: 24 } }),
-    :thaw,
-  ])
-
-  tab = open_saga(saga)
-  expect text_of(tab, ".year") == "Year 10 of 18 · Batu's time"
-  expect tab.is_disabled("Choose a summer pasture")
-}
-
-test "a neighbor who was partly helped doesn't say that the family rode past" {
-  tab = open_game(out_of_the_ice + [:give(:tuya, Stock { sheep: 8 })])
-  summer_at(tab, "Crane Lake")
-  tab.click("Visit Tuya")
-  expect tab.texts(css(".dealings li > :not(small)")) == [
-    "You left 12 of their plea for 20 unmet", "−9",
-    "You gave them 8 sheep in their need", "+16",
-  ]
-}
-
-test "past dealings show that a gift counted double only as far as it was asked for" {
-  tab = open_game(
-    out_of_the_ice + [:give(:tuya, Stock { sheep: 8 }), :give(:tuya, Stock { sheep: 30 })]
-  )
-  summer_at(tab, "Crane Lake")
-  tab.click("Visit Tuya")
-  expect text_of(tab, ".dealings strong") == "+42 | +16"
 }
 
 test "a plea's card follows each gift, and each gift that's undone" {

@@ -150,3 +150,50 @@ test "a visit in the last year doesn't promise that animals will come home" {
   tab.click("Visit Dorj")
   expect text_of(tab, ".keeping").ends_with("won't come home, since the next thaw is the last.")
 }
+
+test "a gift that's chosen by hand counts double too, as its preview says" {
+  tab = open_game(out_of_the_ice)
+  tab.click("Visit Tuya")
+  tab.click("Give")
+  expect text_of(tab, ".outcome").ends_with("or two for the 20 that they still ask for.")
+  tab.type("For Tuya: goats", "6")
+  expect text_of(tab, ".outcome")
+    == "A gift of 6 goats would take their goodwill from 5 to 17. It would leave 14 still asked for. Setting out would then cost 11 goodwill."
+  tab.click("Make the gift")
+  expect tab.has_text(css(".plea"), "still asks for 14")
+
+  tab.click("Visit Tuya")
+  tab.click("Give")
+  tab.type("For Tuya: sheep", "20")
+  expect text_of(tab, ".outcome")
+    == "A gift of 20 sheep would take their goodwill from 17 to 51. It would end the plea."
+  tab.click("Make the gift")
+  tab.click("Visit Tuya")
+  expect tab.is_visible("51, friend") and tab.count(css(".plea")) == 0
+}
+
+test "riding past a ruined neighbor is remembered" {
+  tab = open_game(out_of_the_ice)
+  summer_at(tab, "Crane Lake")
+  tab.click("Visit Tuya")
+  expect text_of(tab, ".dealings li > *") == "Year 2 | You rode past them in their need | −5"
+}
+
+test "a neighbor who was partly helped doesn't say that the family rode past" {
+  tab = open_game(out_of_the_ice + [:give(:tuya, Stock { sheep: 8 })])
+  summer_at(tab, "Crane Lake")
+  tab.click("Visit Tuya")
+  expect tab.texts(css(".dealings li > :not(small)")) == [
+    "You left 12 of their plea for 20 unmet", "−9",
+    "You gave them 8 sheep in their need", "+16",
+  ]
+}
+
+test "past dealings show that a gift counted double only as far as it was asked for" {
+  tab = open_game(
+    out_of_the_ice + [:give(:tuya, Stock { sheep: 8 }), :give(:tuya, Stock { sheep: 30 })]
+  )
+  summer_at(tab, "Crane Lake")
+  tab.click("Visit Tuya")
+  expect text_of(tab, ".dealings strong") == "+42 | +16"
+}

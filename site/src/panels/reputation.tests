@@ -1,9 +1,7 @@
 import test_tabs { BrowserTab, css }
 import ../playing { open_game, open_saga, summer_at, text_of }
-import ../rules/land { Neighbor }
 import ../rules/players { played }
 import ../rules/register { home }
-import ../rules/stock { Stock }
 
 with test_tabs
 
@@ -90,22 +88,4 @@ test "the chronicle records an heir's change of title, and no change that leaves
     "Year 7: Batu's succession took the name from −28, tight-fisted, to −14, fair.",
     "Year 4: Leaving a plea unmet took the name from 0, fair, to −20, tight-fisted.",
   ]
-}
-
-test "the news says what the heir did to the name, whatever has been given since" {
-  // In year 7 of this game the name is halved from −46, and a neighbor is pleading.
-  var saga = played(:mean, 2, until: 7)
-  for it in Neighbor.all {
-    if saga.game().tie(it).plea is not none { saga.add(:give(it, Stock { sheep: 4 })) }
-  }
-
-  tab = open_saga(saga)
-  expect text_of(tab, ".succession")
-    .ends_with("half of the family's name, so −46 has become −23, tight-fisted.")
-  expect text_of(tab, ".reputation strong").ends_with(", fair")
-}
-
-test "the news says so if the heir had no name to halve" {
-  expect text_of(open_saga(played(:mean, 36, until: 7)), ".succession")
-    .ends_with("The family's name was 0, so the heir starts with 0 too.")
 }

@@ -4,9 +4,9 @@ import ../playing {
 }
 import ../rules/land { Neighbor }
 import ../rules/market { Trade }
-import ../rules/openings { icy_start, into_the_ice }
+import ../rules/openings { generous_spring, icy_start, into_the_ice }
 import ../rules/players { played }
-import ../rules/saga { Saga }
+import ../rules/saga { Move, Saga }
 import ../rules/stock { Count, Stock }
 
 with test_tabs
@@ -187,4 +187,12 @@ test "with too little at home to set out, the spring gives the usual meat" {
 
   tab = open_saga(saga)
   expect tab.is_disabled("Bring some animals home") and meat_shown(tab) == "8 sheep's worth."
+}
+
+test "a family with under 20 at home can't set out until it has fetched or been given more" {
+  more_away: List<Move> = [:agree(:temur, Stock { horses: 4 }, :half)]
+  tab = open_game(generous_spring + more_away + into_the_ice)
+  expect tab.is_disabled("Bring some animals home")
+  tab.click("Ask Saran")
+  expect tab.is_disabled("Choose a summer pasture")
 }

@@ -50,6 +50,13 @@ pub fn after_plain_years(saga: Saga, years: Int) -> Saga {
   sitting.saga
 }
 
+// The spring of year 5, when the animals that the family took in during year 2 are fetched.
+pub fn after_boarding(seed: Seed) -> Saga {
+  var saga = after_plain_years(Saga { seed }, 1)
+  saga.add(:board)
+  after_plain_years(saga, 3)
+}
+
 fn Sitting.visit_neighbors(edit self, player: Player) {
   for neighbor in Neighbor.all {
     if player != :neighborly or @game.fortune() < 100 { @attempt(:ask(neighbor)) }
