@@ -1,12 +1,11 @@
 // Who comes to the family's door in the spring, and whose doors the family can go to.
-import ../rules/births { boarding_share }
-import ../rules/dealings { gift_for_plea, help_offered, plea_after, standing_offer }
+import ../rules/boarding { boarding_share, boarding_years, standing_offer }
+import ../rules/dealings { gift_for_plea, help_offered, plea_after }
 import ../rules/game { subsistence }
 import ../rules/goodwill { Plea, spare_worth }
 import ../rules/land { Neighbor }
 import ../rules/register { home, own_herd }
 import ../rules/saga { refusal_of }
-import ../rules/thaw { boarding_years }
 import ../session
 import ../words { described, effect_on_plea, setting_out_cost }
 

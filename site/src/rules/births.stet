@@ -1,4 +1,5 @@
 // The spring's young go to their owners and keepers, on the terms that stand.
+import ./boarding { boarding_share }
 import ./flocks { Birth, Toll, give_birth }
 import ./game { Game, Tie, no_neighbor_keeps_for_another, tolls_match_register }
 import ./land { Household, Neighbor, households }
@@ -7,8 +8,6 @@ import ./stock { Kind, Stock }
 import ./young { Share, part_due, young_of }
 
 part proofs/births
-
-pub const boarding_share = Share.half
 
 // The keeper's share that was agreed for a herd.
 pub fn share_for(ties: Map<Neighbor, Tie>, herd: Herd) -> Share {

@@ -1,28 +1,16 @@
 // What the family can do with its neighbors in the spring. Each move either happens in full, or is
 // refused and changes nothing.
-import ./game { Boarding, Game, Refusal, Tie, goodwill_with, has_recorded, subsistence }
+import ./game {
+  Game, Refusal, Tie, goodwill_with, has_moved, has_recorded, move, only_changes, subsistence,
+}
 import ./goodwill {
   Plea, deed_of_giving, goodwill_from, help_from, least_share, livelihood, long_drive, room_for,
 }
 import ./land { Neighbor }
-import ./register { Herd, boarded_for, home, own_herd, placed_with }
+import ./register { Herd, home, own_herd, placed_with }
 import ./repute { Name, best_name, share_from }
 import ./stock { Count, Kind, Stock, worth_of }
 import ./young { Share }
-
-// Whether every herd but these two is as it was.
-spec fn only_changes(before: Game, after: Game, a: Herd, b: Herd) -> Bool {
-  every herd: Herd {
-    herd == a or herd == b or after.register.stock(herd) == before.register.stock(herd)
-  }
-}
-
-// Whether just these animals have gone from one herd to the other, and no others have moved.
-pub spec fn has_moved(before: Game, after: Game, animals: Stock, from: Herd, to: Herd) -> Bool {
-  after.register.stock(from).plus(animals) == before.register.stock(from)
-    and after.register.stock(to) == before.register.stock(to).plus(animals)
-    and only_changes(before, after, from, to)
-}
 
 // Whether all stands as it did with every neighbor but this one.
 spec fn only_concerns(before: Game, after: Game, neighbor: Neighbor) -> Bool {
@@ -279,67 +267,6 @@ pub fn ask(edit game: Game, neighbor: Neighbor) {
   game.record(neighbor, :help_taken(animals))
 }
 
-// Takes in the animals that a neighbor has asked the family to keep. They stay the neighbor's.
-pub fn board(edit game: Game) {
-  claim succeeds
-    == (old game.season == :spring
-      and old game.offer is some(it)
-      and old game.register.stock(own_herd(it.neighbor)).covers(it.animals)
-      and worth_of(old game.register.stock(own_herd(it.neighbor))) - worth_of(it.animals) >= 70)
-  claim if fails { identical(game, old game) }
-  claim if succeeds and old game.offer is some(it) {
-    has_moved(old game, game, it.animals, own_herd(it.neighbor), boarded_for(it.neighbor))
-  }
-
-  // Whatever they've given as help this spring, they keep enough to live on.
-  claim if succeeds and old game.offer is some(it) {
-    worth_of(game.register.stock(own_herd(it.neighbor))) >= 70
-  }
-
-  // The offer becomes the agreement, and can't be taken a second time.
-  claim if succeeds {
-    identical(game, Game {
-      ..old game,
-      register: game.register,
-      boarding: old game.offer,
-      offer: none,
-    })
-  }
-
-  if game.season != :spring { fail Refusal.out_of_season }
-  offer = standing_offer(game) else fail Refusal.no_offer
-
-  move(edit game, offer.animals, own_herd(offer.neighbor), boarded_for(offer.neighbor))
-  game.boarding = offer
-  game.offer = none
-}
-
-// An offer lapses if the neighbor has since given so much help that they can't spare its animals.
-pub fn standing_offer(game: Game) -> Boarding? {
-  offer = try game.offer
-  own = game.register.stock(own_herd(offer.neighbor))
-  can_spare = own.covers(offer.animals) and own.worth() - offer.animals.worth() >= livelihood
-  if can_spare { offer } else { none }
-}
-
-pub spec fn has_gone_home(before: Game, after: Game, neighbor: Neighbor) -> Bool {
-  (boarded, own) = (boarded_for(neighbor), own_herd(neighbor))
-  after.register.stock(boarded) == Stock {}
-    and (every kind: Kind {
-      after.register.stock(own).count(kind)
-        == before.register.stock(own).count(kind) + before.register.stock(boarded).count(kind)
-    })
-    and every herd: Herd {
-      herd == boarded or herd == own or after.register.stock(herd) == before.register.stock(herd)
-    }
-}
-
-// Gives a neighbor back all the animals that the family keeps for them.
-pub fn send_home(edit game: Game, neighbor: Neighbor) {
-  herd = boarded_for(neighbor)
-  move(edit game, game.register.stock(herd), herd, own_herd(neighbor))
-}
-
 // Whether a keeper who has sent these animals home is within their room, and couldn't have kept
 // more.
 pub spec fn keeps_what_fits(game: Game, keeper: Neighbor, sent: Stock) -> Bool {
@@ -417,10 +344,4 @@ spec fn has_sent(before: Game, after: Game, sent: Map<Neighbor, Stock>) -> Bool 
         == before.register.stock(herd).count(kind) + gain_from(sent, herd, kind)
     }
   }
-}
-
-pub fn move(edit game: Game, animals: Stock, from: Herd, to: Herd) {
-  proved require from != to and game.register.stock(from).covers(animals)
-
-  game.register.move(animals, from, to) catch _ { panic("the animals aren't there") }
 }

@@ -89,35 +89,6 @@ test "help from one neighbor leaves less to ask of the next" {
   expect (game.fortune(), game.need) == (132, 0)
 }
 
-test "an offer lapses once its animals are no longer the neighbor's to send" {
-  // These are all of Temur's goats, and his help includes one.
-  animals = Stock { goats: 25 }
-  var game = Game { ..Game(1), need: 5, offer: Boarding { neighbor: :temur, animals, until: 4 } }
-  expect standing_offer(game) is not none
-  ask(edit game, :temur)
-  expect board(edit game) fails Refusal.no_offer
-}
-
-test "an offer stands for just as long as it would leave the neighbor 70" {
-  // Oyuna's herd is worth 105.
-  offer = Boarding { neighbor: :oyuna, animals: Stock { sheep: 15, goats: 15 }, until: 4 }
-  stands = [5, 6].map(need => {
-    var game = Game { ..Game(1), need, offer }
-    game.record(:oyuna, :wedding)
-    ask(edit game, :oyuna)
-    standing_offer(game) is not none
-  })
-
-  expect stands == [true, false]
-}
-
-test "boarded animals join the family's flock, but not its fortune" {
-  var game = Game { ..Game(1), offer: Boarding { neighbor: :temur, animals: ten_sheep, until: 4 } }
-  board(edit game)
-  expect game.fortune() == 120 and game.register.kept_by(:family).sheep == 60
-  expect board(edit game) fails Refusal.no_offer
-}
-
 // Tuya has goodwill 30 and a herd of that worth, and asks for `asked`.
 fn with_plea(own: Count, asked: Count) -> Game {
   var game = Game(1)

@@ -113,6 +113,26 @@ pub fn Game.fortune(self) -> Count {
   @register.owned_by(:family).worth()
 }
 
+pub fn move(edit game: Game, animals: Stock, from: Herd, to: Herd) {
+  proved require from != to and game.register.stock(from).covers(animals)
+
+  game.register.move(animals, from, to) catch _ { panic("the animals aren't there") }
+}
+
+// Whether every herd but these two is as it was.
+pub spec fn only_changes(before: Game, after: Game, a: Herd, b: Herd) -> Bool {
+  every herd: Herd {
+    herd == a or herd == b or after.register.stock(herd) == before.register.stock(herd)
+  }
+}
+
+// Whether just these animals have gone from one herd to the other, and no others have moved.
+pub spec fn has_moved(before: Game, after: Game, animals: Stock, from: Herd, to: Herd) -> Bool {
+  after.register.stock(from).plus(animals) == before.register.stock(from)
+    and after.register.stock(to) == before.register.stock(to).plus(animals)
+    and only_changes(before, after, from, to)
+}
+
 pub fn Game.tie(self, neighbor: Neighbor) -> Tie { @ties.get(neighbor) else Tie {} }
 
 // Whoever is asking for help has less than 70 of their own. No plea outlasts its spring.

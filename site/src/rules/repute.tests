@@ -4,7 +4,7 @@ import ./land { Neighbor }
 import ./register { Register, home, placed_with }
 import ./seasons { set_out }
 import ./setups { plead }
-import ./stock { Count, Stock }
+import ./stock { Stock }
 
 expect [-60, -20, -19, 0, 19, 20, 60].map(it => repute_at(it))
   == [:tight_fisted, :tight_fisted, :fair, :fair, :fair, :open_handed, :open_handed]

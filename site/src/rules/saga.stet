@@ -1,8 +1,9 @@
 // A game is saved as its seed and its moves, and everything else is worked out by playing those
 // again. So a saved game can't hold a state that the rules couldn't reach.
 import json { Json }
-import ./dealings { can_agree, can_give, has_moved, help_offered, room_due, standing_offer }
-import ./game { Game, Refusal, goodwill_with, is_sound, pleas_are_true, subsistence }
+import ./boarding { standing_offer }
+import ./dealings { can_agree, can_give, help_offered, room_due }
+import ./game { Game, Refusal, goodwill_with, has_moved, is_sound, pleas_are_true, subsistence }
 import ./goodwill { Dealing }
 import ./land { Neighbor, Valley }
 import ./market { Trade }
@@ -183,7 +184,7 @@ pub fn play(edit game: Game, move: Move) {
     :top_up(shown) => thinning.top_up(edit game, shown)
     :give(neighbor, animals) => dealings.give(edit game, neighbor, animals)
     :ask(neighbor) => dealings.ask(edit game, neighbor)
-    :board => dealings.board(edit game)
+    :board => boarding.board(edit game)
     :set_out(pasture) => seasons.set_out(edit game, pasture)
     :give_up => seasons.give_up(edit game)
     :face_winter(camp, trade) => seasons.face_winter(edit game, camp, trade)

@@ -1,5 +1,4 @@
 import json
-import ./game { subsistence }
 import ./land { households }
 import ./openings { folly, icy_start, idle_years }
 import ./players { Player, played }

@@ -1,5 +1,5 @@
 // The moves that take a game from spring through summer and autumn, and into the winter.
-import ./dealings { has_gone_home, send_home }
+import ./boarding { has_returned_boarded, return_boarded }
 import ./flocks { Wintering, pass_winter }
 import ./game {
   Game, Refusal, Tie, has_recorded, subsistence, tolls_are_true, winter_fat, winter_of,
@@ -9,7 +9,7 @@ import ./land { Household, Neighbor, Valley, households, usual_stock }
 import ./market { Trade }
 import ./register { Herd, home, own_herd }
 import ./repute { Name, worst_name }
-import ./stock { Count, Kind, Stock, worth_of }
+import ./stock { Kind, Stock, worth_of }
 import ./weather { Sign }
 
 // The worth that the family eats in a year.
@@ -186,7 +186,7 @@ pub fn give_up(edit game: Game) {
   claim succeeds == (old game.season == :spring and old game.fortune() < 20)
   claim if fails { identical(game, old game) }
   claim if succeeds and old game.boarding is some(it) {
-    has_gone_home(old game, game, it.neighbor) and every neighbor: Neighbor {
+    has_returned_boarded(old game, game, it.neighbor) and every neighbor: Neighbor {
       tie = old game.tie(neighbor)
       game.tie(neighbor) == if neighbor == it.neighbor { Tie { ..tie, plea: none } } else { tie }
     }
@@ -209,7 +209,7 @@ pub fn give_up(edit game: Game) {
 
   game.season = :ruined
   if game.boarding.take() is some(boarding) {
-    send_home(edit game, boarding.neighbor)
+    return_boarded(edit game, boarding.neighbor)
     game.ties.get_or_insert(boarding.neighbor, Tie {}).plea = none
   }
 }

@@ -1,4 +1,5 @@
-import ./dealings { agree, board }
+import ./boarding { board }
+import ./dealings { agree }
 import ./forecast { winter_flock }
 import ./game { Boarding }
 import ./goodwill { Plea }

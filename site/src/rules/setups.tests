@@ -2,7 +2,7 @@
 // can't open one.
 import ./flocks { Toll }
 import ./game { Game, Tie }
-import ./goodwill { Plea }
+import ./goodwill { Deed, Plea }
 import ./land { Neighbor }
 import ./register { Herd, own_herd }
 import ./stock { Count, Stock }
@@ -30,4 +30,8 @@ pub fn after_winter(herd: Herd, left: Stock, lost: Stock = Stock {}, year: Int =
 pub fn plead(edit game: Game, neighbor: Neighbor, own: Count, asked: Count) {
   set_herd(edit game, own_herd(neighbor), Stock { goats: own })
   game.ties[neighbor] = Tie { plea: Plea { asked, unmet: asked } }
+}
+
+pub fn deeds_with(game: Game, neighbor: Neighbor) -> List<Deed> {
+  game.tie(neighbor).dealings.map(dealing => dealing.deed)
 }

@@ -1,13 +1,13 @@
 // The turn of the year: the young are born, and the neighbors come to call.
-import random
 import ./births { are_as_agreed, bear_young, grown }
-import ./dealings { gain_from, has_gone_home, keeps_what_fits, send_home, send_overflow_home }
+import ./boarding { settle_boarding }
+import ./dealings { gain_from, keeps_what_fits, send_overflow_home }
 import ./flocks { Birth }
 import ./game {
-  Boarding, Game, Refusal, Tie, Year, boarding_is_true, can_go_on, generation_in, is_sound,
-  most_help, no_neighbor_keeps_for_another, pleas_are_true, subsistence,
+  Game, Refusal, Tie, Year, boarding_is_true, can_go_on, generation_in, is_sound, most_help,
+  pleas_are_true, subsistence,
 }
-import ./goodwill { Dealing, Plea, help_from, largest_plea, livelihood, smallest_plea, spare_worth }
+import ./goodwill { Dealing, Plea, help_from, largest_plea, livelihood, smallest_plea }
 import ./land { Neighbor }
 import ./register { Herd, boarded_for, own_herd, placed_with }
 import ./stock { Count, Kind, Stock, worth_of }
@@ -15,9 +15,6 @@ import ./weather { last_year }
 
 // A family that has less than this worth may always ask for help.
 pub const modest_fortune = 100
-
-pub const boarding_years = 3
-const boarding_worth = 30
 
 pub fn thaw(edit game: Game) {
   claim succeeds == (old game.season == :winter)
@@ -335,42 +332,4 @@ fn hear_pleas(edit game: Game) {
       game.ties.get_or_insert(neighbor, Tie {}).plea = Plea { asked, unmet: asked }
     }
   }
-}
-
-// A boarding is kept in the game for the spring in which it ends, so that the page can tell of it.
-fn settle_boarding(edit game: Game) {
-  claim if old game.boarding is some(it) and it.until == game.year {
-    has_gone_home(old game, game, it.neighbor)
-  } else {
-    identical(game.register, old game.register)
-  }
-
-  claim if old game.boarding is some(it) and game.year <= it.until {
-    identical(game, Game { ..old game, register: game.register })
-  } else {
-    identical(game, Game { ..old game, boarding: none, offer: game.offer })
-      and (if game.offer is some(offer) { offer.until == game.year + 3 and offer.until <= 18 })
-  }
-
-  if game.boarding is some(boarding) and game.year <= boarding.until {
-    if game.year == boarding.until { send_home(edit game, boarding.neighbor) }
-    return
-  }
-
-  game.boarding = none
-  game.offer = boarding_offer(game)
-}
-
-// In some springs, a neighbor with plenty wants some of it kept in another valley.
-fn boarding_offer(game: Game) -> Boarding? {
-  claim if result is some(it) { it.until == game.year + 3 and it.until <= 18 }
-
-  var rng = random.stream(game.seed, 100 + game.year)
-  neighbor = Neighbor.all[rng.below(Neighbor.all.size)]
-  own = game.register.stock(own_herd(neighbor))
-  until = game.year + boarding_years
-
-  if rng.below(3) == 0 or neighbor.valley == game.camp { return none }
-  if spare_worth(own) < boarding_worth or until > last_year { return none }
-  Boarding { neighbor, animals: own.portion(boarding_worth), until }
 }

@@ -1,18 +1,14 @@
-import ./dealings { agree, board }
+import ./dealings { agree }
 import ./flocks { Toll }
-import ./game { Season }
+import ./game { Boarding, Season }
 import ./goodwill { Deed }
 import ./market { Trade }
 import ./register { Register, home }
 import ./repute { Name, Repute }
 import ./seasons { face_winter, set_out }
-import ./setups { after_winter, set_herd }
+import ./setups { after_winter, deeds_with, set_herd }
 import ./stock { Percent }
 import ./weather { Seed }
-
-fn deeds_with(game: Game, neighbor: Neighbor) -> List<Deed> {
-  game.tie(neighbor).dealings.map(dealing => dealing.deed)
-}
 
 test "a keeper takes the agreed share of the young, and thinks the better of the family" {
   var game = after_winter(placed_with(:bold), Stock { sheep: 50 })
@@ -101,28 +97,6 @@ test "the heir doesn't marry among strangers" {
   expect Neighbor.all.map(it => game.goodwill(it)) == [18, 5, 5, 5, 5, 5]
 }
 
-// The offers that a game in this state would be made, on a hundred steppes.
-fn offers_to(game: Game) -> List<Boarding> {
-  List.filled_by(100, i => boarding_offer(Game { ..game, seed: i + 1 })).filter_map(it => it)
-}
-
-test "only a neighbor in another valley, with 30 to spare, asks the family to keep animals" {
-  var game = Game { ..Game(1), year: 2, camp: :lake }
-  game.register.remove(own_herd(:dorj), Stock { sheep: 25 })
-  game.register.remove(own_herd(:saran), Stock { sheep: 31 })
-
-  // Dorj is left with 100, and Saran with 99. Bold lives at the lake.
-  offers = offers_to(game)
-  expect Neighbor.all.filter(it => offers.any(offer => offer.neighbor == it))
-    == [:dorj, :tuya, :temur, :oyuna]
-  expect offers.all(offer => offer.animals.worth() == 30 and offer.until == 5)
-}
-
-test "the last offers come in year 15" {
-  expect not offers_to(Game { ..Game(1), year: 15 }).is_empty()
-  expect offers_to(Game { ..Game(1), year: 16 }).is_empty()
-}
-
 test "one spring, worked by hand, with two keepers on different terms and a boarding that ends" {
   var game = Game { ..Game(1), season: :winter, year: 3, register: Register() }
   game.boarding = Boarding { neighbor: :bold, animals: Stock { sheep: 25 }, until: 4 }
@@ -156,25 +130,6 @@ test "a year is filed with its own camps and pens" {
   year = game.past[0]
   expect (year.number, year.pasture, year.camp) == (1, :larch, :lake)
   expect year.pens.get(:lake) == 2 and year.pens.get(:cliffs) == 1
-}
-
-test "boarded animals go back to their owner after three winters" {
-  var game = Game {
-    ..Game(1),
-    offer: Boarding { neighbor: :temur, animals: Stock { sheep: 30 }, until: 4 },
-  }
-
-  board(edit game)
-  for _ in 0..3 {
-    expect not game.register.stock(boarded_for(:temur)).is_empty()
-    game.register.add(home, Stock { sheep: 20 })
-    set_out(edit game, :cliffs)
-    face_winter(edit game, :cliffs, Trade {})
-    thaw(edit game)
-  }
-
-  expect game.register.stock(boarded_for(:temur)).is_empty()
-  expect deeds_with(game, :temur).count(deed => deed == :boarding) == 3
 }
 
 test "the game ends with the spring after the eighteenth winter" {

@@ -1,7 +1,7 @@
 // A flock that's too large to herd well is thinned by topping up the neighbors who already keep
 // some of the family's animals.
-import ./dealings { can_agree, move, room_due, room_with, share_wanted }
-import ./game { Game, Refusal, manageable_flock, subsistence }
+import ./dealings { can_agree, room_due, room_with, share_wanted }
+import ./game { Game, Refusal, manageable_flock, move, subsistence }
 import ./land { Neighbor, Valley, households }
 import ./register { Herd, home, placed_with }
 import ./stock { Count, Kind, Stock, worth_of }
