@@ -1,7 +1,6 @@
 // The turn of the year: the young are born, and the neighbors come to call.
 import ./births { are_as_agreed, bear_young, grown }
 import ./boarding { settle_boarding }
-import ./dealings { gain_from, keeps_what_fits, send_overflow_home }
 import ./flocks { Birth }
 import ./game {
   Game, Refusal, Tie, Year, boarding_is_true, can_go_on, generation_in, is_sound, most_help,
@@ -9,6 +8,7 @@ import ./game {
 }
 import ./goodwill { Dealing, Plea, help_from, largest_plea, livelihood, smallest_plea }
 import ./land { Neighbor }
+import ./overflow { gain_from, keeps_what_fits, send_overflow_home }
 import ./register { Herd, boarded_for, own_herd, placed_with }
 import ./stock { Count, Kind, Stock, worth_of }
 import ./weather { last_year }
