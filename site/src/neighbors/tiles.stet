@@ -1,7 +1,7 @@
 import ../choices
+import ../rules/heirs { is_kin }
 import ../rules/land { Neighbor }
 import ../rules/register { placed_with }
-import ../rules/thaw { is_kin }
 import ../session
 
 pub view NeighborTiles() {

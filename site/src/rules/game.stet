@@ -209,6 +209,13 @@ pub spec fn has_recorded(before: Game, after: Game, neighbor: Neighbor, deed: De
     == before.tie(neighbor).dealings + [Dealing { year: after.year, deed }]
 }
 
+// Whether all is as it was, apart from what the neighbors remember.
+pub spec fn only_adds_dealings(before: Game, after: Game) -> Bool {
+  identical(after, Game { ..before, ties: after.ties }) and every it: Neighbor {
+    after.tie(it).plea == before.tie(it).plea and after.tie(it).share == before.tie(it).share
+  }
+}
+
 pub fn Game.repute(self) -> Repute { repute_at(@name) }
 
 pub fn Game.rename(edit self, cause: Cause, name: Name) {

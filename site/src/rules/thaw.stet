@@ -1,16 +1,17 @@
 // The turn of the year: the young are born, and the neighbors come to call.
 import ./births { are_as_agreed, bear_young, grown }
 import ./boarding { settle_boarding }
-import ./flocks { Birth }
 import ./game {
   Game, Refusal, Tie, Year, boarding_is_true, can_go_on, generation_in, is_sound, most_help,
   pleas_are_true, subsistence,
 }
-import ./goodwill { Dealing, Plea, help_from, largest_plea, livelihood, smallest_plea }
+import ./goodwill { Plea, help_from, largest_plea, livelihood, smallest_plea }
+import ./heirs { has_only_heirs_after, pass_to_heir }
 import ./land { Neighbor }
 import ./overflow { gain_from, keeps_what_fits, send_overflow_home }
-import ./register { Herd, boarded_for, own_herd, placed_with }
+import ./register { Herd, boarded_for, own_herd }
 import ./stock { Count, Kind, Stock, worth_of }
+import ./thanks { remember_all, thanks_for }
 import ./weather { last_year }
 
 // A family that has less than this worth may always ask for help.
@@ -198,92 +199,10 @@ spec fn count_in_spring(game: Game, herd: Herd, kind: Kind) -> Int {
   grown(game, herd, kind)
 }
 
-// Whether all is as it was, apart from what the neighbors remember.
-spec fn only_adds_dealings(before: Game, after: Game) -> Bool {
-  identical(after, Game { ..before, ties: after.ties }) and every it: Neighbor {
-    after.tie(it).plea == before.tie(it).plea and after.tie(it).share == before.tie(it).share
-  }
-}
-
-// A neighbor remembers each share of young that they got, and each winter that the family kept
-// their animals.
-spec fn thanks_for(births: [Birth], neighbor: Neighbor, year: Int) -> [Dealing] {
-  births.flat_map(birth => thanks_for_one(birth, neighbor, year))
-}
-
-spec fn thanks_for_one(birth: Birth, neighbor: Neighbor, year: Int) -> [Dealing] {
-  if birth.herd == boarded_for(neighbor) { return [Dealing { year, deed: :boarding }] }
-  if birth.herd != placed_with(neighbor) or birth.young.to_keeper == Stock {} { return [] }
-  [Dealing { year, deed: :young_shared(birth.young.to_keeper) }]
-}
-
-// Whether `all` is just these dealings, followed by any that a new heir brings.
-spec fn has_only_heirs_after(dealings: [Dealing], all: [Dealing]) -> Bool {
-  all.size >= dealings.size
-    and all[..dealings.size] == dealings
-    and every i in dealings.size..all.size { all[i].deed is :wedding | :succession }
-}
-
-fn remember_all(edit game: Game, births: [Birth]) {
-  claim only_adds_dealings(old game, game)
-  claim every it: Neighbor {
-    game.tie(it).dealings == old game.tie(it).dealings + thanks_for(births, it, game.year)
-  }
-
-  for at, birth in births {
-    invariant only_adds_dealings(old game, game)
-    invariant every it: Neighbor {
-      game.tie(it).dealings == old game.tie(it).dealings + thanks_for(births[..at], it, game.year)
-    }
-
-    remember(edit game, birth)
-  }
-}
-
 spec fn plea_due(game: Game, neighbor: Neighbor) -> Plea? {
   own = worth_of(game.register.stock(own_herd(neighbor)))
   asked = min(max(70 - own, 6), 20)
   if own < 70 and game.fortune() > 70 { Plea { asked, unmet: asked } } else { none }
-}
-
-fn remember(edit game: Game, birth: Birth) {
-  claim every it: Neighbor {
-    game.tie(it).dealings == old game.tie(it).dealings + thanks_for_one(birth, it, game.year)
-  }
-
-  match (birth.herd.owner, birth.herd.keeper) {
-    (:family, :neighbor(keeper)) => if not birth.young.to_keeper.is_empty() {
-      game.record(keeper, :young_shared(birth.young.to_keeper))
-    }
-    (:neighbor(owner), :family) => game.record(owner, :boarding)
-    else => {}
-  }
-}
-
-// The heir marries into the household of the best friend who isn't yet kin. Everyone else who has
-// dealt with the family waits to see what the heir is made of.
-fn pass_to_heir(edit game: Game) {
-  claim only_adds_dealings(old game, game)
-  claim every it: Neighbor {
-    has_only_heirs_after(old game.tie(it).dealings, game.tie(it).dealings)
-  }
-
-  friends = Neighbor.all.filter(it => game.standing(it) != :stranger and not is_kin(game, it))
-  if friends.max_by(it => game.goodwill(it)) is some(in_laws) { game.record(in_laws, :wedding) }
-
-  for neighbor in Neighbor.all {
-    invariant only_adds_dealings(old game, game)
-    invariant every it: Neighbor {
-      has_only_heirs_after(old game.tie(it).dealings, game.tie(it).dealings)
-    }
-
-    if is_kin(game, neighbor) or game.tie(neighbor).dealings.is_empty() { continue }
-    game.record(neighbor, :succession)
-  }
-}
-
-pub fn is_kin(game: Game, neighbor: Neighbor) -> Bool {
-  game.tie(neighbor).dealings.any(dealing => dealing.deed == :wedding)
 }
 
 spec fn need_due(game: Game) -> Int {

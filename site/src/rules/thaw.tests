@@ -1,10 +1,9 @@
 import ./dealings { agree }
 import ./flocks { Toll }
 import ./game { Boarding, Season }
-import ./goodwill { Deed }
 import ./market { Trade }
-import ./register { Register, home }
-import ./repute { Name, Repute }
+import ./register { Register, home, placed_with }
+import ./repute { Name }
 import ./seasons { face_winter, set_out }
 import ./setups { after_winter, deeds_with, set_herd }
 import ./stock { Percent }
@@ -20,18 +19,6 @@ test "a keeper takes the agreed share of the young, and thinks the better of the
   expect game.past[0].sent_home_by(:bold) == Stock { sheep: 25 }
   expect game.register.stock(own_herd(:bold)).sheep == 47
   expect (game.goodwill(:bold), game.year, game.season) == (12, 2, :spring)
-}
-
-test "every thaw's shares and boarding are recorded, under the year that the family is then in" {
-  year = each(1..=18)
-  (herd, deed) = each(
-    (placed_with(:bold), Deed.young_shared(Stock { sheep: 11 })),
-    (boarded_for(:bold), Deed.boarding),
-  )
-
-  var game = after_winter(herd, Stock { sheep: 50 }, year: year)
-  thaw(edit game)
-  expect game.tie(:bold).dealings.first() == Dealing { year: min(year + 1, 18), deed }
 }
 
 test "a family is in need when it's poor, or has lost more than a quarter" {
@@ -76,25 +63,6 @@ test "a ruined neighbor asks for help, unless the family is as poor" {
   thaw(edit poor)
   expect Neighbor.all.map(it => game.tie(it).unmet()) == [0, 12, 0, 0, 0, 0]
   expect poor.tie(:tuya).plea is none
-}
-
-test "the heir marries the best friend's child, and has to earn the rest" {
-  var game = after_winter(home, Stock { sheep: 200 }, year: 6)
-  game.record(:dorj, :gift(Stock { sheep: 35 }))
-  game.record(:saran, :gift(Stock { sheep: 55 }))
-  thaw(edit game)
-  expect Neighbor.all.map(it => game.goodwill(it)) == [30, 5, 5, 80, 5, 5]
-
-  (game.year, game.season) = (12, :winter)
-  thaw(edit game)
-  expect Neighbor.all.map(it => game.goodwill(it)) == [50, 5, 5, 80, 5, 5]
-}
-
-test "the heir doesn't marry among strangers" {
-  var game = after_winter(home, Stock { sheep: 200 }, year: 6)
-  game.record(:dorj, :gift(Stock { sheep: 19 }))
-  thaw(edit game)
-  expect Neighbor.all.map(it => game.goodwill(it)) == [18, 5, 5, 5, 5, 5]
 }
 
 test "one spring, worked by hand, with two keepers on different terms and a boarding that ends" {
@@ -202,20 +170,6 @@ test "the last thaw's own share of the young counts toward the help that saves a
   game.tolls = [Toll { ..game.tolls[0], herd: placed_with(:bold), left: Stock { sheep: 9 } }]
   thaw(edit game)
   expect (game.season, game.fortune(), game.goodwill(:bold)) == (:endured, 18, 2)
-}
-
-test "an heir starts with half of the name, rounded toward 0" {
-  (name, halved, repute) =
-    each((39, 19, Repute.fair), (-39, -19, Repute.fair), (-41, -20, Repute.tight_fisted))
-
-  year = each(1..=18)
-  var game = Game { ..after_winter(home, Stock { sheep: 50 }, year: year), name }
-  thaw(edit game)
-  if year is 6 | 12 {
-    expect (game.name, game.repute()) == (halved, repute)
-  } else {
-    expect game.name == name
-  }
 }
 
 // What the family may ask for, if it took `before` into that year's winter and has `after` now.
