@@ -2,15 +2,16 @@
 import widgets/dialog
 import ./map/figures { AnimalIcon }
 import ./map/scene { worth_a_figure }
+import ./records/legacy { Renown }
 import ./rules/care { followers_a_horse }
 import ./rules/game { manageable_flock, subsistence }
 import ./rules/goodwill {
   Standing, largest_plea, least_share, livelihood, long_drive, room_for, smallest_plea, snub_cost,
 }
+import ./rules/need { modest_fortune }
+import ./rules/register { home }
 import ./rules/repute { Repute, best_name, notable_name, worst_name }
 import ./rules/stock { Kind }
-import ./rules/thaw { modest_fortune }
-import ./records/legacy { Renown }
 import ./words { figure }
 
 pub view Guide(on.close) {

@@ -1,9 +1,10 @@
 // Who comes to the family's door in the spring, and whose doors the family can go to.
 import ../rules/boarding { boarding_share, boarding_years, standing_offer }
-import ../rules/dealings { gift_for_plea, help_offered, plea_after }
+import ../rules/dealings { help_offered }
 import ../rules/game { subsistence }
 import ../rules/goodwill { Plea, spare_worth }
 import ../rules/land { Neighbor }
+import ../rules/pleas { gift_for_plea, plea_after }
 import ../rules/register { home, own_herd }
 import ../rules/saga { refusal_of }
 import ../session

@@ -1,14 +1,15 @@
 // The two things that the family can propose on a visit.
 import ../map/figures { AnimalIcon }
 import ../rules/care { led_in }
-import ../rules/dealings { name_after_gift, plea_after, room_with, share_wanted }
+import ../rules/dealings { room_with, share_wanted }
 import ../rules/forecast { winter_flock }
 import ../rules/game { subsistence }
 import ../rules/goodwill { deed_of_giving, goodwill_after }
 import ../rules/land { Neighbor }
+import ../rules/pleas { name_after_gift, plea_after }
 import ../rules/register { home, placed_with }
 import ../rules/saga { Move, refusal_of }
-import ../rules/stock { Count, Kind, Stock }
+import ../rules/stock { Kind, Stock }
 import ../rules/young { Share }
 import ../session
 import ../words { described, effect_on_plea, figure, setting_out_cost, titled }

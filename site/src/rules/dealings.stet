@@ -3,12 +3,11 @@
 import ./game {
   Game, Refusal, Tie, goodwill_with, has_moved, has_recorded, move, only_changes, subsistence,
 }
-import ./goodwill {
-  Plea, deed_of_giving, goodwill_from, help_from, least_share, livelihood, long_drive, room_for,
-}
+import ./goodwill { deed_of_giving, goodwill_from, help_from, least_share, long_drive, room_for }
 import ./land { Neighbor }
+import ./pleas { name_after_gift, plea_after }
 import ./register { home, own_herd, placed_with }
-import ./repute { Name, best_name, share_from }
+import ./repute { share_from }
 import ./stock { Count, Kind, Stock, worth_of }
 import ./young { Share }
 
@@ -181,48 +180,6 @@ pub fn give(edit game: Game, neighbor: Neighbor, animals: Stock) {
   move(edit game, animals, home, own_herd(neighbor))
   game.record(neighbor, deed)
   game.ties.get_or_insert(neighbor, Tie {}).plea = plea
-}
-
-pub fn name_after_gift(game: Game, neighbor: Neighbor, gift: Stock) -> Name {
-  min(game.name + min(gift.worth(), game.tie(neighbor).unmet()), best_name)
-}
-
-// What a neighbor would still be asking for, after this gift.
-pub fn plea_after(game: Game, neighbor: Neighbor, gift: Stock) -> Plea? {
-  plea = try game.tie(neighbor).plea
-  own = game.register.stock(own_herd(neighbor))
-  if gift.worth() >= plea.unmet or own.plus(gift).worth() >= livelihood { return none }
-  Plea { ..plea, unmet: plea.unmet - gift.worth() }
-}
-
-// The gift that the page offers to a neighbor who still asks for that worth.
-pub fn gift_for_plea(at_home: Stock, unmet: Count) -> Stock {
-  // It meets the plea if any gift that's allowed would, and none of those is smaller.
-  claim every gift: Stock {
-    if can_give(at_home, gift) and worth_of(gift) >= unmet {
-      unmet <= worth_of(result) <= worth_of(gift)
-    }
-  }
-
-  // It has the usual mix of the herd at home, wherever that comes to just what's asked.
-  claim if worth_of(at_home) - unmet >= 20 and at_home.portion(unmet).worth() == unmet {
-    result == at_home.portion(unmet)
-  }
-
-  // If no gift would meet the plea, it's all that the family has over 20.
-  claim if worth_of(at_home) - unmet < 20 { worth_of(result) == max(worth_of(at_home) - 20, 0) }
-
-  // If any gift at all would be allowed, this one is.
-  claim every gift: Stock {
-    if unmet > 0 and can_give(at_home, gift) { can_give(at_home, result) }
-  }
-
-  spare = max(at_home.worth() - subsistence, 0)
-  if spare < unmet { return at_home.portion(spare) }
-  nearest = at_home.fullest_portion(unmet)
-
-  // It only falls short if there are too few sheep and goats to stand for part of a horse.
-  if nearest.worth() == unmet { nearest } else { Stock { horses: nearest.horses + 1 } }
 }
 
 // What a neighbor would give, if the family asked now.

@@ -3,10 +3,11 @@
 import ./game { Game, Year }
 import ./land { Valley }
 import ./market { Trade }
+import ./need { modest_fortune }
 import ./register { home }
 import ./seasons { face_winter, set_out, sign_at_fair }
 import ./stock { Count, Stock }
-import ./thaw { modest_fortune, thaw }
+import ./thaw { thaw }
 import ./weather { Seed }
 
 // The same trade, selling the fewest sheep and goats that pay for it and for hay for the whole

@@ -2,20 +2,19 @@
 import ./births { are_as_agreed, bear_young, grown }
 import ./boarding { settle_boarding }
 import ./game {
-  Game, Refusal, Tie, Year, boarding_is_true, can_go_on, generation_in, is_sound, most_help,
+  Game, Refusal, Year, boarding_is_true, can_go_on, generation_in, is_sound, most_help,
   pleas_are_true, subsistence,
 }
-import ./goodwill { Plea, help_from, largest_plea, livelihood, smallest_plea }
+import ./goodwill { help_from }
 import ./heirs { has_only_heirs_after, pass_to_heir }
 import ./land { Neighbor }
+import ./need { need_due, need_of }
 import ./overflow { gain_from, keeps_what_fits, send_overflow_home }
+import ./pleas { hear_pleas, plea_due }
 import ./register { Herd, boarded_for, own_herd }
-import ./stock { Count, Kind, Stock, worth_of }
+import ./stock { Count, Kind, Stock }
 import ./thanks { remember_all, thanks_for }
 import ./weather { last_year }
-
-// A family that has less than this worth may always ask for help.
-pub const modest_fortune = 100
 
 pub fn thaw(edit game: Game) {
   claim succeeds == (old game.season == :winter)
@@ -197,58 +196,4 @@ spec fn count_in_spring(game: Game, herd: Herd, kind: Kind) -> Int {
   }
 
   grown(game, herd, kind)
-}
-
-spec fn plea_due(game: Game, neighbor: Neighbor) -> Plea? {
-  own = worth_of(game.register.stock(own_herd(neighbor)))
-  asked = min(max(70 - own, 6), 20)
-  if own < 70 and game.fortune() > 70 { Plea { asked, unmet: asked } } else { none }
-}
-
-spec fn need_due(game: Game) -> Int {
-  own = game.tolls.filter(toll => toll.herd.owner == :family)
-  before = own.sum(toll => worth_of(toll.left) + worth_of(toll.lost))
-  quarters = if game.name <= -20 { 2 } else if game.name < 20 { 3 } else { 4 }
-  max(max(before * quarters / 4, 100) - game.fortune(), 0)
-}
-
-// Neighbors will bring the family back to a modest fortune, or if it's more, to as much of what it
-// took into the winter as its name deserves.
-fn need_of(game: Game) -> Count {
-  claim result == need_due(game)
-
-  own = game.tolls.filter(toll => toll.herd.owner == :family)
-  before = own.sum(toll => toll.left.worth() + toll.lost.worth())
-  max(max(modest_fortune, before * game.repute().restored / 100) - game.fortune(), 0)
-}
-
-// This comes once the neighbors' herds are as a visit will show them. Nobody begs from a family
-// that has nothing to spare itself.
-fn hear_pleas(edit game: Game) {
-  claim identical(game, Game { ..old game, ties: game.ties })
-  claim every it: Neighbor {
-    game.tie(it) == Tie { ..old game.tie(it), plea: game.tie(it).plea }
-  }
-
-  claim every neighbor: Neighbor {
-    old game.tie(neighbor).plea is not none or game.tie(neighbor).plea == plea_due(game, neighbor)
-  }
-
-  if game.fortune() <= livelihood { return }
-  for at, neighbor in Neighbor.all {
-    invariant every it: Neighbor {
-      game.tie(it) == Tie { ..old game.tie(it), plea: game.tie(it).plea }
-    }
-
-    invariant every other: Neighbor {
-      old game.tie(other).plea is not none
-        or game.tie(other).plea == if Int(other) < at { plea_due(old game, other) } else { none }
-    }
-
-    shortfall = livelihood - game.register.stock(own_herd(neighbor)).worth()
-    if shortfall > 0 {
-      asked = shortfall.clamp(smallest_plea, largest_plea)
-      game.ties.get_or_insert(neighbor, Tie {}).plea = Plea { asked, unmet: asked }
-    }
-  }
 }

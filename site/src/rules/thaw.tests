@@ -1,9 +1,8 @@
 import ./dealings { agree }
 import ./flocks { Toll }
-import ./game { Boarding, Season }
+import ./game { Boarding, Season, Tie }
 import ./market { Trade }
 import ./register { Register, home, placed_with }
-import ./repute { Name }
 import ./seasons { face_winter, set_out }
 import ./setups { after_winter, deeds_with, set_herd }
 import ./stock { Percent }
@@ -19,50 +18,6 @@ test "a keeper takes the agreed share of the young, and thinks the better of the
   expect game.past[0].sent_home_by(:bold) == Stock { sheep: 25 }
   expect game.register.stock(own_herd(:bold)).sheep == 47
   expect (game.goodwill(:bold), game.year, game.season) == (12, 2, :spring)
-}
-
-test "a family is in need when it's poor, or has lost more than a quarter" {
-  needs = [(50, 0), (100, 0), (200, 100), (200, 400)].map(((left, lost)) => {
-    var game = after_winter(home, Stock { sheep: left }, lost: Stock { sheep: lost })
-    thaw(edit game)
-    game.need
-  })
-
-  // With their lambs, those herds come to 72, 144, 288 and 288.
-  expect needs == [28, 0, 0, 162]
-}
-
-test "need counts the family's losses wherever they fell, and nobody else's" {
-  needs = [placed_with(:bold), boarded_for(:bold), own_herd(:bold)].map(herd => {
-    var game = after_winter(herd, Stock {}, lost: Stock { sheep: 200 })
-    thaw(edit game)
-    game.need
-  })
-
-  // Three quarters of 200 is 150, and the family still has 120 at home.
-  expect needs == [30, 0, 0]
-}
-
-test "animals that are away count against need, and boarded ones don't" {
-  needs = [placed_with(:bold), boarded_for(:bold)].map(herd => {
-    var game = after_winter(home, Stock { sheep: 50 })
-    game.register.add(herd, Stock { sheep: 10 })
-    thaw(edit game)
-    game.need
-  })
-
-  // With their lambs, the sheep at home come to 72.
-  expect needs == [18, 28]
-}
-
-test "a ruined neighbor asks for help, unless the family is as poor" {
-  var game = after_winter(own_herd(:tuya), Stock { sheep: 40 })
-  var poor = copy game
-  poor.register.remove(home, Stock { sheep: 50 })
-  thaw(edit game)
-  thaw(edit poor)
-  expect Neighbor.all.map(it => game.tie(it).unmet()) == [0, 12, 0, 0, 0, 0]
-  expect poor.tie(:tuya).plea is none
 }
 
 test "one spring, worked by hand, with two keepers on different terms and a boarding that ends" {
@@ -170,26 +125,6 @@ test "the last thaw's own share of the young counts toward the help that saves a
   game.tolls = [Toll { ..game.tolls[0], herd: placed_with(:bold), left: Stock { sheep: 9 } }]
   thaw(edit game)
   expect (game.season, game.fortune(), game.goodwill(:bold)) == (:endured, 18, 2)
-}
-
-// What the family may ask for, if it took `before` into that year's winter and has `after` now.
-fn need_after(before: Count, after: Count, name: Name, year: Int = 1) -> Int {
-  lost = Stock { sheep: before }
-  var game = Game { ..after_winter(home, Stock {}, lost: lost, year: year), name }
-  game.register.add(home, Stock { sheep: after })
-  thaw(edit game)
-  game.need
-}
-
-test "help may restore half, three quarters or all, and always up to 100" {
-  names: List<Name> = [-20, 0, 20]
-  expect names.map(name => need_after(400, 260, name)) == [0, 40, 140]
-  expect names.map(name => need_after(120, 50, name)) == [50, 50, 70]
-}
-
-test "an heir's first spring has the need that goes with the halved name" {
-  names: List<Name> = [39, -39, -41]
-  expect names.map(name => need_after(400, 260, name, year: 6)) == [40, 40, 0]
 }
 
 test "terms stand when the name falls, until the herd is enlarged" {
