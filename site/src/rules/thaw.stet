@@ -1,18 +1,15 @@
 // The turn of the year: the young are born, and the neighbors come to call.
 import ./births { are_as_agreed, bear_young, grown }
 import ./boarding { settle_boarding }
-import ./game {
-  Game, Refusal, Year, boarding_is_true, can_go_on, generation_in, is_sound, most_help,
-  pleas_are_true, subsistence,
-}
-import ./goodwill { help_from }
+import ./game { Game, Refusal, Year, boarding_is_true, generation_in, is_sound, pleas_are_true }
 import ./heirs { has_only_heirs_after, pass_to_heir }
 import ./land { Neighbor }
+import ./last_thaw { end_game, help_at_hand }
 import ./need { need_due, need_of }
 import ./overflow { gain_from, keeps_what_fits, send_overflow_home }
 import ./pleas { hear_pleas, plea_due }
 import ./register { Herd, boarded_for, own_herd }
-import ./stock { Count, Kind, Stock }
+import ./stock { Kind, Stock }
 import ./thanks { remember_all, thanks_for }
 import ./weather { last_year }
 
@@ -127,53 +124,6 @@ pub fn thaw(edit game: Game) {
   // Neither a boarding nor a plea changes the fortune that need was worked out from.
   prove game.need == need_due(game)
   hear_pleas(edit game)
-}
-
-// There's no spring left to ask for help in, so what the neighbors would give is only counted.
-fn end_game(edit game: Game) {
-  claim identical(game, Game {
-    ..old game,
-    season: if (old game).fortune() + help_at_hand(old game) < 20 { :ruined } else { :endured },
-    boarding: none,
-  })
-
-  claim game.season == :ruined or can_go_on(game)
-
-  game.season = if game.fortune() + help_at_hand(game) < subsistence { :ruined } else { :endured }
-
-  // Any boarded animals went home in the spring.
-  game.boarding = none
-}
-
-// The worth of all that the neighbors would give, to a family that needed it all.
-fn help_at_hand(game: Game) -> Count {
-  claim Neighbor.all.sum(it => least_help(game, it))
-    <= result
-    <= Neighbor.all.sum(it => most_help(game, it))
-
-  var help: Count = 0
-  for at, neighbor in Neighbor.all {
-    invariant Neighbor.all[..at].sum(it => least_help(game, it))
-      <= help
-      <= Neighbor.all[..at].sum(it => most_help(game, it))
-
-    help += help_worth(game, neighbor)
-  }
-
-  help
-}
-
-fn help_worth(game: Game, neighbor: Neighbor) -> Count {
-  claim least_help(game, neighbor) <= result <= most_help(game, neighbor)
-
-  goodwill = game.goodwill(neighbor)
-  help_from(game.register.stock(own_herd(neighbor)), goodwill, goodwill).worth()
-}
-
-// A neighbor only gives less than the most for want of sheep and goats, and by less than a horse.
-spec fn least_help(game: Game, neighbor: Neighbor) -> Int {
-  (own, most) = (game.register.stock(own_herd(neighbor)), most_help(game, neighbor))
-  if own.sheep + own.goats >= most { most } else { max(most - 4, 0) }
 }
 
 // Every herd has grown by just its agreed share of the young. Boarded animals whose time is up have
