@@ -2,7 +2,7 @@
 import ../choices
 import ../map/figures { AnimalIcon }
 import ../rules/care { head_a_pen }
-import ../rules/loner { with_enough_hay }
+import ../rules/hay { with_enough_hay }
 import ../rules/market { buying_price, hay_price, pen_price, selling_price }
 import ../rules/seasons { sign_at_fair }
 import ../rules/stock { Kind }

@@ -1,35 +1,14 @@
 // A cousin who makes the family's camps under the same sky, and is careful about hay and pens, but
 // deals with nobody. The page shows his fortune beside the family's.
 import ./game { Game, Year }
+import ./hay { with_enough_hay }
 import ./land { Valley }
 import ./market { Trade }
 import ./need { modest_fortune }
-import ./register { home }
-import ./seasons { face_winter, set_out, sign_at_fair }
-import ./stock { Count, Stock }
+import ./seasons { face_winter, set_out }
+import ./stock { Count }
 import ./thaw { thaw }
 import ./weather { Seed }
-
-// The same trade, selling the fewest sheep and goats that pay for it and for hay for the whole
-// flock. If no sale would, the trade is left as it is.
-pub fn with_enough_hay(game: Game, trade: Trade) -> Trade {
-  // A plan is only ever changed into one that feeds the whole flock.
-  spec mouths = game.register.kept_by(:family).small() + trade.buy.small()
-  claim result == trade
-    or (result.hay(sign_at_fair(game)) is some(bought)
-      and game.hay + bought >= mouths - result.sell.small())
-
-  small = Stock { ..game.register.stock(home), horses: 0 }
-  flock = game.register.kept_by(:family).plus(trade.buy)
-
-  for count in 0..=small.head() {
-    sell = Stock { ..small.portion(count), horses: trade.sell.horses }
-    hay = Trade { ..trade, sell }.hay(sign_at_fair(game)) else continue
-    if game.hay + hay >= flock.small() - count { return Trade { ..trade, sell } }
-  }
-
-  trade
-}
 
 // Enough hay, and one more pen if it's needed and the herd can stand the cost.
 pub fn careful_trade(game: Game, camp: Valley) -> Trade {

@@ -1,8 +1,9 @@
 // Simple players, for the tests of the game's balance and for those that need a game in progress.
 import ./dealings { room_with, share_wanted }
 import ./game { Game, subsistence }
+import ./hay { with_enough_hay }
 import ./land { Neighbor, Valley }
-import ./loner { careful_trade, with_enough_hay }
+import ./loner { careful_trade }
 import ./market { Trade }
 import ./register { home, placed_with }
 import ./saga { Move, Saga, play }
