@@ -156,10 +156,10 @@ test "the guide explains the name, and what keepers send home" {
   expect text_of(tab, ".overflow").contains("sends the rest home")
 }
 
-test "the guide tells of the button that thins a crowded flock" {
+test "the guide tells of the button for a top-up" {
   tab = open_tab("/")
   tab.click("How to play")
-  expect text_of(tab, ".thinning")
+  expect text_of(tab, ".top-up")
     .contains("“Send the extra to your keepers” places what it's worth over 150")
 }
 

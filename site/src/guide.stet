@@ -12,7 +12,7 @@ import ./rules/need { modest_fortune }
 import ./rules/register { home }
 import ./rules/repute { Repute, best_name, notable_name, worst_name }
 import ./rules/stock { Kind }
-import ./words { figure }
+import ./words { numeral }
 
 pub view Guide(on.close) {
   <dialog.Dialog class="guide light" aria-label="How to play" on.close={on.close()}>
@@ -59,7 +59,7 @@ pub view Guide(on.close) {
           </li>
         }
       </ul>
-      <p class="thinning">
+      <p class="top-up">
         "When your flock is too large to herd well, “Send the extra to your keepers” places what it's worth over {manageable_flock} with those who already keep some of yours, as far as they have room. The farthest comes first, and each gets the mix of the herd at home. No share changes, so a keeper who now wants a larger one gets none until you visit and agree to it. One Undo takes it all back."
       </p>
       <p class="overflow">
@@ -73,11 +73,11 @@ pub view Guide(on.close) {
       </p>
       <h3>"The family's name"</h3>
       <p class="naming">
-        "Word travels. Your name starts at 0, and stays from {figure(worst_name)} to {best_name}. A gift raises it by the part that counts double. Setting out lowers it by all that open pleas still ask for, but by no more than your fortune is over {livelihood}, counting placed animals. Each heir starts with half of it, rounded toward 0. It acts on all six neighbors, on top of their goodwill."
+        "Word travels. Your name starts at 0, and stays from {numeral(worst_name)} to {best_name}. A gift raises it by the part that counts double. Setting out lowers it by all that open pleas still ask for, but by no more than your fortune is over {livelihood}, counting placed animals. Each heir starts with half of it, rounded toward 0. It acts on all six neighbors, on top of their goodwill."
       </p>
       <ul class="reputes">
         <li>
-          <strong>"{Repute.tight_fisted.title}, at {figure(-notable_name)} or less: "</strong>
+          <strong>"{Repute.tight_fisted.title}, at {numeral(-notable_name)} or less: "</strong>
           "keepers have half the room, and want a share that's one step larger, up to half. Help may restore half of what you took into the winter."
         </li>
         <li>

@@ -97,12 +97,12 @@ pub fn setting_out_cost(plea: Plea, goodwill: Int) -> Text {
 }
 
 // Like `signed`, but with no plus.
-pub fn figure(number: Int) -> Text {
+pub fn numeral(number: Int) -> Text {
   if number < 0 { signed(number) } else { "{number}" }
 }
 
 // Such as "−20, tight-fisted".
-pub fn titled(name: Name) -> Text { "{figure(name)}, {repute_at(name).title.lower_ascii()}" }
+pub fn titled(name: Name) -> Text { "{numeral(name)}, {repute_at(name).title.lower_ascii()}" }
 
 pub fn change_text(change: NameChange) -> Text {
   cause = match change.cause {

@@ -6,7 +6,7 @@ import ../choices
 import ../session
 import ../words { head_in, year_name }
 import ./framing { showing }
-import ./scene { scene_of, winter_of }
+import ./scene { scene_of, scene_of_past_winter }
 import ./steppe_map { SteppeMap }
 
 // A click gives the focus too, but the browser doesn't mark it, and the map then stays where it is.
@@ -20,7 +20,11 @@ pub view Atlas() {
   var shown_for_focus = Zoom.new()
   live game = session.game
   live past = @game.past.first_where(year => choices.recalled == year.number)
-  live scene = if @past is some(year) { winter_of(@game.seed, year) } else { scene_of(@game) }
+  live scene = if @past is some(year) {
+    scene_of_past_winter(@game.seed, year)
+  } else {
+    scene_of(@game)
+  }
 
   fn frame_focus() {
     part = page.rect(keyboard_focus) else return

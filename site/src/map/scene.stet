@@ -41,7 +41,7 @@ pub fn scene_of(game: Game) -> Scene {
   }
 }
 
-pub fn winter_of(seed: Seed, year: Year) -> Scene {
+pub fn scene_of_past_winter(seed: Seed, year: Year) -> Scene {
   sky = sky_of(seed, year.number)
   Scene {
     season: :winter,

@@ -39,7 +39,7 @@ test "helping a ruined neighbor makes a friend" {
 }
 
 test "a neighbor's animals join the flock at home, and can make it too large" {
-  tab = open_saga(played(:alone, 6, until: 2))
+  tab = open_saga(played(:aloof, 6, until: 2))
   before = fortune(tab)
   expect tab.count(css(".crowded")) == 0
   tab.click("Take them in")
@@ -64,7 +64,7 @@ test "taking in a neighbor's animals can be undone after a reload, and the offer
 
 test "boarded animals are no part of the fortune, and are fetched after three winters" {
   set_time_limit(1m)
-  tab = open_saga(played(:alone, 6, until: 2))
+  tab = open_saga(played(:aloof, 6, until: 2))
   expect text_of(tab, ".offer p")
     == "Temur asks you to keep 2 horses, 15 sheep and 5 goats for 3 winters, for half of their young."
   tab.click("Take them in")

@@ -12,7 +12,7 @@ import ../rules/saga { Move, refusal_of }
 import ../rules/stock { Kind, Stock }
 import ../rules/young { Share }
 import ../session
-import ../words { described, effect_on_plea, figure, setting_out_cost, titled }
+import ../words { described, effect_on_plea, numeral, setting_out_cost, titled }
 
 pub view Placing(neighbor: Neighbor) {
   live placed = session.game.register.stock(placed_with(neighbor))
@@ -104,7 +104,7 @@ pub view Giving(neighbor: Neighbor) {
       if @name == session.game.name {
         "Your name would stay at {titled(@name)}."
       } else {
-        "Your name would go from {figure(session.game.name)} to {titled(@name)}."
+        "Your name would go from {numeral(session.game.name)} to {titled(@name)}."
       }
     </p>
     <Proposal move={:give(neighbor, @gift)} label="Make the gift"/>

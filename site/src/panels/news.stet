@@ -5,7 +5,7 @@ import ../rules/game { Game, Year, generation_in }
 import ../rules/land { Neighbor }
 import ../rules/stock { total }
 import ../session
-import ../words { described, figure, head_in, titled }
+import ../words { described, head_in, numeral, titled }
 
 pub view News() {
   live game = session.game
@@ -40,7 +40,7 @@ view Succession() {
     }
     "A quarter of the goodwill of those who aren't kin has to be earned again. "
     if @halving is some(it) {
-      "An heir starts with half of the family's name, so {figure(it.from)} has become {titled(it.to)}."
+      "An heir starts with half of the family's name, so {numeral(it.from)} has become {titled(it.to)}."
     } else {
       "The family's name was 0, so the heir starts with 0 too."
     }

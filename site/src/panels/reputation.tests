@@ -6,7 +6,7 @@ import ../rules/register { home }
 with test_tabs
 
 // The name is 0 and the fortune 201. Saran and Oyuna each ask for 20.
-fn open_two_pleas() -> BrowserTab { open_saga(played(:alone, 45, until: 5)) }
+fn open_two_pleas() -> BrowserTab { open_saga(played(:aloof, 45, until: 5)) }
 
 fn offer_sheep(tab: BrowserTab, neighbor: Str, sheep: Int) {
   tab.click("Visit {neighbor}")
@@ -58,7 +58,7 @@ test "there's no warning if the title would stand, and nothing at stake once the
 }
 
 test "a family that has given itself down to 70 is told that its name is safe" {
-  var saga = played(:alone, 45, until: 5)
+  var saga = played(:aloof, 45, until: 5)
   saga.add(:give(:dorj, saga.game().register.stock(home).portion(131)))
   expect text_of(open_saga(saga), ".at-stake")
     == "Setting out now would leave your name at 0, fair."

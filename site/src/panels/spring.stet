@@ -6,7 +6,8 @@ import ../rules/game { manageable_flock, subsistence }
 import ../rules/register { home }
 import ../rules/seasons { meat_from, year_of_meat }
 import ../rules/stock { Stock }
-import ../rules/thinning { top_ups_for }
+import ../rules/top_up { top_ups_for }
+import ../rules/weather { Summer }
 import ../session
 import ../words { fatness, meat_text, top_ups_text, year_name }
 import ./news { News }

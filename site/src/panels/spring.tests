@@ -56,7 +56,7 @@ fn note_for(worth: Int, fat: Int) -> Text {
   "A flock worth {worth} is more than the 150 that you can herd well, and costs {fat} points of fat. Place some with neighbors."
 }
 
-test "one press sends what the note says, and one Undo takes it all back after a reload" {
+test "a top-up sends what the note says, and one Undo takes it all back after a reload" {
   tab = open_saga(ninth_spring_with_keepers(200))
   expect tab.texts(css(".crowded > *"))
     == [note_for(200, 33), "Oyuna would get 30 sheep, and Temur 20 sheep.", button]

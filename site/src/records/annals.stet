@@ -1,10 +1,10 @@
-// The figures that the chart, the tables and the ending are drawn from.
+// The numbers that the chart, the tables and the ending are drawn from.
 import fields
 import ../rules/births { share_for }
+import ../rules/cousin { cousins_fortunes }
 import ../rules/flocks { Birth }
 import ../rules/game { Game }
 import ../rules/land { Household }
-import ../rules/loner { fortunes_alone }
 import ../rules/register { Herd, home }
 import ../rules/repute { NameChange, repute_at }
 import ../rules/stock { Stock }
@@ -26,7 +26,7 @@ pub data Annal {
 pub Annal is fields.Fields
 
 pub fn annals_of(game: Game) -> List<Annal> {
-  alone = fortunes_alone(game.seed, game.past)
+  cousins = cousins_fortunes(game.seed, game.past)
   game.past.map(year => Annal {
     year: year.number,
     pasture: year.pasture.title,
@@ -36,7 +36,7 @@ pub fn annals_of(game: Game) -> List<Annal> {
     born: year.births.sum(birth => our_part(birth).worth()),
     at_home: year.register.stock(home).worth() + year.sent_home.values().sum(it => it.worth()),
     fortune: year.register.owned_by(:family).worth(),
-    cousin: alone[year.number - 1],
+    cousin: cousins[year.number - 1],
   })
 }
 

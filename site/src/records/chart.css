@@ -26,7 +26,7 @@
 .legend { display: flex; flex-wrap: wrap; justify-content: center; gap: 0 14px; padding: 0; font-size: 0.75rem; list-style: none }
 .legend li { display: flex; align-items: center; gap: 5px; margin: 0 }
 .legend i { width: 11px; height: 11px; border-radius: 2px }
-.legend .alone { width: 16px; height: 2px; background: var(--ink) }
+.legend .cousins-line { width: 16px; height: 2px; background: var(--ink) }
 
 @media (max-width: 600px) {
   .column { padding: 0 1px }

@@ -37,7 +37,7 @@ pub view Legend() {
     <li><i class="at-home"></i>"At home"</li>
     <li><i class="away"></i>"With neighbors"</li>
     <li><i class="lost"></i>"Lost that winter"</li>
-    <li><i class="alone"></i>"A cousin who camps with you, and deals with nobody"</li>
+    <li><i class="cousins-line"></i>"A cousin who camps with you, and deals with nobody"</li>
   </ul>
 }
 

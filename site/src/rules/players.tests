@@ -1,9 +1,9 @@
 // Simple players, for the tests of the game's balance and for those that need a game in progress.
+import ./cousin { careful_trade }
 import ./dealings { room_with, share_wanted }
 import ./game { Game, subsistence }
 import ./hay { with_enough_hay }
 import ./land { Neighbor, Valley }
-import ./loner { careful_trade }
 import ./market { Trade }
 import ./register { home, placed_with }
 import ./saga { Move, Saga, play }
@@ -11,9 +11,10 @@ import ./stock { Stock }
 import ./weather { Seed }
 
 // A careless player buys nothing. The others are careful, and differ in how they treat neighbors.
-// A neighborly one answers pleas, and only asks for help when it has less than 100. A generous one
-// also takes whatever help is offered, and a mean one is the same but ignores pleas.
-pub type Player = careless | alone | neighborly | generous | mean
+// An aloof one deals with nobody. A neighborly one answers pleas, and only asks for help when it
+// has less than 100. A generous one also takes whatever help is offered, and a mean one is the same
+// but ignores pleas.
+pub type Player = careless | aloof | neighborly | generous | mean
 
 type Sitting { game: Game, saga: Saga }
 
@@ -26,7 +27,7 @@ fn Sitting.attempt(edit self, move: Move) {
 pub fn played(player: Player, seed: Seed, until: Int = 99) -> Saga {
   var sitting = Sitting { game: Game(seed), saga: Saga { seed } }
   while not sitting.game.is_over() and sitting.game.year < until {
-    if player is not :careless | :alone { sitting.visit_neighbors(player) }
+    if player is not :careless | :aloof { sitting.visit_neighbors(player) }
     sitting.attempt(:give_up)
     sitting.attempt(:set_out(best_pasture(sitting.game)))
 

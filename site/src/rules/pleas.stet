@@ -81,8 +81,8 @@ pub fn gift_for_plea(at_home: Stock, unmet: Count) -> Stock {
 
   spare = max(at_home.worth() - subsistence, 0)
   if spare < unmet { return at_home.portion(spare) }
-  nearest = at_home.fullest_portion(unmet)
+  fullest = at_home.fullest_portion(unmet)
 
   // It only falls short if there are too few sheep and goats to stand for part of a horse.
-  if nearest.worth() == unmet { nearest } else { Stock { horses: nearest.horses + 1 } }
+  if fullest.worth() == unmet { fullest } else { Stock { horses: fullest.horses + 1 } }
 }

@@ -11,7 +11,7 @@ import ./register { Herd, boarded_for, home, own_herd, placed_with }
 import ./seasons { blame_for_leaving, can_prepare, has_wintered, prepared }
 import ./stock { Kind, Stock, worth_of }
 import ./thaw { has_thawed, thaw }
-import ./thinning { flock_worth, has_topped_up, top_ups_for }
+import ./top_up { flock_worth, has_topped_up, top_up, top_ups_for }
 import ./weather { Seed }
 import ./young { Share }
 
@@ -181,7 +181,7 @@ pub fn play(edit game: Game, move: Move) {
   if not move.is_countable() { fail Refusal.too_few }
   match move {
     :agree(neighbor, wanted, share) => dealings.agree(edit game, neighbor, wanted, share)
-    :top_up(shown) => thinning.top_up(edit game, shown)
+    :top_up(shown) => top_up(edit game, shown)
     :give(neighbor, animals) => dealings.give(edit game, neighbor, animals)
     :ask(neighbor) => dealings.ask(edit game, neighbor)
     :board => boarding.board(edit game)

@@ -10,7 +10,7 @@ data Some { horses: Small, sheep: Small, goats: Small }
 // Moves with small numbers, so that many of them are allowed.
 type Whim =
   | place(Neighbor, Some, Share)
-  | thin
+  | top_up
   | gift(Neighbor, Some)
   | beg(Neighbor)
   | host
@@ -23,7 +23,7 @@ fn Some.stock(self) -> Stock {
 fn move_for(whim: Whim, game: Game) -> Move {
   match whim {
     :place(neighbor, animals, share) => :agree(neighbor, animals.stock(), share)
-    :thin => :top_up(top_ups_for(game))
+    :top_up => :top_up(top_ups_for(game))
     :gift(neighbor, animals) => :give(neighbor, animals.stock())
     :beg(neighbor) => :ask(neighbor)
     :host => :board
@@ -189,7 +189,7 @@ test "a forged move with more animals than can be counted is refused" {
 }
 
 // A save is played again to load it, so any change to the rules' numbers changes the games that
-// people have saved. These figures are only what the rules gave when this was written. Change them
+// people have saved. These sums are only what the rules gave when this was written. Change them
 // if that's what you mean to do.
 test "the same steppes, played the same way, still end with the same herds" {
   games = List.filled_by(40, i => played(:neighborly, i + 1).game())

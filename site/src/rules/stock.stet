@@ -78,7 +78,11 @@ pub fn Stock.within(self, herd: Stock) -> Stock {
   }
 }
 
-// Picks animals worth no more than `limit`, in about the same mix as the whole herd.
+// There are three ways to pick animals worth no more than `limit`, in about the mix of the whole
+// herd. They round differently, so giving a rule another of them would change the saved games.
+
+// This one rounds the horses down. It's for a rule that may fall a little short, such as help, a
+// top-up, "Fill with a mix" or an offer of boarding, and for a mix of just sheep and goats.
 pub fn Stock.portion(self, limit: Count) -> Stock {
   claim @covers(result) and result.worth() <= limit
 
@@ -92,7 +96,9 @@ pub fn Stock.portion(self, limit: Count) -> Stock {
   Stock { horses, sheep: small - goats, goats }
 }
 
-// Like `portion`, but it takes one more horse and fewer sheep and goats if that comes nearer.
+// Like `portion`, but it takes one more horse and fewer sheep and goats if that's worth more. It's
+// for a rule that has to come as close to its limit as whole animals can: the gift for a plea, and
+// a neighbor's summer sale.
 pub fn Stock.fullest_portion(self, limit: Count) -> Stock {
   claim @covers(result) and worth_of(result) <= limit
   claim every part: Stock {
@@ -106,8 +112,9 @@ pub fn Stock.fullest_portion(self, limit: Count) -> Stock {
   Stock { ..Stock { ..self, horses: 0 }.portion(rest), horses }
 }
 
-// Worth as much as `fullest_portion`, but it rounds each kind to the nearest animal. So trimming a
-// herd year after year doesn't strip it of its horses.
+// Worth as much as `fullest_portion`, but it rounds each kind to the nearest animal. It's for what
+// a keeper keeps of a herd that has outgrown its room. That can happen year after year, and
+// rounding down would strip the herd of its horses.
 pub fn Stock.nearest_portion(self, limit: Count) -> Stock {
   claim @covers(result) and worth_of(result) <= limit
   claim every part: Stock {

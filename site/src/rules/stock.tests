@@ -16,7 +16,7 @@ test "half an animal rounds up" {
   expect percent_of(5, 49) == 2
 }
 
-test "the fullest portion takes another horse if that comes nearer" {
+test "the fullest portion takes another horse if that's worth more" {
   herd = Stock { horses: 3, sheep: 3, goats: 1 }
   expect herd.portion(12) == Stock { horses: 1, sheep: 3, goats: 1 }
   expect herd.fullest_portion(12) == Stock { horses: 2, sheep: 2 }

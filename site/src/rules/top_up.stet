@@ -1,5 +1,5 @@
-// A flock that's too large to herd well is thinned by topping up the neighbors who already keep
-// some of the family's animals.
+// A top-up sends the extra of a flock that's too large to herd well to the neighbors who already
+// keep some of the family's animals. Its button says "Send the extra to your keepers".
 import ./dealings { can_agree, room_due, room_with, share_wanted }
 import ./game { Game, Refusal, manageable_flock, move, subsistence }
 import ./land { Neighbor, Valley, households }

@@ -8,12 +8,12 @@ fn outcomes(player: Player) -> List<Int> {
 
 test "care beats carelessness, and good neighbors beat care" {
   set_time_limit(2m)
-  (careless, alone, neighborly) = (outcomes(:careless), outcomes(:alone), outcomes(:neighborly))
+  (careless, aloof, neighborly) = (outcomes(:careless), outcomes(:aloof), outcomes(:neighborly))
   expect careless.count(it => it == 0) >= 10
-  expect careless[50] < alone[50] and alone[50] * 3 / 2 < neighborly[50]
+  expect careless[50] < aloof[50] and aloof[50] * 3 / 2 < neighborly[50]
 
   // In the unluckiest games, it's neighbors who make the difference between poverty and a living.
-  expect alone[10] < 100 and neighborly[10] > 120 and neighborly[0] > 0
+  expect aloof[10] < 100 and neighborly[10] > 120 and neighborly[0] > 0
 }
 
 test "answering pleas typically ends a quarter richer than ignoring them" {
@@ -22,12 +22,12 @@ test "answering pleas typically ends a quarter richer than ignoring them" {
 }
 
 test "the cousin fares just as a careful family that deals with nobody does" (seed: Seed) {
-  past = played(:alone, seed).game().past
-  expect fortunes_alone(seed, past) == past.map(year => year.register.owned_by(:family).worth())
+  past = played(:aloof, seed).game().past
+  expect cousins_fortunes(seed, past) == past.map(year => year.register.owned_by(:family).worth())
 }
 
 test "the cousin has nothing from the year after he falls below 20" (player: Player, seed: Seed) {
-  fortunes = fortunes_alone(seed, played(player, seed).game().past)
+  fortunes = cousins_fortunes(seed, played(player, seed).game().past)
   expect fortunes[0] > 0
   for i in 1..fortunes.size { expect fortunes[i - 1] >= 20 or fortunes[i] == 0 }
 }

@@ -18,7 +18,7 @@ pub fn careful_trade(game: Game, camp: Valley) -> Trade {
 }
 
 // The cousin's fortune after each of these years. It's 0 once he has had to leave the steppe.
-pub fn fortunes_alone(seed: Seed, years: [Year]) -> List<Count> {
+pub fn cousins_fortunes(seed: Seed, years: [Year]) -> List<Count> {
   var game = Game(seed), fortunes = List<Count>()
   for year in years {
     live_through(edit game, year) catch refusal {

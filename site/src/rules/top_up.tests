@@ -114,7 +114,7 @@ test "boarded animals count toward the flock, but only the family's own are sent
   expect listed(game) == [(:oyuna, sheep(5))]
 }
 
-test "the press moves just those animals, and changes nothing else" {
+test "a top-up moves just those animals, and changes nothing else" {
   (at_home, to_temur, left) = each((200, 20, 150), (260, 40, 190))
   before = with_two_keepers(sheep(Count(at_home)))
   var game = copy before
@@ -125,7 +125,7 @@ test "the press moves just those animals, and changes nothing else" {
   expect top_up(edit game, top_ups_for(game)) fails Refusal.no_change
 }
 
-test "the press is refused out of season, or if it names anything but what would be sent" {
+test "a top-up is refused out of season, or if it names anything but what would be sent" {
   var game = with_two_keepers(sheep(200))
   shown = top_ups_for(game)
   game.register.remove(home, sheep(1))
@@ -152,7 +152,7 @@ fn top_up_by_visits(edit game: Game) {
   }
 }
 
-test "in any spring, the press does what the visits would, is saved, and is undone at once" (
+test "in any spring, a top-up does what the visits would, is saved, and is undone at once" (
   player: Player,
   seed: Seed,
 ) {
