@@ -1,36 +1,47 @@
 import ../choices
 import ../rules/care { Care, followers_a_horse }
 import ../rules/forecast { Forecast, forecast_for }
-import ../rules/game { bare_camp_cost }
+import ../rules/game { Game, bare_camp_cost }
+import ../rules/land { Valley }
+import ../rules/market { Trade }
+import ../rules/order { Field, Order }
+import ../rules/stock { Stock }
 import ../rules/weather { Winter }
 import ../session
 import ../words { year_name }
 import ./fair { Fair }
-import ./panel { Camps, Onward, Panel }
+import ./panel { Camps, NotYet, Onward, Panel }
+
+// What the fair's fields come to.
+type Plan = slip(Field) | unbalanced | sound(Trade, Forecast)
+
+fn plan_for(game: Game, camp: Valley, order: Order, at_home: Stock) -> Plan {
+  trade = order.trade(at_home) else return :slip(order.slips(at_home)[0])
+  forecast = forecast_for(game, camp, trade) else return :unbalanced
+  :sound(trade, forecast)
+}
 
 pub view Autumn() {
   live game = session.game
   live camp = choices.destination else @game.camp
-  live forecast = if session.trade is some(trade) {
-    forecast_for(@game, @camp, trade)
-  } else {
-    none
-  }
+  live plan = plan_for(@game, @camp, choices.order, session.at_home)
 
   <Panel kicker="Autumn" title={year_name(@game.year)}>
     <WinterCamps/>
     <Fair/>
-    if @forecast is some(forecast) { <Readiness care={forecast.care}/> }
+    if @plan is :sound(_, forecast) { <Readiness care={forecast.care}/> }
     view footer() {
-      if @forecast is some(forecast) { <Losses forecast={forecast} place={@camp.title}/> }
-      if choices.order.slips(session.at_home).first() is some(field) {
-        <Onward label="Correct “{field.label()}”" is_ready={false} on.press={}/>
-      } else if @forecast is none {
-        <Onward label="Balance your trade" is_ready={false} on.press={}/>
-      } else if choices.destination is none {
-        <Onward label="Choose a winter camp" is_ready={false} on.press={}/>
-      } else if session.trade is some(trade) {
-        <Onward label="Winter at {@camp.title}" on.press={session.start_winter(@camp, trade)}/>
+      match @plan {
+        :slip(field) => <NotYet label="Correct “{field.label()}”"/>
+        :unbalanced => <NotYet label="Balance your trade"/>
+        :sound(trade, forecast) => {
+          <Losses forecast={forecast} place={@camp.title}/>
+          if choices.destination is none {
+            <NotYet label="Choose a winter camp"/>
+          } else {
+            <Onward label="Winter at {@camp.title}" on.press={session.start_winter(@camp, trade)}/>
+          }
+        }
       }
     }
   </Panel>

@@ -20,8 +20,13 @@ pub view Panel(kicker: Str, title: Str, children: view(), footer: view()) {
 }
 
 // The button that ends a season.
-pub view Onward(label: Str, is_ready: Bool = true, on.press) {
-  <button class="primary onward" disabled={not is_ready} on.click={on.press()}>{label}</button>
+pub view Onward(label: Str, on.press) {
+  <button class="primary onward" on.click={on.press()}>{label}</button>
+}
+
+// Stands in that button's place, and says what the player has to do first.
+pub view NotYet(label: Str) {
+  <button class="primary onward" disabled>{label}</button>
 }
 
 // The valleys that the gers can be moved to, with what `detail` says of each.

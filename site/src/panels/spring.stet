@@ -7,11 +7,10 @@ import ../rules/register { home }
 import ../rules/seasons { meat_from, year_of_meat }
 import ../rules/stock { Stock }
 import ../rules/top_up { top_ups_for }
-import ../rules/weather { Summer }
 import ../session
 import ../words { fatness, meat_text, top_ups_text, year_name }
 import ./news { News }
-import ./panel { Camps, Onward, Panel }
+import ./panel { Camps, NotYet, Onward, Panel }
 import ./reputation { NameAtStake, Reputation }
 
 pub view Spring() {
@@ -88,7 +87,7 @@ view SetOut() {
     <p class="note">
       "You need {subsistence} sheep's worth at home to live on. Visit a neighbor who keeps some of yours."
     </p>
-    <Onward label="Bring some animals home" is_ready={false} on.press={}/>
+    <NotYet label="Bring some animals home"/>
   } else if choices.destination is some(pasture) {
     <p class="hint prospect">
       "The herd will reach {@game.fat_to_come(:family, pasture)}% of its best fat."
@@ -96,7 +95,7 @@ view SetOut() {
     <Onward label="Summer at {pasture.title}" on.press={session.end_season(:set_out(pasture))}/>
   } else {
     <p class="hint">"Press a valley on the map that has a dashed edge."</p>
-    <Onward label="Choose a summer pasture" is_ready={false} on.press={}/>
+    <NotYet label="Choose a summer pasture"/>
   }
 }
 

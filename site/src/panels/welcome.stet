@@ -1,7 +1,7 @@
 import ../rules/weather { Seed }
 import ../saving
 import ../session
-import ./panel { Onward, Panel }
+import ./panel { NotYet, Onward, Panel }
 
 pub view Welcome() {
   var seed: Seed? = Seed(1 + Random.below(9999))
@@ -35,11 +35,11 @@ pub view Welcome() {
           "There's a saved game that this version can't read. It's kept as it is, unless you agree to replace it."
         </p>
       }
-      <Onward
-        label={if @seed is none { "Choose a number from 1 to 99999" } else { "Begin" }}
-        is_ready={@seed is not none}
-        on.press={if @seed is some(seed) { await session.begin(seed) }}
-      />
+      if @seed is some(seed) {
+        <Onward label="Begin" on.press={await session.begin(seed)}/>
+      } else {
+        <NotYet label="Choose a number from 1 to 99999"/>
+      }
     }
   </Panel>
 }
