@@ -5,7 +5,7 @@ import ../rules/game { subsistence }
 import ../rules/goodwill { Plea, spare_worth }
 import ../rules/land { Neighbor }
 import ../rules/pleas { gift_for_plea, plea_after }
-import ../rules/register { home, own_herd }
+import ../rules/register { own_herd }
 import ../rules/saga { refusal_of }
 import ../session
 import ../words { described, effect_on_plea, setting_out_cost }
@@ -64,7 +64,7 @@ view Help() {
 
 view PleaCard(neighbor: Neighbor, plea: Plea) {
   live game = session.game
-  live gift = gift_for_plea(@game.register.stock(home), plea.unmet)
+  live gift = gift_for_plea(session.at_home, plea.unmet)
 
   <div class="caller plea">
     <p>

@@ -3,6 +3,7 @@ import ../playing { fortune, open_game, open_saga, summer_at, text_of, winter_at
 import ../rules/game { first_herd }
 import ../rules/openings { generous_spring, icy_start, idle_years, into_the_ice, out_of_the_ice }
 import ../rules/players { after_boarding, after_plain_years, played }
+import ../rules/register { home }
 import ../rules/saga { Saga }
 import ../rules/stock { Stock }
 

@@ -7,7 +7,7 @@ import ../rules/game { subsistence }
 import ../rules/goodwill { deed_of_giving, goodwill_after }
 import ../rules/land { Neighbor }
 import ../rules/pleas { name_after_gift, plea_after }
-import ../rules/register { home, placed_with }
+import ../rules/register { placed_with }
 import ../rules/saga { Move, refusal_of }
 import ../rules/stock { Kind, Stock }
 import ../rules/young { Share }
@@ -16,7 +16,6 @@ import ../words { described, effect_on_plea, numeral, setting_out_cost, titled }
 
 pub view Placing(neighbor: Neighbor) {
   live placed = session.game.register.stock(placed_with(neighbor))
-  live at_home = session.game.register.stock(home)
   live room = room_with(session.game, neighbor)
   live least = share_wanted(session.game, neighbor)
   var wanted = @placed
@@ -25,11 +24,15 @@ pub view Placing(neighbor: Neighbor) {
   live flock = winter_flock(session.game, neighbor, @wanted)
 
   // A mix like the herd at home, as far as the neighbor has room and the family can do without it.
-  live sendable =
-    @at_home.portion(max(min(@room - @placed.worth(), @at_home.worth() - subsistence), 0))
+  live most_to_send = max(min(@room - @placed.worth(), session.at_home.worth() - subsistence), 0)
+  live sendable = session.at_home.portion(@most_to_send)
 
   <form on.submit={session.conclude(:agree(neighbor, @wanted, @share))}>
-    <Sliders animals={edit @wanted} pool={@at_home.plus(@placed)} to="With {neighbor.title}"/>
+    <Sliders
+      animals={edit @wanted}
+      pool={session.at_home.plus(@placed)}
+      to="With {neighbor.title}"
+    />
     <div class="row">
       <span class="room" class.over={@wanted.worth() > @room}>
         "Worth {@wanted.worth()}, with room for {@room}"
@@ -80,11 +83,7 @@ pub view Giving(neighbor: Neighbor) {
   live name = name_after_gift(session.game, neighbor, @gift)
 
   <form on.submit={session.conclude(:give(neighbor, @gift))}>
-    <Sliders
-      animals={edit @gift}
-      pool={session.game.register.stock(home)}
-      to="For {neighbor.title}"
-    />
+    <Sliders animals={edit @gift} pool={session.at_home} to="For {neighbor.title}"/>
     <p class="hint outcome">
       if @gift.is_empty() {
         "A gift is theirs for good. Each sheep's worth earns a point of goodwill"

@@ -3,9 +3,7 @@ import ../choices
 import ../neighbors/callers { Callers }
 import ../neighbors/tiles { NeighborTiles }
 import ../rules/game { manageable_flock, subsistence }
-import ../rules/register { home }
 import ../rules/seasons { meat_from, year_of_meat }
-import ../rules/stock { Stock }
 import ../rules/top_up { top_ups_for }
 import ../session
 import ../words { fatness, meat_text, top_ups_text, year_name }
@@ -15,12 +13,13 @@ import ./reputation { NameAtStake, Reputation }
 
 pub view Spring() {
   live game = session.game
+  live has_enough_at_home = session.at_home.worth() >= subsistence
 
   // A family that can't set out yet is told what it usually eats.
-  live meat = if session.at_home.worth() < subsistence {
-    Stock { sheep: year_of_meat }
+  live meat = if @has_enough_at_home {
+    meat_text(meat_from(session.at_home))
   } else {
-    meat_from(session.at_home)
+    "{year_of_meat} sheep's worth"
   }
 
   <Panel kicker="Spring" title={year_name(@game.year)}>
@@ -40,7 +39,7 @@ pub view Spring() {
     <section>
       <h3>"Summer pasture"</h3>
       <p class="hint">
-        "Fat animals outlast the cold and bear more young. The family will eat {meat_text(@meat)}."
+        "Fat animals outlast the cold and bear more young. The family will eat {@meat}."
       </p>
       if @game.neglect() > 0 { <Crowded/> }
       <Camps label="Summer pasture">
@@ -53,7 +52,7 @@ pub view Spring() {
     </section>
     view footer() {
       <NameAtStake/>
-      <SetOut/>
+      <SetOut has_enough_at_home={@has_enough_at_home}/>
     }
   </Panel>
 }
@@ -75,7 +74,7 @@ view Crowded() {
   </div>
 }
 
-view SetOut() {
+view SetOut(has_enough_at_home: Bool) {
   live game = session.game
 
   if @game.fortune() < subsistence {
@@ -83,7 +82,7 @@ view SetOut() {
       "A family can't live on less than {subsistence} sheep's worth. Unless the neighbors make that up, this is the end."
     </p>
     <Onward label="Leave the steppe" on.press={await give_up()}/>
-  } else if @game.register.stock(home).worth() < subsistence {
+  } else if not has_enough_at_home {
     <p class="note">
       "You need {subsistence} sheep's worth at home to live on. Visit a neighbor who keeps some of yours."
     </p>

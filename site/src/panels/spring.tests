@@ -6,6 +6,7 @@ import ../rules/land { Neighbor }
 import ../rules/market { Trade }
 import ../rules/openings { generous_spring, icy_start, into_the_ice }
 import ../rules/players { played }
+import ../rules/register { home }
 import ../rules/saga { Move, Saga }
 import ../rules/stock { Count, Stock }
 
