@@ -2,7 +2,7 @@
 import widgets/dialog
 import ./map/figures { AnimalIcon }
 import ./map/scene { worth_a_figure }
-import ./records/legacy { Renown }
+import ./records/legacy { rich_fortune }
 import ./rules/care { followers_a_horse }
 import ./rules/game { manageable_flock, subsistence }
 import ./rules/goodwill {
@@ -90,7 +90,7 @@ pub view Guide(on.close) {
         </li>
       </ul>
       <p>
-        "Room and the least share follow your name at once, but terms that you've agreed stand until they're made anew. What you may ask for is set at the thaw, and can always bring you up to {modest_fortune}. A tight-fisted family that endures with {Renown.alone.least_fortune} or more ends rich, and alone."
+        "Room and the least share follow your name at once, but terms that you've agreed stand until they're made anew. What you may ask for is set at the thaw, and can always bring you up to {modest_fortune}. A tight-fisted family that endures with {rich_fortune} or more ends rich, and alone."
       </p>
       <button class="primary" on.click={on.close()}>"Back to the herds"</button>
     </article>

@@ -17,7 +17,11 @@ const glide = 300ms
 
 pub view Atlas() {
   var shown = Zoom.new()
-  var shown_for_focus = Zoom.new()
+
+  // The zoom that the keyboard's focus last asked for. If `shown` is any other, something else has
+  // moved the map, and the focus may be out of sight.
+  var framed = Zoom.new()
+
   live game = session.game
   live past = @game.past.first_where(year => choices.recalled == year.number)
   live scene = if @past is some(year) {
@@ -30,7 +34,7 @@ pub view Atlas() {
     part = page.rect(keyboard_focus) else return
     map = page.rect(".steppe") else return
     @shown = showing(@shown, part, map)
-    @shown_for_focus = @shown
+    @framed = @shown
   }
 
   // The browser has scrolled the window to where the focus was before the map moved.
@@ -48,7 +52,7 @@ pub view Atlas() {
   task release_focus {
     restart on @shown
 
-    if @shown != @shown_for_focus and page.exists(keyboard_focus) {
+    if @shown != @framed and page.exists(keyboard_focus) {
       Window.focus_match("#map [role=group][aria-label=Map]", 0)
     }
   }

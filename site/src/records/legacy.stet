@@ -42,17 +42,27 @@ fn Legacy.count(edit self, deed: Deed) {
   }
 }
 
-pub table Renown | least_fortune: Int | title: Str                 | story: Str {
-  poor           | 0                  | "Smoke from one small ger" | "The herd is thinner than the one Naran began with, but the family is still here."
-  respected      | 120                | "A family that endured"    | "Three great dzuds have come and gone, and the grandchildren still ride their own horses."
-  rich           | 300                | "A name in every valley"   | "Wherever a traveler stops for tea, somebody has a good word for the family."
-  sung           | 550                | "The stuff of songs"       | "They say that no storm was ever wide enough to cover all of this family's herds."
-  alone          | 300                | "Rich, and alone"          | "The herds darken the hillside, but every valley has heard who rode past the hungry, and travelers take their tea elsewhere."
+pub table Renown | title: Str                 | story: Str {
+  poor           | "Smoke from one small ger" | "The herd is thinner than the one Naran began with, but the family is still here."
+  respected      | "A family that endured"    | "Three great dzuds have come and gone, and the grandchildren still ride their own horses."
+  rich           | "A name in every valley"   | "Wherever a traveler stops for tea, somebody has a good word for the family."
+  sung           | "The stuff of songs"       | "They say that no storm was ever wide enough to cover all of this family's herds."
+  rich_and_alone | "Rich, and alone"          | "The herds darken the hillside, but every valley has heard who rode past the hungry, and travelers take their tea elsewhere."
 }
 
-pub fn renown_for(fortune: Int, repute: Repute) -> Renown {
-  claim (result == :alone) == (fortune >= 300 and repute == :tight_fisted)
+pub const rich_fortune = 300
 
-  if repute == :tight_fisted and fortune >= Renown.alone.least_fortune { return :alone }
-  Renown.all.last_where(it => it != :alone and fortune >= it.least_fortune) else :poor
+pub fn renown_for(fortune: Int, repute: Repute) -> Renown {
+  claim (result == :rich_and_alone) == (fortune >= 300 and repute == :tight_fisted)
+
+  if repute == :tight_fisted and fortune >= rich_fortune { return :rich_and_alone }
+  if fortune >= 550 {
+    :sung
+  } else if fortune >= rich_fortune {
+    :rich
+  } else if fortune >= 120 {
+    :respected
+  } else {
+    :poor
+  }
 }
