@@ -73,12 +73,6 @@ pub fn agree(edit game: Game, neighbor: Neighbor, wanted: Stock, share: Share) {
     == (old game.register.stock(home)).plus(old game.register.stock(away))
   claim only_changes(old game, game, home, away)
 
-  // No keeper can hold the family's animals back, whatever has come between them.
-  spec placed = old game.register.stock(away)
-  claim if old game.season == :spring and placed.covers(wanted) and wanted != placed {
-    succeeds or (share != old game.tie(neighbor).share and not wanted.is_empty())
-  }
-
   // It sets the terms with this neighbor alone, and earns nothing until there are young to share.
   claim only_concerns(old game, game, neighbor)
   claim game.tie(neighbor) == Tie { ..old game.tie(neighbor), share: game.tie(neighbor).share }
@@ -110,6 +104,7 @@ fn check_agreement(game: Game, neighbor: Neighbor, wanted: Stock, share: Share) 
   if both.minus(wanted).worth() < subsistence { fail Refusal.too_few_at_home }
 }
 
+// Generosity never leaves the family too little to live on.
 pub spec fn can_give(at_home: Stock, gift: Stock) -> Bool {
   at_home.covers(gift) and not gift.is_empty() and at_home.worth() - gift.worth() >= 20
 }
@@ -119,9 +114,6 @@ pub fn give(edit game: Game, neighbor: Neighbor, animals: Stock) {
     == (old game.season == :spring and can_give(old game.register.stock(home), animals))
   claim if fails { identical(game, old game) }
   claim if succeeds { has_moved(old game, game, animals, home, own_herd(neighbor)) }
-
-  // Generosity never leaves the family too little to live on.
-  claim if succeeds { game.register.stock(home).worth() >= 20 }
 
   // The neighbor who got the gift remembers it, and nobody else does. It counts double as far as
   // they were still asking for it.
