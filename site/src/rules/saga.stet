@@ -89,7 +89,8 @@ spec fn begins_with(dealings: [Dealing], earlier: [Dealing]) -> Bool {
   dealings.size >= earlier.size and dealings[..earlier.size] == earlier
 }
 
-// Every change to a game that's being played comes through here.
+// Every change to a game that's being played comes through here. The claims are about the game as a
+// whole, then the herds, then the ties with the neighbors, and last the family's name.
 pub fn play(edit game: Game, move: Move) {
   claim if fails { identical(game, old game) }
   claim if pleas_are_true(old game) { pleas_are_true(game) }
@@ -98,6 +99,11 @@ pub fn play(edit game: Game, move: Move) {
   // Nothing can hold up a thaw, and with it the return of boarded animals.
   claim if move is :thaw { succeeds == (old game.season == :winter) }
 
+  // The weather follows from these two, so no move can change a year's.
+  claim game.seed == old game.seed and (move is :thaw or game.year == old game.year)
+
+  // The herds. A move changes only those that it concerns, and a winter and a thaw do to each just
+  // what their rules say.
   claim every herd: Herd {
     may_change(old game, move, herd) or game.register.stock(herd) == old game.register.stock(herd)
   }
@@ -130,7 +136,7 @@ pub fn play(edit game: Game, move: Move) {
         >= min(worth_of(old game.register.stock(own_herd(neighbor))), 70)
   }
 
-  // Terms stay as they were made, until they're made anew with that neighbor.
+  // The ties. Terms stay as they were made, until they're made anew with that neighbor.
   claim every neighbor: Neighbor {
     game.tie(neighbor).share
       == if succeeds and move is :agree(keeper, _, share) and keeper == neighbor {
@@ -174,9 +180,6 @@ pub fn play(edit game: Game, move: Move) {
       else => old game.name
     }
   }
-
-  // The weather follows from these two, so no move can change a year's.
-  claim game.seed == old game.seed and (move is :thaw or game.year == old game.year)
 
   if not move.is_countable() { fail Refusal.too_few }
   match move {

@@ -2,7 +2,7 @@
 import ./boarding { has_returned_boarded, return_boarded }
 import ./flocks { Wintering, pass_winter }
 import ./game {
-  Game, Refusal, Tie, has_recorded, subsistence, tolls_are_true, winter_fat, winter_of,
+  Game, Refusal, Tie, has_recorded, is_sound, subsistence, tolls_are_true, winter_fat, winter_of,
 }
 import ./goodwill { spare_worth }
 import ./land { Household, Neighbor, Valley, households, usual_stock }
@@ -291,6 +291,7 @@ pub spec fn has_wintered(before: Game, after: Game) -> Bool {
 pub fn face_winter(edit game: Game, camp: Valley, trade: Trade) {
   claim succeeds == can_prepare(old game, camp, trade)
   claim if fails { identical(game, old game) }
+  claim if is_sound(old game) { is_sound(game) }
 
   // Every herd faces this year's winter in the valley of its keeper.
   claim if succeeds {

@@ -13,16 +13,29 @@ import ./stock { Kind, Stock }
 import ./thanks { remember_all, thanks_for }
 import ./weather { last_year }
 
+// The claims say first what holds of the whole thaw, and then follow its steps in their order.
 pub fn thaw(edit game: Game) {
   claim succeeds == (old game.season == :winter)
   claim if fails { identical(game, old game) }
-  claim if succeeds and is_sound(old game) { has_thawed(old game, game) }
   claim if is_sound(old game) { is_sound(game) }
+  claim if pleas_are_true(old game) { pleas_are_true(game) }
+  claim game.seed == old game.seed
 
   // The terms with every neighbor stay as they were made.
   claim every neighbor: Neighbor { game.tie(neighbor).share == old game.tie(neighbor).share }
 
-  // The year's births are filed, and each neighbor remembers their part in them, even at the end.
+  // The year turns, until the eighteenth winter is over. Then the family endures if it can go on.
+  claim if succeeds {
+    if old game.year == 18 {
+      game.year == 18
+        and game.season == if game.fortune() + help_at_hand(game) < 20 { :ruined } else { :endured }
+    } else {
+      game.year == old game.year + 1 and game.season == :spring
+    }
+  }
+
+  // The young are born and divided, and each neighbor remembers their part, even at the end.
+  claim if succeeds and is_sound(old game) { has_thawed(old game, game) }
   claim if succeeds {
     game.past.last() is some(year)
       and are_as_agreed(old game, year.births)
@@ -45,6 +58,11 @@ pub fn thaw(edit game: Game) {
     }
   }
 
+  // An heir starts with half of the name, and no other thaw changes it.
+  claim if succeeds and 1 <= old game.year <= 18 {
+    game.name == if game.year is 7 | 13 { old game.name / 2 } else { old game.name }
+  }
+
   // Keepers go by their room as the spring opens, and send nothing home at the last thaw.
   claim if succeeds {
     game.past.last() is some(year) and every keeper: Neighbor {
@@ -58,28 +76,10 @@ pub fn thaw(edit game: Game) {
     game.need == need_due(game) and game.fortune() + game.need >= 100
   }
 
-  // An heir starts with half of the name, and no other thaw changes it.
-  claim if succeeds and 1 <= old game.year <= 18 {
-    game.name == if game.year is 7 | 13 { old game.name / 2 } else { old game.name }
-  }
-
-  // The year turns, until the eighteenth winter is over. Then the family endures if it can go on.
-  claim game.seed == old game.seed
-  claim if succeeds {
-    if old game.year == 18 {
-      game.year == 18
-        and game.season == if game.fortune() + help_at_hand(game) < 20 { :ruined } else { :endured }
-    } else {
-      game.year == old game.year + 1 and game.season == :spring
-    }
-  }
-
   // Each plea is for what the neighbor's own herd falls short by, as the spring opens.
   claim if succeeds and game.season == :spring and pleas_are_true(old game) {
     every neighbor: Neighbor { game.tie(neighbor).plea == plea_due(game, neighbor) }
   }
-
-  claim if pleas_are_true(old game) { pleas_are_true(game) }
 
   if game.season != :winter { fail Refusal.out_of_season }
 
