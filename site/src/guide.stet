@@ -9,7 +9,6 @@ import ./rules/goodwill {
   Standing, largest_plea, least_share, livelihood, long_drive, room_for, smallest_plea, snub_cost,
 }
 import ./rules/need { modest_fortune }
-import ./rules/register { home }
 import ./rules/repute { Repute, best_name, notable_name, worst_name }
 import ./rules/stock { Kind }
 import ./words { numeral }
