@@ -1,11 +1,10 @@
 import ../choices
 import ../rules/care { Care, followers_a_horse }
 import ../rules/forecast { Forecast, forecast_for }
-import ../rules/game { Game, bare_camp_cost }
+import ../rules/game { bare_camp_cost }
 import ../rules/land { Valley }
 import ../rules/market { Trade }
-import ../rules/order { Field, Order }
-import ../rules/stock { Stock }
+import ../rules/order { Field }
 import ../rules/weather { Winter }
 import ../session
 import ../words { year_name }
@@ -15,16 +14,16 @@ import ./panel { Camps, NotYet, Onward, Panel }
 // What the fair's fields come to.
 type Plan = slip(Field) | unbalanced | sound(Trade, Forecast)
 
-fn plan_for(game: Game, camp: Valley, order: Order, at_home: Stock) -> Plan {
-  trade = order.trade(at_home) else return :slip(order.slips(at_home)[0])
-  forecast = forecast_for(game, camp, trade) else return :unbalanced
+fn plan_for(camp: Valley) -> Plan {
+  trade = session.trade else return :slip(choices.order.slips(session.at_home)[0])
+  forecast = forecast_for(session.game, camp, trade) else return :unbalanced
   :sound(trade, forecast)
 }
 
 pub view Autumn() {
   live game = session.game
   live camp = choices.destination else @game.camp
-  live plan = plan_for(@game, @camp, choices.order, session.at_home)
+  live plan = plan_for(@camp)
 
   <Panel kicker="Autumn" title={year_name(@game.year)}>
     <WinterCamps/>
